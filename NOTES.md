@@ -1,0 +1,39 @@
+# Notes
+
+## Open questions
+The brief is silent on these. Each has the answer that the app gives today.
+
+- **Do two loads that arrive in the same minute block each other?** No, since neither enters later. The one that leaves last is drawn deepest, and the floor has to roll them in that way.
+- **Is a load "still there" in the minute that it leaves?** No. Loads that leave in the same minute don't block each other, and a load that arrives in that minute can have their places.
+- **May the floor manager move a planner's load?** Yes, if it's unlocked. Someone has to when its planner is away.
+- **Does a lock also hold the times?** Yes. It holds the whole load, so a planner whose truck is late has to ask for it to be unlocked.
+- **May planners see each other's customers?** Yes. They're colleagues, and need to know whose trolleys are in the way.
+
+## Rules that always hold
+1. A trolley blocks another only when it enters the same lane later and is still there when the other leaves.
+2. No lane holds more trolleys than its length at any time, even when planners save together or the floor manager shortens it.
+3. A planner changes, moves and removes only their own loads.
+4. Nobody changes, moves or removes a locked load.
+5. Only a floor manager locks or unlocks a load, or adds, changes or removes a lane.
+6. A load stays in the name of whoever entered it.
+7. Every load is in a lane that exists, and leaves after it arrives.
+8. A suggested lane has room for the whole stay, and means fewer trolleys to pull aside.
+9. Nobody sees the plan without signing in, and nobody gets an account without an invitation.
+
+| Who | Sees | Does |
+|-|-|-|
+| A visitor | The sign-in form | Nothing |
+| A planner | The whole plan, with everyone's names and customers | Enters loads, and changes, moves and removes their own unlocked ones |
+| A floor manager | That, and everyone's email address | The same for anyone's unlocked load. Locks and unlocks loads, sets up lanes, and invites and disables planners |
+| An admin | The same as a floor manager | The same as a floor manager, and gives roles |
+
+## Other rules
+- All times are Dutch time, to the minute, wherever the reader is. A time that the clocks skip in March is refused, and one that they repeat in October means the first.
+- A lane's length is the number of trolleys that fit in it. A new length counts from the minute that it's set, and earlier hours keep the length that they had. A length of 0 closes the lane.
+- A lane can be removed only while no load, past or planned, is in it. No two lanes have the same name.
+- A load's trolleys stay together in one lane.
+- Trolleys that are pulled aside go back in the same order. They count once for each minute in which they're in the way, however many loads leave from behind them in that minute.
+- Of two lanes that mean equally few trolleys to pull aside, the fuller one is suggested, which keeps empty lanes free.
+- A new load can have arrived already, but can't have left. Both of its times are within a year of today.
+- A load can be corrected until 24 hours after it leaves, as when its truck is late. After that it's history, and nobody can change it.
+- A load that has rolled in gets no suggestion, and changes lane only with a later arrival: the time at which it enters the new lane.
