@@ -1,0 +1,16 @@
+// How long a lane is, and how long it used to be.
+
+pub const max_length = 60
+
+// How many trolleys fit in a lane. A lane of length 0 is closed.
+pub type Length = Int where 0 <= it <= max_length, "Enter a length from 0 to 60 trolleys."
+
+pub data EarlierLength { until: Moment, length: Length }
+
+// A lane remembers its earlier lengths, oldest first. Otherwise shortening it would make last
+// week's loads overflow.
+pub data Lengths { current: Length, earlier: List<EarlierLength> = [] }
+
+pub fn Lengths.at(self, moment: Moment) -> Length {
+  @earlier.first_where(it => moment < it.until)?.length else @current
+}
