@@ -1,0 +1,53 @@
+// Who is in whose way. A lane has one entrance, so the last trolley in stands in front of the rest.
+import ./placement { Placement, Stay }
+
+// Whether the trolleys of `front` have to be pulled aside for those of `back` to leave.
+pub fn blocks(front: Placement, back: Placement) -> Bool {
+  // It enters the same lane later, and is still there when the other leaves.
+  claim result
+    == (front.lane_id == back.lane_id
+      and front.stay.arrives > back.stay.arrives
+      and back.stay.includes(front.stay.arrives)
+      and front.stay.includes(back.stay.leaves))
+
+  front.lane_id == back.lane_id
+    and back.stay.arrives < front.stay.arrives < back.stay.leaves < front.stay.leaves
+}
+
+// Whether `front` has to be pulled aside when these loads leave together.
+pub fn blocks_any(front: Placement, leaving: [Placement]) -> Bool {
+  leaving.any(back => blocks(front, back))
+}
+
+// Sorts a lane's loads from the back wall to the entrance. Of those that arrive together, the one
+// that leaves last is rolled in first.
+pub fn depth_order(stay: Stay) -> (Moment, Int) { (stay.arrives, -stay.leaves.micros()) }
+
+// No load is held up unannounced, and none is blamed for nothing. Of two loads that share a lane,
+// one blocks the other exactly if it's drawn nearer the entrance and stays longer.
+pub proof fn drawing_agrees(front: Placement, back: Placement) {
+  require front.lane_id == back.lane_id and front.stay.overlaps(back.stay)
+  claim blocks(front, back)
+    == (depth_order(back.stay) < depth_order(front.stay) and back.stay.leaves < front.stay.leaves)
+}
+
+// The trolleys that have to be pulled aside because of one load.
+pub data Pulls {
+  own: Int,     // The load's own, for others to leave.
+  others: Int,  // Other loads', for it to leave.
+}
+
+pub fn Pulls.total(self) -> Int { @own + @others }
+
+// How many more trolleys are pulled aside with `load` in the store than with only `others`. Loads
+// that leave together get out in one go, so a trolley in front of several of them counts once.
+pub fn pulls_caused_by(load: Placement, others: [Placement]) -> Pulls {
+  claim if others.all(other => not blocks(load, other) and not blocks(other, load)) {
+    result.total() == 0
+  }
+
+  held_up = Set.of(others.filter(other => blocks(load, other)).map(other => other.stay.leaves))
+  leaving_too = others.filter(other => other.stay.leaves == load.stay.leaves)
+  in_the_way = others.filter(other => blocks(other, load) and not blocks_any(other, leaving_too))
+  Pulls { own: load.trolleys * held_up.size, others: in_the_way.sum(other => other.trolleys) }
+}

@@ -1,0 +1,17 @@
+// Where a load stands, and for how long. That's all that the rules of the lanes need to know of it.
+import ./lengths { max_length }
+
+pub type Trolleys = Int where 1 <= it <= max_length, "Enter from 1 to 60 trolleys."
+
+pub data Stay { arrives: Moment, leaves: Moment } where arrives < leaves
+
+pub data Placement { lane_id: Text, trolleys: Trolleys, stay: Stay }
+
+// A load has gone by the moment at which it leaves, so another can take its places then.
+pub fn Stay.includes(self, moment: Moment) -> Bool { @arrives <= moment < @leaves }
+
+pub fn Stay.overlaps(self, other: Stay) -> Bool {
+  claim result == (@includes(other.arrives) or other.includes(@arrives))
+
+  @arrives < other.leaves and other.arrives < @leaves
+}
