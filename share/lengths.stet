@@ -14,3 +14,14 @@ pub data Lengths { current: Length, earlier: List<EarlierLength> = [] }
 pub fn Lengths.at(self, moment: Moment) -> Length {
   @earlier.first_where(it => moment < it.until)?.length else @current
 }
+
+pub fn Lengths.change(edit self, length: Length, since: Moment) {
+  claim @current == length
+  claim every moment: Moment {
+    if moment < since { @at(moment) == (old self).at(moment) }
+  }
+
+  if length == @current { return }
+  @earlier.push(EarlierLength { until: since, length: @current })
+  @current = length
+}

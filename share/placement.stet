@@ -15,3 +15,11 @@ pub fn Stay.overlaps(self, other: Stay) -> Bool {
 
   @arrives < other.leaves and other.arrives < @leaves
 }
+
+// How many of a lane's places it takes up at that moment.
+pub fn Placement.places_in(self, lane_id: Str, moment: Moment) -> Int {
+  claim result
+    == if @lane_id == lane_id and @stay.arrives <= moment < @stay.leaves { @trolleys } else { 0 }
+
+  if @lane_id == lane_id and @stay.includes(moment) { @trolleys } else { 0 }
+}
