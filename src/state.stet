@@ -1,10 +1,17 @@
 // What the server saves, and the rules that it follows. Rows are held in memory, and each change is
 // synced to a log on disk before the reply is sent.
+part access
+part capacity
+
 import unicode
+import extra/text_order
+import server/backend { Staff, User }
 import server/members
 import server/saved_state
 import server/store
 import ../share/lengths { Lengths }
+import ../share/placement { Placement, Stay }
+import ../share/room { Room, room_during }
 import ./roles { Role }
 
 // A form shows the message that follows each `where`.
@@ -14,6 +21,11 @@ pub type UserName = Text
 pub type LaneName = Text
   where not it.is_blank() and it.char_count() <= 12, "Enter a name of up to 12 characters."
 
+pub type CustomerName = Text
+  where not it.is_blank() and it.char_count() <= 60, "Enter a customer, in up to 60 characters."
+
+pub type Note = Text where it.char_count() <= 300, "Keep the note to 300 characters."
+
 pub data Lane { name: LaneName, lengths: Lengths }
 
 pub data LaneIndexes { name: store.Index<Text> }
@@ -22,10 +34,33 @@ pub LaneIndexes is store.Indexes<Text, Lane> {
   fn add_keys(edit self, _id: Text, lane: Lane) { @name.add_unique(unicode.name_key(lane.name)) }
 }
 
+pub type ChangeKind = entered | changed | moved | locked | unlocked
+pub data LastChange { kind: ChangeKind, user_id: Text, at: Moment }
+
+pub data Load {
+  planner_id: Text,
+  customer: CustomerName,
+  note: Note = "",
+  placement: Placement,
+  is_locked: Bool = false,
+  last_change: LastChange,
+}
+
+pub data LoadIndexes { lane: store.Index<Text>, leaves: store.Index<Moment> }
+
+pub LoadIndexes is store.Indexes<Text, Load> {
+  fn add_keys(edit self, _id: Text, load: Load) {
+    @lane.add(load.placement.lane_id)
+    @leaves.add(load.placement.stay.leaves)
+  }
+}
+
+// The lanes and loads are private to this module, so other code reads them through access.stet.
 pub type State {
   // By user id. Show these to others, and not email addresses.
   pub names: store.Table<Text, UserName> = store.Table(),
-  pub lanes: store.Table<Text, Lane, store.InMemory, LaneIndexes> = store.Table(),  // by id
+  lanes: store.Table<Text, Lane, store.InMemory, LaneIndexes> = store.Table(),  // by id
+  loads: store.Table<Text, Load, store.InMemory, LoadIndexes> = store.Table(),  // by id
 }
 
 pub State is store.Tables
@@ -51,7 +86,7 @@ pub State is saved_state.Stored {
   // This runs after every change, whichever mutation made it. If a rule is broken, nothing is
   // saved. Each `proved require` also shows that no mutation tries to break its rule.
   fn rules(before: State, after: State, edit tx: saved_state.Tx) {
-    State { names, lanes } = after
+    State { names, lanes, loads: _ } = after
     is_manager = tx.role >= Role.manager.rank()
 
     only_own_name = names.all_changes(before.names, (member_id, _, _) => member_id == tx.user_id)
@@ -61,4 +96,29 @@ pub State is saved_state.Stored {
     kept_lanes = tx.keeps_rule("only a floor manager can change a lane", managers_lanes)
     proved require kept_lanes
   }
+
+  // This also runs after every change, and on all the rows that a new release starts with.
+  fn invariants(before: State, after: State, edit checks: saved_state.Checks) {
+    loads_fit = if before.loads.size() == 0 {
+      after.all_loads_fit()
+    } else {
+      after.loads.all_new_values(before.loads, load => load.placement, it => after.fits(it))
+    }
+
+    checks.guard_rule("a load fits in its lane for its whole stay", loads_fit)
+
+    lanes_fit = after.lanes_still_fit(before)
+    checks.guard_rule("a lane isn't shortened or removed from under its loads", lanes_fit)
+
+    // Those tests only look at what has changed, and at a few moments. They're enough to show that
+    // no lane ever exceeds its length.
+    proved require if before.is_valid() and checks.have_passed() and loads_fit and lanes_fit {
+      after.is_valid()
+    }
+  }
 }
+
+// ## Changing rows
+// These test nothing themselves. A mutation asks access.stet first, and the rules run afterwards.
+
+pub fn State.put_lane(edit self, id: Str, take lane: Lane) { @lanes.put(id, lane) }

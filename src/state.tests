@@ -1,15 +1,23 @@
 // These tests break each rule on purpose. The mutations never do, so nothing else would notice if a
 // rule were weakened or removed.
+import ../share/placement { hour, placed }
 
 const manager = Role.manager.rank()
 
 fn lane(length: lengths.Length) -> Lane { Lane { name: "A", lengths: Lengths { current: length } } }
 
-// Returns whether the rules let `user_id` make this edit, in a store whose lane "a" holds five.
+fn load(planner_id: Str, placement: Placement) -> Load {
+  last_change = LastChange { kind: :entered, user_id: planner_id, at: hour(0) }
+  Load { planner_id, customer: "Bloemen", placement, last_change }
+}
+
+// Returns whether the rules let `user_id` make this edit. Lane "a" holds five trolleys, and has
+// three of Ann's from 6 to 12.
 fn is_allowed(user_id: Str, role: Int = 0, make_edit: fn(edit State)) -> Bool {
   var before = State {}
   before.lanes.insert("a", lane(5))
-  var after = copy before, tx = saved_state.fake_tx(user_id, Moment.epoch(), role)
+  before.loads.insert("1", load("ann", placed("a", 3, 6, 12)))
+  var after = copy before, tx = saved_state.fake_tx(user_id, hour(0), role)
   make_edit(edit after)
   saved_state.run_rules(before, after, edit tx)
   tx.broken_rule is none
@@ -24,5 +32,24 @@ test "only a floor manager can set someone else's name" {
 test "only a floor manager can change a lane" {
   role = each(0, manager)
   expect is_allowed("bo", role, db => db.lanes.put("a", lane(9))) == (role == manager)
-  expect is_allowed("bo", role, db => db.lanes.remove("a")) == (role == manager)
+  expect is_allowed("bo", role, db => db.lanes.put("b", Lane { ..lane(9), name: "B" }))
+    == (role == manager)
+}
+
+test "a load has to fit in a lane that exists, for its whole stay" {
+  expect is_allowed("bo", db => db.loads.put("2", load("bo", placed("a", 2, 0, 24))))
+  expect is_allowed("bo", db => db.loads.put("2", load("bo", placed("a", 5, 12, 24))))
+  too_much = each(placed("a", 3, 0, 24), placed("a", 3, 11, 24), placed("b", 1, 0, 24))
+  expect not is_allowed("bo", db => db.loads.put("2", load("bo", too_much)))
+}
+
+test "a lane isn't shortened or removed from under its loads" {
+  for (length, since, is_fine) in [(3, 0, true), (2, 11, false), (0, 12, true)] {
+    var shorter = lane(5)
+    shorter.lengths.change(length, hour(since))
+    expect is_allowed("bo", manager, db => db.lanes.put("a", shorter)) == is_fine
+  }
+
+  expect not is_allowed("bo", manager, db => db.lanes.put("a", lane(2)))
+  expect not is_allowed("bo", manager, db => db.lanes.remove("a"))
 }

@@ -1,0 +1,147 @@
+// The rule that no lane exceeds its length at any time: what it means, and the tests that
+// `State.invariants` makes for it.
+part of state
+
+// ## What the rule means
+
+spec fn State.trolleys_in(self, lane_id: Str, moment: Moment) -> Int {
+  places_taken(@loads.entries(), lane_id, moment)
+}
+
+spec fn places_taken(rows: [(Text, Load)], lane_id: Str, moment: Moment) -> Int {
+  rows.sum(row => row.1.placement.places_in(lane_id, moment))
+}
+
+spec fn State.length_of(self, lane_id: Str, moment: Moment) -> Int {
+  if @lanes.row(lane_id) is some(lane) { lane.lengths.at(moment) } else { 0 }
+}
+
+spec fn State.is_within_length(self, lane_id: Str, stay: Stay) -> Bool {
+  every moment: Moment {
+    if stay.includes(moment) { @trolleys_in(lane_id, moment) <= @length_of(lane_id, moment) }
+  }
+}
+
+spec fn State.is_valid(self) -> Bool {
+  every id: Text {
+    if @loads.row(id) is some(load) {
+      @is_within_length(load.placement.lane_id, load.placement.stay)
+    }
+  }
+}
+
+pub proof fn new_state_is_valid() { claim State {}.is_valid() }
+
+pub proof fn no_lane_exceeds_its_length(db: State, lane_id: Str, moment: Moment) {
+  require db.is_valid()
+  claim db.trolleys_in(lane_id, moment) <= db.length_of(lane_id, moment)
+}
+
+// ## How it's tested
+
+const start_of_time = Moment.checked_from_micros(-(1 << 59)) else never
+const end_of_time = Moment.checked_from_micros(1 << 59) else never
+
+// The room that the saved loads leave in a lane. One that doesn't exist has a length of 0.
+fn State.room_in(self, lane_id: Str, stay: Stay) -> Room {
+  claim (result.free >= 0) == @is_within_length(lane_id, stay)
+
+  room_during(lane_id, @lengths_of(lane_id), @placements_in(lane_id, stay), stay)
+}
+
+fn State.fits(self, placement: Placement) -> Bool {
+  claim result == @is_within_length(placement.lane_id, placement.stay)
+
+  @room_in(placement.lane_id, placement.stay).free >= 0
+}
+
+fn State.all_loads_fit(self) -> Bool {
+  claim if result { @is_valid() }
+
+  @loads.all().values().all(load => @fits(load.placement))
+}
+
+fn State.lanes_still_fit(self, before: State) -> Bool {
+  claim if result {
+    every id: Text {
+      every moment: Moment {
+        if @length_of(id, moment) < before.length_of(id, moment) {
+          @trolleys_in(id, moment) <= @length_of(id, moment)
+        }
+      }
+    }
+  }
+
+  before.lanes.all().to_list().all(((id, lane)) => @lane_still_fits(id, lane.lengths))
+}
+
+fn State.lane_still_fits(self, id: Str, was: Lengths) -> Bool {
+  claim if result {
+    every moment: Moment {
+      if @length_of(id, moment) < was.at(moment) {
+        @trolleys_in(id, moment) <= @length_of(id, moment)
+      }
+    }
+  }
+
+  since = first_difference(was, @lengths_of(id))
+  since == end_of_time or @room_in(id, Stay { arrives: since, leaves: end_of_time }).free >= 0
+}
+
+// The two agree before this moment, so the lane's history up to it needn't be tested again.
+fn first_difference(was: Lengths, now: Lengths) -> Moment {
+  claim every moment: Moment {
+    if moment < result { was.at(moment) == now.at(moment) }
+  }
+
+  if was == now { return end_of_time }
+  last = now.earlier.last() else return start_of_time
+  is_one_step = now.earlier == was.earlier + [last] and last.length == was.current
+  if is_one_step { last.until } else { start_of_time }
+}
+
+fn State.lengths_of(self, lane_id: Str) -> Lengths {
+  @lanes.get(lane_id)?.lengths else Lengths { current: 0 }
+}
+
+// The index and the filter leave out no load that's in the lane during the stay.
+fn State.placements_in(self, lane_id: Str, stay: Stay) -> List<Placement> {
+  claim every moment: Moment {
+    if stay.includes(moment) {
+      result.sum(it => it.places_in(lane_id, moment)) == @trolleys_in(lane_id, moment)
+    }
+  }
+
+  rows = @loads.all_with_key(it => it.lane, lane_id).to_list()
+  prove every moment: Moment {
+    places_taken(rows, lane_id, moment) == @trolleys_in(lane_id, moment)
+  } by {
+    part_takes_no_more(rows, @loads.entries(), lane_id, moment)
+    part_takes_no_more(@loads.entries(), rows, lane_id, moment)
+  }
+
+  rows.map(row => row.1.placement).filter(it => it.stay.overlaps(stay))
+}
+
+proof fn part_takes_no_more(
+  some_rows: [(Text, Load)],
+  all_rows: [(Text, Load)],
+  lane_id: Str,
+  moment: Moment,
+) {
+  require every i in 0..some_rows.size {
+    every j in 0..i { some_rows[i].0 != some_rows[j].0 }
+  }
+
+  require every row in some_rows { row.1.placement.lane_id != lane_id or all_rows.has(row) }
+  claim places_taken(some_rows, lane_id, moment) <= places_taken(all_rows, lane_id, moment)
+
+  if some_rows.last() is some(last) {
+    rest = some_rows[..some_rows.size - 1]
+    if all_rows.find(last) is some(at) {
+      part_takes_no_more(rest, all_rows.without(at), lane_id, moment)
+    } else {
+      part_takes_no_more(rest, all_rows, lane_id, moment)
+    }
+  }
+}
