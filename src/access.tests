@@ -1,9 +1,11 @@
 import server/access_test { Customer }
-import server/scenarios { anonymous }
+import server/scenarios { TestClient, anonymous }
 import server/two_worlds
 import ./account { joined, signed_in }
+import ./cold_store { add_lane, changing, enter, order, seen }
 import ./main { play }
 import ./people { invited }
+import ./loads
 
 // This finds each export by itself, and fails if a planner can change what's another's, or use
 // what's only for a floor manager. Everyone reads the same plan, so those queries are listed.
@@ -13,6 +15,8 @@ test "each route keeps users apart" with scenarios {
     :shared("/_calls/account/join"),
     :shared("/_calls/reset/*"),
     :shared("/_calls/lanes/list"),
+    :shared("/_calls/loads/details"),
+    :shared_input("/_calls/loads/*", "lane_id"),  // The lanes are everyone's.
   ])
 }
 
@@ -28,6 +32,8 @@ test "only a floor manager can tell what a planner's email address is" with scen
       () => admin.post_call(Server.people.invite("Ann", "ann@example.com", :planner)),
       () => admin.post_call(Server.people.invite("Ann", "amy@example.com", :planner)),
     )
+
+    work_on_loads(bo, add_lane(admin, "A", 10), "Lidl")
   })
 }
 
@@ -37,13 +43,23 @@ const only_for_admins = """
   /_calls/people/set_disabled
   """
 
-// This is called for each of two users, on one server. If the test can't make an export work, it
-// prints a line to add here, and a release waits for that.
+// The test can't guess a valid load, so this shows it one call of each kind.
+fn work_on_loads(planner: TestClient, lane_id: Str, customer: Str) {
+  id = enter(planner, order(customer, 1, lane_id, "03-02 08:00", "03-02 12:00"))
+  _ = planner.send(changing(planner, id, order(customer, 2, lane_id, "03-02 08:00", "03-02 12:00")))
+  canceled = enter(planner, order(customer, 1, lane_id, "03-03 08:00", "03-03 12:00"))
+  planner.send(Server.loads.remove(seen(planner, canceled)))
+}
+
+// This is called for each of two planners, on one server.
 fn set_up_users(name: Str) -> Customer {
   (user, signed_out, admin) = (joined(name), joined("old-{name}"), signed_in("admin"))
   expect signed_out.post("/_calls/sign_out", "").status() == 204
   ((clerk, _), (leaver, leaver_id)) =
     (invited("clerk-{name}", :manager), invited("left-{name}", :manager))
+  lane_id = add_lane(admin, name, 60)
+  work_on_loads(user, lane_id, name)
+  work_on_loads(leaver, lane_id, "left-{name}")
   Customer {
     people: [user],
     staff: [copy admin, copy clerk],  // They may see every user's data.

@@ -3,15 +3,17 @@
 part access
 part capacity
 
+import calls
 import unicode
 import extra/text_order
-import server/backend { Staff, User }
+import server/backend { Staff, Tx, User }
 import server/members
 import server/saved_state
 import server/store
 import ../share/lengths { Lengths }
 import ../share/placement { Placement, Stay }
 import ../share/room { Room, room_during }
+import ../share/store_time
 import ./roles { Role }
 
 // A form shows the message that follows each `where`.
@@ -45,6 +47,9 @@ pub data Load {
   is_locked: Bool = false,
   last_change: LastChange,
 }
+
+// A truck can be late, so there's a day in which to correct a load that should have left.
+pub fn Load.is_history(self, now: Moment) -> Bool { now > @placement.stay.leaves + 24h }
 
 pub data LoadIndexes { lane: store.Index<Text>, leaves: store.Index<Moment> }
 
@@ -86,7 +91,7 @@ pub State is saved_state.Stored {
   // This runs after every change, whichever mutation made it. If a rule is broken, nothing is
   // saved. Each `proved require` also shows that no mutation tries to break its rule.
   fn rules(before: State, after: State, edit tx: saved_state.Tx) {
-    State { names, lanes, loads: _ } = after
+    State { names, lanes, loads } = after
     is_manager = tx.role >= Role.manager.rank()
 
     only_own_name = names.all_changes(before.names, (member_id, _, _) => member_id == tx.user_id)
@@ -95,6 +100,23 @@ pub State is saved_state.Stored {
     managers_lanes = lanes.all_changes(before.lanes, (_, _, _) => is_manager)
     kept_lanes = tx.keeps_rule("only a floor manager can change a lane", managers_lanes)
     proved require kept_lanes
+
+    own_loads =
+      loads.all_old_rows(before.loads, load => load.planner_id == tx.user_id or is_manager)
+    kept_own_loads = tx.keeps_rule("a planner can only change or remove their own loads", own_loads)
+    proved require kept_own_loads
+
+    same_planner = loads.all_changes(before.loads, (_, old_load, new_load) => {
+      load = new_load else return true
+      load.planner_id == (old_load?.planner_id else tx.user_id)
+    })
+
+    kept_planner = tx.keeps_rule("a load stays in the name of whoever entered it", same_planner)
+    proved require kept_planner
+
+    not_history = loads.all_old_rows(before.loads, load => not load.is_history(tx.now))
+    kept_history = tx.keeps_rule("a load that left over a day ago never changes", not_history)
+    proved require kept_history
   }
 
   // This also runs after every change, and on all the rows that a new release starts with.
@@ -119,6 +141,39 @@ pub State is saved_state.Stored {
 }
 
 // ## Changing rows
-// These test nothing themselves. A mutation asks access.stet first, and the rules run afterwards.
+// A mutation asks access.stet before it calls these, and the rules run afterwards.
 
 pub fn State.put_lane(edit self, id: Str, take lane: Lane) { @lanes.put(id, lane) }
+
+pub fn State.remove_load(edit self, id: Str) { @loads.remove(id) }
+
+// A failed mutation saves nothing, so these two measure the room with the load in its place.
+pub fn State.add_load(edit self, id: Str, load: Load) {
+  claim if succeeds and (old self).is_valid() { @is_valid() }
+
+  @loads.insert(id, load)
+  @check_room(load.placement)
+}
+
+pub fn State.put_load(edit self, id: Str, load: Load) {
+  claim if succeeds and (old self).is_valid() { @is_valid() }
+
+  @loads.put(id, load)
+  @check_room(load.placement)
+}
+
+// Says why a load that has just been saved doesn't fit, if it doesn't.
+fn State.check_room(self, placement: Placement) {
+  // The rules would all hold if every load were refused, so this claims exactly when one is.
+  claim succeeds == @is_within_length(placement.lane_id, placement.stay)
+
+  Placement { lane_id, trolleys, stay } = placement
+  tightest = @room_in(lane_id, stay)
+  if tightest.free >= 0 { return }
+
+  lane = @lanes.get(lane_id) else fail calls.invalid("That lane has been removed. Choose another.")
+  spare = tightest.free + trolleys
+  how_many = if spare > 0 { "only {spare}" } else { "none" }
+  when = store_time.day_and_clock(tightest.at)
+  fail calls.invalid("Lane {lane.name} has room for {how_many} of these trolleys on {when}.")
+}

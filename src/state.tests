@@ -13,11 +13,11 @@ fn load(planner_id: Str, placement: Placement) -> Load {
 
 // Returns whether the rules let `user_id` make this edit. Lane "a" holds five trolleys, and has
 // three of Ann's from 6 to 12.
-fn is_allowed(user_id: Str, role: Int = 0, make_edit: fn(edit State)) -> Bool {
+fn is_allowed(user_id: Str, role: Int = 0, at: Int = 0, make_edit: fn(edit State)) -> Bool {
   var before = State {}
   before.lanes.insert("a", lane(5))
   before.loads.insert("1", load("ann", placed("a", 3, 6, 12)))
-  var after = copy before, tx = saved_state.fake_tx(user_id, hour(0), role)
+  var after = copy before, tx = saved_state.fake_tx(user_id, hour(at), role)
   make_edit(edit after)
   saved_state.run_rules(before, after, edit tx)
   tx.broken_rule is none
@@ -52,4 +52,21 @@ test "a lane isn't shortened or removed from under its loads" {
 
   expect not is_allowed("bo", manager, db => db.lanes.put("a", lane(2)))
   expect not is_allowed("bo", manager, db => db.lanes.remove("a"))
+}
+
+test "a planner can only change or remove their own loads" {
+  (user_id, role, is_fine) = each(("ann", 0, true), ("bo", 0, false), ("bo", manager, true))
+  later = load("ann", placed("a", 3, 6, 13))
+  expect is_allowed(user_id, role, db => db.loads.put("1", later)) == is_fine
+  expect is_allowed(user_id, role, db => db.loads.remove("1")) == is_fine
+}
+
+test "a load stays in the name of whoever entered it" {
+  expect not is_allowed("bo", manager, db => db.loads.put("2", load("ann", placed("a", 1, 6, 12))))
+  expect not is_allowed("bo", manager, db => db.loads.put("1", load("bo", placed("a", 3, 6, 12))))
+}
+
+test "a load that left over a day ago never changes" {
+  expect is_allowed("ann", at: 36, db => db.loads.remove("1"))
+  expect not is_allowed("ann", manager, at: 37, db => db.loads.remove("1"))
 }

@@ -1,0 +1,78 @@
+// What the scenes share. Each starts on Monday 1 March 2027, just after 10:00 Dutch time.
+import calls { Edit, ExportCall, Seen }
+import server/scenarios { TestClient }
+import ../share/lengths { Length }
+import ../share/placement { Placement, Stay, Trolleys }
+import ../share/store_time { WallTime, wall }
+import ./account { joined, signed_in }
+import ./lanes { LaneDetails }
+import ./loads { LoadDetails, ShownLoad }
+
+// Two planners, a floor manager, and the ids of lanes A, B and C, which hold 10, 6 and 4 trolleys.
+pub data ColdStore {
+  ann: TestClient,
+  bo: TestClient,
+  manager: TestClient,
+  a: Text,
+  b: Text,
+  c: Text,
+}
+
+pub fn open_store() -> ColdStore {
+  manager = signed_in("admin")
+  ColdStore {
+    ann: joined("Ann"),
+    bo: joined("Bo"),
+    a: add_lane(manager, "A", 10),
+    b: add_lane(manager, "B", 6),
+    c: add_lane(manager, "C", 4),
+    manager,
+  }
+}
+
+pub fn add_lane(manager: TestClient, name: Str, length: Length) -> Text {
+  manager.send(Server.lanes.add(LaneDetails { name, length }))
+}
+
+// Reads "14:00" as a time on that Monday, and "03-02 14:00" as one on another day of the year.
+pub fn at(text: Str) -> WallTime {
+  wall(if text.size == 5 { "2027-03-01 {text}" } else { "2027-{text}" })
+}
+
+pub fn order(
+  customer: Str,
+  trolleys: Trolleys,
+  lane_id: Str,
+  arrives: Str,
+  leaves: Str,
+) -> LoadDetails {
+  LoadDetails { customer, trolleys, arrives: at(arrives), leaves: at(leaves), lane_id }
+}
+
+pub fn enter(planner: TestClient, details: LoadDetails) -> Text {
+  planner.send(Server.loads.add(details))
+}
+
+// The call that the form makes when it's opened and `details` are typed in.
+pub fn changing(client: TestClient, id: Str, details: LoadDetails) -> ExportCall<LoadDetails> {
+  Server.loads.update(id, Edit.of(client.send(Server.loads.details(id)), details))
+}
+
+// The load as a screen would show it now.
+pub fn seen(client: TestClient, id: Str) -> Seen<ShownLoad> {
+  LoadDetails { customer, trolleys, arrives, leaves, lane_id, .. } =
+    client.send(Server.loads.details(id))
+  stay = Stay { arrives: arrives.moment() else never, leaves: leaves.moment() else never }
+  Seen.of(ShownLoad {
+    id,
+    customer,
+    placement: Placement { lane_id, trolleys, stay },
+    is_locked: false,
+  })
+}
+
+// Returns what the person is told, or "" if the call works.
+pub fn refusal<T: Owned>(client: TestClient, call: ExportCall<T>) -> Text {
+  _ = client.send(call) catch e { return e.message }
+  ""
+}

@@ -1,0 +1,134 @@
+// Entering, changing and removing loads.
+import calls { Edit, Seen }
+import server/backend { Tx, User }
+import ../share/placement { Placement, Stay, Trolleys }
+import ../share/store_time { WallTime, wall_time }
+import ./state { ChangeKind, CustomerName, LastChange, Load, Note, State }
+
+// What a planner types.
+pub data LoadDetails {
+  customer: CustomerName,
+  trolleys: Trolleys,
+  arrives: WallTime,
+  leaves: WallTime,
+  lane_id: Text,
+  note: Note = "",
+}
+
+// A load as someone saw it when they decided to do something to it. Their screen may be out of
+// date, so the page passes this back in place of an id, and it's refused if any of it has changed.
+pub data ShownLoad { key id: Text, customer: Text, placement: Placement, is_locked: Bool }
+
+pub fn shown(id: Text, load: Load) -> ShownLoad {
+  ShownLoad { id, customer: load.customer, placement: load.placement, is_locked: load.is_locked }
+}
+
+export query details(user: User, db: State, id: Text) -> LoadDetails {
+  details_of(db.find_load(user, id))
+}
+
+export mutation add(edit db: State, edit tx: Tx, typed: LoadDetails) -> Text {
+  placement = placement_of(typed, tx.now)
+  if placement.stay.leaves <= tx.now {
+    fail calls.invalid("That time has already passed.", field: "leaves.time")
+  }
+
+  id = tx.new_id()
+  load = Load {
+    planner_id: tx.user_id,
+    customer: typed.customer,
+    note: typed.note,
+    placement,
+    last_change: stamp(tx, :entered),
+  }
+
+  db.add_load(id, load)
+  id
+}
+
+export mutation update(
+  edit db: State,
+  edit tx: Tx,
+  id: Text,
+  change: Edit<LoadDetails>,
+) -> LoadDetails {
+  saved = db.load_to_change(tx, id)
+  typed = change.over(details_of(saved))
+  if typed == details_of(saved) { return typed }
+
+  placement = placement_of(typed, tx.now)
+  check_enters_afresh(saved.placement, placement, tx.now)
+  load = Load {
+    ..saved,
+    customer: typed.customer,
+    note: typed.note,
+    placement,
+    last_change: stamp(tx, :changed),
+  }
+
+  // Otherwise a slip in the date could never be put right.
+  if load.is_history(tx.now) {
+    fail calls.invalid("That's over a day ago.", field: "leaves.day")
+  }
+
+  db.put_load(id, load)
+  details_of(load)
+}
+
+export mutation remove(edit db: State, edit tx: Tx, seen: Seen<ShownLoad>) {
+  id = seen.value.id
+  seen.check_unchanged(shown(id, db.load_to_change(tx, id)))
+  db.remove_load(id)
+}
+
+fn stamp(tx: Tx, kind: ChangeKind) -> LastChange {
+  LastChange { kind, user_id: tx.user_id, at: tx.now }
+}
+
+fn details_of(load: Load) -> LoadDetails {
+  Placement { lane_id, trolleys, stay } = load.placement
+  LoadDetails {
+    customer: load.customer,
+    trolleys,
+    arrives: wall_time(stay.arrives),
+    leaves: wall_time(stay.leaves),
+    lane_id,
+    note: load.note,
+  }
+}
+
+fn placement_of(typed: LoadDetails, now: Moment) -> Placement {
+  arrives = checked_moment(typed.arrives, now, field: "arrives")
+  leaves = checked_moment(typed.leaves, now, field: "leaves")
+  if leaves <= arrives {
+    fail calls.invalid("A load has to leave after it arrives.", field: "leaves.time")
+  }
+
+  Placement { lane_id: typed.lane_id, trolleys: typed.trolleys, stay: Stay { arrives, leaves } }
+}
+
+const a_year = 24h * 366
+
+fn checked_moment(typed: WallTime, now: Moment, field: Str) -> Moment {
+  moment = typed.moment() else fail calls.invalid(
+    "The clocks skip that time, as summer time begins.",
+    field: "{field}.time",
+  )
+
+  if moment < now - a_year or moment > now + a_year {
+    fail calls.invalid("That's over a year from today.", field: "{field}.day")
+  }
+
+  moment
+}
+
+// Trolleys that are already in one lane can only go in at the front of another. With their old
+// arrival, the plan would put them behind loads that they're really blocking.
+fn check_enters_afresh(was: Placement, wanted: Placement, now: Moment) {
+  if was.lane_id == wanted.lane_id or now <= was.stay.arrives { return }
+  if wanted.stay.arrives <= was.stay.arrives {
+    fail calls.invalid(
+      "These trolleys have already rolled in. To move them, set their arrival to when they enter the new lane."
+    )
+  }
+}

@@ -1,0 +1,102 @@
+import server/scenarios { anonymous, wait }
+import ../share/store_time { wall }
+import ./cold_store { ColdStore, changing, enter, open_store, order, refusal, seen }
+import ./main { play }
+
+with scenarios
+
+test "a load that doesn't fit is told how much room there is, and when" {
+  play(() => {
+    ColdStore { ann, bo, b, .. } = open_store()
+    _ = enter(ann, order("Lidl", 4, b, "14:00", "16:00"))
+    expect refusal(bo, Server.loads.add(order("Aldi", 3, b, "12:00", "18:00")))
+      == "Lane B has room for only 2 of these trolleys on Mon 1 Mar 14:00."
+    _ = enter(bo, order("Aldi", 2, b, "12:00", "18:00"))
+    expect refusal(bo, Server.loads.add(order("Rewe", 1, b, "15:59", "18:00")))
+      == "Lane B has room for none of these trolleys on Mon 1 Mar 15:59."
+    _ = enter(bo, order("Rewe", 4, b, "16:00", "18:00"))
+    expect refusal(bo, Server.loads.add(order("Rewe", 1, "gone", "16:00", "18:00")))
+      == "That lane has been removed. Choose another."
+  })
+}
+
+test "a changed load doesn't compete with itself, and stays as it was if it doesn't fit" {
+  play(() => {
+    ColdStore { ann, bo, b, .. } = open_store()
+    id = enter(ann, order("Lidl", 5, b, "14:00", "16:00"))
+    _ = enter(bo, order("Aldi", 1, b, "17:00", "18:00"))
+    bigger = order("Lidl", 6, b, "14:00", "17:00")
+    expect ann.send(changing(ann, id, bigger)) == bigger
+    expect refusal(ann, changing(ann, id, order("Lidl", 6, b, "14:00", "17:01")))
+      == "Lane B has room for only 5 of these trolleys on Mon 1 Mar 17:00."
+    expect ann.send(Server.loads.details(id)) == bigger
+  })
+}
+
+test "times that make no sense are explained" {
+  play(() => {
+    ColdStore { ann, a, .. } = open_store()
+    typo = LoadDetails { ..order("Lidl", 1, a, "12:00", "14:00"), leaves: wall("2072-03-01 14:00") }
+    for (details, message) in [
+      (order("Lidl", 1, a, "14:00", "14:00"), "A load has to leave after it arrives."),
+      (order("Lidl", 1, a, "06:00", "10:00"), "That time has already passed."),
+      (
+        order("Lidl", 1, a, "12:00", "03-28 02:30"),
+        "The clocks skip that time, as summer time begins.",
+      ),
+      (typo, "That's over a year from today."),
+      (order("Lidl", 1, a, "02-26 06:00", "10:01"), ""),
+    ] {
+      expect refusal(ann, Server.loads.add(details)) == message
+    }
+  })
+}
+
+test "a load is changed by its planner or the floor manager, and by nobody else" {
+  play(() => {
+    ColdStore { ann, bo, manager, a, b, .. } = open_store()
+    id = enter(ann, order("Lidl", 2, a, "14:00", "16:00"))
+    to_b = changing(ann, id, order("Lidl", 2, b, "14:00", "16:00"))
+    expect refusal(bo, to_b) == "That load is another planner's."
+    expect refusal(bo, Server.loads.remove(seen(bo, id))) == "That load is another planner's."
+    expect anonymous().send(to_b) fails e and e.kind is :signed_out
+    expect manager.send(to_b).lane_id == b
+    ann.send(Server.loads.remove(seen(ann, id)))
+    expect refusal(ann, Server.loads.details(id)) == "That load has been removed."
+  })
+}
+
+test "a screen that's out of date can't overwrite or remove a load" {
+  play(() => {
+    ColdStore { ann, manager, a, .. } = open_store()
+    id = enter(ann, order("Lidl", 2, a, "14:00", "16:00"))
+    (stale, stale_edit) = (seen(ann, id), changing(ann, id, order("Lidl", 3, a, "14:00", "16:00")))
+    _ = manager.send(changing(manager, id, order("Lidl", 5, a, "14:00", "16:00")))
+    expect ann.send(stale_edit) fails e and e.code == "changed_elsewhere"
+    expect ann.send(Server.loads.remove(stale)) fails e and e.code == "changed_elsewhere"
+  })
+}
+
+test "a load that has rolled in changes lane only by entering the new one later" {
+  play(() => {
+    ColdStore { ann, a, b, .. } = open_store()
+    id = enter(ann, order("Lidl", 2, a, "08:00", "16:00"))
+    expect refusal(ann, changing(ann, id, order("Lidl", 2, b, "08:00", "16:00")))
+      .starts_with("These trolleys have already rolled in.")
+    expect refusal(ann, changing(ann, id, order("Lidl", 2, b, "10:00", "16:00"))) == ""
+  })
+}
+
+test "a load can be corrected for a day after it leaves" {
+  play(() => {
+    ColdStore { ann, manager, a, .. } = open_store()
+    id = enter(ann, order("Lidl", 2, a, "02-27 08:00", "11:00"))
+    wait(2h)
+    expect refusal(ann, changing(ann, id, order("Lidl", 2, a, "02-27 08:00", "02-28 11:00")))
+      == "That's over a day ago."
+    _ = ann.send(changing(ann, id, order("Lidl", 2, a, "02-27 08:00", "13:00")))
+    wait(26h)
+    expect refusal(manager, Server.loads.remove(seen(manager, id)))
+      == "That load left over a day ago, so it can't be changed."
+  })
+}
