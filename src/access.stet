@@ -31,23 +31,43 @@ pub fn Caller.owns(self, load: Load) -> Bool { load.planner_id == @id }
 
 fn Caller.is_manager(self) -> Bool { @role >= Role.manager.rank() }
 
-// Returns why they may not change, move or remove this load, or none if they may. The screens ask
-// this too, so they offer only what the server would allow.
-pub fn Caller.refusal_to_change(self, load: Load) -> Str? {
-  if not @owns(load) and not @is_manager() { return "That load is another planner's." }
+// To change a load is also to move or remove it, and to lock one is also to unlock it.
+pub type LoadAction = change | lock
+
+// Returns why they may not do that to this load, or none if they may. The screens ask this too, so
+// they offer only what the server would allow.
+pub fn Caller.refusal(self, action: LoadAction, load: Load) -> Str? {
+  // The rules would all hold if nobody could do anything.
+  claim if @owns(load) and not load.is_locked and @now < load.placement.stay.leaves {
+    action is :lock or result is none
+  }
+
   if load.is_history(@now) {
     return "That load left over a day ago, so it can't be changed."
   }
 
-  none
+  load_rules(action, is_manager: @is_manager(), is_own: @owns(load), is_locked: load.is_locked)
 }
 
-pub fn State.find_load(self, _user: User, id: Str) -> Load {
-  @loads.get(id) else fail calls.not_found("That load has been removed.")
+// The first row that matches wins.
+table load_rules(action: LoadAction, is_manager: Bool, is_own: Bool, is_locked: Bool) -> Str? {
+  :lock   | true  | _     | _     => none
+  :lock   | false | _     | _     => "Only a floor manager can lock or unlock a load."
+  :change | false | false | _     => "That load is another planner's."
+  :change | false | true  | true  => "That load is locked. Ask the floor manager to unlock it."
+  :change | true  | _     | true  => "That load is locked. Unlock it first."
+  :change | _     | _     | false => none
 }
 
-pub fn State.load_to_change(self, tx: Tx, id: Str) -> Load {
-  load = @loads.get(id) else fail calls.not_found("That load has been removed.")
-  if Caller.changing(tx).refusal_to_change(load) is some(reason) { fail calls.forbidden(reason) }
+pub fn State.find_load(self, _user: User, id: Str) -> Load { @saved_load(id) }
+
+// Returns the load if the caller may do `action` to it. Otherwise the page shows why they may not.
+pub fn State.load_to(self, action: LoadAction, tx: Tx, id: Str) -> Load {
+  load = @saved_load(id)
+  if Caller.changing(tx).refusal(action, load) is some(reason) { fail calls.forbidden(reason) }
   load
+}
+
+fn State.saved_load(self, id: Str) -> Load {
+  @loads.get(id) else fail calls.not_found("That load has been removed.")
 }

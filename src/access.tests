@@ -60,10 +60,12 @@ fn set_up_users(name: Str) -> Customer {
   lane_id = add_lane(admin, name, 60)
   work_on_loads(user, lane_id, name)
   work_on_loads(leaver, lane_id, "left-{name}")
+  locked = enter(user, order(name, 1, lane_id, "03-04 08:00", "03-04 12:00"))
+  admin.send(Server.loads.set_locked(seen(admin, locked), true))
   Customer {
     people: [user],
     staff: [copy admin, copy clerk],  // They may see every user's data.
-    staff_only: ["/_calls/people/*", "/_calls/lanes/add"],
+    staff_only: ["/_calls/people/*", "/_calls/lanes/add", "/_calls/loads/set_locked"],
     refused: [(signed_out, "/_calls/account/my_name"), (clerk, only_for_admins)],
     leavers: [(leaver, admin.new_call(Server.people.set_disabled(leaver_id, true)))],
   }

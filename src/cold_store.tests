@@ -59,16 +59,11 @@ pub fn changing(client: TestClient, id: Str, details: LoadDetails) -> ExportCall
 }
 
 // The load as a screen would show it now.
-pub fn seen(client: TestClient, id: Str) -> Seen<ShownLoad> {
+pub fn seen(client: TestClient, id: Str, is_locked: Bool = false) -> Seen<ShownLoad> {
   LoadDetails { customer, trolleys, arrives, leaves, lane_id, .. } =
     client.send(Server.loads.details(id))
   stay = Stay { arrives: arrives.moment() else never, leaves: leaves.moment() else never }
-  Seen.of(ShownLoad {
-    id,
-    customer,
-    placement: Placement { lane_id, trolleys, stay },
-    is_locked: false,
-  })
+  Seen.of(ShownLoad { id, customer, placement: Placement { lane_id, trolleys, stay }, is_locked })
 }
 
 // Returns what the person is told, or "" if the call works.

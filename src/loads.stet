@@ -1,4 +1,4 @@
-// Entering, changing and removing loads.
+// Entering, changing, removing and locking loads.
 import calls { Edit, Seen }
 import server/backend { Tx, User }
 import ../share/placement { Placement, Stay, Trolleys }
@@ -52,7 +52,7 @@ export mutation update(
   id: Text,
   change: Edit<LoadDetails>,
 ) -> LoadDetails {
-  saved = db.load_to_change(tx, id)
+  saved = db.load_to(:change, tx, id)
   typed = change.over(details_of(saved))
   if typed == details_of(saved) { return typed }
 
@@ -77,8 +77,16 @@ export mutation update(
 
 export mutation remove(edit db: State, edit tx: Tx, seen: Seen<ShownLoad>) {
   id = seen.value.id
-  seen.check_unchanged(shown(id, db.load_to_change(tx, id)))
+  seen.check_unchanged(shown(id, db.load_to(:change, tx, id)))
   db.remove_load(id)
+}
+
+export mutation set_locked(edit db: State, edit tx: Tx, seen: Seen<ShownLoad>, is_locked: Bool) {
+  id = seen.value.id
+  saved = db.load_to(:lock, tx, id)
+  seen.check_unchanged(shown(id, saved))
+  last_change = stamp(tx, if is_locked { :locked } else { :unlocked })
+  db.put_load(id, Load { ..saved, is_locked, last_change })
 }
 
 fn stamp(tx: Tx, kind: ChangeKind) -> LastChange {

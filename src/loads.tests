@@ -100,3 +100,33 @@ test "a load can be corrected for a day after it leaves" {
       == "That load left over a day ago, so it can't be changed."
   })
 }
+
+test "a locked load stays as it is until the floor manager unlocks it" {
+  play(() => {
+    ColdStore { ann, manager, a, b, .. } = open_store()
+    id = enter(ann, order("Lidl", 2, a, "14:00", "16:00"))
+    to_b = changing(ann, id, order("Lidl", 2, b, "14:00", "16:00"))
+    manager.send(Server.loads.set_locked(seen(manager, id), true))
+
+    locked = seen(ann, id, is_locked: true)
+    expect refusal(ann, to_b) == "That load is locked. Ask the floor manager to unlock it."
+    expect refusal(ann, Server.loads.remove(locked)).starts_with("That load is locked.")
+    expect refusal(manager, to_b) == "That load is locked. Unlock it first."
+    expect refusal(ann, Server.loads.set_locked(locked, false))
+      == "Only a floor manager can lock or unlock a load."
+
+    manager.send(Server.loads.set_locked(locked, false))
+    expect ann.send(to_b).lane_id == b
+  })
+}
+
+test "a load isn't locked in a lane that the floor manager hasn't seen it in" {
+  play(() => {
+    ColdStore { ann, manager, a, b, .. } = open_store()
+    id = enter(ann, order("Lidl", 2, a, "14:00", "16:00"))
+    in_lane_a = seen(manager, id)
+    _ = ann.send(changing(ann, id, order("Lidl", 2, b, "14:00", "16:00")))
+    expect manager.send(Server.loads.set_locked(in_lane_a, true)) fails e
+      and e.code == "changed_elsewhere"
+  })
+}

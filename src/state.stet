@@ -51,6 +51,10 @@ pub data Load {
 // A truck can be late, so there's a day in which to correct a load that should have left.
 pub fn Load.is_history(self, now: Moment) -> Bool { now > @placement.stay.leaves + 24h }
 
+fn Load.differs_only_in_lock(self, was: Load) -> Bool {
+  self == Load { ..was, is_locked: @is_locked, last_change: @last_change }
+}
+
 pub data LoadIndexes { lane: store.Index<Text>, leaves: store.Index<Moment> }
 
 pub LoadIndexes is store.Indexes<Text, Load> {
@@ -113,6 +117,21 @@ pub State is saved_state.Stored {
 
     kept_planner = tx.keeps_rule("a load stays in the name of whoever entered it", same_planner)
     proved require kept_planner
+
+    locks_hold = loads.all_changes(before.loads, (_, old_load, new_load) => {
+      was = old_load else return true
+      not was.is_locked or (new_load is some(load) and load.differs_only_in_lock(was))
+    })
+
+    kept_locks = tx.keeps_rule("a locked load isn't changed, moved or removed", locks_hold)
+    proved require kept_locks
+
+    managers_locks = loads.all_changes(before.loads, (_, old_load, new_load) => {
+      is_manager or (old_load?.is_locked else false) == (new_load?.is_locked else false)
+    })
+
+    kept_lockers = tx.keeps_rule("only a floor manager can lock or unlock a load", managers_locks)
+    proved require kept_lockers
 
     not_history = loads.all_old_rows(before.loads, load => not load.is_history(tx.now))
     kept_history = tx.keeps_rule("a load that left over a day ago never changes", not_history)

@@ -13,10 +13,16 @@ fn load(planner_id: Str, placement: Placement) -> Load {
 
 // Returns whether the rules let `user_id` make this edit. Lane "a" holds five trolleys, and has
 // three of Ann's from 6 to 12.
-fn is_allowed(user_id: Str, role: Int = 0, at: Int = 0, make_edit: fn(edit State)) -> Bool {
+fn is_allowed(
+  user_id: Str,
+  role: Int = 0,
+  at: Int = 0,
+  is_locked: Bool = false,
+  make_edit: fn(edit State),
+) -> Bool {
   var before = State {}
   before.lanes.insert("a", lane(5))
-  before.loads.insert("1", load("ann", placed("a", 3, 6, 12)))
+  before.loads.insert("1", Load { ..load("ann", placed("a", 3, 6, 12)), is_locked })
   var after = copy before, tx = saved_state.fake_tx(user_id, hour(at), role)
   make_edit(edit after)
   saved_state.run_rules(before, after, edit tx)
@@ -69,4 +75,23 @@ test "a load stays in the name of whoever entered it" {
 test "a load that left over a day ago never changes" {
   expect is_allowed("ann", at: 36, db => db.loads.remove("1"))
   expect not is_allowed("ann", manager, at: 37, db => db.loads.remove("1"))
+}
+
+fn set_lock(edit db: State, is_locked: Bool) {
+  _ = db.loads.update("1", load => { load.is_locked = is_locked })
+}
+
+test "only a floor manager can lock or unlock a load" {
+  (role, was_locked) = (each(0, manager), each(false, true))
+  expect is_allowed("ann", role, is_locked: was_locked, db => set_lock(edit db, not was_locked))
+    == (role == manager)
+
+  born_locked = Load { ..load("ann", placed("a", 1, 6, 12)), is_locked: true }
+  expect not is_allowed("ann", db => db.loads.put("2", born_locked))
+}
+
+test "a locked load isn't changed, moved or removed, even by a floor manager" {
+  later = Load { ..load("ann", placed("a", 3, 6, 13)), is_locked: each(false, true) }
+  expect not is_allowed("ann", manager, is_locked: true, db => db.loads.put("1", later))
+  expect not is_allowed("ann", manager, is_locked: true, db => db.loads.remove("1"))
 }
