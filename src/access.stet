@@ -12,6 +12,16 @@ pub fn State.all_lanes(self, _user: User) -> List<(Text, Lane)> {
   rows
 }
 
+pub fn State.find_lane(self, _staff: Staff, id: Str) -> Lane { @saved_lane(id) }
+
+fn State.saved_lane(self, id: Str) -> Lane {
+  @lanes.get(id) else fail calls.not_found("That lane has been removed.")
+}
+
+pub fn State.has_loads_in(self, lane_id: Str) -> Bool {
+  @loads.count_by(it => it.lane, lane_id) > 0
+}
+
 pub fn State.lane_named(self, _staff: Staff, name: Str) -> (Text, Lane)? {
   @lanes.find(it => it.name, unicode.name_key(name))
 }

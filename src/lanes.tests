@@ -1,7 +1,9 @@
 import test_tabs { css }
-import server/scenarios { anonymous }
+import server/scenarios { anonymous, wait }
 import ./account { joined, signed_in }
+import ./cold_store { ColdStore, enter, open_store, order, refusal }
 import ./main { play }
+import ./loads
 
 with scenarios
 
@@ -42,5 +44,53 @@ test "a planner can't add a lane, and a visitor can't list them" with test_tabs 
     expect ann.send(Server.lanes.add(LaneDetails { name: "A", length: 5 })) fails e
       and e.kind is :forbidden
     expect anonymous().send(Server.lanes.list()) fails e and e.kind is :signed_out
+  })
+}
+
+test "a lane can't be made shorter than the loads that are planned in it" with test_tabs {
+  play(() => {
+    ColdStore { ann, bo, manager, a, .. } = open_store()
+    _ = enter(ann, order("Lidl", 4, a, "03-02 06:00", "03-02 16:00"))
+    _ = enter(bo, order("Aldi", 3, a, "03-02 09:00", "03-02 12:00"))
+    tab = manager.open_tab("/lanes")
+    tab.click("Change lane A")
+    tab.type("New length", "6")
+    tab.click("Save")
+    expect tab.is_visible("It has to hold 7 trolleys on Tue 2 Mar 09:00. Move some loads first.")
+    tab.type("New length", "7")
+    tab.type("New name", "D")
+    tab.click("Save")
+    expect tab.texts(css(".lane-name")) == ["B", "C", "D"]
+    expect tab.texts(css(".lane-length")) == ["6 trolleys", "4 trolleys", "7 trolleys"]
+  })
+}
+
+test "a lane that was full can be closed later, and its past keeps the old length" {
+  play(() => {
+    ColdStore { ann, manager, c, .. } = open_store()
+    _ = enter(ann, order("Lidl", 4, c, "06:00", "11:00"))
+    wait(2h)
+    (was, closed) = (LaneDetails { name: "C", length: 4 }, LaneDetails { name: "C", length: 0 })
+    expect ann.send(Server.lanes.update(c, Edit.of(was, closed))) fails e and e.kind is :forbidden
+    _ = manager.send(Server.lanes.update(c, Edit.of(was, closed)))
+    expect refusal(ann, Server.loads.add(order("Aldi", 1, c, "11:00", "13:00")))
+      == "Lane C has room for none of these trolleys on Mon 1 Mar 12:00."
+  })
+}
+
+test "only a lane with no loads can be removed" with test_tabs {
+  play(() => {
+    ColdStore { ann, manager, a, b, .. } = open_store()
+    _ = enter(ann, order("Lidl", 4, a, "14:00", "16:00"))
+    expect refusal(manager, Server.lanes.remove(a, Seen.of(LaneDetails { name: "A", length: 10 })))
+      == "That lane has loads, past or planned. To close it, set its length to 0."
+    expect ann.send(Server.lanes.remove(b, Seen.of(LaneDetails { name: "B", length: 6 }))) fails e
+      and e.kind is :forbidden
+
+    tab = manager.open_tab("/lanes")
+    expect not tab.is_visible("Remove lane A")
+    tab.click("Remove lane B")
+    tab.click("Remove")
+    expect tab.texts(css(".lane-name")) == ["A", "C"]
   })
 }

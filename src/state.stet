@@ -10,7 +10,7 @@ import server/backend { Staff, Tx, User }
 import server/members
 import server/saved_state
 import server/store
-import ../share/lengths { Lengths }
+import ../share/lengths { Length, Lengths }
 import ../share/placement { Placement, Stay }
 import ../share/room { Room, room_during }
 import ../share/store_time
@@ -162,7 +162,29 @@ pub State is saved_state.Stored {
 // ## Changing rows
 // A mutation asks access.stet before it calls these, and the rules run afterwards.
 
-pub fn State.put_lane(edit self, id: Str, take lane: Lane) { @lanes.put(id, lane) }
+pub fn State.add_lane(edit self, id: Str, take lane: Lane) { @lanes.insert(id, lane) }
+
+// The lane keeps its old length for the hours before `since`.
+pub fn State.change_lane(edit self, id: Str, name: LaneName, length: Length, since: Moment) {
+  var lane = @saved_lane(id)
+  lane.name = name
+  lane.lengths.change(length, since)
+  @lanes.put(id, lane)
+
+  tightest = @room_in(id, Stay { arrives: since, leaves: end_of_time })
+  if tightest.free >= 0 { return }
+  trolleys = (length - tightest.free).with_noun("trolley", "trolleys")
+  when = store_time.day_and_clock(tightest.at)
+  fail calls.invalid("It has to hold {trolleys} on {when}. Move some loads first.", field: "length")
+}
+
+pub fn State.remove_lane(edit self, id: Str) {
+  if @has_loads_in(id) {
+    fail calls.invalid("That lane has loads, past or planned. To close it, set its length to 0.")
+  }
+
+  @lanes.remove(id)
+}
 
 pub fn State.remove_load(edit self, id: Str) { @loads.remove(id) }
 

@@ -3,3 +3,4 @@
 .lane-places { display: flex; flex: 1 1 8rem; flex-direction: row; gap: 2px; min-width: 0 }
 .lane-places i { flex: 0 1 1.6rem; height: 1rem; border-radius: 2px; background: var(--accent) }
 .lane-places i:first-child { border-inline-start: 3px solid var(--foreground) }
+.hint { flex-basis: 100% }
