@@ -69,6 +69,18 @@ table load_rules(action: LoadAction, is_manager: Bool, is_own: Bool, is_locked: 
   :change | _     | _     | false => none
 }
 
+// The loads that are in the store at some time in `span`, or that leave just as it begins.
+pub fn State.loads_during(self, _user: User, span: Stay) -> List<(Text, Load)> {
+  var rows = List<(Text, Load)>()
+  for row in @loads.all_by(it => it.leaves).from(span.arrives) {
+    if row.read(load => load.placement.stay.arrives < span.leaves) {
+      rows.push((row.key(), row.value()))
+    }
+  }
+
+  rows
+}
+
 pub fn State.find_load(self, _user: User, id: Str) -> Load { @saved_load(id) }
 
 // Returns the load if the caller may do `action` to it. Otherwise the page shows why they may not.

@@ -39,6 +39,10 @@ pub fn at(text: Str) -> WallTime {
   wall(if text.size == 5 { "2027-03-01 {text}" } else { "2027-{text}" })
 }
 
+pub fn between(arrives: Str, leaves: Str) -> Stay {
+  Stay { arrives: at(arrives).moment() else never, leaves: at(leaves).moment() else never }
+}
+
 pub fn order(
   customer: Str,
   trolleys: Trolleys,

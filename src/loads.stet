@@ -1,8 +1,10 @@
-// Entering, changing, removing and locking loads.
+// Entering, changing, moving, removing and locking loads.
 import calls { Edit, Seen }
 import server/backend { Tx, User }
+import ../share/blocking { pulls_caused_by }
 import ../share/placement { Placement, Stay, Trolleys }
 import ../share/store_time { WallTime, wall_time }
+import ./plan { Offer, Plan }
 import ./state { ChangeKind, CustomerName, LastChange, Load, Note, State }
 
 // What a planner types.
@@ -25,6 +27,17 @@ pub fn shown(id: Text, load: Load) -> ShownLoad {
 
 export query details(user: User, db: State, id: Text) -> LoadDetails {
   details_of(db.find_load(user, id))
+}
+
+// What each lane would mean for a load that's being typed in. `id` is "" if it's a new one.
+export query offers(
+  user: User,
+  db: State,
+  id: Text,
+  trolleys: Trolleys,
+  stay: Stay,
+) -> List<Offer> {
+  Plan.during(db, user, stay).offers(trolleys, stay, except: id)
 }
 
 export mutation add(edit db: State, edit tx: Tx, typed: LoadDetails) -> Text {
@@ -73,6 +86,33 @@ export mutation update(
 
   db.put_load(id, load)
   details_of(load)
+}
+
+// `shown_pulls` is the figure that they chose this lane by. Someone else may have put a load there
+// since, and a move that was meant to help shouldn't make things worse.
+export mutation move(
+  user: User,
+  edit db: State,
+  edit tx: Tx,
+  seen: Seen<ShownLoad>,
+  lane_id: Text,
+  shown_pulls: Int,
+) {
+  id = seen.value.id
+  saved = db.load_to(:change, tx, id)
+  seen.check_unchanged(shown(id, saved))
+  placement = Placement { ..saved.placement, lane_id }
+  check_enters_afresh(saved.placement, placement, tx.now)
+  db.put_load(id, Load { ..saved, placement, last_change: stamp(tx, :moved) })
+
+  neighbors = Plan.during(db, user, placement.stay).neighbors(placement, except: id)
+  pulls = pulls_caused_by(placement, neighbors.map(it => it.load.placement)).total()
+  if pulls > shown_pulls {
+    trolleys = pulls.with_noun("trolley", "trolleys")
+    fail calls.invalid(
+      "That lane has just changed, and would now mean pulling {trolleys} aside. The load wasn't moved."
+    )
+  }
 }
 
 export mutation remove(edit db: State, edit tx: Tx, seen: Seen<ShownLoad>) {
@@ -133,7 +173,7 @@ fn checked_moment(typed: WallTime, now: Moment, field: Str) -> Moment {
 // Trolleys that are already in one lane can only go in at the front of another. With their old
 // arrival, the plan would put them behind loads that they're really blocking.
 fn check_enters_afresh(was: Placement, wanted: Placement, now: Moment) {
-  if was.lane_id == wanted.lane_id or now <= was.stay.arrives { return }
+  if was.lane_id == wanted.lane_id or not was.stay.has_begun(now) { return }
   if wanted.stay.arrives <= was.stay.arrives {
     fail calls.invalid(
       "These trolleys have already rolled in. To move them, set their arrival to when they enter the new lane."

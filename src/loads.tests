@@ -1,6 +1,6 @@
 import server/scenarios { anonymous, wait }
 import ../share/store_time { wall }
-import ./cold_store { ColdStore, changing, enter, open_store, order, refusal, seen }
+import ./cold_store { ColdStore, between, changing, enter, open_store, order, refusal, seen }
 import ./main { play }
 
 with scenarios
@@ -59,6 +59,7 @@ test "a load is changed by its planner or the floor manager, and by nobody else"
     to_b = changing(ann, id, order("Lidl", 2, b, "14:00", "16:00"))
     expect refusal(bo, to_b) == "That load is another planner's."
     expect refusal(bo, Server.loads.remove(seen(bo, id))) == "That load is another planner's."
+    expect refusal(bo, Server.loads.move(seen(bo, id), b, 0)) == "That load is another planner's."
     expect anonymous().send(to_b) fails e and e.kind is :signed_out
     expect manager.send(to_b).lane_id == b
     ann.send(Server.loads.remove(seen(ann, id)))
@@ -82,6 +83,8 @@ test "a load that has rolled in changes lane only by entering the new one later"
     ColdStore { ann, a, b, .. } = open_store()
     id = enter(ann, order("Lidl", 2, a, "08:00", "16:00"))
     expect refusal(ann, changing(ann, id, order("Lidl", 2, b, "08:00", "16:00")))
+      .starts_with("These trolleys have already rolled in.")
+    expect refusal(ann, Server.loads.move(seen(ann, id), b, 0))
       .starts_with("These trolleys have already rolled in.")
     expect refusal(ann, changing(ann, id, order("Lidl", 2, b, "10:00", "16:00"))) == ""
   })
@@ -111,6 +114,7 @@ test "a locked load stays as it is until the floor manager unlocks it" {
     locked = seen(ann, id, is_locked: true)
     expect refusal(ann, to_b) == "That load is locked. Ask the floor manager to unlock it."
     expect refusal(ann, Server.loads.remove(locked)).starts_with("That load is locked.")
+    expect refusal(ann, Server.loads.move(locked, b, 0)).starts_with("That load is locked.")
     expect refusal(manager, to_b) == "That load is locked. Unlock it first."
     expect refusal(ann, Server.loads.set_locked(locked, false))
       == "Only a floor manager can lock or unlock a load."
@@ -128,5 +132,36 @@ test "a load isn't locked in a lane that the floor manager hasn't seen it in" {
     _ = ann.send(changing(ann, id, order("Lidl", 2, b, "14:00", "16:00")))
     expect manager.send(Server.loads.set_locked(in_lane_a, true)) fails e
       and e.code == "changed_elsewhere"
+  })
+}
+
+test "each lane's offer has its room, its pulls, and whose trolleys they are" {
+  play(() => {
+    ColdStore { ann, bo, a, c, .. } = open_store()
+    _ = enter(bo, order("Aldi", 2, a, "11:00", "13:00"))
+    _ = enter(bo, order("Rewe", 4, a, "14:00", "18:00"))
+    _ = enter(bo, order("Spar", 2, c, "15:00", "16:00"))
+    own = enter(ann, order("Lidl", 3, a, "12:00", "17:00"))
+
+    offers = ann.send(Server.loads.offers(own, 3, between("12:00", "17:00")))
+    expect offers.map(it => (it.lane, it.prospect.spare, it.prospect.pulls.total()))
+      == [("A", 3, 7), ("B", 3, 0), ("C", -1, 0)]
+    expect offers[0].traps == ["Aldi (Bo)"] and offers[0].trapped_by == ["Rewe (Bo)"]
+  })
+}
+
+test "a move is refused if its lane has filled up or got worse since it was offered" {
+  play(() => {
+    ColdStore { ann, bo, a, b, c, .. } = open_store()
+    id = enter(ann, order("Lidl", 3, a, "12:00", "17:00"))
+    _ = enter(bo, order("Aldi", 1, b, "11:00", "13:00"))
+    _ = enter(bo, order("Spar", 2, c, "15:00", "16:00"))
+    expect refusal(ann, Server.loads.move(seen(ann, id), c, 0))
+      == "Lane C has room for only 2 of these trolleys on Mon 1 Mar 15:00."
+    expect refusal(ann, Server.loads.move(seen(ann, id), b, 0))
+      == "That lane has just changed, and would now mean pulling 3 trolleys aside. The load wasn't moved."
+    expect ann.send(Server.loads.details(id)).lane_id == a
+    ann.send(Server.loads.move(seen(ann, id), b, 3))
+    expect ann.send(Server.loads.details(id)).lane_id == b
   })
 }
