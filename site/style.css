@@ -3,6 +3,26 @@
 /* Stem green on cool gray. Red is kept for trolleys that are trapped, and amber for those in the way. */
 @palette { color: #17694f; gray: cool }
 
+/* Each planner has a hue. None is near red or amber. */
+.planner-0 { --hue: 255 }
+.planner-1 { --hue: 150 }
+.planner-2 { --hue: 315 }
+.planner-3 { --hue: 200 }
+.planner-4 { --hue: 112 }
+.planner-5 { --hue: 285; --chroma: .5 }
+.planner-6 { --hue: 350 }
+.planner-7 { --hue: 230; --chroma: .15 }
+
+[class*="planner-"] {
+  --fill: light-dark(oklch(.9 calc(.075 * var(--chroma, 1)) var(--hue)), oklch(.36 calc(.07 * var(--chroma, 1)) var(--hue)));
+  --edge: light-dark(oklch(.58 calc(.14 * var(--chroma, 1)) var(--hue)), oklch(.7 calc(.12 * var(--chroma, 1)) var(--hue)));
+}
+
+.planner { white-space: nowrap }
+.planner::before { content: ""; display: inline-block; width: .65em; height: .65em; margin-inline-end: .4em; border-radius: 2px; background: var(--edge) }
+.badges { display: inline-flex; flex-wrap: wrap; gap: .25rem }
+td.way-out, td.way-out .badges { text-align: start; flex-wrap: nowrap }
+
 .account-link { display: flex; align-items: center; gap: .5rem; color: inherit; text-decoration: none }
 .short-form { max-width: 28rem }
 .lane-form { align-items: start }

@@ -15,6 +15,7 @@ test "each route keeps users apart" with scenarios {
     :shared("/_calls/account/join"),
     :shared("/_calls/reset/*"),
     :shared("/_calls/lanes/list"),
+    :shared("/_calls/listing/*"),
     :shared("/_calls/loads/details"),
     :shared("/_calls/loads/offers"),
     :shared_input("/_calls/loads/*", "lane_id"),  // The lanes are everyone's.
@@ -65,6 +66,7 @@ fn set_up_users(name: Str) -> Customer {
   work_on_loads(leaver, lane_id, "left-{name}")
   locked = enter(user, order(name, 1, lane_id, "03-04 08:00", "03-04 12:00"))
   admin.send(Server.loads.set_locked(seen(admin, locked), true))
+  admin.send(Server.loads.set_locked(seen(admin, locked, is_locked: true), false))
   Customer {
     people: [user],
     staff: [copy admin, copy clerk],  // They may see every user's data.

@@ -40,7 +40,7 @@ pub proof fn no_lane_exceeds_its_length(db: State, lane_id: Str, moment: Moment)
 // ## How it's tested
 
 const start_of_time = Moment.checked_from_micros(-(1 << 59)) else never
-const end_of_time = Moment.checked_from_micros(1 << 59) else never
+pub const end_of_time = Moment.checked_from_micros(1 << 59) else never
 
 // The room that the saved loads leave in a lane. One that doesn't exist has a length of 0.
 fn State.room_in(self, lane_id: Str, stay: Stay) -> Room {

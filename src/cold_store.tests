@@ -30,6 +30,18 @@ pub fn open_store() -> ColdStore {
   }
 }
 
+// In lane A, Lidl's 3 trolleys trap Aldi at 13:00, and Rewe's 4 trap Lidl at 17:00. Lane B is free
+// until Edeka comes at 18:00, and Spar leaves room for only 2 in lane C.
+pub fn busy_monday() -> ColdStore {
+  store = open_store()
+  _ = enter(store.bo, order("Aldi", 2, store.a, "06:00", "13:00"))
+  _ = enter(store.ann, order("Lidl", 3, store.a, "12:00", "17:00"))
+  _ = enter(store.bo, order("Rewe", 4, store.a, "14:00", "18:00"))
+  _ = enter(store.ann, order("Edeka", 5, store.b, "18:00", "03-02 05:00"))
+  _ = enter(store.bo, order("Spar", 2, store.c, "09:00", "16:00"))
+  store
+}
+
 pub fn add_lane(manager: TestClient, name: Str, length: Length) -> Text {
   manager.send(Server.lanes.add(LaneDetails { name, length }))
 }

@@ -4,6 +4,7 @@ import server/http
 import ./account
 import ./account_mail
 import ./lanes
+import ./listing
 import ./loads
 import ./people
 import ./reset
@@ -20,6 +21,7 @@ pub fn config() -> http.Config {
 pub fn add(edit router: backend.Router) {
   account.add_routes(edit router)
   lanes.add_routes(edit router)
+  listing.add_routes(edit router)
   loads.add_routes(edit router)
   people.add_routes(edit router)
   reset.add_routes(edit router)

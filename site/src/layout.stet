@@ -45,6 +45,9 @@ pub view Shell(children: view()) in Layout {
     <header>
       <a class="brand" href="/"><Icon name={icons.flower_2}/>"Cold store"</a>
       <nav>
+        <a href="/loads" aria-current={if @section == "loads" { "page" }}>
+          <Icon name={icons.list}/>"Loads"
+        </a>
         <a href="/lanes" aria-current={if @section == "lanes" { "page" }}>
           <Icon name={icons.ruler}/>"Lanes"
         </a>

@@ -1,0 +1,81 @@
+// Loads as the screens list them, with whose they are, who is in their way and a better lane.
+import server/backend { Now, User }
+import ../share/advice { Prospect }
+import ../share/blocking { blocks, pulls_caused_by }
+import ../share/placement { Stay }
+import ./loads { ShownLoad, shown }
+import ./plan { Entry, Plan }
+import ./state { Caller, Load, State }
+import ./account
+
+// `saves` is how many fewer trolleys are pulled aside after the move.
+pub data Suggestion { lane: Text, prospect: Prospect, saves: Int }
+
+pub data ListedLoad {
+  load: ShownLoad,
+  lane: Text,
+  planner: Text,
+  color: Int,  // The same for all of one planner's loads.
+  is_mine: Bool,
+  may_change: Bool,
+  trapped_behind: Int,  // The trolleys in its way when it leaves.
+  traps: Int,           // The loads that it's in the way of.
+  suggestion: Suggestion?,
+}
+
+pub const color_count = 8
+
+pub data Upcoming { now: Moment, loads: List<ListedLoad> }
+
+// Every load that can still be changed, by the time at which it leaves.
+export query upcoming(user: User, db: State, now: Now) -> Upcoming {
+  from_yesterday = Stay { arrives: now - 24h, leaves: state.end_of_time }
+  Upcoming { now: now.round_down(1m), loads: list(db, user, now, from_yesterday) }
+}
+
+// The loads that are in the store at some time in `span`.
+pub fn list(db: State, user: User, now: Moment, span: Stay) -> List<ListedLoad> {
+  rows = db.loads_during(user, span)
+
+  // A load can be trapped by one that's only there before or after the span.
+  whole_stays = Stay {
+    arrives: min(
+      span.arrives,
+      rows.map(row => row.1.placement.stay.arrives).min() else span.arrives,
+    ),
+    leaves: max(span.leaves, rows.map(row => row.1.placement.stay.leaves).max() else span.leaves),
+  }
+
+  plan = Plan.during(db, user, whole_stays)
+  (caller, everyone) = (Caller.reading(user, now), db.names.all().keys())
+  rows.map(((id, load)) => {
+    neighbors = plan.neighbors(load.placement, except: id).map(it => it.load.placement)
+    ListedLoad {
+      load: shown(id, load),
+      lane: plan.lanes[load.placement.lane_id].name,
+      planner: account.name_of(db, load.planner_id),
+      color: (everyone.find(load.planner_id) else 0) % color_count,
+      is_mine: caller.owns(load),
+      may_change: caller.refusal(:change, load) is none,
+      trapped_behind: neighbors.filter(it => blocks(it, load.placement)).sum(it => it.trolleys),
+      traps: neighbors.count(it => blocks(load.placement, it)),
+      suggestion: suggestion_for(plan, id, load, now),
+    }
+  })
+}
+
+fn suggestion_for(plan: Plan, id: Str, load: Load, now: Moment) -> Suggestion? {
+  placement = load.placement
+  if load.is_locked or placement.stay.has_begun(now) { return none }
+  neighbors = plan.neighbors(placement, except: id).map(it => it.load.placement)
+  here = pulls_caused_by(placement, neighbors)
+  if here.total() == 0 { return none }
+
+  offers = plan.offers(placement.trolleys, placement.stay, except: id)
+  better = try advice.better_than(here, offers.map(it => it.prospect))
+  Suggestion {
+    lane: plan.lanes[better.lane_id].name,
+    prospect: better,
+    saves: here.total() - better.pulls.total(),
+  }
+}
