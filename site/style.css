@@ -23,6 +23,21 @@
 .badges { display: inline-flex; flex-wrap: wrap; gap: .25rem }
 td.way-out, td.way-out .badges { text-align: start; flex-wrap: nowrap }
 
+.lane-tag { display: inline-grid; place-items: center; min-width: 2rem; height: 2rem; padding-inline: .4rem; border-radius: var(--radius); background: var(--foreground); color: var(--background); white-space: nowrap }
+
+.offer { display: flex; align-items: center; gap: .75rem; padding: .5rem .75rem; border: 1px solid var(--border); border-radius: var(--radius); font-weight: normal }
+.offer:has(:checked), .offer.current { border-color: var(--ring); background: var(--selected) }
+.offer.full .lane-tag { background: var(--accent); color: var(--muted-foreground) }
+.offer-text { display: grid; flex: 1; min-width: 0 }
+.offer-text small { color: var(--muted-foreground) }
+.verdict { font-weight: 600 }
+
+.load-form { display: grid; grid-template-columns: minmax(0, 24rem) minmax(0, 36rem); align-items: start; gap: 1.5rem 3rem; max-width: none }
+.load-form > :is(footer, .form-error) { grid-column: 1 / -1 }
+.day-and-time { display: grid; grid-template-columns: 3fr 2fr; gap: 1rem }
+.lane-choice { display: grid; gap: .4rem }
+@media (width < 50rem) { .load-form { grid-template-columns: minmax(0, 1fr) } }
+
 .account-link { display: flex; align-items: center; gap: .5rem; color: inherit; text-decoration: none }
 .short-form { max-width: 28rem }
 .lane-form { align-items: start }

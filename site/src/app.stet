@@ -4,6 +4,7 @@ import site
 import ./layout { Entrance }
 import ./account_screen
 import ./lanes_screen
+import ./load_form
 import ./loads_screen
 import ./people_screen
 import ./reset_screens

@@ -1,5 +1,6 @@
 // A table of every load that's planned, in the store or has only just left.
 import fields
+import icons { Icon }
 import extra/data_table { DataTable, column }
 import ../../share/store_time { day_and_clock }
 import ../../src/listing { ListedLoad }
@@ -53,7 +54,10 @@ view LoadsScreen(edit mine: Bool = false, edit left: Bool = false) at "/loads" i
   live table = data_table.table(@rows, row => row.listed.load.id, @columns, default_sort: "leaves")
 
   <title>"Loads"</title>
-  <header><h1>"Loads"</h1></header>
+  <header>
+    <h1>"Loads"</h1>
+    <a class="button primary" href="/new-load"><Icon name={icons.plus}/>"New load"</a>
+  </header>
   <DataTable table={@table} label="Loads" empty="No loads are planned.">
     view filters() {
       <label><input type="checkbox" checked={edit @mine}/>"Only mine"</label>

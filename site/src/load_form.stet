@@ -1,0 +1,140 @@
+// The screens on which a planner enters a load or changes one. Each lane's verdict follows their
+// typing.
+import calls
+import editing { Draft }
+import router
+import time { Date }
+import widgets/toasts
+import ../../share/advice
+import ../../share/placement { Stay, Trolleys }
+import ../../share/store_time { WallTime, day_of }
+import ../../src/loads { LoadDetails }
+import ./layout { Field, Shell }
+import ./offers { OfferSummary }
+
+view NewLoadScreen(day: Date? = none) at "/new-load" in Shell {
+  var today = day_of(Clock.now())
+  var draft = Draft<LoadDetails>.blank().preset((edit new) => {
+    new.arrives.day.set(day else @today)
+    new.leaves.day.set(day else @today)
+  })
+
+  <title>"New load"</title>
+  <h1>"New load"</h1>
+  <form
+    class="load-form"
+    edits={edit @draft}
+    key={1}
+    on.submit={
+      id = await Server.loads.add(form)
+      form.reset()
+      toasts.show("The load is in the plan.", kind: :success)
+      router.replace("/loads/{id}")
+    }
+  >
+    <LoadFields draft={edit @draft} id=""/>
+    <footer>
+      <button class="primary">"Add to the plan"</button>
+      <button
+        type="button"
+        on.click={
+          form.reset()
+          router.return_to("/")
+        }
+      >
+        "Cancel"
+      </button>
+    </footer>
+  </form>
+}
+
+view EditLoadScreen(id: Text) at "/loads/{id}/edit" in Shell {
+  live saved = await Server.loads.details(id)
+  var draft = Draft.of(@saved)
+
+  <title>"Change {@saved.customer}"</title>
+  <h1>"Change {@saved.customer}"</h1>
+  <form
+    class="load-form"
+    edits={edit @draft}
+    key={id}
+    on.submit={
+      await Server.loads.update(id, form)
+      router.return_to("/loads/{id}")
+    }
+  >
+    <LoadFields draft={edit @draft} id={id}/>
+    <footer>
+      <button class="primary">"Save"</button>
+      <button type="button" on.click={router.return_to("/loads/{id}")}>"Cancel"</button>
+    </footer>
+  </form>
+}
+
+view LoadFields(edit draft: Draft<LoadDetails>, id: Str) {
+  live stay = stay_between(@draft.arrives.value(), @draft.leaves.value())
+
+  <div class="stack">
+    <Field label="Customer" value={edit @draft.customer} required autofocus/>
+    <Field
+      label="Trolleys"
+      value={edit @draft.trolleys}
+      inputmode="numeric"
+      required
+      autocomplete="off"
+    />
+    <div class="day-and-time">
+      <Field label="Arrives on" type="date" value={edit @draft.arrives.day} required/>
+      <Field label="Arrives at" type="time" value={edit @draft.arrives.time} required/>
+      <Field label="Leaves on" type="date" value={edit @draft.leaves.day} required/>
+      <Field label="Leaves at" type="time" value={edit @draft.leaves.time} required/>
+    </div>
+    <div>
+      <label>"Note for the floor" <textarea value={edit @draft.note}></textarea></label>
+    </div>
+  </div>
+  <fieldset name="lane_id" class="lane-choice">
+    <legend>"Lane"</legend>
+    if @draft.trolleys.value() is some(count) and @stay is some(stay) {
+      <LaneChoices lane_id={edit @draft.lane_id} id={id} count={count} stay={stay}/>
+    } else {
+      <p class="empty">
+        "Enter the trolleys, an arrival and a later departure, and you'll see what each lane would mean."
+      </p>
+    }
+  </fieldset>
+}
+
+fn stay_between(arrival: WallTime?, departure: WallTime?) -> Stay? {
+  (arrives, leaves) = (try (try arrival).moment(), try (try departure).moment())
+  if arrives < leaves { Stay { arrives, leaves } } else { none }
+}
+
+view LaneChoices(edit lane_id: Draft<Text>, id: Str, count: Trolleys, stay: Stay) {
+  live latest = Server.loads.offers(id, count, stay)
+  live kept = calls.keep_previous(@latest)
+
+  offers = @kept.value else return
+  best = advice.best(offers.map(it => it.prospect))
+
+  if offers.is_empty() {
+    <p class="alert warning">"There are no lanes yet. The floor manager has to add them first."</p>
+  } else if best is none {
+    <p class="alert warning">
+      "No lane has room for all of these trolleys. Try other times, or enter them as two smaller loads."
+    </p>
+  }
+  for offer in offers key offer.prospect.lane_id {
+    <label class="offer" class.full={not offer.prospect.fits()}>
+      <input
+        type="radio"
+        name="lane_id"
+        aria-label="Lane {offer.lane}"
+        value={offer.prospect.lane_id}
+        checked={edit @lane_id}
+        required
+      />
+      <OfferSummary offer={offer} is_best={best == offer.prospect}/>
+    </label>
+  }
+}

@@ -1,0 +1,105 @@
+// The form for a load, which shows a Plan's offers.
+import test_tabs { BrowserTab, css, open_blank_tab }
+import server/scenarios { becomes_true, wait }
+import ./account { sign_in_by_form }
+import ./cold_store { ColdStore, busy_monday, changing, enter, open_store, order }
+import ./main { play }
+import ./listing
+import ./loads
+
+with scenarios, test_tabs
+
+fn fill_in(tab: BrowserTab, customer: Str, trolleys: Int, arrives: Str, leaves: Str) {
+  tab.type("Customer", customer)
+  tab.type("Trolleys", "{trolleys}")
+  tab.type("Arrives at", arrives)
+  tab.type("Leaves at", leaves)
+}
+
+test "each lane's verdict follows what's typed" {
+  play(() => {
+    tab = busy_monday().ann.open_tab("/new-load")
+    fill_in(tab, "Coop", 3, "15:00", "19:00")
+    expect tab.texts(css(".verdict")) == ["6 trolleys to pull aside", "No room", "No room"]
+    expect tab.texts(css(".offer small"))
+      == ["Blocks Lidl (Ann), Rewe (Bo).", "2 places short", "1 place short"]
+
+    tab.type("Leaves at", "18:00")
+    expect tab.texts(css(".verdict"))
+      == ["3 trolleys to pull aside", "Nothing to pull aside", "No room"]
+    expect tab.texts(css(".offer:has(.badge) .lane-tag")) == ["B"]
+
+    tab.type("Trolleys", "7")
+    expect tab.has_text(css(".alert"), "No lane has room for all of these trolleys.")
+  })
+}
+
+test "a load is saved in Dutch time and only once, wherever its planner is and whatever the network does" {
+  play(() => {
+    ColdStore { ann, b, .. } = open_store()
+    tab = open_blank_tab()
+    tab.set_time_zone("America/Bogota")
+    tab.visit("/new-load")
+    sign_in_by_form(tab, "ann", "a-password")
+    fill_in(tab, "Coop", 3, "15:00", "19:00")
+    tab.click("Lane B")
+    tab.set_network(each(:ok, :lost_request(1), :lost_reply(1), :repeat(5s)))
+    tab.click("Add to the plan")
+    wait(45s)
+    [only] = ann.send(Server.listing.upcoming()).loads else panic("there isn't just one load")
+    expect ann.send(Server.loads.details(only.load.id)) == order("Coop", 3, b, "15:00", "19:00")
+  })
+}
+
+test "mistakes are explained, and what was typed stays" {
+  play(() => {
+    tab = open_store().ann.open_tab("/new-load")
+    fill_in(tab, "Coop", 0, "06:00", "05:00")
+    tab.click("Add to the plan")
+    expect tab.is_visible("Enter from 1 to 60 trolleys.")
+    tab.type("Trolleys", "3")
+    tab.click("Add to the plan")
+    expect tab.is_visible("A load has to leave after it arrives.")
+    tab.type("Leaves at", "09:00")
+    tab.click("Lane A")
+    tab.click("Add to the plan")
+    expect tab.is_visible("That time has already passed.") and tab.value("Customer") == "Coop"
+  })
+}
+
+test "of two planners who both see room in a lane, the second is told that it has gone" {
+  play(() => {
+    ColdStore { ann, bo, .. } = open_store()
+    (hers, his) = (ann.open_tab("/new-load"), bo.open_tab("/new-load"))
+    for tab in [hers, his] {
+      fill_in(tab, "Coop", 3, "15:00", "19:00")
+      tab.click("Lane C")
+    }
+
+    his.set_network(:late_request(2s))
+    his.click("Add to the plan")
+    hers.click("Add to the plan")
+    expect becomes_true(10s, () => {
+      his.is_visible("Lane C has room for only 1 of these trolleys on Mon 1 Mar 15:00.")
+    })
+
+    expect ann.send(Server.listing.upcoming()).loads.map(it => it.planner) == ["Ann"]
+  })
+}
+
+test "a planner's edit keeps what the floor manager changed meanwhile" {
+  play(() => {
+    ColdStore { ann, manager, a, b, .. } = open_store()
+    id = enter(ann, order("Lidl", 2, a, "14:00", "16:00"))
+    tab = ann.open_tab("/loads/{id}/edit")
+    tab.type("Trolleys", "5")
+    _ = manager.send(changing(manager, id, order("Lidl", 2, b, "14:00", "16:00")))
+    expect becomes_true(5s, () => tab.is_checked("Lane B"))
+
+    // The first press only points out the other change.
+    tab.click("Save")
+    expect ann.send(Server.loads.details(id)).trolleys == 2
+    tab.click("Save")
+    expect ann.send(Server.loads.details(id)) == order("Lidl", 5, b, "14:00", "16:00")
+  })
+}
