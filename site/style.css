@@ -3,6 +3,11 @@
 /* Stem green on cool gray. Red is kept for trolleys that are trapped, and amber for those in the way. */
 @palette { color: #17694f; gray: cool }
 
+:root { --trapped-stripes: repeating-linear-gradient(135deg, color-mix(in oklab, var(--destructive) 17%, transparent) 0 4px, transparent 4px 9px) }
+.shell > main { max-width: 90rem }
+@media (width >= 64rem) { .shell > header { padding-inline: max(2.5rem, 50% - 42.5rem) } }
+.day-picker input { width: auto }
+
 /* Each planner has a hue. None is near red or amber. */
 .planner-0 { --hue: 255 }
 .planner-1 { --hue: 150 }
@@ -14,7 +19,7 @@
 .planner-7 { --hue: 230; --chroma: .15 }
 
 [class*="planner-"] {
-  --fill: light-dark(oklch(.9 calc(.075 * var(--chroma, 1)) var(--hue)), oklch(.36 calc(.07 * var(--chroma, 1)) var(--hue)));
+  --fill: light-dark(oklch(.925 calc(.052 * var(--chroma, 1)) var(--hue)), oklch(.36 calc(.07 * var(--chroma, 1)) var(--hue)));
   --edge: light-dark(oklch(.58 calc(.14 * var(--chroma, 1)) var(--hue)), oklch(.7 calc(.12 * var(--chroma, 1)) var(--hue)));
 }
 

@@ -87,3 +87,35 @@ pub fn refusal<T: Owned>(client: TestClient, call: ExportCall<T>) -> Text {
   _ = client.send(call) catch e { return e.message }
   ""
 }
+
+// A day that's as full as a real one, for screenshots and for tests that press everything.
+pub fn full_day() -> ColdStore {
+  manager = signed_in("admin")
+  (sanne, joost, fatima, pieter) =
+    (joined("Sanne"), joined("Joost"), joined("Fatima"), joined("Pieter"))
+  ids = [
+    ("A1", 14), ("A2", 14), ("A3", 12), ("A4", 12), ("B1", 10), ("B2", 10), ("B3", 8), ("B4", 6),
+  ].map(((name, length)) => add_lane(manager, name, length))
+  for (planner, customer, trolleys, lane, arrives, leaves) in [
+    (sanne, "Blumen Hoffmann", 5, 0, "05:00", "13:30"),
+    (joost, "Fleurs de Lyon", 4, 0, "07:15", "17:00"),
+    (fatima, "Albert Heijn", 3, 0, "09:00", "12:00"),
+    (pieter, "Mester Grønn Oslo", 6, 1, "02-28 19:00", "03-02 05:00"),
+    (sanne, "Kwiaty Polska", 4, 1, "06:30", "19:00"),
+    (joost, "Jumbo", 3, 1, "12:00", "21:00"),
+    (fatima, "Waitrose", 7, 2, "06:00", "15:00"),
+    (fatima, "Tesco", 2, 2, "08:00", "15:00"),
+    (sanne, "Fiori Milano", 3, 2, "13:00", "20:00"),
+    (pieter, "Interflora", 8, 3, "04:00", "11:00"),
+    (joost, "Edeka Nord", 6, 3, "14:00", "03-02 06:00"),
+    (joost, "Monceau Fleurs", 3, 4, "07:00", "22:00"),
+    (sanne, "Bloemenhuis Gent", 1, 4, "09:30", "16:00"),
+    (pieter, "Plantagen", 5, 5, "08:30", "18:30"),
+    (fatima, "Migros", 4, 6, "03:00", "10:45"),
+    (sanne, "Coop Basel", 4, 7, "09:45", "14:15"),
+  ] {
+    _ = enter(planner, order(customer, trolleys, ids[lane], arrives, leaves))
+  }
+
+  ColdStore { ann: sanne, bo: joost, manager, a: ids[0], b: ids[1], c: ids[2] }
+}

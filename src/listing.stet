@@ -1,8 +1,11 @@
 // Loads as the screens list them, with whose they are, who is in their way and a better lane.
+import time { Date }
 import server/backend { Now, User }
 import ../share/advice { Prospect }
 import ../share/blocking { blocks, pulls_caused_by }
+import ../share/lengths { Lengths }
 import ../share/placement { Stay }
+import ../share/store_time { day_of, whole_day }
 import ./loads { ShownLoad, shown }
 import ./plan { Entry, Plan }
 import ./state { Caller, Load, State }
@@ -33,8 +36,24 @@ export query upcoming(user: User, db: State, now: Now) -> Upcoming {
   Upcoming { now: now.round_down(1m), loads: list(db, user, now, from_yesterday) }
 }
 
+pub data DrawnLane { key id: Text, name: Text, lengths: Lengths }
+
+pub data DayPlan { day: Date, now: Moment, lanes: List<DrawnLane>, loads: List<ListedLoad> }
+
+// All that it takes to draw the store at any hour of a day, which is today unless one is given.
+export query day(user: User, db: State, now: Now, date: Date?) -> DayPlan {
+  chosen = date else day_of(now)
+  DayPlan {
+    day: chosen,
+    now: now.round_down(1m),
+    lanes: db.all_lanes(user)
+      .map(((id, lane)) => DrawnLane { id, name: lane.name, lengths: lane.lengths }),
+    loads: list(db, user, now, whole_day(chosen)),
+  }
+}
+
 // The loads that are in the store at some time in `span`.
-pub fn list(db: State, user: User, now: Moment, span: Stay) -> List<ListedLoad> {
+fn list(db: State, user: User, now: Moment, span: Stay) -> List<ListedLoad> {
   rows = db.loads_during(user, span)
 
   // A load can be trapped by one that's only there before or after the span.

@@ -3,6 +3,7 @@ import calls { CallError }
 import site
 import ./layout { Entrance }
 import ./account_screen
+import ./floor_screen
 import ./lanes_screen
 import ./load_form
 import ./loads_screen

@@ -6,9 +6,6 @@ import ../../src/account
 import ../../src/lanes { ListedLane }
 import ./layout { Field, Shell }
 
-// The floor plan will take this address.
-view Home() at "/" in Shell { <h1>"Cold store"</h1> }
-
 view LanesScreen() at "/lanes" in Shell {
   live all_lanes = await Server.lanes.list()
   live is_manager = await Server.account.is_staff()

@@ -1,0 +1,108 @@
+// The first screen: the store as it stands at any hour of any day.
+import icons { Icon }
+import time { Date }
+import ../../share/store_time { clock, day_of, whole_day }
+import ../../src/listing { DayPlan }
+import ./day_picker { DayHeading }
+import ./lane_drawing { LaneDrawing }
+import ./layout { Shell }
+import ./load_parts { Planner }
+
+// `minute` counts from midnight. Without it, the drawing follows the clock.
+view FloorScreen(edit day: Date? = none, edit minute: Int? = none) at "/" in Shell {
+  live plan = await Server.listing.day(@day)
+  live moment = chosen_moment(@plan, @minute)
+
+  <title>"Floor"</title>
+  <DayHeading title="Floor" day={@plan.day} today={day_of(@plan.now)} on.pick={@day = value}>
+    <a class="button primary" href="/new-load?day={@plan.day}">
+      <Icon name={icons.plus}/>"New load"
+    </a>
+  </DayHeading>
+  if @plan.lanes.is_empty() {
+    <div class="empty">
+      <p>"The store has no lanes yet. The floor manager adds them, with their lengths."</p>
+      <a href="/lanes">"Go to the lanes"</a>
+    </div>
+  } else {
+    <section class="card stack floor" aria-label="The store">
+      <HourSlider
+        plan={@plan}
+        moment={@moment}
+        minute={edit @minute}
+        on.now={
+          @day = none
+          @minute = none
+        }
+      />
+      <Floor plan={@plan} moment={@moment}/>
+    </section>
+  }
+}
+
+// On another day than today, it starts at the same time of day as it is now.
+fn chosen_moment(plan: DayPlan, minute: Int?) -> Moment {
+  span = whole_day(plan.day)
+  since_midnight = match minute {
+    some(minutes) => 1m * minutes
+    none => plan.now - whole_day(day_of(plan.now)).arrives
+  }
+
+  min(max(span.arrives + since_midnight, span.arrives), span.leaves - 1m)
+}
+
+fn minutes_between(earlier: Moment, later: Moment) -> Int { (later - earlier).ms() / 60_000 }
+
+view HourSlider(plan: DayPlan, moment: Moment, edit minute: Int?, on.now) {
+  live span = whole_day(plan.day)
+  live day_length = minutes_between(@span.arrives, @span.leaves)
+  live position = minutes_between(@span.arrives, moment)
+
+  <div class="hours">
+    <div class="readout">
+      <output aria-label="Time shown">{clock(moment)}</output>
+      <button class="small" aria-pressed={moment == plan.now} on.click={on.now()}>"Now"</button>
+    </div>
+    <div class="scale">
+      <input
+        type="range"
+        aria-label="Time of day"
+        aria-valuetext={clock(moment)}
+        min="0"
+        max={@day_length}
+        step="5"
+        value={@position}
+        on.input={@minute = value}
+      />
+      <div class="ticks" aria-hidden="true">
+        for tick in 0..@day_length by 180 {
+          <span style.left="{F64(tick) * 100.0 / F64(@day_length)}%">{clock(@span.arrives + 1m * tick)}</span>
+        }
+      </div>
+    </div>
+  </div>
+}
+
+view Floor(plan: DayPlan, moment: Moment) {
+  // A store of short lanes isn't stretched over the whole screen.
+  live scale = max(8, plan.lanes.map(lane => lane.lengths.at(moment)).max() else 0)
+  live longest_name = plan.lanes.map(lane => lane.name.char_count()).max() else 0
+  live planners = Map.of(plan.loads, it => ((it.planner, it.color), it)).values()
+
+  <div class="lanes" style.--tag-width="max(2rem, {@longest_name + 2}ch)">
+    <div class="ends" aria-hidden="true">
+      <span><Icon name={icons.truck}/>"Entrance"</span>
+      <span>"Back wall"</span>
+    </div>
+    for lane in plan.lanes {
+      <LaneDrawing lane={lane} loads={plan.loads} moment={moment} scale={@scale}/>
+    }
+  </div>
+  <div class="row legend">
+    for listed in @planners.sorted_by(it => it.color) key listed.load.id {
+      <Planner listed={listed}/>
+    }
+    <span class="end"><i class="key-trapped"></i>"Trapped when its truck comes"</span>
+    <span><i class="key-blocking"></i>"Will be pulled aside"</span>
+  </div>
+}

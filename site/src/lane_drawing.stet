@@ -1,0 +1,76 @@
+// One lane as it stands at some moment, seen from above. Its entrance is on the left, at the aisle.
+import icons { Icon }
+import ../../share/blocking { depth_order }
+import ../../share/store_time { day_and_clock, day_of, seen_from }
+import ../../src/listing { DrawnLane, ListedLoad }
+import ./load_parts { trolleys }
+
+// The loads in a lane, from its entrance to its back wall.
+pub fn standing_in(lane_id: Str, loads: [ListedLoad], moment: Moment) -> List<ListedLoad> {
+  loads
+    .filter(it => it.load.placement.places_in(lane_id, moment) > 0)
+    .sorted_by(it => depth_order(it.load.placement.stay))
+    .reversed()
+}
+
+// `scale` is the number of places that fill the width, so that lanes can be drawn to one scale.
+pub view LaneDrawing(lane: DrawnLane, loads: [ListedLoad], moment: Moment, scale: Int) {
+  live length = lane.lengths.at(moment)
+  live standing = standing_in(lane.id, loads, moment)
+  live taken = @standing.sum(it => it.load.placement.trolleys)
+
+  <div class="lane" role="group" aria-label="Lane {lane.name}">
+    <strong class="lane-tag">{lane.name}</strong>
+    <span class="taken">"{@taken}/{@length}"</span>
+    <div class="track" style.min-width="{scale * 2}rem">
+      if @length == 0 {
+        <span class="muted">"Closed"</span>
+      } else {
+        <div
+          class="places"
+          style.width="{F64(@length) * 100.0 / F64(max(scale, @length))}%"
+          style.grid-template-columns="repeat({@length}, minmax(0, 1fr))"
+        >
+          for _ in @taken..@length { <i class="free"></i> }
+          for listed in @standing key listed.load.id {
+            <LoadDrawing listed={listed} moment={moment}/>
+          }
+        </div>
+      }
+    </div>
+  </div>
+}
+
+view LoadDrawing(listed: ListedLoad, moment: Moment) {
+  live placement = listed.load.placement
+
+  <a
+    class="load planner-{listed.color}"
+    class.trapped={listed.trapped_behind > 0}
+    class.blocking={listed.traps > 0}
+    href="/loads/{listed.load.id}"
+    style.grid-column="span {@placement.trolleys}"
+    aria-label={description(listed)}
+    data-tip={description(listed)}
+  >
+    <span class="trolleys">
+      for _ in 0..@placement.trolleys { <i></i> }
+    </span>
+    <b>
+      if listed.trapped_behind > 0 { <Icon name={icons.triangle_alert}/> }
+      if listed.load.is_locked { <Icon name={icons.lock}/> }
+      {listed.load.customer}
+    </b>
+    <small>"{seen_from(day_of(moment), @placement.stay.leaves)} · {listed.planner}"</small>
+  </a>
+}
+
+fn description(listed: ListedLoad) -> Text {
+  placement = listed.load.placement
+  var text = "{listed.load.customer}, {trolleys(placement.trolleys)} of {listed.planner}'s."
+  text += " Leaves {day_and_clock(placement.stay.leaves)}."
+  if listed.trapped_behind > 0 { text += " Trapped behind {trolleys(listed.trapped_behind)}." }
+  if listed.traps > 0 { text += " Blocks {listed.traps.with_noun("load", "loads")}." }
+  if listed.load.is_locked { text += " Locked." }
+  text
+}

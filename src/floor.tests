@@ -1,0 +1,98 @@
+// The floor plan, read back against the day that `busy_monday` describes.
+import calls { Edit }
+import test_tabs { BrowserTab, css }
+import server/scenarios { becomes_true, wait }
+import ./account { joined }
+import ./cold_store { ColdStore, busy_monday, enter, open_store, order }
+import ./lanes { LaneDetails }
+import ./main { play }
+
+with scenarios, test_tabs
+
+// A lane's loads, from its entrance to its back wall.
+fn customers_in(tab: BrowserTab, lane: Str) -> List<Text> {
+  tab.texts(css("[aria-label='Lane {lane}'] .load b"))
+}
+
+fn slide_to(tab: BrowserTab, hour: Int, minute: Int = 0) {
+  tab.type("Time of day", "{hour * 60 + minute}")
+}
+
+test "the floor is drawn as it stands at each hour, with the last load in at the entrance" {
+  play(() => {
+    tab = busy_monday().ann.open_tab("/")
+    expect tab.texts(css("output")) == ["10:00"]
+    expect tab.texts(css(".taken")) == ["2/10", "0/6", "2/4"]
+
+    slide_to(tab, 12, 55)
+    expect customers_in(tab, "A") == ["Lidl", "Aldi"]
+    expect tab.count(css("[aria-label='Lane A'] .free")) == 5
+    expect tab.count(css("[aria-label='Lane A'] .trolleys i")) == 5
+
+    slide_to(tab, 13)
+    expect customers_in(tab, "A") == ["Lidl"]
+
+    slide_to(tab, 16)
+    expect tab.texts(css(".taken")) == ["7/10", "0/6", "0/4"]
+    expect tab.texts(css(".load small")) == ["18:00 · Bo", "17:00 · Ann"]
+    expect tab.texts(css(".trapped b")) == ["Lidl"]
+    expect tab.texts(css(".blocking b")) == ["Rewe", "Lidl"]
+  })
+}
+
+test "of loads that arrive together, the one that leaves last is drawn deepest" {
+  play(() => {
+    ColdStore { ann, a, .. } = open_store()
+    for (customer, leaves) in [("Second", "15:00"), ("Third", "16:00"), ("First", "14:00")] {
+      _ = enter(ann, order(customer, 1, a, "09:00", leaves))
+    }
+
+    tab = ann.open_tab("/")
+    expect customers_in(tab, "A") == ["First", "Second", "Third"]
+    expect tab.count(css(".trapped")) == 0
+  })
+}
+
+test "another day has the loads that stay overnight, and a trap that's only set tomorrow shows today" {
+  play(() => {
+    ColdStore { ann, bo, b, .. } = busy_monday()
+    _ = enter(bo, order("Coop", 1, b, "03-02 04:00", "03-02 09:00"))
+    tab = ann.open_tab("/")
+    slide_to(tab, 23)
+    expect tab.texts(css(".trapped small")) == ["Tue 05:00 · Ann"]
+
+    tab.click("Day after")
+    slide_to(tab, 4, 30)
+    expect tab.is_visible("Tuesday 2 March 2027") and customers_in(tab, "B") == ["Coop", "Edeka"]
+    tab.click("Now")
+    expect tab.is_visible("Monday 1 March 2027") and tab.texts(css("output")) == ["10:00"]
+  })
+}
+
+test "the floor follows the clock, and an earlier hour keeps the length that a lane had" {
+  play(() => {
+    ColdStore { ann, manager, b, .. } = busy_monday()
+    (was, longer) = (LaneDetails { name: "B", length: 6 }, LaneDetails { name: "B", length: 9 })
+    _ = manager.send(Server.lanes.update(b, Edit.of(was, longer)))
+    tab = ann.open_tab("/")
+    wait(1m)
+    expect becomes_true(5s, () => tab.texts(css("output")) == ["10:01"])
+    expect tab.texts(css(".taken"))[1] == "0/9"
+    slide_to(tab, 9, 55)
+    expect tab.texts(css(".taken"))[1] == "0/6"
+  })
+}
+
+test "the slider knows of the night on which the clocks go forward" {
+  play(() => {
+    tab = open_store().ann.open_tab("/?day=2027-03-28")
+    slide_to(tab, 2)
+    expect tab.texts(css("output")) == ["03:00"]
+  })
+}
+
+test "a store with no lanes says what to do" {
+  play(() => {
+    expect joined("ann").open_tab("/").has_text(css(".empty"), "The store has no lanes yet.")
+  })
+}
