@@ -25,8 +25,12 @@
 
 .planner { white-space: nowrap }
 .planner::before { content: ""; display: inline-block; width: .65em; height: .65em; margin-inline-end: .4em; border-radius: 2px; background: var(--edge) }
+.load-name { overflow-wrap: anywhere }
+.load-name .planner { margin-inline-start: .25rem; color: var(--muted-foreground) }
 .badges { display: inline-flex; flex-wrap: wrap; gap: .25rem }
-td.way-out, td.way-out .badges { text-align: start; flex-wrap: nowrap }
+td.way-out, td.way-out .load-name { overflow-wrap: anywhere }
+.load-name .planner { margin-inline-start: .25rem; color: var(--muted-foreground) }
+.badges { text-align: start; flex-wrap: nowrap }
 
 .lane-tag { display: inline-grid; place-items: center; min-width: 2rem; height: 2rem; padding-inline: .4rem; border-radius: var(--radius); background: var(--foreground); color: var(--background); white-space: nowrap }
 

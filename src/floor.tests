@@ -91,6 +91,66 @@ test "the slider knows of the night on which the clocks go forward" {
   })
 }
 
+fn figures(tab: BrowserTab) -> List<Text> { tab.texts(css(".stats dd")) }
+
+test "the day's figures count what's pulled aside, and whose it is" {
+  play(() => {
+    ColdStore { ann, bo, .. } = busy_monday()
+    expect figures(ann.open_tab("/")) == [
+      "4 trolleys", "in 20 places", "7 trolleys", "3 of them yours", "2 of 4 loads",
+      "1 of them yours",
+    ]
+
+    tab = bo.open_tab("/?minute=840")
+    expect figures(tab)[0] == "9 trolleys" and figures(tab)[3] == "4 of them yours"
+    tab.click("Day after")
+    expect figures(tab) == [
+      "0 trolleys", "in 20 places", "0 trolleys", "0 of them yours", "0 of 1 load",
+      "0 of them yours",
+    ]
+    expect tab.is_visible("No truck has to wait this day.")
+  })
+}
+
+test "each truck that's held up says who is trapped behind whom, and shows it on the floor" {
+  play(() => {
+    tab = busy_monday().ann.open_tab("/")
+    expect tab.texts(css(".hold-up .badge")) == ["3 to pull aside", "4 to pull aside"]
+    expect tab.texts(css(".trapped-loads")) == ["Aldi × 2 Bo", "Lidl × 3 Ann"]
+    expect tab.texts(css(".blocking-loads")) == ["Lidl × 3 Ann", "Rewe × 4 Bo"]
+
+    tab.click("Show 13:00 · lane A")
+    expect tab.texts(css("output")) == ["12:59"] and customers_in(tab, "A") == ["Lidl", "Aldi"]
+    tab.click("17:00: 4 trolleys to pull aside")
+    expect tab.texts(css("output")) == ["16:59"] and customers_in(tab, "A") == ["Rewe", "Lidl"]
+  })
+}
+
+test "a truck at midnight counts on the day that it begins" {
+  play(() => {
+    ColdStore { ann, a, .. } = open_store()
+    _ = enter(ann, order("Aldi", 2, a, "12:00", "03-02 00:00"))
+    _ = enter(ann, order("Lidl", 3, a, "13:00", "03-02 06:00"))
+    tab = ann.open_tab("/")
+    expect figures(tab)[2] == "0 trolleys"
+    tab.click("Day after")
+    expect figures(tab)[2] == "3 trolleys"
+    tab.click("Show 00:00 · lane A")
+    expect tab.texts(css("output")) == ["23:59"] and customers_in(tab, "A") == ["Lidl", "Aldi"]
+  })
+}
+
+test "a planner is offered the moves that are theirs to make, and told whom to ask for the rest" {
+  play(() => {
+    tab = busy_monday().bo.open_tab("/")
+    expect tab.texts(css(".advice p"))
+      == ["Lidl in lane B would save 7.", "Rewe in lane B would save 4."]
+    expect tab.is_visible("Ask Ann") and not tab.is_visible("Move Lidl to lane B")
+    tab.click("Move Rewe to lane B")
+    expect figures(tab)[2] == "3 trolleys"
+  })
+}
+
 test "a store with no lanes says what to do" {
   play(() => {
     expect joined("ann").open_tab("/").has_text(css(".empty"), "The store has no lanes yet.")

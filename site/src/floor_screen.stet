@@ -1,9 +1,11 @@
 // The first screen: the store as it stands at any hour of any day.
 import icons { Icon }
 import time { Date }
-import ../../share/store_time { clock, day_of, whole_day }
+import ../../share/store_time { day_of, whole_day }
 import ../../src/listing { DayPlan }
 import ./day_picker { DayHeading }
+import ./hold_ups { DayFigures, HoldUps, departures_in }
+import ./hour_slider { HourSlider, minutes_between }
 import ./lane_drawing { LaneDrawing }
 import ./layout { Shell }
 import ./load_parts { Planner }
@@ -12,6 +14,16 @@ import ./load_parts { Planner }
 view FloorScreen(edit day: Date? = none, edit minute: Int? = none) at "/" in Shell {
   live plan = await Server.listing.day(@day)
   live moment = chosen_moment(@plan, @minute)
+  live span = whole_day(@plan.day)
+  live trucks = departures_in(@plan)
+
+  // Its loads have gone at the minute itself, so this shows the one before, which may be
+  // yesterday's.
+  fn show_truck(at: Moment) {
+    shown_day = day_of(at - 1m)
+    if shown_day != @plan.day { @day = shown_day }
+    @minute = minutes_between(whole_day(shown_day).arrives, at - 1m)
+  }
 
   <title>"Floor"</title>
   <DayHeading title="Floor" day={@plan.day} today={day_of(@plan.now)} on.pick={@day = value}>
@@ -25,18 +37,25 @@ view FloorScreen(edit day: Date? = none, edit minute: Int? = none) at "/" in She
       <a href="/lanes">"Go to the lanes"</a>
     </div>
   } else {
-    <section class="card stack floor" aria-label="The store">
-      <HourSlider
-        plan={@plan}
-        moment={@moment}
-        minute={edit @minute}
-        on.now={
-          @day = none
-          @minute = none
-        }
-      />
-      <Floor plan={@plan} moment={@moment}/>
-    </section>
+    <DayFigures plan={@plan} trucks={@trucks} moment={@moment}/>
+    <div class="floor-and-trucks">
+      <section class="card stack floor" aria-label="The store">
+        <HourSlider
+          span={@span}
+          moment={@moment}
+          is_now={@moment == @plan.now}
+          trucks={@trucks}
+          on.slide={@minute = value}
+          on.show={show_truck(value)}
+          on.now={
+            @day = none
+            @minute = none
+          }
+        />
+        <Floor plan={@plan} moment={@moment}/>
+      </section>
+      <HoldUps trucks={@trucks} now={@plan.now} on.show={show_truck(value)}/>
+    </div>
   }
 }
 
@@ -49,38 +68,6 @@ fn chosen_moment(plan: DayPlan, minute: Int?) -> Moment {
   }
 
   min(max(span.arrives + since_midnight, span.arrives), span.leaves - 1m)
-}
-
-fn minutes_between(earlier: Moment, later: Moment) -> Int { (later - earlier).ms() / 60_000 }
-
-view HourSlider(plan: DayPlan, moment: Moment, edit minute: Int?, on.now) {
-  live span = whole_day(plan.day)
-  live day_length = minutes_between(@span.arrives, @span.leaves)
-  live position = minutes_between(@span.arrives, moment)
-
-  <div class="hours">
-    <div class="readout">
-      <output aria-label="Time shown">{clock(moment)}</output>
-      <button class="small" aria-pressed={moment == plan.now} on.click={on.now()}>"Now"</button>
-    </div>
-    <div class="scale">
-      <input
-        type="range"
-        aria-label="Time of day"
-        aria-valuetext={clock(moment)}
-        min="0"
-        max={@day_length}
-        step="5"
-        value={@position}
-        on.input={@minute = value}
-      />
-      <div class="ticks" aria-hidden="true">
-        for tick in 0..@day_length by 180 {
-          <span style.left="{F64(tick) * 100.0 / F64(@day_length)}%">{clock(@span.arrives + 1m * tick)}</span>
-        }
-      </div>
-    </div>
-  </div>
 }
 
 view Floor(plan: DayPlan, moment: Moment) {

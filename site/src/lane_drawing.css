@@ -1,6 +1,6 @@
 .lane { display: grid; grid-template-columns: var(--tag-width, auto) 3rem minmax(min-content, 1fr); align-items: center; gap: .5rem }
 .taken { color: var(--muted-foreground); font-size: .8rem; font-variant-numeric: tabular-nums; text-align: center }
-.track { display: flex; align-items: center; height: 3.5rem }
+.track { display: flex; align-items: center; height: 3.25rem }
 
 /* A lane has a wall on three sides. */
 .places { display: grid; height: 100%; padding: 3px; border: 1px solid var(--input); border-inline-start: 0; border-inline-end: 5px solid var(--foreground); background: var(--card) }

@@ -13,6 +13,15 @@ pub view Planner(listed: ListedLoad) {
   <span class="planner planner-{listed.color}">{listed.planner}</span>
 }
 
+// Such as "Lidl × 3 Ann", with a link to the load.
+pub view LoadName(listed: ListedLoad) {
+  <span class="load-name">
+    <a href="/loads/{listed.load.id}">{listed.load.customer}</a>
+    " × {listed.load.placement.trolleys} "
+    <Planner listed={listed}/>
+  </span>
+}
+
 pub view Badges(listed: ListedLoad) {
   <span class="badges">
     if listed.trapped_behind > 0 {

@@ -1,0 +1,23 @@
+import ./blocking { pulls_by_rolling }
+import ./placement { Sketch, hour, last_hour, placed, stay }
+
+test "loads that leave a lane together are one departure, and what's between them is pulled once" {
+  (deep, between, near, front) =
+    (placed("a", 1, 1, 9), placed("a", 2, 2, 12), placed("a", 1, 3, 9), placed("a", 4, 4, 11))
+  [only] =
+    departures([near, deep, front, between], it => it, stay(9, 11)) else panic("not just one")
+  expect only == Departure {
+    at: hour(9),
+    lane_id: "a",
+    leaving: [near, deep],
+    in_the_way: [front, between],
+    pulls: 6,
+  }
+}
+
+test "the pulls add up to what rolling the trolleys gives" (sketches: List<Sketch>) {
+  loads = sketches.map(it => it.placement())
+  found = departures(loads, it => it, stay(0, last_hour + 1))
+  expect found.sum(it => it.pulls) == pulls_by_rolling(loads)
+  expect found.sum(it => it.leaving.size) == loads.size
+}
