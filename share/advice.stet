@@ -10,6 +10,10 @@ pub data Prospect { lane_id: Text, spare: Int, pulls: Pulls }
 
 pub fn Prospect.fits(self) -> Bool { @spare >= 0 }
 
+// Sorts the best lanes first. Of equals that's the fullest, which keeps the empty lanes for loads
+// that will need one to themselves.
+pub fn Prospect.rank(self) -> (Bool, Int, Int) { (not @fits(), @pulls.total(), @spare) }
+
 // `others` are the loads that are planned, without this one.
 pub fn prospect(load: Placement, lengths: Lengths, others: [Placement]) -> Prospect {
   claim result.lane_id == load.lane_id
@@ -26,8 +30,7 @@ pub fn prospect(load: Placement, lengths: Lengths, others: [Placement]) -> Prosp
   }
 }
 
-// The lane with room that means the fewest trolleys to pull aside. Of equals it takes the fullest,
-// which keeps the empty lanes for loads that will need one to themselves.
+// The lane with room that means the fewest trolleys to pull aside.
 pub fn best(prospects: [Prospect]) -> Prospect? {
   claim (result is none) == prospects.all(it => not it.fits())
   claim if result is some(chosen) {
@@ -36,7 +39,7 @@ pub fn best(prospects: [Prospect]) -> Prospect? {
       and prospects.all(it => not it.fits() or chosen.pulls.total() <= it.pulls.total())
   }
 
-  prospects.filter(it => it.fits()).min_by(it => (it.pulls.total(), it.spare))
+  prospects.filter(it => it.fits()).min_by(it => it.rank())
 }
 
 // The best lane, but only if moving there would spare someone some work.

@@ -28,9 +28,7 @@
 .load-name { overflow-wrap: anywhere }
 .load-name .planner { margin-inline-start: .25rem; color: var(--muted-foreground) }
 .badges { display: inline-flex; flex-wrap: wrap; gap: .25rem }
-td.way-out, td.way-out .load-name { overflow-wrap: anywhere }
-.load-name .planner { margin-inline-start: .25rem; color: var(--muted-foreground) }
-.badges { text-align: start; flex-wrap: nowrap }
+td.way-out .badges { flex-wrap: nowrap }
 
 .lane-tag { display: inline-grid; place-items: center; min-width: 2rem; height: 2rem; padding-inline: .4rem; border-radius: var(--radius); background: var(--foreground); color: var(--background); white-space: nowrap }
 
@@ -42,7 +40,8 @@ td.way-out, td.way-out .load-name { overflow-wrap: anywhere }
 .verdict { font-weight: 600 }
 
 .load-form { display: grid; grid-template-columns: minmax(0, 24rem) minmax(0, 36rem); align-items: start; gap: 1.5rem 3rem; max-width: none }
-.load-form > :is(footer, .form-error) { grid-column: 1 / -1 }
+.load-form > :is(footer, .form-error, .rolled-in) { grid-column: 1 / -1 }
+.rolled-in { display: flex; flex-wrap: wrap; align-items: center; justify-content: space-between; gap: .5rem }
 .day-and-time { display: grid; grid-template-columns: 3fr 2fr; gap: 1rem }
 .lane-choice { display: grid; gap: .4rem }
 @media (width < 50rem) { .load-form { grid-template-columns: minmax(0, 1fr) } }

@@ -4,11 +4,11 @@ import server/backend { Now, User }
 import ../share/advice { Prospect }
 import ../share/blocking { blocks, pulls_caused_by }
 import ../share/lengths { Lengths }
-import ../share/placement { Stay }
+import ../share/placement { Placement, Stay }
 import ../share/store_time { day_of, whole_day }
 import ./loads { ShownLoad, shown }
-import ./plan { Entry, Plan }
-import ./state { Caller, Load, State }
+import ./plan { Offer, Plan }
+import ./state { Caller, ChangeKind, Lane, Load, State }
 import ./account
 
 // `saves` is how many fewer trolleys are pulled aside after the move.
@@ -46,10 +46,48 @@ export query day(user: User, db: State, now: Now, date: Date?) -> DayPlan {
   DayPlan {
     day: chosen,
     now: now.round_down(1m),
-    lanes: db.all_lanes(user)
-      .map(((id, lane)) => DrawnLane { id, name: lane.name, lengths: lane.lengths }),
+    lanes: db.all_lanes(user).map(((id, lane)) => drawn(id, lane)),
     loads: list(db, user, now, whole_day(chosen)),
   }
+}
+
+pub data LoadPage {
+  now: Moment,
+  listed: ListedLoad,
+  note: Text,
+  last_change: ChangeKind,
+  changed_by: Text,
+  changed_at: Moment,
+  refusal: Text?,  // Why this user may not change it.
+  may_lock: Bool,
+  lane: DrawnLane,
+  in_lane: List<ListedLoad>,  // It and the loads that it shares its lane with.
+  offers: List<Offer>,
+}
+
+export query one(user: User, db: State, now: Now, id: Text) -> LoadPage {
+  (load, caller) = (db.find_load(user, id), Caller.reading(user, now))
+  Placement { lane_id, trolleys, stay } = load.placement
+  plan = Plan.during(db, user, stay)
+  in_lane = list(db, user, now, stay).filter(it => it.load.placement.lane_id == lane_id)
+  LoadPage {
+    now: now.round_down(1m),
+    listed: in_lane.first_where(it => it.load.id == id)
+      else panic("a load is there for its own stay"),
+    note: load.note,
+    last_change: load.last_change.kind,
+    changed_by: account.name_of(db, load.last_change.user_id),
+    changed_at: load.last_change.at,
+    refusal: caller.refusal(:change, load).map(reason => Text(reason)),
+    may_lock: caller.refusal(:lock, load) is none,
+    lane: drawn(lane_id, plan.lanes[lane_id]),
+    in_lane,
+    offers: plan.offers(trolleys, stay, except: id),
+  }
+}
+
+fn drawn(id: Text, lane: Lane) -> DrawnLane {
+  DrawnLane { id, name: lane.name, lengths: lane.lengths }
 }
 
 // The loads that are in the store at some time in `span`.

@@ -103,3 +103,16 @@ test "a planner's edit keeps what the floor manager changed meanwhile" {
     expect ann.send(Server.loads.details(id)) == order("Lidl", 5, b, "14:00", "16:00")
   })
 }
+
+test "a load that has rolled in is moved as of now, and so stands in front" {
+  play(() => {
+    ColdStore { ann, a, b, .. } = busy_monday()
+    id = enter(ann, order("Coop", 2, b, "05:00", "13:30"))
+    tab = ann.open_tab("/loads/{id}/edit")
+    tab.click("They move now")
+    expect tab.texts(css(".offer small"))[0] == "Blocks Aldi (Bo). Trapped behind Lidl (Ann)."
+    tab.click("Lane A")
+    tab.click("Save")
+    expect ann.send(Server.loads.details(id)) == order("Coop", 2, a, "10:00", "13:30")
+  })
+}

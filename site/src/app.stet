@@ -6,6 +6,7 @@ import ./account_screen
 import ./floor_screen
 import ./lanes_screen
 import ./load_form
+import ./load_screen
 import ./loads_screen
 import ./people_screen
 import ./reset_screens

@@ -7,7 +7,7 @@ import time { Date }
 import widgets/toasts
 import ../../share/advice
 import ../../share/placement { Stay, Trolleys }
-import ../../share/store_time { WallTime, day_of }
+import ../../share/store_time { WallTime, day_of, wall_time }
 import ../../src/loads { LoadDetails }
 import ./layout { Field, Shell }
 import ./offers { OfferSummary }
@@ -51,6 +51,7 @@ view NewLoadScreen(day: Date? = none) at "/new-load" in Shell {
 view EditLoadScreen(id: Text) at "/loads/{id}/edit" in Shell {
   live saved = await Server.loads.details(id)
   var draft = Draft.of(@saved)
+  var opened_at = Clock.now()
 
   <title>"Change {@saved.customer}"</title>
   <h1>"Change {@saved.customer}"</h1>
@@ -63,6 +64,16 @@ view EditLoadScreen(id: Text) at "/loads/{id}/edit" in Shell {
       router.return_to("/loads/{id}")
     }
   >
+    if @saved.arrives.moment() is some(arrival) and arrival < @opened_at {
+      <div class="alert rolled-in">
+        <p>
+          "These trolleys have already rolled in. To move them to another lane, set their arrival to when they enter it."
+        </p>
+        <button type="button" class="small" on.click={@draft.arrives.set(wall_time(Clock.now()))}>
+          "They move now"
+        </button>
+      </div>
+    }
     <LoadFields draft={edit @draft} id={id}/>
     <footer>
       <button class="primary">"Save"</button>

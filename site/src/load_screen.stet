@@ -1,0 +1,170 @@
+// One load: who is in its way, whose way it's in, and what each other lane would mean.
+import calls
+import icons { Icon }
+import router
+import widgets/dialog
+import widgets/relative_time { RelativeTime }
+import widgets/toasts
+import ../../share/advice
+import ../../share/blocking { blocks }
+import ../../share/store_time { day_and_clock }
+import ../../src/listing { ListedLoad, LoadPage }
+import ./lane_drawing { LaneDrawing, standing_in }
+import ./layout { Shell }
+import ./load_parts { Badges, LoadName, MoveButton, Planner }
+import ./offers { OfferSummary }
+import ../../src/loads
+
+view LoadScreen(id: Text) at "/loads/{id}" in Shell {
+  live page = await Server.listing.one(id)
+  live listed = @page.listed
+  live placement = @listed.load.placement
+
+  <title>{@listed.load.customer}</title>
+  <header>
+    <hgroup>
+      <h1>{@listed.load.customer}</h1>
+      <p class="row">
+        <Planner listed={@listed}/>
+        <Badges listed={@listed}/>
+      </p>
+    </hgroup>
+    <LoadButtons page={@page}/>
+  </header>
+  if @page.refusal is some(reason) { <p class="alert">{reason}</p> }
+  <dl class="stats">
+    <div><dt>"Trolleys"</dt><dd>"{@placement.trolleys}"</dd></div>
+    <div><dt>"Lane"</dt><dd>{@listed.lane}</dd></div>
+    <div><dt>"Arrives"</dt><dd>{day_and_clock(@placement.stay.arrives)}</dd></div>
+    <div><dt>"Leaves"</dt><dd>{day_and_clock(@placement.stay.leaves)}</dd></div>
+  </dl>
+  if not @page.note.is_blank() {
+    <p class="note"><Icon name={icons.sticky_note}/>{@page.note}</p>
+  }
+  <div class="columns">
+    <WayOut page={@page}/>
+    <OtherLanes page={@page}/>
+  </div>
+  <p class="muted last-change">
+    "Last {@page.last_change.name} by {@page.changed_by}, "
+    <RelativeTime at={@page.changed_at} is_past={true}/>
+  </p>
+}
+
+view LoadButtons(page: LoadPage) {
+  live load = page.listed.load
+  live decision = calls.deciding_on(@load)
+
+  action remove() {
+    skip if running
+
+    customer = copy @load.customer
+    if await dialog.confirm(
+      "Remove {customer} from the plan?",
+      accept: "Remove it",
+      is_destructive: true,
+    ) {
+      await Server.loads.remove(@decision.seen)
+      toasts.show("{customer} has been removed.")
+      router.replace("/loads")
+    }
+  }
+
+  <div class="row">
+    if page.may_lock {
+      <button on.click={await Server.loads.set_locked(@decision.seen, not @load.is_locked)}>
+        if @load.is_locked {
+          <Icon name={icons.lock_open}/>"Unlock"
+        } else {
+          <Icon name={icons.lock}/>"Lock"
+        }
+      </button>
+    }
+    if page.listed.may_change {
+      <button on.click={remove()}><Icon name={icons.trash}/>"Remove"</button>
+      <a class="button primary" href="/loads/{@load.id}/edit">
+        <Icon name={icons.pencil}/>"Change"
+      </a>
+    }
+  </div>
+}
+
+view WayOut(page: LoadPage) {
+  live placement = page.listed.load.placement
+  live in_the_way = standing_in(page.lane.id, page.in_lane, @placement.stay.leaves - 1m)
+    .filter(it => blocks(it.load.placement, @placement))
+  live held_up = page.in_lane.filter(it => blocks(@placement, it.load.placement))
+
+  <section class="stack">
+    <h2>"When its truck comes"</h2>
+    <LaneBefore page={page} truck={@placement.stay.leaves}/>
+    if @in_the_way.is_empty() {
+      <p>"Nothing is in its way."</p>
+    } else {
+      <p>"These have to be pulled aside first:"</p>
+      <Neighbors loads={@in_the_way} class="in-the-way"/>
+    }
+    if @held_up.map(it => it.load.placement.stay.leaves).min() is some(first_truck) {
+      <h2>"When it's first in the way"</h2>
+      <LaneBefore page={page} truck={first_truck}/>
+      <p>"It has to be pulled aside for these:"</p>
+      <Neighbors loads={@held_up} class="held-up"/>
+    }
+  </section>
+}
+
+// The load's lane in the minute before a truck comes.
+view LaneBefore(page: LoadPage, truck: Moment) {
+  live moment = truck - 1m
+
+  <div class="drawing">
+    <LaneDrawing
+      lane={page.lane}
+      loads={page.in_lane}
+      moment={@moment}
+      scale={page.lane.lengths.at(@moment)}
+    />
+  </div>
+}
+
+view Neighbors(loads: [ListedLoad], ...ul) {
+  <ul class="list" ...>
+    for listed in loads key listed.load.id {
+      <li>
+        <LoadName listed={listed}/>
+        <span class="muted end">"leaves {day_and_clock(listed.load.placement.stay.leaves)}"</span>
+      </li>
+    }
+  </ul>
+}
+
+view OtherLanes(page: LoadPage) {
+  live load = page.listed.load
+  live best_first = page.offers.sorted_by(it => it.prospect.rank())
+
+  <section class="stack" tabindex="-1">
+    <h2>"In each lane"</h2>
+    if @load.placement.stay.has_begun(page.now) {
+      <p class="muted">
+        "These trolleys have already rolled in."
+        if page.listed.may_change {
+          " To move them, press Change, and set their arrival to when they enter the new lane."
+        }
+      </p>
+      return
+    }
+    <div class="lane-choice">
+      for offer in @best_first key offer.prospect.lane_id {
+        is_current = offer.prospect.lane_id == @load.placement.lane_id
+        <div class="offer" class.current={is_current} class.full={not offer.prospect.fits()}>
+          <OfferSummary offer={offer} is_best={page.listed.suggestion?.prospect == offer.prospect}/>
+          if is_current {
+            <span class="badge">"Its lane"</span>
+          } else if page.listed.may_change and offer.prospect.fits() {
+            <MoveButton load={@load} lane={offer.lane} prospect={offer.prospect}/>
+          }
+        </div>
+      }
+    </div>
+  </section>
+}
