@@ -7,6 +7,7 @@
 .shell > main { max-width: 90rem }
 @media (width >= 64rem) { .shell > header { padding-inline: max(2.5rem, 50% - 42.5rem) } }
 .day-picker input { width: auto }
+@media print { .day-picker { display: none } }
 
 /* Each planner has a hue. None is near red or amber. */
 .planner-0 { --hue: 255 }

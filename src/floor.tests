@@ -156,3 +156,16 @@ test "a store with no lanes says what to do" {
     expect joined("ann").open_tab("/").has_text(css(".empty"), "The store has no lanes yet.")
   })
 }
+
+test "each link in the bar leads to its screen, and only a floor manager has People" {
+  play(() => {
+    ColdStore { ann, manager, .. } = open_store()
+    tab = manager.open_tab("/account")
+    for name in ["Floor", "Trucks", "Loads", "Lanes", "People"] {
+      tab.click(css("nav a", text: name))
+      expect tab.title() == name and tab.texts(css("nav [aria-current]")) == [name]
+    }
+
+    expect not ann.open_tab("/").is_visible("People")
+  })
+}

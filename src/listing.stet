@@ -16,6 +16,7 @@ pub data Suggestion { lane: Text, prospect: Prospect, saves: Int }
 
 pub data ListedLoad {
   load: ShownLoad,
+  note: Text,
   lane: Text,
   planner: Text,
   color: Int,  // The same for all of one planner's loads.
@@ -54,7 +55,6 @@ export query day(user: User, db: State, now: Now, date: Date?) -> DayPlan {
 pub data LoadPage {
   now: Moment,
   listed: ListedLoad,
-  note: Text,
   last_change: ChangeKind,
   changed_by: Text,
   changed_at: Moment,
@@ -74,7 +74,6 @@ export query one(user: User, db: State, now: Now, id: Text) -> LoadPage {
     now: now.round_down(1m),
     listed: in_lane.first_where(it => it.load.id == id)
       else panic("a load is there for its own stay"),
-    note: load.note,
     last_change: load.last_change.kind,
     changed_by: account.name_of(db, load.last_change.user_id),
     changed_at: load.last_change.at,
@@ -109,6 +108,7 @@ fn list(db: State, user: User, now: Moment, span: Stay) -> List<ListedLoad> {
     neighbors = plan.neighbors(load.placement, except: id).map(it => it.load.placement)
     ListedLoad {
       load: shown(id, load),
+      note: load.note,
       lane: plan.lanes[load.placement.lane_id].name,
       planner: account.name_of(db, load.planner_id),
       color: (everyone.find(load.planner_id) else 0) % color_count,

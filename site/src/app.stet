@@ -11,6 +11,7 @@ import ./loads_screen
 import ./people_screen
 import ./reset_screens
 import ./sign_in { SignInForm }
+import ./trucks_screen
 
 const config = site.Config {}
 

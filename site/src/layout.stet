@@ -39,7 +39,6 @@ pub view Entrance(children: view()) in Layout {
 pub view Shell(children: view()) in Layout {
   live name = await Server.account.my_name()
   live is_manager = await Server.account.is_staff()
-  live section = router.segments().first() else ""
 
   task live { await Server.follow_changes() }
 
@@ -47,19 +46,12 @@ pub view Shell(children: view()) in Layout {
     <header>
       <a class="brand" href="/"><Icon name={icons.flower_2}/>"Cold store"</a>
       <nav>
-        <a href="/" aria-current={if @section == "" { "page" }}>
-          <Icon name={icons.warehouse}/>"Floor"
-        </a>
-        <a href="/loads" aria-current={if @section == "loads" { "page" }}>
-          <Icon name={icons.list}/>"Loads"
-        </a>
-        <a href="/lanes" aria-current={if @section == "lanes" { "page" }}>
-          <Icon name={icons.ruler}/>"Lanes"
-        </a>
+        <NavLink to="/"><Icon name={icons.warehouse}/>"Floor"</NavLink>
+        <NavLink to="/trucks"><Icon name={icons.truck}/>"Trucks"</NavLink>
+        <NavLink to="/loads"><Icon name={icons.list}/>"Loads"</NavLink>
+        <NavLink to="/lanes"><Icon name={icons.ruler}/>"Lanes"</NavLink>
         if @is_manager {
-          <a href="/people" aria-current={if @section == "people" { "page" }}>
-            <Icon name={icons.users}/>"People"
-          </a>
+          <NavLink to="/people"><Icon name={icons.users}/>"People"</NavLink>
         }
       </nav>
       <div class="row">
@@ -71,6 +63,14 @@ pub view Shell(children: view()) in Layout {
     </header>
     <main class="flow">children()</main>
   </div>
+}
+
+view NavLink(to: Href, children: view()) {
+  live is_current = "{to}" == "/{router.segments().first() else ""}"
+
+  <a href={to} aria-current={if @is_current { "page" }}>
+    children()
+  </a>
 }
 
 // An input and its label. If what's typed is refused, Stet puts the reason after the label, inside

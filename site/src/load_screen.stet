@@ -38,8 +38,8 @@ view LoadScreen(id: Text) at "/loads/{id}" in Shell {
     <div><dt>"Arrives"</dt><dd>{day_and_clock(@placement.stay.arrives)}</dd></div>
     <div><dt>"Leaves"</dt><dd>{day_and_clock(@placement.stay.leaves)}</dd></div>
   </dl>
-  if not @page.note.is_blank() {
-    <p class="note"><Icon name={icons.sticky_note}/>{@page.note}</p>
+  if not @listed.note.is_blank() {
+    <p class="note"><Icon name={icons.sticky_note}/>{@listed.note}</p>
   }
   <div class="columns">
     <WayOut page={@page}/>
