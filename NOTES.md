@@ -33,7 +33,7 @@ The brief is silent on these. Each has the answer that the app gives today.
 - A lane can be removed only while no load, past or planned, is in it. No two lanes have the same name.
 - A load's trolleys stay together in one lane.
 - Trolleys that are pulled aside go back in the same order. They count once for each minute in which they're in the way, however many loads leave from behind them in that minute.
-- Of two lanes that mean equally few trolleys to pull aside, the fuller one is suggested, which keeps empty lanes free.
+- Of two lanes that mean equally few trolleys to pull aside, one in which the load isn't trapped is suggested, and then the fuller one, which keeps empty lanes free.
 - A new load can have arrived already, but can't have left. Both of its times are within a year of today.
 - A load can be corrected until 24 hours after it leaves, as when its truck is late. After that it's history, and nobody can change it.
 - A load that has rolled in gets no suggestion, and changes lane only with a later arrival: the time at which it enters the new lane.

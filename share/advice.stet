@@ -1,18 +1,21 @@
 // Which lane is best for a load.
-import ./blocking { Pulls, pulls_caused_by }
+import ./blocking { Pulls, blocks, pulls_caused_by }
 import ./lengths { Lengths }
 import ./placement { Placement }
 import ./room { free_at, room_during }
 
 // What putting a load in one lane would mean. `spare` is the places that would be left at the
 // tightest moment, and is negative if the load doesn't fit.
-pub data Prospect { lane_id: Text, spare: Int, pulls: Pulls }
+pub data Prospect { lane_id: Text, spare: Int, pulls: Pulls, is_trapped: Bool = false }
 
 pub fn Prospect.fits(self) -> Bool { @spare >= 0 }
 
-// Sorts the best lanes first. Of equals that's the fullest, which keeps the empty lanes for loads
-// that will need one to themselves.
-pub fn Prospect.rank(self) -> (Bool, Int, Int) { (not @fits(), @pulls.total(), @spare) }
+// Sorts the best lanes first. A load can be trapped at no cost, if it leaves with another that's
+// trapped, but a free way out is still better. After that comes the fullest lane, which keeps the
+// empty ones for loads that will need a lane to themselves.
+pub fn Prospect.rank(self) -> (Bool, Int, Bool, Int) {
+  (not @fits(), @pulls.total(), @is_trapped, @spare)
+}
 
 // `others` are the loads that are planned, without this one.
 pub fn prospect(load: Placement, lengths: Lengths, others: [Placement]) -> Prospect {
@@ -27,6 +30,7 @@ pub fn prospect(load: Placement, lengths: Lengths, others: [Placement]) -> Prosp
     lane_id: load.lane_id,
     spare: room_during(load.lane_id, lengths, others, load.stay).free - load.trolleys,
     pulls: pulls_caused_by(load, others),
+    is_trapped: others.any(other => blocks(other, load)),
   }
 }
 

@@ -7,6 +7,11 @@
 .shell > main { max-width: 90rem }
 @media (width >= 64rem) { .shell > header { padding-inline: max(2.5rem, 50% - 42.5rem) } }
 .day-picker input { width: auto }
+@media (width < 40rem) {
+  .day-picker { width: 100% }
+  .day-picker input { flex: 1 0 8.5rem }
+  .day-picker button:disabled { display: none }
+}
 @media print { .day-picker { display: none } }
 
 /* Each planner has a hue. None is near red or amber. */
@@ -44,6 +49,7 @@ td.way-out .badges { flex-wrap: nowrap }
 .load-form > :is(footer, .form-error, .rolled-in) { grid-column: 1 / -1 }
 .rolled-in { display: flex; flex-wrap: wrap; align-items: center; justify-content: space-between; gap: .5rem }
 .day-and-time { display: grid; grid-template-columns: 3fr 2fr; gap: 1rem }
+.lane-choice .empty { max-width: none; border-radius: var(--radius); background: var(--muted) }
 .lane-choice { display: grid; gap: .4rem }
 @media (width < 50rem) { .load-form { grid-template-columns: minmax(0, 1fr) } }
 

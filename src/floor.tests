@@ -26,6 +26,7 @@ test "the floor is drawn as it stands at each hour, with the last load in at the
 
     slide_to(tab, 12, 55)
     expect customers_in(tab, "A") == ["Lidl", "Aldi"]
+    expect tab.texts(css(".blocking b")) == ["Lidl"]
     expect tab.count(css("[aria-label='Lane A'] .free")) == 5
     expect tab.count(css("[aria-label='Lane A'] .trolleys i")) == 5
 
@@ -36,7 +37,7 @@ test "the floor is drawn as it stands at each hour, with the last load in at the
     expect tab.texts(css(".taken")) == ["7/10", "0/6", "0/4"]
     expect tab.texts(css(".load small")) == ["18:00 · Bo", "17:00 · Ann"]
     expect tab.texts(css(".trapped b")) == ["Lidl"]
-    expect tab.texts(css(".blocking b")) == ["Rewe", "Lidl"]
+    expect tab.texts(css(".blocking b")) == ["Rewe"]
   })
 }
 

@@ -48,7 +48,7 @@ test "a lock takes away the planner's buttons while they watch, and unlocking br
     })
 
     expect hers.count(css("main :is(button, .button)")) == 0
-    expect hers.has_text(css(".last-change"), "Last locked by Admin")
+    expect hers.has_text(css(".last-change"), "Locked by Admin")
     office.click("Unlock")
     expect becomes_true(5s, () => hers.is_visible("Move Lidl to lane B"))
   })

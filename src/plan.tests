@@ -116,3 +116,13 @@ test "a load that has rolled in is moved as of now, and so stands in front" {
     expect ann.send(Server.loads.details(id)) == order("Coop", 2, a, "10:00", "13:30")
   })
 }
+
+test "a load that would be trapped beside another is told so, though it adds no work" {
+  play(() => {
+    tab = busy_monday().ann.open_tab("/new-load")
+    fill_in(tab, "Coop", 1, "13:00", "17:00")
+    expect tab.texts(css(".verdict"))[0] == "Nothing more to pull aside"
+    expect tab.texts(css(".offer small"))[0].starts_with("Trapped behind Rewe (Bo).")
+    expect tab.texts(css(".offer:has(.badge) .lane-tag")) == ["B"]
+  })
+}

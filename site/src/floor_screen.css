@@ -11,3 +11,9 @@
 .legend i { display: inline-block; width: 1.3rem; height: .85rem; margin-inline-end: .4rem; border-radius: 3px; vertical-align: -.1rem }
 .key-trapped { border: 2px solid var(--destructive); background: var(--trapped-stripes) }
 .key-blocking { border: 1px solid var(--input); border-inline-end: 6px solid var(--warning-mark) }
+
+@media (width < 40rem) {
+  .floor { padding: .75rem .6rem }
+  .ends { padding-inline-start: calc(var(--tag-width) + .4rem) }
+  .legend .end { margin-inline-start: 0 }
+}

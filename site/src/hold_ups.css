@@ -10,3 +10,10 @@ aside h2 { font-size: 1rem }
 .advice { flex-wrap: nowrap; padding-top: .5rem; border-top: 1px solid var(--border); font-size: .85rem }
 .advice p { flex: 1 }
 .advice > :global(svg) { flex: none; color: var(--primary-text) }
+
+@media (width < 40rem) {
+  .stats { grid-template-columns: repeat(3, minmax(0, 1fr)); gap: .75rem }
+  .stats dt { min-height: 2.6em; font-size: .75rem; line-height: 1.3 }
+  .stats dd:first-of-type { font-size: 1rem }
+  .stats dd + dd { font-size: .72rem }
+}

@@ -27,7 +27,7 @@ pub view DayFigures(plan: DayPlan, trucks: [Departure<ListedLoad>], moment: Mome
       <dd>"{@my_pulls.sum(it => it.load.placement.trolleys)} of them yours"</dd>
     </div>
     <div>
-      <dt>"Trapped when the truck comes"</dt>
+      <dt>"Trapped this day"</dt>
       <dd>"{@trapped.size} of {@leaving.size.with_noun("load", "loads")}"</dd>
       <dd>"{@trapped.count(it => it.is_mine)} of them yours"</dd>
     </div>

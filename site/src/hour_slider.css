@@ -11,3 +11,5 @@
 .ticks { height: 1.1rem; color: var(--muted-foreground); font-size: .72rem }
 .ticks span { position: absolute; translate: -50% }
 .ticks span:first-child { translate: -8px }
+
+@media (width < 40rem) { .ticks span:nth-child(even) { display: none } }

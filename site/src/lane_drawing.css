@@ -22,3 +22,15 @@
 .trapped { outline: 2px solid var(--destructive); outline-offset: -2px; background: var(--trapped-stripes), var(--fill) }
 .trapped > b > :global(svg:first-child) { color: var(--destructive) }
 .trapped:focus-visible { outline: 3px solid var(--ring); outline-offset: 1px }
+
+/* On a phone the count goes under the lane's name, so that the whole lane is in view. */
+@media (width < 40rem) {
+  .lane { grid-template-columns: var(--tag-width, auto) minmax(min-content, 1fr); gap: 0 .4rem }
+  .taken { grid-row: 2; font-size: .68rem }
+  .track { grid-area: 1 / 2 / span 2 }
+  .free { margin: 1px }
+  .load { padding-inline: .2rem }
+  .load > b { font-size: .72rem }
+  .load > small { font-size: .66rem }
+  .blocking { border-inline-end-width: 4px }
+}

@@ -1,6 +1,6 @@
 // One lane as it stands at some moment, seen from above. Its entrance is on the left, at the aisle.
 import icons { Icon }
-import ../../share/blocking { depth_order }
+import ../../share/blocking { blocks, depth_order }
 import ../../share/store_time { day_and_clock, day_of, seen_from }
 import ../../src/listing { DrawnLane, ListedLoad }
 import ./load_parts { trolleys }
@@ -22,7 +22,7 @@ pub view LaneDrawing(lane: DrawnLane, loads: [ListedLoad], moment: Moment, scale
   <div class="lane" role="group" aria-label="Lane {lane.name}">
     <strong class="lane-tag">{lane.name}</strong>
     <span class="taken">"{@taken}/{@length}"</span>
-    <div class="track" style.min-width="{scale * 2}rem">
+    <div class="track" style.min-width="{scale}rem">
       if @length == 0 {
         <span class="muted">"Closed"</span>
       } else {
@@ -33,7 +33,8 @@ pub view LaneDrawing(lane: DrawnLane, loads: [ListedLoad], moment: Moment, scale
         >
           for _ in @taken..@length { <i class="free"></i> }
           for listed in @standing key listed.load.id {
-            <LoadDrawing listed={listed} moment={moment}/>
+            traps = @standing.count(it => blocks(listed.load.placement, it.load.placement))
+            <LoadDrawing listed={listed} traps={traps} moment={moment}/>
           }
         </div>
       }
@@ -41,17 +42,18 @@ pub view LaneDrawing(lane: DrawnLane, loads: [ListedLoad], moment: Moment, scale
   </div>
 }
 
-view LoadDrawing(listed: ListedLoad, moment: Moment) {
+// `traps` counts only the loads that are still behind it.
+view LoadDrawing(listed: ListedLoad, traps: Int, moment: Moment) {
   live placement = listed.load.placement
 
   <a
     class="load planner-{listed.color}"
     class.trapped={listed.trapped_behind > 0}
-    class.blocking={listed.traps > 0}
+    class.blocking={traps > 0}
     href="/loads/{listed.load.id}"
     style.grid-column="span {@placement.trolleys}"
-    aria-label={description(listed)}
-    data-tip={description(listed)}
+    aria-label={description(listed, traps)}
+    data-tip={description(listed, traps)}
   >
     <span class="trolleys">
       for _ in 0..@placement.trolleys { <i></i> }
@@ -65,12 +67,12 @@ view LoadDrawing(listed: ListedLoad, moment: Moment) {
   </a>
 }
 
-fn description(listed: ListedLoad) -> Text {
+fn description(listed: ListedLoad, traps: Int) -> Text {
   placement = listed.load.placement
   var text = "{listed.load.customer}, {trolleys(placement.trolleys)} of {listed.planner}'s."
   text += " Leaves {day_and_clock(placement.stay.leaves)}."
   if listed.trapped_behind > 0 { text += " Trapped behind {trolleys(listed.trapped_behind)}." }
-  if listed.traps > 0 { text += " Blocks {listed.traps.with_noun("load", "loads")}." }
+  if traps > 0 { text += " Blocks {traps.with_noun("load", "loads")}." }
   if listed.load.is_locked { text += " Locked." }
   text
 }

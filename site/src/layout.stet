@@ -24,7 +24,9 @@ pub view Layout(children: view()) {
 }
 
 // Goes around the screens that need no account.
-pub view Entrance(children: view()) in Layout {
+pub view SignedOut(children: view()) in Layout { <Entrance>children()</Entrance> }
+
+pub view Entrance(children: view()) {
   <main class="flow entrance">
     <hgroup>
       <Icon name={icons.flower_2}/>

@@ -9,11 +9,20 @@ import ../../share/advice
 import ../../share/blocking { blocks }
 import ../../share/store_time { day_and_clock }
 import ../../src/listing { ListedLoad, LoadPage }
+import ../../src/state { ChangeKind }
 import ./lane_drawing { LaneDrawing, standing_in }
 import ./layout { Shell }
 import ./load_parts { Badges, LoadName, MoveButton, Planner }
 import ./offers { OfferSummary }
 import ../../src/loads
+
+table change_title(kind: ChangeKind) -> Str {
+  :entered  => "Entered"
+  :changed  => "Last changed"
+  :moved    => "Last moved"
+  :locked   => "Locked"
+  :unlocked => "Unlocked"
+}
 
 view LoadScreen(id: Text) at "/loads/{id}" in Shell {
   live page = await Server.listing.one(id)
@@ -46,7 +55,7 @@ view LoadScreen(id: Text) at "/loads/{id}" in Shell {
     <OtherLanes page={@page}/>
   </div>
   <p class="muted last-change">
-    "Last {@page.last_change.name} by {@page.changed_by}, "
+    "{change_title(@page.last_change)} by {@page.changed_by}, "
     <RelativeTime at={@page.changed_at} is_past={true}/>
   </p>
 }

@@ -11,26 +11,28 @@ pub view OfferSummary(offer: Offer, is_best: Bool) {
     if @spare < 0 {
       <span class="verdict muted">"No room"</span>
       <small>"{(-@spare).with_noun("place", "places")} short"</small>
-    } else if @pulls == 0 {
-      <span class="verdict success">"Nothing to pull aside"</span>
-      <small>
-        {who_is_in_the_way(offer) else "{@spare.with_noun("place", "places")} to spare"}
-      </small>
-    } else {
+    } else if @pulls > 0 {
       <span class="verdict danger">"{trolleys(@pulls)} to pull aside"</span>
-      <small>{who_is_in_the_way(offer) else ""}</small>
+      <small>{who_is_in_the_way(offer)}</small>
+    } else if not offer.prospect.is_trapped {
+      <span class="verdict success">"Nothing to pull aside"</span>
+      <small>"{@spare.with_noun("place", "places")} to spare"</small>
+    } else {
+      <span class="verdict warning">"Nothing more to pull aside"</span>
+      <small>
+        "{who_is_in_the_way(offer)} Those are pulled aside then anyway, for another load."
+      </small>
     }
   </span>
   if is_best { <span class="badge primary">"Best"</span> }
 }
 
-// A load can be trapped and still cause no pulls, if its truck leaves with another trapped load's.
-fn who_is_in_the_way(offer: Offer) -> Text? {
+fn who_is_in_the_way(offer: Offer) -> Text {
   var sentences = List<Text>()
   if not offer.traps.is_empty() { sentences.push("Blocks {offer.traps.join(", ")}.") }
   if not offer.trapped_by.is_empty() {
     sentences.push("Trapped behind {offer.trapped_by.join(", ")}.")
   }
 
-  if sentences.is_empty() { none } else { sentences.join(" ") }
+  sentences.join(" ")
 }
