@@ -1,0 +1,116 @@
+#!/usr/bin/env python3
+"""Runs the built server through the week before Valentine's Day, when every lane is full.
+
+Eight clients try to enter 3,000 loads in 30 lanes at once. This then counts each lane's trolleys
+for itself, and times the queries that an open screen repeats.
+"""
+import datetime
+import http.client
+import json
+import os
+import random
+import subprocess
+import time
+from concurrent.futures import ThreadPoolExecutor
+
+PORT = int(os.environ["PORT"])
+LANES, LENGTH, LOADS, DAYS = 30, 20, 3000, 7
+FIRST_DAY = datetime.datetime.combine(datetime.date.today(), datetime.time()) + datetime.timedelta(2)
+cookie = ""
+
+
+def post(export, **arguments):
+    connection = http.client.HTTPConnection("127.0.0.1", PORT, timeout=30)
+    headers = {"content-type": "application/json", "cookie": cookie, "origin": os.environ["URL"]}
+    connection.request("POST", "/_calls/" + export, json.dumps(arguments), headers)
+    reply = connection.getresponse()
+    return reply, json.loads(reply.read() or "null")
+
+
+def call(export, **arguments):
+    reply, body = post(export, **arguments)
+    assert reply.status == 200, (export, reply.status, body)
+    return body
+
+
+def sign_in():
+    global cookie
+    for _ in range(300):
+        try:
+            reply, _ = post("account/sign_in", email="admin@example.com", password="tulips-in-rows")
+            cookie = reply.getheader("set-cookie").split(";")[0]
+            return
+        except ConnectionError:
+            time.sleep(0.1)
+    raise SystemExit("the server didn't start")
+
+
+def wall_time(moment):
+    return {"day": f"{moment:%Y-%m-%d}", "time": f"{moment:%H:%M}"}
+
+
+def random_load(lane_ids):
+    # Nothing moves between 02:00 and 03:00, which the clocks may skip.
+    def some_time_on(day):
+        return FIRST_DAY + datetime.timedelta(day, minutes=random.randrange(180, 1440, 15))
+
+    day = random.randrange(DAYS)
+    arrives, leaves = sorted([some_time_on(day), some_time_on(day + random.randrange(2))])
+    return {
+        "customer": "Bloemen",
+        "trolleys": random.randint(1, 6),
+        "arrives": wall_time(arrives),
+        "leaves": wall_time(leaves + datetime.timedelta(minutes=5)),
+        "lane_id": random.choice(lane_ids),
+    }
+
+
+def try_to_add(load):
+    reply, body = post("loads/add", typed=load)
+    assert reply.status == 200 or "has room for" in body["message"], body
+    return reply.status == 200
+
+
+def fullest(placements):
+    changes = [(it["stay"]["arrives"], it["trolleys"]) for it in placements]
+    changes += [(it["stay"]["leaves"], -it["trolleys"]) for it in placements]
+    most = inside = 0
+    for _, change in sorted(changes):
+        inside += change
+        most = max(most, inside)
+    return most
+
+
+def timed(export, **arguments):
+    start = time.monotonic()
+    body = call(export, **arguments)
+    seconds = time.monotonic() - start
+    print(f"{export}: {seconds * 1000:.0f} ms")
+    assert seconds < 5, "a screen would hang"
+    return body
+
+
+def check():
+    sign_in()
+    lane_ids = [call("lanes/add", details={"name": f"L{n}", "length": LENGTH}) for n in range(LANES)]
+    random.seed(14)
+    with ThreadPoolExecutor(8) as clients:
+        saved = sum(clients.map(try_to_add, [random_load(lane_ids) for _ in range(LOADS)]))
+
+    loads = [listed["load"] for listed in timed("listing/upcoming")["loads"]]
+    print(f"{saved} of {LOADS} loads fitted")
+    assert LOADS / 4 < len(loads) == saved < LOADS
+    for lane_id in lane_ids:
+        assert fullest([it["placement"] for it in loads if it["placement"]["lane_id"] == lane_id]) <= LENGTH
+
+    timed("listing/day", date=f"{FIRST_DAY + datetime.timedelta(3):%Y-%m-%d}")
+    timed("listing/one", id=loads[len(loads) // 2]["id"])
+
+
+settings = {"ADMIN_EMAIL": "admin@example.com", "ADMIN_PASSWORD": "tulips-in-rows"}
+server = subprocess.Popen([os.environ["PROGRAM"]], env=os.environ | settings, stderr=subprocess.DEVNULL)
+try:
+    check()
+finally:
+    server.terminate()
+    server.wait()
