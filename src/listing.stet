@@ -6,10 +6,10 @@ import ../share/blocking { blocks, pulls_caused_by }
 import ../share/lengths { Lengths }
 import ../share/placement { Placement, Stay }
 import ../share/store_time { day_of, whole_day }
+import ./account
 import ./loads { ShownLoad, shown }
 import ./plan { Offer, Plan }
 import ./state { Caller, ChangeKind, Lane, Load, State }
-import ./account
 
 // `saves` is how many fewer trolleys are pulled aside after the move.
 pub data Suggestion { lane: Text, prospect: Prospect, saves: Int }
@@ -27,14 +27,14 @@ pub data ListedLoad {
   suggestion: Suggestion?,
 }
 
-pub const color_count = 8
+const color_count = 8  // site/style.css has this many, which then repeat.
 
 pub data Upcoming { now: Moment, loads: List<ListedLoad> }
 
 // Every load that can still be changed, by the time at which it leaves.
 export query upcoming(user: User, db: State, now: Now) -> Upcoming {
-  from_yesterday = Stay { arrives: now - 24h, leaves: state.end_of_time }
-  Upcoming { now: now.round_down(1m), loads: list(db, user, now, from_yesterday) }
+  rows = db.loads_during(user, Stay { arrives: now - 24h, leaves: state.end_of_time })
+  Upcoming { now: now.round_down(1m), loads: describe(db, user, now, rows) }
 }
 
 pub data DrawnLane { key id: Text, name: Text, lengths: Lengths }
@@ -48,7 +48,7 @@ export query day(user: User, db: State, now: Now, date: Date?) -> DayPlan {
     day: chosen,
     now: now.round_down(1m),
     lanes: db.all_lanes(user).map(((id, lane)) => drawn(id, lane)),
-    loads: list(db, user, now, whole_day(chosen)),
+    loads: describe(db, user, now, db.loads_during(user, whole_day(chosen))),
   }
 }
 
@@ -69,7 +69,8 @@ export query one(user: User, db: State, now: Now, id: Text) -> LoadPage {
   (load, caller) = (db.find_load(user, id), Caller.reading(user, now))
   Placement { lane_id, trolleys, stay } = load.placement
   plan = Plan.during(db, user, stay)
-  in_lane = list(db, user, now, stay).filter(it => it.load.placement.lane_id == lane_id)
+  rows = db.loads_during(user, stay).filter(((_, other)) => other.placement.lane_id == lane_id)
+  in_lane = describe(db, user, now, rows)
   LoadPage {
     now: now.round_down(1m),
     listed: in_lane.first_where(it => it.load.id == id)
@@ -89,17 +90,12 @@ fn drawn(id: Text, lane: Lane) -> DrawnLane {
   DrawnLane { id, name: lane.name, lengths: lane.lengths }
 }
 
-// The loads that are in the store at some time in `span`.
-fn list(db: State, user: User, now: Moment, span: Stay) -> List<ListedLoad> {
-  rows = db.loads_during(user, span)
-
-  // A load can be trapped by one that's only there before or after the span.
+fn describe(db: State, user: User, now: Moment, rows: [(Text, Load)]) -> List<ListedLoad> {
+  // The plan covers their whole stays, since a load can be trapped by one that only comes tomorrow.
+  stays = rows.map(((_, load)) => load.placement.stay)
   whole_stays = Stay {
-    arrives: min(
-      span.arrives,
-      rows.map(row => row.1.placement.stay.arrives).min() else span.arrives,
-    ),
-    leaves: max(span.leaves, rows.map(row => row.1.placement.stay.leaves).max() else span.leaves),
+    arrives: stays.map(it => it.arrives).min() else return [],
+    leaves: stays.map(it => it.leaves).max() else return [],
   }
 
   plan = Plan.during(db, user, whole_stays)

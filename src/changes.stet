@@ -1,0 +1,64 @@
+// Changes to the lanes and loads. Each tells the person why it's refused, if it would overfill a
+// lane. A mutation asks access.stet before it calls these, and the rules run afterwards.
+part of state
+
+// ## Lanes
+
+pub fn State.add_lane(edit self, id: Str, take lane: Lane) { @lanes.insert(id, lane) }
+
+// The lane keeps its old length for the hours before `since`.
+pub fn State.change_lane(edit self, id: Str, name: LaneName, length: Length, since: Moment) {
+  var lane = @saved_lane(id)
+  lane.name = name
+  lane.lengths.change(length, since)
+  @lanes.put(id, lane)
+
+  tightest = @room_in(id, Stay { arrives: since, leaves: end_of_time })
+  if tightest.free >= 0 { return }
+  trolleys = (length - tightest.free).with_noun("trolley", "trolleys")
+  when = store_time.day_and_clock(tightest.at)
+  fail calls.invalid("It has to hold {trolleys} on {when}. Move some loads first.", field: "length")
+}
+
+pub fn State.remove_lane(edit self, id: Str) {
+  if @has_loads_in(id) {
+    fail calls.invalid("That lane has loads, past or planned. To close it, set its length to 0.")
+  }
+
+  @lanes.remove(id)
+}
+
+// ## Loads
+
+pub fn State.remove_load(edit self, id: Str) { @loads.remove(id) }
+
+// A failed mutation saves nothing, so these two measure the room with the load in its place.
+pub fn State.add_load(edit self, id: Str, load: Load) {
+  claim if succeeds and (old self).is_valid() { @is_valid() }
+
+  @loads.insert(id, load)
+  @check_room(load.placement)
+}
+
+pub fn State.put_load(edit self, id: Str, load: Load) {
+  claim if succeeds and (old self).is_valid() { @is_valid() }
+
+  @loads.put(id, load)
+  @check_room(load.placement)
+}
+
+// Says why a load that has just been saved doesn't fit, if it doesn't.
+fn State.check_room(self, placement: Placement) {
+  // The rules would all hold if every load were refused, so this claims exactly when one is.
+  claim succeeds == @is_within_length(placement.lane_id, placement.stay)
+
+  Placement { lane_id, trolleys, stay } = placement
+  tightest = @room_in(lane_id, stay)
+  if tightest.free >= 0 { return }
+
+  lane = @lanes.get(lane_id) else fail calls.invalid("That lane has been removed. Choose another.")
+  spare = tightest.free + trolleys
+  how_many = if spare > 0 { "only {spare}" } else { "none" }
+  when = store_time.day_and_clock(tightest.at)
+  fail calls.invalid("Lane {lane.name} has room for {how_many} of these trolleys on {when}.")
+}
