@@ -29,11 +29,13 @@ The brief is silent on these. Each has the answer that the app gives today.
 
 ## Other rules
 - All times are Dutch time, to the minute, wherever the reader is. A time that the clocks skip in March is refused, and one that they repeat in October means the first.
-- A lane's length is the number of trolleys that fit in it. A new length counts from the minute that it's set, and earlier hours keep the length that they had. A length of 0 closes the lane.
+- A lane's length is the number of trolleys that fit in it. A new length counts from the minute that it's set, and earlier hours keep the length that they had, unless the lane has no loads at all. A length of 0 closes the lane.
 - A lane can be removed only while no load, past or planned, is in it. No two lanes have the same name.
 - A load's trolleys stay together in one lane.
 - Trolleys that are pulled aside go back in the same order. They count once for each minute in which they're in the way, however many loads leave from behind them in that minute.
 - Of two lanes that mean equally few trolleys to pull aside, one in which the load isn't trapped is suggested, and then the fuller one, which keeps empty lanes free.
-- A new load can have arrived already, but can't have left. Both of its times are within a year of today.
+- A new load can have arrived already, but can't have left. A time that's entered has to be within a year of today.
 - A load can be corrected until 24 hours after it leaves, as when its truck is late. After that it's history, and nobody can change it.
-- A load that has rolled in gets no suggestion, and changes lane only with a later arrival: the time at which it enters the new lane.
+- A load that has rolled in gets no suggestion, and changes lane only with a later arrival: the time at which it enters the new lane. Its hours in the old lane then leave the plan.
+- A move by a button is refused if the lane has meanwhile come to mean more trolleys to pull aside than the screen said.
+- A lane is at most 60 trolleys long.

@@ -6,11 +6,17 @@ part of state
 
 pub fn State.add_lane(edit self, id: Str, take lane: Lane) { @lanes.insert(id, lane) }
 
-// The lane keeps its old length for the hours before `since`.
+// The lane keeps its old length for the hours before `since`. One that has never had a load
+// doesn't, or a slip in setting it up would keep out the loads that are already standing there.
 pub fn State.change_lane(edit self, id: Str, name: LaneName, length: Length, since: Moment) {
   var lane = @saved_lane(id)
   lane.name = name
-  lane.lengths.change(length, since)
+  if @has_loads_in(id) {
+    lane.lengths.change(length, since)
+  } else {
+    lane.lengths = Lengths { current: length }
+  }
+
   @lanes.put(id, lane)
 
   tightest = @room_in(id, Stay { arrives: since, leaves: end_of_time })

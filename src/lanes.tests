@@ -94,3 +94,12 @@ test "only a lane with no loads can be removed" with test_tabs {
     expect tab.texts(css(".lane-name")) == ["A", "C"]
   })
 }
+
+test "a new lane's mistyped length is put right for earlier hours too" {
+  play(() => {
+    ColdStore { ann, manager, c, .. } = open_store()
+    (typo, meant) = (LaneDetails { name: "C", length: 4 }, LaneDetails { name: "C", length: 14 })
+    _ = manager.send(Server.lanes.update(c, Edit.of(typo, meant)))
+    expect refusal(ann, Server.loads.add(order("Lidl", 14, c, "06:00", "13:00"))) == ""
+  })
+}

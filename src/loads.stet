@@ -69,7 +69,7 @@ export mutation update(
   typed = change.over(details_of(saved))
   if typed == details_of(saved) { return typed }
 
-  placement = placement_of(typed, tx.now)
+  placement = placement_of(typed, tx.now, saved_arrival: saved.placement.stay.arrives)
   check_enters_afresh(saved.placement, placement, tx.now)
   load = Load {
     ..saved,
@@ -145,29 +145,30 @@ fn details_of(load: Load) -> LoadDetails {
   }
 }
 
-fn placement_of(typed: LoadDetails, now: Moment) -> Placement {
-  arrives = checked_moment(typed.arrives, now, field: "arrives")
-  leaves = checked_moment(typed.leaves, now, field: "leaves")
+fn placement_of(typed: LoadDetails, now: Moment, saved_arrival: Moment? = none) -> Placement {
+  arrives = moment_of(typed.arrives, field: "arrives.time")
+  leaves = moment_of(typed.leaves, field: "leaves.time")
+  if saved_arrival != arrives { check_year(arrives, now, field: "arrives.day") }
+  check_year(leaves, now, field: "leaves.day")
   if leaves <= arrives {
     fail calls.invalid("A load has to leave after it arrives.", field: "leaves.time")
   }
 
+  if typed.lane_id.is_empty() { fail calls.invalid("Choose a lane.", field: "lane_id") }
   Placement { lane_id: typed.lane_id, trolleys: typed.trolleys, stay: Stay { arrives, leaves } }
+}
+
+fn moment_of(typed: WallTime, field: Str) -> Moment {
+  typed.moment() else fail calls.invalid("The clocks skip that time, as summer time begins.", field)
 }
 
 const a_year = 24h * 366
 
-fn checked_moment(typed: WallTime, now: Moment, field: Str) -> Moment {
-  moment = typed.moment() else fail calls.invalid(
-    "The clocks skip that time, as summer time begins.",
-    field: "{field}.time",
-  )
-
+// A mistyped year would take up a lane's places for decades.
+fn check_year(moment: Moment, now: Moment, field: Str) {
   if moment < now - a_year or moment > now + a_year {
-    fail calls.invalid("That's over a year from today.", field: "{field}.day")
+    fail calls.invalid("That's over a year from today.", field)
   }
-
-  moment
 }
 
 // Trolleys that are already in one lane can only go in at the front of another. With their old

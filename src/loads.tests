@@ -44,6 +44,7 @@ test "times that make no sense are explained" {
         order("Lidl", 1, a, "12:00", "03-28 02:30"),
         "The clocks skip that time, as summer time begins.",
       ),
+      (order("Lidl", 1, "", "12:00", "14:00"), "Choose a lane."),
       (typo, "That's over a year from today."),
       (order("Lidl", 1, a, "02-26 06:00", "10:01"), ""),
     ] {
@@ -163,5 +164,19 @@ test "a move is refused if its lane has filled up or got worse since it was offe
     expect ann.send(Server.loads.details(id)).lane_id == a
     ann.send(Server.loads.move(seen(ann, id), b, 3))
     expect ann.send(Server.loads.details(id)).lane_id == b
+  })
+}
+
+test "a load that has stood for over a year can still be changed" {
+  play(() => {
+    ColdStore { ann, a, .. } = open_store()
+    bulbs = LoadDetails {
+      ..order("Bulbs", 2, a, "12:00", "03-09 12:00"),
+      arrives: wall("2026-03-01 06:00"),
+    }
+
+    id = enter(ann, bulbs)
+    wait(72h)
+    expect refusal(ann, changing(ann, id, LoadDetails { ..bulbs, trolleys: 1 })) == ""
   })
 }
