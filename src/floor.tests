@@ -41,6 +41,22 @@ test "the floor is drawn as it stands at each hour, with the last load in at the
   })
 }
 
+test "loads are drawn to scale against the back wall, each in its planner's color" {
+  play(() => {
+    tab = busy_monday().ann.open_tab("/?minute=750")
+    tab.resize(1400, 900)
+    [lidl, aldi, spar] = tab.bounding_boxes(css(".load")) else panic("three loads are in")
+    [lane_a, lane_b, _] = tab.bounding_boxes(css(".places")) else panic("there are three lanes")
+    expect [lidl, aldi, spar, lane_b].map(it => (10.0 * it.width / lane_a.width).round())
+      == [3.0, 2.0, 2.0, 6.0]
+    expect (10.0 * (lidl.x - lane_a.x) / lane_a.width).round() == 5.0
+
+    expect tab.texts(css(".load.planner-1 b, .planner.planner-1")).sorted()
+      == ["Ann", "Ann", "Ann", "Lidl"]
+    expect tab.texts(css(".load.planner-2 b")) == ["Aldi", "Spar"]
+  })
+}
+
 test "of loads that arrive together, the one that leaves last is drawn deepest" {
   play(() => {
     ColdStore { ann, a, .. } = open_store()
@@ -78,9 +94,9 @@ test "the floor follows the clock, and an earlier hour keeps the length that a l
     tab = ann.open_tab("/")
     wait(1m)
     expect becomes_true(5s, () => tab.texts(css("output")) == ["10:01"])
-    expect tab.texts(css(".taken"))[1] == "0/9"
+    expect tab.texts(css(".taken"))[1] == "0/9" and figures(tab)[1] == "in 23 places"
     slide_to(tab, 9, 55)
-    expect tab.texts(css(".taken"))[1] == "0/6"
+    expect tab.texts(css(".taken"))[1] == "0/6" and figures(tab)[1] == "in 20 places"
   })
 }
 
@@ -124,6 +140,15 @@ test "each truck that's held up says who is trapped behind whom, and shows it on
     expect tab.texts(css("output")) == ["12:59"] and customers_in(tab, "A") == ["Lidl", "Aldi"]
     tab.click("17:00: 4 trolleys to pull aside")
     expect tab.texts(css("output")) == ["16:59"] and customers_in(tab, "A") == ["Rewe", "Lidl"]
+  })
+}
+
+test "a truck that has gone is listed after those that can still be helped" {
+  play(() => {
+    store = busy_monday()
+    wait(4h)
+    tab = store.ann.open_tab("/")
+    expect tab.texts(css(".hold-up .link")) == ["17:00 · lane A", "13:00 · lane A"]
   })
 }
 
