@@ -50,7 +50,9 @@ pub fn best(prospects: [Prospect]) -> Prospect? {
 pub fn better_than(current: Pulls, prospects: [Prospect]) -> Prospect? {
   claim (result is none)
     == prospects.all(it => not it.fits() or it.pulls.total() >= current.total())
-  claim if result is some(chosen) { chosen.fits() and chosen.pulls.total() < current.total() }
+  claim if result is some(chosen) {
+    result == best(prospects) and chosen.pulls.total() < current.total()
+  }
 
   chosen = try best(prospects)
   if chosen.pulls.total() < current.total() { chosen } else { none }

@@ -56,7 +56,7 @@ fn State.fits(self, placement: Placement) -> Bool {
 }
 
 fn State.all_loads_fit(self) -> Bool {
-  claim if result { @is_valid() }
+  claim result == @is_valid()
 
   @loads.all().values().all(load => @fits(load.placement))
 }
