@@ -42,7 +42,7 @@ The proofs take the word of Stet's store, including that it makes one change at 
 ## Stet's parts
 The page uses Stet's look, data_table, dialog, toasts, tooltips, icons, avatar and relative_time. It leaves these:
 - **sortable,** since the order in a lane follows from the arrivals, and isn't anyone's to choose.
-- **zoomable,** since the floor is drawn to fit the screen, with text that stays readable.
+- **zoomable,** since the floor is drawn to the screen's width, and a load that's too narrow for its name has a tooltip.
 - **data_table on Trucks and Lanes.** One is a sheet in a fixed order that has to print whole, and the other is a short list that's edited in place.
 - **combobox for choosing a lane,** since the point is to compare all the lanes at once.
 
