@@ -137,6 +137,17 @@ pub State is saved_state.Stored {
     not_history = loads.all_old_rows(before.loads, load => not load.is_history(tx.now))
     kept_history = tx.keeps_rule("a load that left over a day ago never changes", not_history)
     proved require kept_history
+
+    // Otherwise the plan would give away places that trolleys are still standing in.
+    stays_on_floor = loads.all_changes(before.loads, (_, old_load, new_load) => {
+      was = old_load?.placement else return true
+      moved = new_load?.placement else return true
+      moved.lane_id == was.lane_id or not was.stay.includes(tx.now) or moved.stay.arrives <= tx.now
+    })
+
+    kept_on_floor =
+      tx.keeps_rule("no move takes a standing load off the floor until later", stays_on_floor)
+    proved require kept_on_floor
   }
 
   // This also runs after every change, and on all the rows that a new release starts with.

@@ -12,7 +12,7 @@ fn load(planner_id: Str, placement: Placement) -> Load {
 }
 
 // Returns whether the rules let `user_id` make this edit. Lane "a" holds five trolleys, and has
-// three of Ann's from 6 to 12.
+// three of Ann's from 6 to 12. Lane "z" holds five too, and is empty.
 fn is_allowed(
   user_id: Str,
   role: Int = 0,
@@ -22,6 +22,7 @@ fn is_allowed(
 ) -> Bool {
   var before = State {}
   before.lanes.insert("a", lane(5))
+  before.lanes.insert("z", Lane { ..lane(5), name: "Z" })
   before.loads.insert("1", Load { ..load("ann", placed("a", 3, 6, 12)), is_locked })
   var after = copy before, tx = saved_state.fake_tx(user_id, hour(at), role)
   make_edit(edit after)
@@ -75,6 +76,20 @@ test "a load stays in the name of whoever entered it" {
 test "a load that left over a day ago never changes" {
   expect is_allowed("ann", at: 36, db => db.loads.remove("1"))
   expect not is_allowed("ann", manager, at: 37, db => db.loads.remove("1"))
+}
+
+test "no move takes a standing load off the floor until later, even a floor manager's" {
+  for (now, lane_id, arrives, is_fine) in [
+    (8, "z", 9, false),
+    (6, "z", 7, false),  // It's standing there from the moment at which it arrives.
+    (8, "z", 8, true),
+    (8, "z", 7, true),
+    (8, "a", 9, true),  // It hasn't come yet after all.
+    (5, "z", 9, true),
+  ] {
+    moved = load("ann", placed(lane_id, 3, arrives, 12))
+    expect is_allowed("bo", manager, at: now, db => db.loads.put("1", moved)) == is_fine
+  }
 }
 
 fn set_lock(edit db: State, is_locked: Bool) {
