@@ -19,6 +19,7 @@ The brief is silent on these. Each has the answer that the app gives today.
 7. Every load is in a lane that exists, and leaves after it arrives.
 8. A suggested lane has room for the whole stay, and means fewer trolleys to pull aside.
 9. Nobody sees the plan without signing in, and nobody gets an account without an invitation.
+10. No change of lane takes a load that's standing in the store off the floor until some later time.
 
 | Who | Sees | Does |
 |-|-|-|
@@ -36,6 +37,8 @@ The brief is silent on these. Each has the answer that the app gives today.
 - Of two lanes that mean equally few trolleys to pull aside, one in which the load isn't trapped is suggested, and then the fuller one, which keeps empty lanes free.
 - A new load can have arrived already, but can't have left. A time that's entered has to be within a year of today.
 - A load can be corrected until 24 hours after it leaves, as when its truck is late. After that it's history, and nobody can change it.
-- A load that has rolled in gets no suggestion, and changes lane only with a later arrival: the time at which it enters the new lane. Its hours in the old lane then leave the plan.
+- A load has rolled in once the minute of its arrival has begun, and then gets no suggestion.
+- Its move is entered when it happens, or afterwards. It changes lane only with an arrival that's later than its old one, and no later than the current minute. If its old arrival is the current minute, it may keep that. This holds for a floor manager too, and for a load that should have left, since its truck may be late.
+- Any other change of its lane is refused, and what was typed stays. For an arrival still to come, the message is "These trolleys are standing in lane B. Enter their move when it happens.", with the load's own lane.
 - A move by a button is refused if the lane has meanwhile come to mean more trolleys to pull aside than the screen said.
 - A lane is at most 60 trolleys long.

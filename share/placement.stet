@@ -10,7 +10,7 @@ pub data Placement { lane_id: Text, trolleys: Trolleys, stay: Stay }
 // A load has gone by the moment at which it leaves, so another can take its places then.
 pub fn Stay.includes(self, moment: Moment) -> Bool { @arrives <= moment < @leaves }
 
-pub fn Stay.has_begun(self, now: Moment) -> Bool { @arrives < now }
+pub fn Stay.has_begun(self, now: Moment) -> Bool { @arrives <= now }
 
 pub fn Stay.overlaps(self, other: Stay) -> Bool {
   claim result == (@includes(other.arrives) or other.includes(@arrives))

@@ -23,5 +23,6 @@ pub fn Sketch.placement(self) -> Placement {
 
 test "a load is there from the moment it arrives, and has gone at the moment it leaves" {
   expect [5, 6, 8, 9].map(it => stay(6, 9).includes(hour(it))) == [false, true, true, false]
+  expect [5, 6, 9].map(it => stay(6, 9).has_begun(hour(it))) == [false, true, true]
   expect stay(6, 9).overlaps(stay(8, 10)) and not stay(6, 9).overlaps(stay(9, 10))
 }

@@ -18,6 +18,8 @@ fn State.saved_lane(self, id: Str) -> Lane {
   @lanes.get(id) else fail calls.not_found("That lane has been removed.")
 }
 
+pub fn State.lane_name_of(self, load: Load) -> Text { @saved_lane(load.placement.lane_id).name }
+
 pub fn State.has_loads_in(self, lane_id: Str) -> Bool {
   @loads.count_by(it => it.lane, lane_id) > 0
 }

@@ -70,7 +70,7 @@ export mutation update(
   if typed == details_of(saved) { return typed }
 
   placement = placement_of(typed, tx.now, saved_arrival: saved.placement.stay.arrives)
-  check_enters_afresh(saved.placement, placement, tx.now)
+  check_move(saved.placement, placement, tx.now, from_lane: db.lane_name_of(saved))
   load = Load {
     ..saved,
     customer: typed.customer,
@@ -102,7 +102,7 @@ export mutation move(
   saved = db.load_to(:change, tx, id)
   seen.check_unchanged(shown(id, saved))
   placement = Placement { ..saved.placement, lane_id }
-  check_enters_afresh(saved.placement, placement, tx.now)
+  check_move(saved.placement, placement, tx.now, from_lane: db.lane_name_of(saved))
   db.put_load(id, Load { ..saved, placement, last_change: stamp(tx, :moved) })
 
   neighbors = Plan.during(db, user, placement.stay).neighbors(placement, except: id)
@@ -171,13 +171,25 @@ fn check_year(moment: Moment, now: Moment, field: Str) {
   }
 }
 
-// Trolleys that are already in one lane can only go in at the front of another. With their old
-// arrival, the plan would put them behind loads that they're really blocking.
-fn check_enters_afresh(was: Placement, wanted: Placement, now: Moment) {
+// The plan has one lane for each load, so the move of one that has rolled in is entered when it
+// happens, or afterwards.
+fn check_move(was: Placement, wanted: Placement, now: Moment, from_lane: Str) {
+  // The rules would all hold if no load could be moved.
+  claim if wanted.stay.arrives == now.round_down(1m) or now < was.stay.arrives { succeeds }
+
   if was.lane_id == wanted.lane_id or not was.stay.has_begun(now) { return }
-  if wanted.stay.arrives <= was.stay.arrives {
+  this_minute = now.round_down(1m)
+  if wanted.stay.arrives > this_minute {
     fail calls.invalid(
-      "These trolleys have already rolled in. To move them, set their arrival to when they enter the new lane."
+      "These trolleys are standing in lane {from_lane}. Enter their move when it happens."
+    )
+  }
+
+  // With its old arrival, the plan would put it behind loads that it's really blocking. In the
+  // minute that it rolled in there are none, so a wrong lane can be put right at once.
+  if wanted.stay.arrives <= was.stay.arrives and wanted.stay.arrives != this_minute {
+    fail calls.invalid(
+      "These trolleys have already rolled in. Once they've moved, set their arrival to when they entered the new lane."
     )
   }
 }

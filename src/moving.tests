@@ -1,13 +1,14 @@
 // Moving trolleys that are standing in the store. A move is entered when it happens, or afterwards.
 import test_tabs { BrowserTab, css }
-import server/scenarios { TestClient }
-import ./cold_store { ColdStore, enter, open_store, order, refusal }
+import server/scenarios { TestClient, becomes_true, wait }
+import ./cold_store { ColdStore, changing, enter, open_store, order, refusal, seen }
 import ./main { play }
 import ./loads
 
 with scenarios, test_tabs
 
 const standing_in_b = "These trolleys are standing in lane B. Enter their move when it happens."
+const rolled_in = "These trolleys have already rolled in. Once they've moved, set their arrival to when they entered the new lane."
 
 // Ann's six trolleys for Lidl fill lane B from 08:00 to 18:00. This also returns their load's id.
 fn lidl_in_b() -> (ColdStore, Text) {
@@ -37,5 +38,104 @@ test "a move for later is refused, so the trolleys stay on the floor and keep th
     expect form.is_visible(standing_in_b)
     expect form.value("Arrives at") == "13:00" and form.is_checked("Lane A")
     expect ann.send(Server.loads.details(lidl)) == order("Lidl", 6, b, "08:00", "18:00")
+  })
+}
+
+test "a floor manager can't move a load for later either, even by a minute" {
+  play(() => {
+    (ColdStore { manager, a, .. }, lidl) = lidl_in_b()
+    expect refusal(manager, changing(manager, lidl, order("Lidl", 6, a, "10:01", "18:00")))
+      == standing_in_b
+  })
+}
+
+test "trolleys that move now stand at the entrance of their new lane" {
+  play(() => {
+    (ColdStore { ann, bo, a, .. }, lidl) = lidl_in_b()
+    _ = enter(bo, order("Rewe", 3, a, "09:00", "12:00"))
+    form = ann.open_tab("/loads/{lidl}/edit")
+    form.click("They move now")
+    form.click("Lane A")
+    form.click("Save")
+
+    floor = bo.open_tab("/")
+    expect floor.texts(css(".taken")) == ["9/10", "0/6", "0/4"]
+    expect floor.texts(css("[aria-label='Lane A'] .load b")) == ["Lidl", "Rewe"]
+    expect floor.texts(css(".hold-up :is(.link, .badge)")) == ["12:00 · lane A", "6 to pull aside"]
+  })
+}
+
+test "a move can be entered afterwards, with an arrival that's later than the old one" {
+  play(() => {
+    (ColdStore { ann, a, .. }, lidl) = lidl_in_b()
+    for (arrives, message) in [("07:59", rolled_in), ("08:00", rolled_in), ("09:30", "")] {
+      expect refusal(ann, changing(ann, lidl, order("Lidl", 6, a, arrives, "18:00"))) == message
+    }
+
+    expect ann.send(Server.loads.details(lidl)) == order("Lidl", 6, a, "09:30", "18:00")
+  })
+}
+
+test "a wrong lane can be put right within the minute, and after that it takes a new arrival" {
+  play(() => {
+    (ColdStore { ann, a, b, .. }, lidl) = lidl_in_b()
+    for (pause, lane, arrives, message) in [
+      (0s, a, "10:00", ""),
+      (50s, b, "09:59", rolled_in),
+      (0s, b, "10:00", ""),
+      (10s, a, "10:00", rolled_in),
+      (0s, a, "10:01", ""),
+    ] {
+      wait(pause)
+      expect refusal(ann, changing(ann, lidl, order("Lidl", 6, lane, arrives, "18:00"))) == message
+    }
+  })
+}
+
+test "a load's buttons move it in the minute that it rolls in, and no later" {
+  play(() => {
+    ColdStore { ann, a, b, .. } = open_store()
+    id = enter(ann, order("Lidl", 6, b, "10:00", "18:00"))
+    tab = ann.open_tab("/loads/{id}")
+    tab.click("Move Lidl to lane A")
+    expect ann.send(Server.loads.details(id)) == order("Lidl", 6, a, "10:00", "18:00")
+
+    wait(1m)
+    expect becomes_true(5s, () => tab.count(css(".offer")) == 0)
+    expect refusal(ann, Server.loads.move(seen(ann, id), b, 0)) == rolled_in
+  })
+}
+
+test "an arrival that's put off in the same lane means that the trolleys are still to come" {
+  play(() => {
+    (ColdStore { ann, a, .. }, lidl) = lidl_in_b()
+    form = ann.open_tab("/loads/{lidl}/edit")
+    save_in(form, "B", "13:00")
+    expect taken(ann) == ["0/10", "0/6", "0/4"]
+    form.click("Move Lidl to lane A")
+    expect ann.send(Server.loads.details(lidl)) == order("Lidl", 6, a, "13:00", "18:00")
+  })
+}
+
+test "a load that rolls in while its form is open can't be moved for later" {
+  play(() => {
+    ColdStore { ann, c, .. } = open_store()
+    edeka = enter(ann, order("Edeka", 2, c, "10:05", "15:00"))
+    form = ann.open_tab("/loads/{edeka}/edit")
+    wait(10m)
+    save_in(form, "A", "10:30")
+    expect form.is_visible(
+      "These trolleys are standing in lane C. Enter their move when it happens."
+    )
+    expect ann.send(Server.loads.details(edeka)) == order("Edeka", 2, c, "10:05", "15:00")
+  })
+}
+
+test "a load whose truck was due can't be moved for later, since it may still be standing there" {
+  play(() => {
+    (ColdStore { ann, a, .. }, lidl) = lidl_in_b()
+    wait(9h)
+    expect refusal(ann, changing(ann, lidl, order("Lidl", 6, a, "20:00", "22:00"))) == standing_in_b
+    expect refusal(ann, changing(ann, lidl, order("Lidl", 6, a, "19:00", "22:00"))) == ""
   })
 }

@@ -47,6 +47,20 @@ test "a move, a new load and a shorter length race for one lane, and only one of
   })
 }
 
+test "a move for later races with a new load for its places, and neither is saved" {
+  play(() => {
+    ColdStore { ann, bo, a, b, .. } = open_store()
+    id = enter(ann, order("Lidl", 6, b, "08:00", "18:00"))
+    moving = changing(ann, id, order("Lidl", 6, a, "13:00", "18:00"))
+    adding = Server.loads.add(order("Aldi", 6, b, "11:00", "16:00"))
+    simulate(only: [], () => {
+      replies =
+        tasks.map_index(2, i => if i == 0 { ann.post_call(moving) } else { bo.post_call(adding) })
+      expect replies.map(reply => reply.status()) == [400, 400]
+    })
+  })
+}
+
 test "a load is saved once, even if the server crashes or its disk fails" {
   set_time_limit(2m)
   play(() => {

@@ -153,7 +153,8 @@ view OtherLanes(page: LoadPage) {
 
   <section class="stack" tabindex="-1">
     <h2>"In each lane"</h2>
-    if @load.placement.stay.has_begun(page.now) {
+    // A button keeps the arrival, which a load that has rolled in may do only in its first minute.
+    if @load.placement.stay.arrives < page.now {
       <p class="muted">
         "These trolleys have already rolled in."
         if page.listed.may_change {
