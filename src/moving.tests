@@ -1,6 +1,6 @@
 // Moving trolleys that are standing in the store. A move is entered when it happens, or afterwards.
 import test_tabs { BrowserTab, css }
-import server/scenarios { TestClient, becomes_true, wait }
+import server/scenarios { TestClient, becomes_true, host, wait }
 import ./cold_store { ColdStore, changing, enter, open_store, order, refusal, seen }
 import ./main { play }
 import ./loads
@@ -114,6 +114,23 @@ test "an arrival that's put off in the same lane means that the trolleys are sti
     expect taken(ann) == ["0/10", "0/6", "0/4"]
     form.click("Move Lidl to lane A")
     expect ann.send(Server.loads.details(lidl)) == order("Lidl", 6, a, "13:00", "18:00")
+  })
+}
+
+test "trolleys move at the store's minute, on a device that's five minutes fast" {
+  play(() => {
+    (ColdStore { ann, a, .. }, lidl) = lidl_in_b()
+    laptop = host("laptop")
+    laptop.move_clock(5m)
+    laptop.run_function(() => {
+      form = ann.open_tab("/loads/{lidl}/edit")
+      form.click("They move now")
+      expect form.value("Arrives at") == "10:00"
+      form.click("Lane A")
+      form.click("Save")
+    })
+
+    expect ann.send(Server.loads.details(lidl)) == order("Lidl", 6, a, "10:00", "18:00")
   })
 }
 

@@ -1,6 +1,6 @@
 // The form for a load, which shows a Plan's offers.
 import test_tabs { BrowserTab, css, open_blank_tab }
-import server/scenarios { becomes_true, wait }
+import server/scenarios { becomes_true, host, wait }
 import ./account { sign_in_by_form }
 import ./cold_store { ColdStore, busy_monday, changing, enter, open_store, order }
 import ./main { play }
@@ -48,6 +48,17 @@ test "a load is saved in Dutch time and only once, wherever its planner is and w
     wait(45s)
     [only] = ann.send(Server.listing.upcoming()).loads else panic("there isn't just one load")
     expect ann.send(Server.loads.details(only.load.id)) == order("Coop", 3, b, "15:00", "19:00")
+  })
+}
+
+test "a new load starts on the store's day, on a device whose clock is a day fast" {
+  play(() => {
+    (ann, laptop) = (open_store().ann, host("laptop"))
+    laptop.move_clock(24h)
+    laptop.run_function(() => {
+      tab = ann.open_tab("/new-load")
+      expect [tab.value("Arrives on"), tab.value("Leaves on")] == ["2027-03-01", "2027-03-01"]
+    })
   })
 }
 
