@@ -1,6 +1,6 @@
 // Entering, changing, moving, removing and locking loads.
 import calls { Edit, Seen }
-import server/backend { Tx, User }
+import server/backend { Now, Tx, User }
 import ../share/blocking { pulls_caused_by }
 import ../share/placement { Placement, Stay, Trolleys }
 import ../share/store_time { WallTime, wall_time }
@@ -28,6 +28,9 @@ pub fn shown(id: Text, load: Load) -> ShownLoad {
 export query details(user: User, db: State, id: Text) -> LoadDetails {
   details_of(db.find_load(user, id))
 }
+
+// The store's time, for the forms. A device's own clock may be wrong.
+export query current_minute(now: Now) -> Moment { now.round_down(1m) }
 
 // What each lane would mean for a load that's being typed in. `id` is "" if it's a new one.
 export query offers(

@@ -134,12 +134,26 @@ test "trolleys move at the store's minute, on a device that's five minutes fast"
   })
 }
 
+test "trolleys move at the minute of the press, even if the form's updates are late" {
+  play(() => {
+    (ColdStore { ann, .. }, lidl) = lidl_in_b()
+    form = ann.open_tab("/loads/{lidl}/edit")
+    wait(45s)
+    form.set_network(:late_reply(25s), only: "/_calls/live")
+    wait(17s)
+    form.click("They move now")
+    expect form.value("Arrives at") == "10:01"
+  })
+}
+
 test "a load that rolls in while its form is open can't be moved for later" {
   play(() => {
     ColdStore { ann, c, .. } = open_store()
     edeka = enter(ann, order("Edeka", 2, c, "10:05", "15:00"))
     form = ann.open_tab("/loads/{edeka}/edit")
+    expect not form.is_visible("They move now")
     wait(10m)
+    expect form.is_visible("They move now")
     save_in(form, "A", "10:30")
     expect form.is_visible(
       "These trolleys are standing in lane C. Enter their move when it happens."

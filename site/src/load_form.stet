@@ -13,7 +13,8 @@ import ./layout { Field, Shell }
 import ./offers { OfferSummary }
 
 view NewLoadScreen(day: Date? = none) at "/new-load" in Shell {
-  var today = day_of(Clock.now())
+  live now = await Server.loads.current_minute()
+  var today = day_of(@now)
   var draft = Draft<LoadDetails>.blank().preset((edit new) => {
     new.arrives.day.set(day else @today)
     new.leaves.day.set(day else @today)
@@ -50,8 +51,8 @@ view NewLoadScreen(day: Date? = none) at "/new-load" in Shell {
 
 view EditLoadScreen(id: Text) at "/loads/{id}/edit" in Shell {
   live saved = await Server.loads.details(id)
+  live now = await Server.loads.current_minute()
   var draft = Draft.of(@saved)
-  var opened_at = Clock.now()
 
   <title>"Change {@saved.customer}"</title>
   <h1>"Change {@saved.customer}"</h1>
@@ -64,12 +65,20 @@ view EditLoadScreen(id: Text) at "/loads/{id}/edit" in Shell {
       router.return_to("/loads/{id}")
     }
   >
-    if @saved.arrives.moment() is some(arrival) and arrival < @opened_at {
+    if @saved.arrives.moment() is some(arrival) and arrival <= @now {
       <div class="alert rolled-in">
         <p>
           "These trolleys have already rolled in. To move them to another lane, set their arrival to when they enter it."
         </p>
-        <button type="button" class="small" on.click={@draft.arrives.set(wall_time(Clock.now()))}>
+        <button
+          type="button"
+          class="small"
+          on.click={
+            // This asks again, since `now` falls behind on a bad line.
+            minute = await Server.loads.current_minute()
+            @draft.arrives.set(wall_time(minute))
+          }
+        >
           "They move now"
         </button>
       </div>
