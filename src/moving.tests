@@ -142,7 +142,7 @@ test "trolleys move at the minute of the press, even if the form's updates are l
     form.set_network(:late_reply(25s), only: "/_calls/live")
     wait(17s)
     form.click("They move now")
-    expect form.value("Arrives at") == "10:01"
+    expect form.value("Arrives at") == "10:01" and not form.is_visible("No move for later")
   })
 }
 
@@ -168,5 +168,38 @@ test "a load whose truck was due can't be moved for later, since it may still be
     wait(9h)
     expect refusal(ann, changing(ann, lidl, order("Lidl", 6, a, "20:00", "22:00"))) == standing_in_b
     expect refusal(ann, changing(ann, lidl, order("Lidl", 6, a, "19:00", "22:00"))) == ""
+  })
+}
+
+test "the screens say when to enter a move, and recommend no lane for one that's later" {
+  play(() => {
+    (ColdStore { ann, .. }, lidl) = lidl_in_b()
+    tab = ann.open_tab("/loads/{lidl}")
+    expect tab.has_text(css("main"), "press Change and enter that when it happens, or afterwards.")
+    tab.click("Change")
+    expect tab.texts(css(".rolled-in p")) == [
+      "These trolleys have already rolled in. Enter a move to another lane when it happens, or afterwards. Putting off their arrival in the same lane means that they haven't come yet.",
+    ]
+
+    tab.type("Trolleys", "4")
+    tab.type("Arrives at", "10:01")
+    expect tab.texts(css(".verdict"))
+      == ["No move for later", "Nothing to pull aside", "No move for later"]
+    expect not tab.is_visible("Best")
+
+    tab.type("Arrives at", "10:00")
+    expect tab.count(css(".verdict.success")) == 3
+    expect tab.texts(css(".offer:has(.badge) .lane-tag")) == ["C"]
+  })
+}
+
+test "the form of a load that's still to come weighs every lane" {
+  play(() => {
+    ColdStore { ann, b, .. } = open_store()
+    id = enter(ann, order("Lidl", 4, b, "10:01", "18:00"))
+    form = ann.open_tab("/loads/{id}/edit")
+    expect form.texts(css(".offer:has(.badge) .lane-tag")) == ["C"]
+    save_in(form, "C", "13:00")
+    expect form.texts(css(".stats dd")) == ["4", "C", "Mon 1 Mar 13:00", "Mon 1 Mar 18:00"]
   })
 }

@@ -53,6 +53,9 @@ view EditLoadScreen(id: Text) at "/loads/{id}/edit" in Shell {
   live saved = await Server.loads.details(id)
   live now = await Server.loads.current_minute()
   var draft = Draft.of(@saved)
+  live has_rolled_in = @saved.arrives.moment() is some(arrival) and arrival <= @now
+  live is_put_off =
+    @has_rolled_in and @draft.arrives.value()?.moment() is some(arrival) and arrival > @now
 
   <title>"Change {@saved.customer}"</title>
   <h1>"Change {@saved.customer}"</h1>
@@ -65,25 +68,30 @@ view EditLoadScreen(id: Text) at "/loads/{id}/edit" in Shell {
       router.return_to("/loads/{id}")
     }
   >
-    if @saved.arrives.moment() is some(arrival) and arrival <= @now {
+    if @has_rolled_in {
       <div class="alert rolled-in">
         <p>
-          "These trolleys have already rolled in. To move them to another lane, set their arrival to when they enter it."
+          "These trolleys have already rolled in. Enter a move to another lane when it happens, or afterwards. Putting off their arrival in the same lane means that they haven't come yet."
         </p>
         <button
           type="button"
           class="small"
           on.click={
-            // This asks again, since `now` falls behind on a bad line.
+            // On a bad line `now` falls behind, so this asks again, and then has it catch up.
             minute = await Server.loads.current_minute()
             @draft.arrives.set(wall_time(minute))
+            Server.refresh()
           }
         >
           "They move now"
         </button>
       </div>
     }
-    <LoadFields draft={edit @draft} id={id}/>
+    <LoadFields
+      draft={edit @draft}
+      id={id}
+      only_lane={if @is_put_off { @saved.lane_id } else { none }}
+    />
     <footer>
       <button class="primary">"Save"</button>
       <button type="button" on.click={router.return_to("/loads/{id}")}>"Cancel"</button>
@@ -91,7 +99,8 @@ view EditLoadScreen(id: Text) at "/loads/{id}/edit" in Shell {
   </form>
 }
 
-view LoadFields(edit draft: Draft<LoadDetails>, id: Str) {
+// `only_lane` is the id of the lane that the load can't leave with the arrival that's typed.
+view LoadFields(edit draft: Draft<LoadDetails>, id: Str, only_lane: Text? = none) {
   live stay = stay_between(@draft.arrives.value(), @draft.leaves.value())
 
   <div class="stack">
@@ -116,7 +125,13 @@ view LoadFields(edit draft: Draft<LoadDetails>, id: Str) {
   <fieldset name="lane_id" class="lane-choice">
     <legend>"Lane"</legend>
     if @draft.trolleys.value() is some(count) and @stay is some(stay) {
-      <LaneChoices lane_id={edit @draft.lane_id} id={id} count={count} stay={stay}/>
+      <LaneChoices
+        lane_id={edit @draft.lane_id}
+        id={id}
+        count={count}
+        stay={stay}
+        only_lane={only_lane}
+      />
     } else {
       <p class="empty">
         "Enter the trolleys, an arrival and a later departure, and you'll see what each lane would mean."
@@ -130,7 +145,13 @@ fn stay_between(arrival: WallTime?, departure: WallTime?) -> Stay? {
   if arrives < leaves { Stay { arrives, leaves } } else { none }
 }
 
-view LaneChoices(edit lane_id: Draft<Text>, id: Str, count: Trolleys, stay: Stay) {
+view LaneChoices(
+  edit lane_id: Draft<Text>,
+  id: Str,
+  count: Trolleys,
+  stay: Stay,
+  only_lane: Text?,
+) {
   live latest = Server.loads.offers(id, count, stay)
   live kept = calls.keep_previous(@latest)
 
@@ -145,7 +166,8 @@ view LaneChoices(edit lane_id: Draft<Text>, id: Str, count: Trolleys, stay: Stay
     </p>
   }
   for offer in offers key offer.prospect.lane_id {
-    <label class="offer" class.full={not offer.prospect.fits()}>
+    is_ruled_out = only_lane is some(own) and own != offer.prospect.lane_id
+    <label class="offer" class.full={is_ruled_out or not offer.prospect.fits()}>
       <input
         type="radio"
         name="lane_id"
@@ -154,7 +176,12 @@ view LaneChoices(edit lane_id: Draft<Text>, id: Str, count: Trolleys, stay: Stay
         checked={edit @lane_id}
         required
       />
-      <OfferSummary offer={offer} is_best={best == offer.prospect}/>
+      if is_ruled_out {
+        <strong class="lane-tag">{offer.lane}</strong>
+        <span class="verdict muted">"No move for later"</span>
+      } else {
+        <OfferSummary offer={offer} is_best={only_lane is none and best == offer.prospect}/>
+      }
     </label>
   }
 }

@@ -158,7 +158,7 @@ view OtherLanes(page: LoadPage) {
       <p class="muted">
         "These trolleys have already rolled in."
         if page.listed.may_change {
-          " To move them, press Change, and set their arrival to when they enter the new lane."
+          " If they move to another lane, press Change and enter that when it happens, or afterwards."
         }
       </p>
       return
