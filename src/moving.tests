@@ -1,6 +1,6 @@
 // Moving trolleys that are standing in the store. A move is entered when it happens, or afterwards.
 import test_tabs { BrowserTab, css }
-import server/scenarios { TestClient, becomes_true, host, wait }
+import server/scenarios { TestClient, becomes_true, host, move_clock, wait }
 import ./cold_store { ColdStore, changing, enter, open_store, order, refusal, seen }
 import ./main { play }
 import ./loads
@@ -143,6 +143,20 @@ test "trolleys move at the minute of the press, even if the form's updates are l
     wait(17s)
     form.click("They move now")
     expect form.value("Arrives at") == "10:01" and not form.is_visible("No move for later")
+  })
+}
+
+test "trolleys that move in the hour that the clocks repeat stay on the floor" {
+  play(() => {
+    move_clock(24h * 243 + 16h + 30m)  // to the second 02:30 on 31 October
+    ColdStore { ann, a, b, .. } = open_store()
+    lidl = enter(ann, order("Lidl", 6, b, "10-31 01:00", "10-31 06:00"))
+    form = ann.open_tab("/loads/{lidl}/edit")
+    form.click("They move now")
+    form.click("Lane A")
+    form.click("Save")
+    expect ann.send(Server.loads.details(lidl)) == order("Lidl", 6, a, "10-31 02:30", "10-31 06:00")
+    expect taken(ann) == ["6/10", "0/6", "0/4"]
   })
 }
 

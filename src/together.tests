@@ -97,6 +97,7 @@ test "a visitor can't read the plan, add to it or make an account" {
       visitor.post_call(Server.listing.upcoming()),
       visitor.post_call(Server.listing.one(id)),
       visitor.post_call(Server.loads.details(id)),
+      visitor.post_call(Server.loads.current_minute()),
       visitor.post_call(Server.loads.offers("", 1, between("12:00", "13:00"))),
       visitor.post_call(Server.loads.add(details)),
       visitor.post_call(Server.loads.remove(seen(ann, id))),
