@@ -1,13 +1,7 @@
 # Notes
 
 ## Open questions
-The brief is silent on these. Each has the answer that the app gives today.
-
-- **Do two loads that arrive in the same minute block each other?** No, since neither enters later. The one that leaves last is drawn deepest, and the floor has to roll them in that way.
-- **Is a load "still there" in the minute that it leaves?** No. Loads that leave in the same minute don't block each other, and a load that arrives in that minute can have their places.
-- **May the floor manager move a planner's load?** Yes, if it's unlocked. Someone has to when its planner is away.
-- **Does a lock also hold the times?** Yes. It holds the whole load, so a planner whose truck is late has to ask for it to be unlocked.
-- **May planners see each other's customers?** Yes. They're colleagues, and need to know whose trolleys are in the way.
+- **Should a move in the hour that the clocks repeat in October count from the second 02:30?** Today it counts from the first, as any such time does, even by "They move now". The trolleys stay on the floor, but the plan has them in the new lane an hour early. A load that rolled in at the first 02:45 can't be moved in the repeated hour until 02:46.
 
 ## Rules that always hold
 1. A trolley blocks another only when it enters the same lane later and is still there when the other leaves.
@@ -30,6 +24,9 @@ The brief is silent on these. Each has the answer that the app gives today.
 
 ## Other rules
 - All times are Dutch time, to the minute, wherever the reader is. A time that the clocks skip in March is refused, and one that they repeat in October means the first.
+- Two loads that arrive in the same minute don't block each other. The one that leaves last is drawn deepest, and the floor has to roll them in that way.
+- A load has gone in the minute that it leaves. Loads that leave in the same minute don't block each other, and a load that arrives in that minute can have their places.
+- A lock holds the whole load, including its times, so a planner whose truck is late has to ask for it to be unlocked.
 - A lane's length is the number of trolleys that fit in it. A new length counts from the minute that it's set, and earlier hours keep the length that they had, unless the lane has no loads at all. A length of 0 closes the lane.
 - A lane can be removed only while no load, past or planned, is in it. No two lanes have the same name.
 - A load's trolleys stay together in one lane.

@@ -8,7 +8,12 @@ A lane plan for a flower cold store. Each lane has one entrance, so the last tro
 - **Loads** lists everything that's planned. A load's own screen moves, changes or locks it.
 - **Lanes** and **People** are where the floor manager sets lengths and invites planners.
 
-[NOTES.md](NOTES.md) has the rules, who may do what, and the questions that the brief left open.
+[NOTES.md](NOTES.md) has the rules, who may do what, and any question that's still open.
+
+## Moving trolleys that have rolled in
+A move is entered when it happens, or afterwards, and can't be planned for later. There are two limits:
+- **The app can't know whether trolleys are standing there or never came.** Putting off a load's arrival in the same lane means that they haven't come yet. Their places are free until then, and the load can be moved like any that's still to come.
+- **A moved load's hours in its old lane leave the plan.** Floor no longer draws it there at those hours, and the trolleys that were pulled aside to get it out aren't counted.
 
 ## Starting it
 It's written in Stet, and needs Node 22.15 or later.
@@ -26,6 +31,7 @@ The rules of the lanes are plain functions in share/. The server is in src/, sta
 ## What's proved
 - **No lane exceeds its length at any time.** Every save is checked, and it's proved that the check misses no load and no moment, and that it never refuses a load that fits. Looking up which length a lane had at a given hour is only tested.
 - **No mutation** lets a planner change or remove someone else's load, changes or removes a locked load, puts a load in another's name, or changes one that left over a day ago. None lets a planner lock or unlock a load, or change a lane. These are checked on every save too.
+- **No change of lane takes a load off the floor until some later time,** if the plan has it standing in the store. That's checked on every save too. The check of a move never refuses one for the current minute, or one of a load that's still to come. That any other move needs an arrival later than the old one is only tested.
 - **One load blocks another** exactly when it enters the same lane later and is still there when the other leaves. That's proved of the function that decides it, and of its agreement with the order that lanes are drawn in.
 - **A suggested lane** has room for the whole stay, has the lowest count of the lanes that do, and has a lower count than the load's own. If there's such a lane, one is found. The counts, gathering the loads that they're worked out from, and which loads get a suggestion at all are only tested.
 
@@ -35,7 +41,7 @@ The proofs take the word of Stet's store, including that it makes one change at 
 - The count of trolleys to pull aside, against a model that rolls trolleys in and out of generated lanes.
 - Each screen's figures, lists and drawings, against answers worked out by hand.
 - That a visitor sees nothing, and that planners can't see email addresses.
-- Dutch time, including the nights on which the clocks change.
+- Dutch time, including the nights on which the clocks change, and the forms on a device whose clock is wrong.
 - Planners who save at once, screens that are out of date, lost replies, crashes and restarts.
 - A peak week of some 1,750 loads in 30 lanes, on the built server.
 
