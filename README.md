@@ -31,7 +31,7 @@ The rules of the lanes are plain functions in share/. The server is in src/, sta
 ## What's proved
 - **No lane exceeds its length at any time.** Every save is checked, and it's proved that the check misses no load and no moment, and that it never refuses a load that fits. Looking up which length a lane had at a given hour is only tested.
 - **No mutation** lets a planner change or remove someone else's load, changes or removes a locked load, puts a load in another's name, or changes one that left over a day ago. None lets a planner lock or unlock a load, or change a lane. These are checked on every save too.
-- **No change of lane takes a load off the floor until some later time,** if the plan has it standing in the store. That's checked on every save too. The check of a move never refuses one for the current minute, or one of a load that's still to come. That any other move needs an arrival later than the old one is only tested.
+- **No change of lane takes a load off the floor until some later time,** if the plan has it standing in the store. That's checked on every save too. The check of a move's time never refuses the current minute, or a load that's still to come. That any other move needs an arrival later than the old one is only tested.
 - **One load blocks another** exactly when it enters the same lane later and is still there when the other leaves. That's proved of the function that decides it, and of its agreement with the order that lanes are drawn in.
 - **A suggested lane** has room for the whole stay, has the lowest count of the lanes that do, and has a lower count than the load's own. If there's such a lane, one is found. The counts, gathering the loads that they're worked out from, and which loads get a suggestion at all are only tested.
 
