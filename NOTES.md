@@ -27,7 +27,7 @@
 - Two loads that arrive in the same minute don't block each other. The one that leaves last is drawn deepest, and the floor has to roll them in that way.
 - A load has gone in the minute that it leaves. Loads that leave in the same minute don't block each other, and a load that arrives in that minute can have their places.
 - A lock holds the whole load, including its times, so a planner whose truck is late has to ask for it to be unlocked.
-- A lane's length is the number of trolleys that fit in it. A new length counts from the minute that it's set, and earlier hours keep the length that they had, unless the lane has no loads at all. A length of 0 closes the lane.
+- A lane's length is the number of trolleys that fit in it. A new length counts from the minute that it's set, and earlier hours keep the length that they had, unless the lane has no loads at all. That holds even if the server's clock has been put back since the last change. A length of 0 closes the lane.
 - A lane can be removed only while no load, past or planned, is in it. No two lanes have the same name.
 - A load's trolleys stay together in one lane.
 - Trolleys that are pulled aside go back in the same order. They count once for each minute in which they're in the way, however many loads leave from behind them in that minute.

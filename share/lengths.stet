@@ -12,15 +12,20 @@ pub data EarlierLength { until: Moment, length: Length }
 pub data Lengths { current: Length, earlier: List<EarlierLength> = [] }
 
 pub fn Lengths.at(self, moment: Moment) -> Length {
+  // A lane that was never changed has always had its length. `change` says what the rest have.
+  claim if @earlier.is_empty() { result == @current }
+
   @earlier.first_where(it => moment < it.until)?.length else @current
 }
 
 pub fn Lengths.change(edit self, length: Length, since: Moment) {
   claim @current == length
   claim every moment: Moment {
-    if moment < since { @at(moment) == (old self).at(moment) }
+    @at(moment) == if moment < since { (old self).at(moment) } else { length }
   }
 
+  // If the clock has been put back, an earlier length would otherwise outlast this change.
+  @earlier = @earlier.map(it => EarlierLength { ..it, until: min(it.until, since) })
   if length == @current { return }
   @earlier.push(EarlierLength { until: since, length: @current })
   @current = length

@@ -9,6 +9,14 @@ pub fn State.add_lane(edit self, id: Str, take lane: Lane) { @lanes.insert(id, l
 // The lane keeps its old length for the hours before `since`. One that has never had a load
 // doesn't, or a slip in setting it up would keep out the loads that are already standing there.
 pub fn State.change_lane(edit self, id: Str, name: LaneName, length: Length, since: Moment) {
+  // It has its new length from then on, and every other lane keeps its own.
+  claim if succeeds {
+    every moment: Moment {
+      @length_of(id, moment) == if moment < since and @has_loads_in(id) { (old self).length_of(id, moment) } else { length }
+    }
+  }
+  claim @lanes.differs_only_at(old @lanes, id)
+
   var lane = @saved_lane(id)
   lane.name = name
   if @has_loads_in(id) {

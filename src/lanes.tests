@@ -1,5 +1,5 @@
 import test_tabs { css }
-import server/scenarios { anonymous, wait }
+import server/scenarios { anonymous, move_clock, wait }
 import ./account { joined, signed_in }
 import ./cold_store { ColdStore, enter, open_store, order, refusal }
 import ./main { play }
@@ -75,6 +75,20 @@ test "a lane that was full can be closed later, and its past keeps the old lengt
     _ = manager.send(Server.lanes.update(c, Edit.of(was, closed)))
     expect refusal(ann, Server.loads.add(order("Aldi", 1, c, "11:00", "13:00")))
       == "Lane C has room for none of these trolleys on Mon 1 Mar 12:00."
+  })
+}
+
+test "a lane is shortened at once, even after the server's clock was put back" {
+  play(() => {
+    ColdStore { ann, manager, a, .. } = open_store()
+    _ = enter(ann, order("Lidl", 2, a, "06:00", "18:00"))
+    [ten, eight, three] = [10, 8, 3].map(length => LaneDetails { name: "A", length }) else never
+    move_clock(3h)
+    _ = manager.send(Server.lanes.update(a, Edit.of(ten, eight)))
+    move_clock(-3h)
+    _ = manager.send(Server.lanes.update(a, Edit.of(eight, three)))
+    expect refusal(ann, Server.loads.add(order("Aldi", 2, a, "11:00", "12:00")))
+      == "Lane A has room for only 1 of these trolleys on Mon 1 Mar 11:00."
   })
 }
 
