@@ -12,9 +12,15 @@ pub fn State.change_lane(edit self, id: Str, name: LaneName, length: Length, sin
   // It has its new length from then on, and every other lane keeps its own.
   claim if succeeds {
     every moment: Moment {
-      @length_of(id, moment) == if moment < since and @has_loads_in(id) { (old self).length_of(id, moment) } else { length }
+      @length_of(id, moment)
+        == if moment < since and @has_loads_in(id) {
+          (old self).length_of(id, moment)
+        } else {
+          length
+        }
     }
   }
+
   claim @lanes.differs_only_at(old @lanes, id)
 
   var lane = @saved_lane(id)

@@ -179,6 +179,8 @@ fn check_year(moment: Moment, now: Moment, field: Str) {
 fn check_move(was: Placement, wanted: Placement, now: Moment, from_lane: Str) {
   // The rules would all hold if no load could be moved.
   claim if wanted.stay.arrives == now.round_down(1m) or now < was.stay.arrives { succeeds }
+  claim if was.stay.arrives < wanted.stay.arrives <= now.round_down(1m) { succeeds }
+  claim if wanted.lane_id == was.lane_id { succeeds }
 
   if was.lane_id == wanted.lane_id or not was.stay.has_begun(now) { return }
   this_minute = now.round_down(1m)

@@ -148,6 +148,20 @@ pub State is saved_state.Stored {
     kept_on_floor =
       tx.keeps_rule("no move takes a standing load off the floor until later", stays_on_floor)
     proved require kept_on_floor
+
+    // Otherwise the plan would put it behind loads that it's really blocking. This also holds for a
+    // load that should have left, since its truck may be late.
+    this_minute = tx.now.round_down(1m)
+    enters_anew = loads.all_changes(before.loads, (_, old_load, new_load) => {
+      was = old_load?.placement else return true
+      moved = new_load?.placement else return true
+      if moved.lane_id == was.lane_id or tx.now < was.stay.arrives { return true }
+      was.stay.arrives < moved.stay.arrives <= this_minute or moved.stay.arrives == this_minute
+    })
+
+    kept_arrival =
+      tx.keeps_rule("a load that has rolled in changes lane only with a later arrival", enters_anew)
+    proved require kept_arrival
   }
 
   // This also runs after every change, and on all the rows that a new release starts with.

@@ -92,6 +92,24 @@ test "no move takes a standing load off the floor until later, even a floor mana
   }
 }
 
+test "a load that has rolled in changes lane only with a later arrival, even a floor manager's" {
+  for (now, lane_id, arrives, is_fine) in [
+    (8, "z", 6, false),
+    (8, "z", 5, false),
+    (8, "z", 7, true),
+    (6, "z", 6, true),  // In its first minute, it may keep its arrival.
+    (6, "z", 5, false),
+    (5, "z", 4, true),    // It hasn't rolled in.
+    (8, "a", 5, true),    // Its arrival is only corrected.
+    (13, "z", 6, false),  // Its truck is late.
+    (13, "z", 14, false),
+    (13, "z", 13, true),
+  ] {
+    moved = load("ann", placed(lane_id, 3, arrives, 20))
+    expect is_allowed("bo", manager, at: now, db => db.loads.put("1", moved)) == is_fine
+  }
+}
+
 fn set_lock(edit db: State, is_locked: Bool) {
   _ = db.loads.update("1", load => { load.is_locked = is_locked })
 }
