@@ -37,10 +37,43 @@ pub proof fn no_lane_exceeds_its_length(db: State, lane_id: Str, moment: Moment)
   claim db.trolleys_in(lane_id, moment) <= db.length_of(lane_id, moment)
 }
 
+pub proof fn every_load_has_its_lane(db: State, id: Str) {
+  require db.is_valid()
+  claim if db.loads.row(id) is some(load) { db.lanes.row(load.placement.lane_id) is not none }
+}
+
 // ## How it's tested
 
 const start_of_time = Moment.checked_from_micros(-(1 << 59)) else never
 pub const end_of_time = Moment.checked_from_micros(1 << 59) else never
+
+// Stops any change that overfills a lane, even one that no mutation makes today. It only looks at
+// what has changed, and at a few moments.
+fn State.guard_capacity(self, before: State, edit checks: saved_state.Checks) {
+  // The store passes an empty State at a start, and otherwise the one that this change began with.
+  spec is_comparable = before.loads.size() == 0 or @loads.has_same_origin(before.loads)
+  claim if is_comparable and before.is_valid() and checks.have_passed() { @is_valid() }
+
+  loads_fit = if before.loads.size() == 0 { @all_loads_fit() } else { @new_loads_fit(before) }
+  checks.guard_rule("a load fits in its lane for its whole stay", loads_fit)
+
+  lanes_fit = @lanes_still_fit(before)
+  checks.guard_rule("a lane isn't shortened or removed from under its loads", lanes_fit)
+
+  prove if is_comparable
+      and before.is_valid()
+      and loads_fit
+      and lanes_fit
+      and before.loads.size() > 0 {
+    @is_valid()
+  } by {
+    prove every lane_id: Text {
+      every moment: Moment { @trolleys_in(lane_id, moment) <= @length_of(lane_id, moment) }
+    } by {
+      only_changes_overfill(before, self, lane_id, moment)
+    }
+  }
+}
 
 // The room that the saved loads leave in a lane. One that doesn't exist has a length of 0.
 fn State.room_in(self, lane_id: Str, stay: Stay) -> Room {
@@ -59,6 +92,33 @@ fn State.all_loads_fit(self) -> Bool {
   claim result == @is_valid()
 
   @loads.all().values().all(load => @fits(load.placement))
+}
+
+spec fn State.has_room_for_new_loads(self, before: State) -> Bool {
+  every id: Text {
+    if @loads.row(id) is some(load) and before.loads.row(id)?.placement != load.placement {
+      @is_within_length(load.placement.lane_id, load.placement.stay)
+    }
+  }
+}
+
+fn State.new_loads_fit(self, before: State) -> Bool {
+  claim if result and @loads.has_same_origin(before.loads) { @has_room_for_new_loads(before) }
+
+  // A proof can't follow `fits` inside the store's walk, so one walk lists the placements that are
+  // new, and a second shows that each is among those that fit.
+  var placed = List<Placement>()
+  _ = @loads.all_new_values(
+    before.loads,
+    load => load.placement,
+    it => {
+      placed.push(it)
+      true
+    },
+  )
+
+  fitting = placed.filter(it => @fits(it))
+  @loads.all_new_values(before.loads, load => load.placement, it => fitting.has(it))
 }
 
 fn State.lanes_still_fit(self, before: State) -> Bool {
@@ -133,15 +193,33 @@ proof fn part_takes_no_more(
     every j in 0..i { some_rows[i].0 != some_rows[j].0 }
   }
 
-  require every row in some_rows { row.1.placement.lane_id != lane_id or all_rows.has(row) }
+  require every row in some_rows {
+    row.1.placement.places_in(lane_id, moment) == 0
+      or any other in all_rows { other.0 == row.0 and other.1.placement == row.1.placement }
+  }
+
   claim places_taken(some_rows, lane_id, moment) <= places_taken(all_rows, lane_id, moment)
 
   if some_rows.last() is some(last) {
     rest = some_rows[..some_rows.size - 1]
-    if all_rows.find(last) is some(at) {
+    if all_rows.find_where(it => it.0 == last.0 and it.1.placement == last.1.placement)
+        is some(at) {
       part_takes_no_more(rest, all_rows.without(at), lane_id, moment)
     } else {
       part_takes_no_more(rest, all_rows, lane_id, moment)
     }
+  }
+}
+
+// A lane can only overflow at a moment when it has a new placement, or has become shorter.
+proof fn only_changes_overfill(before: State, after: State, lane_id: Str, moment: Moment) {
+  require before.is_valid()
+  require after.has_room_for_new_loads(before)
+  claim after.trolleys_in(lane_id, moment)
+    <= max(after.length_of(lane_id, moment), before.length_of(lane_id, moment))
+
+  no_lane_exceeds_its_length(before, lane_id, moment)
+  if after.trolleys_in(lane_id, moment) > after.length_of(lane_id, moment) {
+    part_takes_no_more(after.loads.entries(), before.loads.entries(), lane_id, moment)
   }
 }

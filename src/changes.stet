@@ -22,6 +22,7 @@ pub fn State.change_lane(edit self, id: Str, name: LaneName, length: Length, sin
   }
 
   claim @lanes.differs_only_at(old @lanes, id)
+  claim if succeeds and (old self).is_valid() { @is_valid() }
 
   var lane = @saved_lane(id)
   lane.name = name
@@ -41,6 +42,8 @@ pub fn State.change_lane(edit self, id: Str, name: LaneName, length: Length, sin
 }
 
 pub fn State.remove_lane(edit self, id: Str) {
+  claim if succeeds and (old self).is_valid() { @is_valid() }
+
   if @has_loads_in(id) {
     fail calls.invalid("That lane has loads, past or planned. To close it, set its length to 0.")
   }

@@ -162,25 +162,16 @@ pub State is saved_state.Stored {
     kept_arrival =
       tx.keeps_rule("a load that has rolled in changes lane only with a later arrival", enters_anew)
     proved require kept_arrival
+
+    // No mutation even tries to overfill a lane, so it's never left to `invariants` to refuse one.
+    if not tx.skips_proof {
+      proved require if before.is_valid() { after.is_valid() }
+    }
   }
 
   // This also runs after every change, and on all the rows that a new release starts with.
   fn invariants(before: State, after: State, edit checks: saved_state.Checks) {
-    loads_fit = if before.loads.size() == 0 {
-      after.all_loads_fit()
-    } else {
-      after.loads.all_new_values(before.loads, load => load.placement, it => after.fits(it))
-    }
-
-    checks.guard_rule("a load fits in its lane for its whole stay", loads_fit)
-
-    lanes_fit = after.lanes_still_fit(before)
-    checks.guard_rule("a lane isn't shortened or removed from under its loads", lanes_fit)
-
-    // Those tests only look at what has changed, and at a few moments. They're enough to show that
-    // no lane ever exceeds its length.
-    proved require if before.is_valid() and checks.have_passed() and loads_fit and lanes_fit {
-      after.is_valid()
-    }
+    after.guard_capacity(before, edit checks)
+    proved require if before.is_valid() and checks.have_passed() { after.is_valid() }
   }
 }
