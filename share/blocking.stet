@@ -1,5 +1,6 @@
 // Who is in whose way. A lane has one entrance, so the last trolley in stands in front of the rest.
 import ./placement { Placement, Stay }
+import ./pull_count { added_pulls, own_pulls, pull_times }
 
 // Whether the trolleys of `front` have to be pulled aside for those of `back` to leave.
 pub fn blocks(front: Placement, back: Placement) -> Bool {
@@ -42,6 +43,8 @@ pub fn Pulls.total(self) -> Int { @own + @others }
 // How many more trolleys are pulled aside with `load` in the store than with only `others`. Loads
 // that leave together get out in one go, so a trolley in front of several of them counts once.
 pub fn pulls_caused_by(load: Placement, others: [Placement]) -> Pulls {
+  claim result.total() == added_pulls(load, others)
+  claim result.own == own_pulls(load, others)
   claim if others.all(other => not blocks(load, other) and not blocks(other, load)) {
     result.total() == 0
   }
@@ -49,5 +52,7 @@ pub fn pulls_caused_by(load: Placement, others: [Placement]) -> Pulls {
   held_up = Set.of(others.filter(other => blocks(load, other)).map(other => other.stay.leaves))
   leaving_too = others.filter(other => other.stay.leaves == load.stay.leaves)
   in_the_way = others.filter(other => blocks(other, load) and not blocks_any(other, leaving_too))
+  proof pull_count.same_moments(held_up.items().map(it => it.key), pull_times(load, others))
+  prove in_the_way.sum(other => other.trolleys) == pull_count.pulls_to_get_out(load, others)
   Pulls { own: load.trolleys * held_up.size, others: in_the_way.sum(other => other.trolleys) }
 }

@@ -1,0 +1,86 @@
+// What the count of trolleys to pull aside means. None of this runs. The code works out its figures
+// in quicker ways, and claims that they're these.
+import ./blocking { blocks }
+import ./placement { Placement, Stay }
+
+// Whether `front` is in the way of a load that leaves at that moment.
+pub spec fn is_pulled_at(front: Placement, loads: [Placement], moment: Moment) -> Bool {
+  any back in loads { back.stay.leaves == moment and blocks(front, back) }
+}
+
+// The moments at which `front` is pulled aside. Each counts once, however many loads leave then.
+pub spec fn pull_times(front: Placement, loads: [Placement]) -> [Moment] {
+  claim every moment: Moment { result.has(moment) == is_pulled_at(front, loads, moment) }
+  claim result.all_distinct(it => it)
+
+  last = loads.last() else return []
+  rest = pull_times(front, loads[..loads.size - 1])
+  if blocks(front, last) and not rest.has(last.stay.leaves) {
+    rest + [last.stay.leaves]
+  } else {
+    rest
+  }
+}
+
+// All the trolleys that are pulled aside in a store that has these loads.
+pub spec fn total_pulls(loads: [Placement]) -> Int {
+  loads.sum(front => front.trolleys * pull_times(front, loads).size)
+}
+
+// The difference that one load makes to that count.
+pub spec fn added_pulls(load: Placement, others: [Placement]) -> Int {
+  opaque
+
+  claim result == own_pulls(load, others) + pulls_to_get_out(load, others) by {
+    one_more_load(load, others)
+  }
+
+  total_pulls(others + [load]) - total_pulls(others)
+}
+
+pub spec fn own_pulls(load: Placement, others: [Placement]) -> Int {
+  load.trolleys * pull_times(load, others).size
+}
+
+// This leaves out the trolleys that are pulled aside then anyway, for another load.
+pub spec fn pulls_to_get_out(load: Placement, others: [Placement]) -> Int {
+  others.sum(front => extra_pulls(front, load, others))
+}
+
+pub spec fn extra_pulls(front: Placement, load: Placement, others: [Placement]) -> Int {
+  if blocks(front, load) and not is_pulled_at(front, others, load.stay.leaves) {
+    front.trolleys
+  } else {
+    0
+  }
+}
+
+proof fn one_more_load(load: Placement, others: [Placement]) {
+  claim total_pulls(others + [load])
+    == total_pulls(others) + own_pulls(load, others) + pulls_to_get_out(load, others)
+
+  prove pull_times(load, others + [load]) == pull_times(load, others)
+
+  fronts_with_one_more(others, load, others)
+}
+
+proof fn fronts_with_one_more(fronts: [Placement], load: Placement, others: [Placement]) {
+  claim fronts.sum(front => front.trolleys * pull_times(front, others + [load]).size)
+    == fronts.sum(front => front.trolleys * pull_times(front, others).size)
+      + fronts.sum(front => extra_pulls(front, load, others))
+
+  if fronts.last() is some(last) {
+    fronts_with_one_more(fronts[..fronts.size - 1], load, others)
+    prove last.trolleys * pull_times(last, others + [load]).size
+      == last.trolleys * pull_times(last, others).size + extra_pulls(last, load, others)
+  }
+}
+
+pub proof fn same_moments(a: [Moment], b: [Moment]) {
+  require a.all_distinct(it => it) and b.all_distinct(it => it)
+  require every moment: Moment { a.has(moment) == b.has(moment) }
+  claim a.size == b.size
+
+  pigeonhole(a, it => it, b)
+  pigeonhole(b, it => it, a)
+}
