@@ -1,6 +1,9 @@
 // What the floor has to do each time that a truck comes.
+part proofs/departures
+
 import ./blocking { blocks_any, depth_order }
 import ./placement { Placement, Stay }
+import ./pull_count { is_pulled_at, pull_times, pulls_during }
 
 // The loads that leave one lane at one moment, and those that are pulled aside for them. Each list
 // goes from the entrance inward.
@@ -18,22 +21,96 @@ pub fn departures<T: Owned + Copy>(
   placement_of: fn(T) -> Placement,
   span: Stay,
 ) -> List<Departure<T>> {
-  var by_lane = Map<Text, List<T>>()
-  for load in loads.sorted_by(it => depth_order(placement_of(it).stay)).reversed() {
-    by_lane.get_or_insert(placement_of(load).lane_id, []).push(load)
+  // Each load that leaves within the span is in exactly one departure, and they come in order.
+  claim every truck in result {
+    span.includes(truck.at) and truck.is_right(loads, placement_of)
   }
 
-  var found = List<Departure<T>>()
-  for lane_id, in_lane in by_lane {
-    for at in Set.of(in_lane.map(it => placement_of(it).stay.leaves)) {
-      if not span.includes(at) { continue }
-      leaving = in_lane.filter(it => placement_of(it).stay.leaves == at)
-      behind = leaving.map(it => placement_of(it))
-      in_the_way = in_lane.filter(it => blocks_any(placement_of(it), behind))
-      pulls = in_the_way.sum(it => placement_of(it).trolleys)
-      found.push(Departure { at, lane_id, leaving, in_the_way, pulls })
+  claim every load in loads {
+    if span.includes(placement_of(load).stay.leaves) {
+      any truck in result { truck.takes(placement_of(load)) }
     }
   }
 
-  found.sorted_by(it => (it.at, it.lane_id[..]))
+  claim result.all_distinct(it => (it.at, it.lane_id))
+  claim every i in 1..result.size { result[i - 1].at <= result[i].at }
+  claim result.sum(it => it.pulls) == pulls_during(loads.map(placement_of), span)
+
+  from_entrance = loads.sorted_by(it => depth_order(placement_of(it).stay)).reversed()
+  prove is_permutation(from_entrance, loads)
+  by_lane = from_entrance.group_by(it => placement_of(it).lane_id)
+  going = loads.map(placement_of).filter(it => span.includes(it.stay.leaves))
+  trucks = Set.of(going.map(it => (it.stay.leaves, it.lane_id))).into_list().sorted()
+  prove trucks.all_distinct(it => it)
+  prove every truck in trucks {
+    any load in loads {
+      placement_of(load).stay.leaves == truck.0
+        and placement_of(load).lane_id == truck.1
+        and span.includes(truck.0)
+    }
+  }
+
+  prove every load in loads {
+    if span.includes(placement_of(load).stay.leaves) {
+      trucks.has((placement_of(load).stay.leaves, placement_of(load).lane_id))
+    }
+  }
+
+  var found = List<Departure<T>>()
+  for done, (at, lane_id) in trucks {
+    invariant found.size == done
+    invariant every i, truck in found { truck.at == trucks[i].0 and truck.lane_id == trucks[i].1 }
+    invariant every truck in found { truck.is_right(loads, placement_of) }
+
+    found.push(departure(by_lane[lane_id], placement_of, at, lane_id, proof_only(loads)))
+  }
+
+  proof pulls_add_up(found, loads, placement_of, span)
+  found
+}
+
+fn departure<T: Owned + Copy>(
+  in_lane: [T],
+  placement_of: fn(T) -> Placement,
+  at: Moment,
+  lane_id: Text,
+  loads: ProofOnly<List<T>>,
+) -> Departure<T> {
+  proved require is_permutation(in_lane, loads.filter(it => placement_of(it).lane_id == lane_id))
+  proved require any load in loads {
+    placement_of(load).stay.leaves == at and placement_of(load).lane_id == lane_id
+  }
+
+  claim result.at == at and result.lane_id == lane_id and result.is_right(loads, placement_of)
+
+  leaving = in_lane.filter(it => placement_of(it).stay.leaves == at)
+  behind = leaving.map(it => placement_of(it))
+  prove every front in loads {
+    blocks_any(placement_of(front), behind)
+      == (placement_of(front).lane_id == lane_id
+        and is_pulled_at(placement_of(front), loads.map(placement_of), at))
+  }
+
+  in_the_way = in_lane.filter(it => blocks_any(placement_of(it), behind))
+  pulls = in_the_way.sum(it => placement_of(it).trolleys)
+  Departure { at, lane_id, leaving, in_the_way, pulls }
+}
+
+spec fn Departure.takes(self, load: Placement) -> Bool {
+  load.lane_id == @lane_id and load.stay.leaves == @at
+}
+
+spec fn Departure.pulls_aside(self, front: Placement, loads: [Placement]) -> Bool {
+  front.lane_id == @lane_id and is_pulled_at(front, loads, @at)
+}
+
+// It lists just the loads that leave its lane then, and just those that block one of them.
+spec fn Departure.is_right(self, loads: [T], placement_of: fn(T) -> Placement) -> Bool {
+  @leaving.size > 0
+    and is_permutation(@leaving, loads.filter(it => @takes(placement_of(it))))
+    and is_permutation(
+      @in_the_way,
+      loads.filter(it => @pulls_aside(placement_of(it), loads.map(placement_of))),
+    )
+    and @pulls == @in_the_way.sum(it => placement_of(it).trolleys)
 }

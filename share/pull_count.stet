@@ -27,6 +27,20 @@ pub spec fn total_pulls(loads: [Placement]) -> Int {
   loads.sum(front => front.trolleys * pull_times(front, loads).size)
 }
 
+// Those of them that are pulled aside within `span`.
+pub spec fn pulls_during(loads: [Placement], span: Stay) -> Int {
+  loads.sum(front => front.trolleys * pull_times(front, loads).count(it => span.includes(it)))
+}
+
+pub proof fn a_whole_span_has_every_pull(loads: [Placement], span: Stay) {
+  require every load in loads { span.includes(load.stay.leaves) }
+  claim pulls_during(loads, span) == total_pulls(loads)
+
+  prove every front in loads {
+    pull_times(front, loads).count(it => span.includes(it)) == pull_times(front, loads).size
+  }
+}
+
 // The difference that one load makes to that count.
 pub spec fn added_pulls(load: Placement, others: [Placement]) -> Int {
   opaque
