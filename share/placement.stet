@@ -12,10 +12,23 @@ pub fn Stay.includes(self, moment: Moment) -> Bool { @arrives <= moment < @leave
 
 pub fn Stay.has_begun(self, now: Moment) -> Bool { @arrives <= now }
 
+pub spec fn Stay.covers(self, other: Stay) -> Bool {
+  @arrives <= other.arrives and other.leaves <= @leaves
+}
+
 pub fn Stay.overlaps(self, other: Stay) -> Bool {
   claim result == (@includes(other.arrives) or other.includes(@arrives))
 
   @arrives < other.leaves and other.arrives < @leaves
+}
+
+// Whether it's in the store at some time in `span`, or leaves just as that begins.
+pub spec fn Placement.touches(self, span: Stay) -> Bool {
+  @stay.arrives < span.leaves and span.arrives <= @stay.leaves
+}
+
+pub spec fn Placement.shares_lane_with(self, other: Placement) -> Bool {
+  @lane_id == other.lane_id and @stay.overlaps(other.stay)
 }
 
 // How many of a lane's places it takes up at that moment.

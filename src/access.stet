@@ -3,10 +3,28 @@
 // reads it only asks for a User, which a visitor's call doesn't have.
 part of state
 
+// ## What's saved, for the claims of other modules
+
+pub spec fn State.lane_row(self, id: Str) -> Lane? { @lanes.row(id) }
+
+pub spec fn State.load_rows(self) -> [(Text, Load)] { @loads.entries() }
+
+// Where every load but this one stands.
+pub spec fn State.others_than(self, id: Str) -> [Placement] {
+  @load_rows().filter(row => row.0 != id).map(row => row.1.placement)
+}
+
 // ## Lanes
 
 // Every lane and its id, with "B2" before "B10".
 pub fn State.all_lanes(self, _user: User) -> List<(Text, Lane)> {
+  claim every row in result { @lane_row(row.0) == row.1 }
+  claim every id: Text {
+    if @lane_row(id) is not none {
+      any row in result { row.0 == id }
+    }
+  }
+
   var rows = @lanes.all().to_list()
   text_order.sort_by(edit rows, ((_, lane)) => lane.name)
   rows
@@ -73,14 +91,41 @@ table load_rules(action: LoadAction, is_manager: Bool, is_own: Bool, is_locked: 
 
 // The loads that are in the store at some time in `span`, or that leave just as it begins.
 pub fn State.loads_during(self, _user: User, span: Stay) -> List<(Text, Load)> {
-  var rows = List<(Text, Load)>()
-  for row in @loads.all_by(it => it.leaves).from(span.arrives) {
-    if row.read(load => load.placement.stay.arrives < span.leaves) {
-      rows.push((row.key(), row.value()))
-    }
+  claim is_permutation(result, @load_rows().filter(row => row.1.placement.touches(span)))
+
+  // The index has each load once, but a proof only knows that of a Set.
+  not_gone = Set.of(@loads.all_by(it => it.leaves).from(span.arrives).keys()).into_list()
+  prove every id: Text {
+    not_gone.has(id)
+      == (@loads.row(id) is some(load) and span.arrives <= load.placement.stay.leaves)
   }
 
+  ids = not_gone.filter(
+    id => @loads.read(id, load => load.placement.stay.arrives < span.leaves) == true
+  )
+  prove every id: Text {
+    ids.has(id) == (@loads.row(id) is some(load) and load.placement.touches(span))
+  }
+
+  prove ids.all_distinct(id => id)
+
+  rows = ids.map(id => (id, @loads.get(id) else panic("the index has only saved loads")))
+  prove every row in @load_rows() { @loads.row(row.0) == row.1 }
+  prove every row in rows { @loads.row(row.0) == row.1 and ids.has(row.0) }
+  prove every row in rows { row.1.placement.touches(span) and @load_rows().has(row) }
+  prove every row in @load_rows() {
+    if row.1.placement.touches(span) { rows.has(row) }
+  }
+
+  proof same_rows(rows, @load_rows().filter(row => row.1.placement.touches(span)))
   rows
+}
+
+proof fn same_rows(a: [(Text, Load)], b: [(Text, Load)]) {
+  require a.all_distinct(row => row.0) and b.all_distinct(row => row.0)
+  require every row in a { b.has(row) }
+  require every row in b { a.has(row) }
+  claim is_permutation(a, b)
 }
 
 pub fn State.find_load(self, _user: User, id: Str) -> Load { @saved_load(id) }

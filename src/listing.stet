@@ -118,6 +118,8 @@ fn describe(db: State, user: User, now: Moment, rows: [(Text, Load)]) -> List<Li
 }
 
 fn suggestion_for(plan: Plan, id: Str, load: Load, now: Moment) -> Suggestion? {
+  proved require plan.span.covers(load.placement.stay)
+
   placement = load.placement
   if load.is_locked or placement.stay.has_begun(now) { return none }
   neighbors = plan.neighbors(placement, except: id).map(it => it.load.placement)

@@ -1,5 +1,7 @@
 // A copy of the lanes, and of the loads that are in them over some stretch of time. The queries
 // work out their figures from this.
+part proofs/plan
+
 import server/backend { User }
 import ../share/advice { Prospect }
 import ../share/blocking { blocks }
@@ -9,21 +11,65 @@ import ./state { Lane, Load, State }
 
 pub data Entry { id: Text, load: Load, planner: Text }
 
-pub type Plan { pub readonly lanes: Map<Text, Lane>, by_lane: Map<Text, List<Entry>> }
-
-// Its answers are right for any stay that's within `span`.
-pub fn Plan.during(db: State, user: User, span: Stay) -> Plan {
-  var by_lane = Map<Text, List<Entry>>()
-  for (id, load) in db.loads_during(user, span) {
-    entry = Entry { id, load, planner: account.name_of(db, load.planner_id) }
-    by_lane.get_or_insert(load.placement.lane_id, []).push(entry)
+// `db` and `span` say what it's a copy of.
+pub type Plan {
+  pub readonly lanes: Map<Text, Lane>,
+  by_lane: Map<Text, List<Entry>>,
+  pub readonly db: ProofOnly<State>,
+  pub readonly span: ProofOnly<Stay>,
+}
+  claim every id: Text { @lanes.get(id) == @db.lane_row(id) }
+  claim every id: Text {
+    is_permutation(
+      (@by_lane.get(id) else []).map(it => (it.id, it.load)),
+      @db.load_rows()
+        .filter(row => row.1.placement.touches(@span))
+        .filter(row => row.1.placement.lane_id == id),
+    )
   }
 
-  Plan { lanes: Map.of(db.all_lanes(user), row => row), by_lane }
+pub fn Plan.during(db: State, user: User, span: Stay) -> Plan {
+  claim identical(result.db, db) and result.span == span
+
+  rows = db.loads_during(user, span)
+  entries =
+    rows.map(((id, load)) => Entry { id, load, planner: account.name_of(db, load.planner_id) })
+  prove identical(entries.map(it => (it.id, it.load)), rows)
+  by_lane = entries.group_by(it => it.load.placement.lane_id)
+  prove every id: Text {
+    identical(by_lane.get(id) else [], entries.filter(it => it.load.placement.lane_id == id))
+  }
+
+  prove every id: Text {
+    identical(
+      (by_lane.get(id) else []).map(it => (it.id, it.load)),
+      rows.filter(row => row.1.placement.lane_id == id),
+    )
+  }
+
+  Plan {
+    lanes: Map.of(db.all_lanes(user), row => row),
+    by_lane,
+    db: proof_only(db),
+    span: proof_only(span),
+  }
 }
 
 // The loads that would share a lane with this placement, apart from the one that has this id.
 pub fn Plan.neighbors(self, placement: Placement, except: Str) -> List<Entry> {
+  proved require @span.covers(placement.stay)
+  claim is_permutation(
+    result.map(it => it.load.placement),
+    @db.others_than(except).filter(it => it.shares_lane_with(placement)),
+  )
+
+  proof neighbors_are_kept(
+    @by_lane.get(placement.lane_id) else [],
+    @db.load_rows(),
+    @span,
+    placement,
+    except,
+  )
   entries = @by_lane.get(placement.lane_id) else return []
   entries.filter(it => it.id != except and it.load.placement.stay.overlaps(placement.stay))
 }
@@ -33,6 +79,8 @@ pub data Offer { lane: Text, prospect: Prospect, traps: List<Text>, trapped_by: 
 
 // An offer for each lane. `except` is the load's own id, or "" if it's new.
 pub fn Plan.offers(self, trolleys: Trolleys, stay: Stay, except: Str) -> List<Offer> {
+  proved require @span.covers(stay)
+
   @lanes.map((lane_id, lane) => {
     placement = Placement { lane_id, trolleys, stay }
     neighbors = @neighbors(placement, except)
