@@ -29,16 +29,19 @@ Open http://127.0.0.1:8081 and sign in with those. Add the lanes, and invite the
 The rules of the lanes are plain functions in share/. The server is in src/, starting from state.stet, and the page is in site/.
 
 ## What's proved
-- **No lane exceeds its length at any time.** Every save is checked, and it's proved that the check misses no load and no moment, and that it never refuses a load that fits. Looking up which length a lane had at a given hour is only tested.
+- **No lane exceeds its length at any time, and every load's lane exists.** No mutation breaks that. Every save is checked too, and it's proved that the check stops any change that would, even one that no mutation makes today. A mutation's test for room never refuses a load that fits. That the check on every save refuses nothing more is only tested.
+- **A changed lane has its new length from then on,** and keeps its old lengths for earlier hours if it has loads. That "then" is the minute of the save is only tested.
 - **No mutation** lets a planner change or remove someone else's load, changes or removes a locked load, puts a load in another's name, or changes one that left over a day ago. None lets a planner lock or unlock a load, or change a lane. These are checked on every save too.
-- **No change of lane takes a load off the floor until some later time,** if the plan has it standing in the store. That's checked on every save too. The check of a move's time never refuses the current minute, or a load that's still to come. That any other move needs an arrival later than the old one is only tested.
+- **A load that has rolled in changes lane only with a later arrival,** which is no later than the current minute. Within its first minute it may keep its arrival. So no change of lane takes a standing load off the floor until later. These are checked on every save too. The test of a move's time refuses no other change.
 - **One load blocks another** exactly when it enters the same lane later and is still there when the other leaves. That's proved of the function that decides it, and of its agreement with the order that lanes are drawn in.
-- **A suggested lane** has room for the whole stay, has the lowest count of the lanes that do, and has a lower count than the load's own. If there's such a lane, one is found. The counts, gathering the loads that they're worked out from, and which loads get a suggestion at all are only tested.
+- **The count of trolleys to pull aside** is defined in share/pull_count.stet: a trolley counts once for each moment at which a load that it blocks leaves. The list of departures behind Floor and Trucks adds up to that count, for the loads that it's given. It's in order of time, has each leaving load once, and lists just the loads that block those.
+- **The pulls that a load causes** are the difference that it makes to that count.
+- **A suggested lane** has room for the whole stay, has the lowest count of the lanes that do, and has a lower count than the load's own. If there's such a lane, one is found. Which loads get a suggestion at all is only tested.
 
 The proofs take the word of Stet's store, including that it makes one change at a time.
 
 ## What's only tested
-- The count of trolleys to pull aside, against a model that rolls trolleys in and out of generated lanes.
+- That the count's definition is what happens on the floor, against a model that rolls trolleys in and out of generated lanes.
 - Each screen's figures, lists and drawings, against answers worked out by hand.
 - That a visitor sees nothing, and that planners can't see email addresses.
 - Dutch time, including the nights on which the clocks change, and the forms on a device whose clock is wrong.
