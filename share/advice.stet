@@ -2,6 +2,7 @@
 import ./blocking { Pulls, blocks, pulls_caused_by }
 import ./lengths { Lengths }
 import ./placement { Placement }
+import ./pull_count { added_pulls }
 import ./room { free_at, room_during }
 
 // What putting a load in one lane would mean. `spare` is the places that would be left at the
@@ -17,9 +18,59 @@ pub fn Prospect.rank(self) -> (Bool, Int, Bool, Int) {
   (not @fits(), @pulls.total(), @is_trapped, @spare)
 }
 
+pub spec fn has_room(load: Placement, lengths: Lengths, others: [Placement]) -> Bool {
+  every moment: Moment {
+    if load.stay.includes(moment) {
+      load.trolleys + others.sum(it => it.places_in(load.lane_id, moment)) <= lengths.at(moment)
+    }
+  }
+}
+
+// Whether it tells the truth about putting `load` among `others`.
+pub spec fn Prospect.describes(
+  self,
+  load: Placement,
+  lengths: Lengths,
+  others: [Placement],
+) -> Bool {
+  @lane_id == load.lane_id
+    and (@spare >= 0) == has_room(load, lengths, others)
+    and @pulls.own + @pulls.others == added_pulls(load, others)
+    and @is_trapped == any other in others { blocks(other, load) }
+}
+
+pub proof fn true_of_the_whole_store(
+  load: Placement,
+  lengths: Lengths,
+  neighbors: [Placement],
+  others: [Placement],
+) {
+  require is_permutation(neighbors, others.filter(it => it.shares_lane_with(load)))
+  claim every found: Prospect {
+    found.describes(load, lengths, neighbors) == found.describes(load, lengths, others)
+  }
+
+  pull_count.only_neighbors_matter(load, neighbors, others)
+  prove every moment: Moment {
+    if load.stay.includes(moment) {
+      neighbors.sum(it => it.places_in(load.lane_id, moment))
+        == others.sum(it => it.places_in(load.lane_id, moment))
+    }
+  } by {
+    permutation_sum(
+      neighbors,
+      others.filter(it => it.shares_lane_with(load)),
+      it => it.places_in(load.lane_id, moment),
+    )
+    filter_sum(others, it => it.shares_lane_with(load), it => it.places_in(load.lane_id, moment))
+  }
+
+  prove has_room(load, lengths, neighbors) == has_room(load, lengths, others)
+}
+
 // `others` are the loads that are planned, without this one.
 pub fn prospect(load: Placement, lengths: Lengths, others: [Placement]) -> Prospect {
-  claim result.lane_id == load.lane_id
+  claim result.describes(load, lengths, others)
   claim result.fits() == every moment: Moment {
     if load.stay.includes(moment) {
       load.trolleys <= free_at(load.lane_id, lengths, others, moment)

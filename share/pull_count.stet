@@ -45,6 +45,8 @@ pub proof fn a_whole_span_has_every_pull(loads: [Placement], span: Stay) {
 pub spec fn added_pulls(load: Placement, others: [Placement]) -> Int {
   opaque
 
+  // A load never makes less work, so a lane with nothing to pull aside can't be bettered.
+  claim result >= 0 by { one_more_load(load, others) }
   claim result == own_pulls(load, others) + pulls_to_get_out(load, others) by {
     one_more_load(load, others)
   }
@@ -67,6 +69,36 @@ pub spec fn extra_pulls(front: Placement, load: Placement, others: [Placement]) 
   } else {
     0
   }
+}
+
+// The code weighs a load against its neighbors alone, which gives the same as the whole store.
+pub proof fn only_neighbors_matter(load: Placement, neighbors: [Placement], others: [Placement]) {
+  require is_permutation(neighbors, others.filter(it => it.shares_lane_with(load)))
+  claim added_pulls(load, neighbors) == added_pulls(load, others)
+
+  prove every other in neighbors { others.has(other) }
+  prove every other in others {
+    if other.shares_lane_with(load) { neighbors.has(other) }
+  }
+
+  prove every moment: Moment {
+    is_pulled_at(load, neighbors, moment) == is_pulled_at(load, others, moment)
+  }
+
+  same_moments(pull_times(load, neighbors), pull_times(load, others))
+
+  prove every front in neighbors {
+    extra_pulls(front, load, neighbors) == extra_pulls(front, load, others)
+  }
+
+  sum_same(neighbors, it => extra_pulls(it, load, neighbors), it => extra_pulls(it, load, others))
+  permutation_sum(
+    neighbors,
+    others.filter(it => it.shares_lane_with(load)),
+    it => extra_pulls(it, load, others),
+  )
+  filter_sum(others, it => it.shares_lane_with(load), it => extra_pulls(it, load, others))
+  prove pulls_to_get_out(load, neighbors) == pulls_to_get_out(load, others)
 }
 
 proof fn one_more_load(load: Placement, others: [Placement]) {

@@ -40,6 +40,11 @@ export query offers(
   trolleys: Trolleys,
   stay: Stay,
 ) -> List<Offer> {
+  claim if succeeds {
+    plan.offers_every_lane(result, db)
+      and every offer in result { offer.is_true(db, trolleys, stay, id) }
+  }
+
   Plan.during(db, user, stay).offers(trolleys, stay, except: id)
 }
 

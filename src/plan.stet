@@ -77,20 +77,46 @@ pub fn Plan.neighbors(self, placement: Placement, except: Str) -> List<Entry> {
 // A lane as it's offered for a load, with the loads that it would trap there and be trapped by.
 pub data Offer { lane: Text, prospect: Prospect, traps: List<Text>, trapped_by: List<Text> }
 
+// Whether it tells the truth about its lane, going by every saved load but `except`.
+pub spec fn Offer.is_true(self, db: State, trolleys: Trolleys, stay: Stay, except: Str) -> Bool {
+  placement = Placement { lane_id: @prospect.lane_id, trolleys, stay }
+  db.lane_row(placement.lane_id) is some(lane)
+    and @lane == lane.name
+    and @prospect.describes(placement, lane.lengths, db.others_than(except))
+}
+
+pub spec fn offers_every_lane(offers: [Offer], db: State) -> Bool {
+  every id: Text {
+    if db.lane_row(id) is not none {
+      any offer in offers { offer.prospect.lane_id == id }
+    }
+  }
+}
+
 // An offer for each lane. `except` is the load's own id, or "" if it's new.
 pub fn Plan.offers(self, trolleys: Trolleys, stay: Stay, except: Str) -> List<Offer> {
   proved require @span.covers(stay)
+  claim every offer in result { offer.is_true(@db, trolleys, stay, except) }
+  claim offers_every_lane(result, @db)
 
-  @lanes.map((lane_id, lane) => {
-    placement = Placement { lane_id, trolleys, stay }
-    neighbors = @neighbors(placement, except)
-    Offer {
-      lane: lane.name,
-      prospect: advice.prospect(placement, lane.lengths, neighbors.map(it => it.load.placement)),
-      traps: neighbors.filter(it => blocks(placement, it.load.placement)).map(label),
-      trapped_by: neighbors.filter(it => blocks(it.load.placement, placement)).map(label),
-    }
-  })
+  @lanes.keys().map(lane_id => @offer(Placement { lane_id, trolleys, stay }, except))
+}
+
+fn Plan.offer(self, placement: Placement, except: Str) -> Offer {
+  proved require @span.covers(placement.stay)
+  claim result.prospect.lane_id == placement.lane_id
+  claim result.is_true(@db, placement.trolleys, placement.stay, except)
+
+  lane = @lanes[placement.lane_id]
+  neighbors = @neighbors(placement, except)
+  others = neighbors.map(it => it.load.placement)
+  proof advice.true_of_the_whole_store(placement, lane.lengths, others, @db.others_than(except))
+  Offer {
+    lane: lane.name,
+    prospect: advice.prospect(placement, lane.lengths, others),
+    traps: neighbors.filter(it => blocks(placement, it.load.placement)).map(label),
+    trapped_by: neighbors.filter(it => blocks(it.load.placement, placement)).map(label),
+  }
 }
 
 fn label(entry: Entry) -> Text { "{entry.load.customer} ({entry.planner})" }
