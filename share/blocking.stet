@@ -32,6 +32,13 @@ pub proof fn drawing_agrees(front: Placement, back: Placement) {
     == (depth_order(back.stay) < depth_order(front.stay) and back.stay.leaves < front.stay.leaves)
 }
 
+pub proof fn only_neighbors_block(load: Placement, neighbors: [Placement], others: [Placement]) {
+  require is_permutation(neighbors, others.filter(it => it.shares_lane_with(load)))
+  claim neighbors.filter(it => blocks(it, load)).sum(it => it.trolleys)
+    == others.filter(it => blocks(it, load)).sum(it => it.trolleys)
+  claim neighbors.count(it => blocks(load, it)) == others.count(it => blocks(load, it))
+}
+
 // The trolleys that have to be pulled aside because of one load.
 pub data Pulls {
   own: Int,     // The load's own, for others to leave.

@@ -1,8 +1,7 @@
 // Loads as the screens list them, with whose they are, who is in their way and a better lane.
 import time { Date }
 import server/backend { Now, User }
-import ../share/advice { Prospect }
-import ../share/blocking { blocks, pulls_caused_by }
+import ../share/blocking { blocks }
 import ../share/lengths { Lengths }
 import ../share/placement { Placement, Stay }
 import ../share/store_time { day_of, whole_day }
@@ -10,9 +9,7 @@ import ./account
 import ./loads { ShownLoad, shown }
 import ./plan { Offer, Plan }
 import ./state { Caller, ChangeKind, Lane, Load, State }
-
-// `saves` is how many fewer trolleys are pulled aside after the move.
-pub data Suggestion { lane: Text, prospect: Prospect, saves: Int }
+import ./suggestions { Suggestion, is_best_advice, suggestion_for }
 
 pub data ListedLoad {
   load: ShownLoad,
@@ -27,12 +24,33 @@ pub data ListedLoad {
   suggestion: Suggestion?,
 }
 
+// Whether it shows that row, with what's true of it among all the saved loads.
+spec fn ListedLoad.describes(self, row: (Text, Load), db: State, now: Moment) -> Bool {
+  opaque
+
+  (id, load) = row
+  @load.id == id
+    and @load.placement == load.placement
+    and @trapped_behind
+      == db.others_than(id).filter(it => blocks(it, load.placement)).sum(it => it.trolleys)
+    and @traps == db.others_than(id).count(it => blocks(load.placement, it))
+    and is_best_advice(@suggestion, db, id, load, now)
+}
+
+spec fn are_true(loads: [ListedLoad], db: State, now: Moment) -> Bool {
+  every listed in loads {
+    any row in db.load_rows() { listed.describes(row, db, now) }
+  }
+}
+
 const color_count = 8  // site/style.css has this many, which then repeat.
 
 pub data Upcoming { now: Moment, loads: List<ListedLoad> }
 
 // Every load that can still be changed, by the time at which it leaves.
 export query upcoming(user: User, db: State, now: Now) -> Upcoming {
+  claim if succeeds { are_true(result.loads, db, now) }
+
   rows = db.loads_during(user, Stay { arrives: now - 24h, leaves: state.end_of_time })
   Upcoming { now: now.round_down(1m), loads: describe(db, user, now, rows) }
 }
@@ -43,12 +61,29 @@ pub data DayPlan { day: Date, now: Moment, lanes: List<DrawnLane>, loads: List<L
 
 // All that it takes to draw the store at any hour of a day, which is today unless one is given.
 export query day(user: User, db: State, now: Now, date: Date?) -> DayPlan {
+  claim if succeeds { are_true(result.loads, db, now) }
+
+  // It has every load that's in the store that day, and each once.
+  claim if succeeds and whole_day(result.day) returns span {
+    is_permutation(
+      result.loads.map(it => it.load.placement),
+      db.load_rows().filter(row => row.1.placement.touches(span)).map(row => row.1.placement),
+    )
+  }
+
   chosen = date else day_of(now)
+  hours = whole_day(chosen)
+  rows = db.loads_during(user, hours)
+  proof permutation_map(
+    rows,
+    db.load_rows().filter(row => row.1.placement.touches(hours)),
+    row => row.1.placement,
+  )
   DayPlan {
     day: chosen,
     now: now.round_down(1m),
     lanes: db.all_lanes(user).map(((id, lane)) => drawn(id, lane)),
-    loads: describe(db, user, now, db.loads_during(user, whole_day(chosen))),
+    loads: describe(db, user, now, rows),
   }
 }
 
@@ -66,6 +101,12 @@ pub data LoadPage {
 }
 
 export query one(user: User, db: State, now: Now, id: Text) -> LoadPage {
+  claim if succeeds {
+    result.listed.load.id == id
+      and are_true([result.listed], db, now)
+      and are_true(result.in_lane, db, now)
+  }
+
   (load, caller) = (db.find_load(user, id), Caller.reading(user, now))
   Placement { lane_id, trolleys, stay } = load.placement
   plan = Plan.during(db, user, stay)
@@ -91,6 +132,10 @@ fn drawn(id: Text, lane: Lane) -> DrawnLane {
 }
 
 fn describe(db: State, user: User, now: Moment, rows: [(Text, Load)]) -> List<ListedLoad> {
+  proved require every row in rows { db.load_rows().has(row) }
+  claim are_true(result, db, now)
+  claim identical(result.map(it => it.load.placement), rows.map(row => row.1.placement))
+
   // The plan covers their whole stays, since a load can be trapped by one that only comes tomorrow.
   stays = rows.map(((_, load)) => load.placement.stay)
   whole_stays = Stay {
@@ -100,37 +145,45 @@ fn describe(db: State, user: User, now: Moment, rows: [(Text, Load)]) -> List<Li
 
   plan = Plan.during(db, user, whole_stays)
   (caller, everyone) = (Caller.reading(user, now), db.names.all().keys())
-  rows.map(((id, load)) => {
-    neighbors = plan.neighbors(load.placement, except: id).map(it => it.load.placement)
-    ListedLoad {
-      load: shown(id, load),
-      note: load.note,
-      lane: plan.lanes[load.placement.lane_id].name,
-      planner: account.name_of(db, load.planner_id),
-      color: (everyone.find(load.planner_id) else 0) % color_count,
-      is_mine: caller.owns(load),
-      may_change: caller.refusal(:change, load) is none,
-      trapped_behind: neighbors.filter(it => blocks(it, load.placement)).sum(it => it.trolleys),
-      traps: neighbors.count(it => blocks(load.placement, it)),
-      suggestion: suggestion_for(plan, id, load, now),
-    }
-  })
+  prove every row in rows { whole_stays.covers(row.1.placement.stay) }
+  var described = List<ListedLoad>()
+  for done, row in rows {
+    invariant are_true(described, db, now)
+    invariant identical(
+      described.map(it => it.load.placement),
+      rows[..done].map(it => it.1.placement),
+    )
+
+    described.push(describe_one(db, plan, caller, everyone, now, row))
+  }
+
+  described
 }
 
-fn suggestion_for(plan: Plan, id: Str, load: Load, now: Moment) -> Suggestion? {
-  proved require plan.span.covers(load.placement.stay)
+fn describe_one(
+  db: State,
+  plan: Plan,
+  caller: Caller,
+  everyone: [Text],
+  now: Moment,
+  row: (Text, Load),
+) -> ListedLoad {
+  proved require identical(plan.db, db) and plan.span.covers(row.1.placement.stay)
+  claim result.describes(row, db, now) and result.load.placement == row.1.placement
 
-  placement = load.placement
-  if load.is_locked or placement.stay.has_begun(now) { return none }
-  neighbors = plan.neighbors(placement, except: id).map(it => it.load.placement)
-  here = pulls_caused_by(placement, neighbors)
-  if here.total() == 0 { return none }
-
-  offers = plan.offers(placement.trolleys, placement.stay, except: id)
-  better = try advice.better_than(here, offers.map(it => it.prospect))
-  Suggestion {
-    lane: plan.lanes[better.lane_id].name,
-    prospect: better,
-    saves: here.total() - better.pulls.total(),
+  (id, load) = row
+  neighbors = plan.neighbors(load.placement, except: id).map(it => it.load.placement)
+  proof blocking.only_neighbors_block(load.placement, neighbors, db.others_than(id))
+  ListedLoad {
+    load: shown(id, load),
+    note: load.note,
+    lane: plan.lanes[load.placement.lane_id].name,
+    planner: account.name_of(db, load.planner_id),
+    color: (everyone.find(load.planner_id) else 0) % color_count,
+    is_mine: caller.owns(load),
+    may_change: caller.refusal(:change, load) is none,
+    trapped_behind: neighbors.filter(it => blocks(it, load.placement)).sum(it => it.trolleys),
+    traps: neighbors.count(it => blocks(load.placement, it)),
+    suggestion: suggestion_for(plan, id, load, now),
   }
 }
