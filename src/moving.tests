@@ -217,3 +217,21 @@ test "the form of a load that's still to come weighs every lane" {
     expect form.texts(css(".stats dd")) == ["4", "C", "Mon 1 Mar 13:00", "Mon 1 Mar 18:00"]
   })
 }
+
+test "the form recommends no lane to standing trolleys until it has the time of their move" {
+  play(() => {
+    ColdStore { ann, bo, a, b, .. } = open_store()
+    lidl = enter(ann, order("Lidl", 5, b, "08:00", "18:00"))
+    _ = enter(bo, order("Spar", 1, b, "07:00", "11:00"))
+    _ = enter(bo, order("Rewe", 3, a, "09:00", "12:00"))
+
+    // As of 08:00 lane A would be clear, but trolleys that go there now stand in front of Rewe.
+    form = ann.open_tab("/loads/{lidl}/edit")
+    expect not form.is_visible("Best")
+    expect form.texts(css(".verdict"))
+      == ["Needs a later arrival", "5 trolleys to pull aside", "Needs a later arrival"]
+
+    form.click("They move now")
+    expect form.texts(css(".offer small"))[0] == "Blocks Rewe (Bo)."
+  })
+}
