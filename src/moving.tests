@@ -235,3 +235,19 @@ test "the form recommends no lane to standing trolleys until it has the time of 
     expect form.texts(css(".offer small"))[0] == "Blocks Rewe (Bo)."
   })
 }
+
+test "the form weighs just the lanes that a save would accept, whatever arrival is typed" {
+  play(() => {
+    ColdStore { ann, a, b, .. } = open_store()
+    lidl = enter(ann, order("Lidl", 4, b, each("08:00", "10:00", "10:01"), "18:00"))
+    arrives = each("07:59", "08:00", "08:01", "09:59", "10:00", "10:01", "13:00")
+    form = ann.open_tab("/loads/{lidl}/edit")
+    form.type("Arrives at", arrives)
+    weighed = form.texts(css(".offer:has(.offer-text) .lane-tag"))
+    has_best = form.is_visible("Best")
+
+    may_move = refusal(ann, changing(ann, lidl, order("Lidl", 4, a, arrives, "18:00"))) == ""
+    expect weighed == if may_move { ["A", "B", "C"] } else { ["B"] }
+    expect has_best == may_move
+  })
+}
