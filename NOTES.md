@@ -37,7 +37,8 @@
 - A load has rolled in once the minute of its arrival has begun, and then gets no suggestion.
 - Its move is entered when it happens, or afterwards. It changes lane only with an arrival that's later than its old one, and no later than the current minute. If its old arrival is the current minute, it may keep that. This holds for a floor manager too, and for a load that should have left, since its truck may be late.
 - Any other change of its lane is refused, and what was typed stays. For an arrival still to come, the message is "These trolleys are standing in lane B. Enter their move when it happens.", with the load's own lane.
-- Putting off its arrival in the same lane is allowed, and means that the trolleys haven't come yet. The form says so. No screen invites a move for later, so with such an arrival typed, the form recommends no lane and weighs only the load's own.
+- Putting off its arrival in the same lane is allowed, and means that the trolleys haven't come yet. The form says so.
+- No screen invites a move that would be refused. So while the form has an arrival with which the load can't change lane, such as its old one or one that's still to come, it recommends no lane and weighs only the load's own.
 - "They move now" gives the store's current minute, and a new load starts on the store's day, even on a device whose clock is wrong.
 - A move by a button is refused if the lane has meanwhile come to mean more trolleys to pull aside than the screen said.
 - A lane is at most 60 trolleys long.

@@ -2,6 +2,7 @@
 import calls { Edit, Seen }
 import server/backend { Now, Tx, User }
 import ../share/blocking { pulls_caused_by }
+import ../share/moving { move_refusal }
 import ../share/placement { Placement, Stay, Trolleys }
 import ../share/store_time { WallTime, wall_time }
 import ./plan { Offer, Plan }
@@ -179,27 +180,17 @@ fn check_year(moment: Moment, now: Moment, field: Str) {
   }
 }
 
-// The plan has one lane for each load, so the move of one that has rolled in is entered when it
-// happens, or afterwards.
 fn check_move(was: Placement, wanted: Placement, now: Moment, from_lane: Str) {
   // The rules would all hold if no load could be moved.
   claim if wanted.stay.arrives == now.round_down(1m) or now < was.stay.arrives { succeeds }
   claim if was.stay.arrives < wanted.stay.arrives <= now.round_down(1m) { succeeds }
   claim if wanted.lane_id == was.lane_id { succeeds }
 
-  if was.lane_id == wanted.lane_id or not was.stay.has_begun(now) { return }
-  this_minute = now.round_down(1m)
-  if wanted.stay.arrives > this_minute {
-    fail calls.invalid(
+  if was.lane_id == wanted.lane_id { return }
+  refusal = move_refusal(was.stay.arrives, wanted.stay.arrives, now) else return
+  fail calls.invalid(match refusal {
+    :for_later =>
       "These trolleys are standing in lane {from_lane}. Enter their move when it happens."
-    )
-  }
-
-  // With its old arrival, the plan would put it behind loads that it's really blocking. In the
-  // minute that it rolled in there are none, so a wrong lane can be put right at once.
-  if wanted.stay.arrives <= was.stay.arrives and wanted.stay.arrives != this_minute {
-    fail calls.invalid(
-      "These trolleys have already rolled in. Once they've moved, set their arrival to when they entered the new lane."
-    )
-  }
+    :needs_later_arrival => "These trolleys have already rolled in. Once they've moved, set their arrival to when they entered the new lane."
+  })
 }

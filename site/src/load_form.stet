@@ -6,6 +6,7 @@ import router
 import time { Date }
 import widgets/toasts
 import ../../share/advice
+import ../../share/moving { MoveRefusal, move_refusal }
 import ../../share/placement { Stay, Trolleys }
 import ../../share/store_time { WallTime, day_of, wall_time }
 import ../../src/loads { LoadDetails }
@@ -54,8 +55,7 @@ view EditLoadScreen(id: Text) at "/loads/{id}/edit" in Shell {
   live now = await Server.loads.current_minute()
   var draft = Draft.of(@saved)
   live has_rolled_in = @saved.arrives.moment() is some(arrival) and arrival <= @now
-  live is_put_off =
-    @has_rolled_in and @draft.arrives.value()?.moment() is some(arrival) and arrival > @now
+  live only_lane = only_lane_for(@saved, @draft.arrives.value(), @now)
 
   <title>"Change {@saved.customer}"</title>
   <h1>"Change {@saved.customer}"</h1>
@@ -87,11 +87,7 @@ view EditLoadScreen(id: Text) at "/loads/{id}/edit" in Shell {
         </button>
       </div>
     }
-    <LoadFields
-      draft={edit @draft}
-      id={id}
-      only_lane={if @is_put_off { @saved.lane_id } else { none }}
-    />
+    <LoadFields draft={edit @draft} id={id} only_lane={@only_lane}/>
     <footer>
       <button class="primary">"Save"</button>
       <button type="button" on.click={router.return_to("/loads/{id}")}>"Cancel"</button>
@@ -99,8 +95,20 @@ view EditLoadScreen(id: Text) at "/loads/{id}/edit" in Shell {
   </form>
 }
 
-// `only_lane` is the id of the lane that the load can't leave with the arrival that's typed.
-view LoadFields(edit draft: Draft<LoadDetails>, id: Str, only_lane: Text? = none) {
+// The lane that a load can't leave with the arrival that's typed, and why.
+data OnlyLane { id: Text, refusal: MoveRefusal }
+
+fn only_lane_for(saved: LoadDetails, arrival: WallTime?, now: Moment) -> OnlyLane? {
+  (was, wanted) = (try saved.arrives.moment(), try (try arrival).moment())
+  OnlyLane { id: saved.lane_id, refusal: try move_refusal(was, wanted, now) }
+}
+
+table refusal_title(refusal: MoveRefusal) -> Str {
+  :for_later           => "No move for later"
+  :needs_later_arrival => "Needs a later arrival"
+}
+
+view LoadFields(edit draft: Draft<LoadDetails>, id: Str, only_lane: OnlyLane? = none) {
   live stay = stay_between(@draft.arrives.value(), @draft.leaves.value())
 
   <div class="stack">
@@ -150,7 +158,7 @@ view LaneChoices(
   id: Str,
   count: Trolleys,
   stay: Stay,
-  only_lane: Text?,
+  only_lane: OnlyLane?,
 ) {
   live latest = Server.loads.offers(id, count, stay)
   live kept = calls.keep_previous(@latest)
@@ -166,8 +174,8 @@ view LaneChoices(
     </p>
   }
   for offer in offers key offer.prospect.lane_id {
-    is_ruled_out = only_lane is some(own) and own != offer.prospect.lane_id
-    <label class="offer" class.full={is_ruled_out or not offer.prospect.fits()}>
+    refusal = if only_lane?.id == offer.prospect.lane_id { none } else { only_lane?.refusal }
+    <label class="offer" class.full={refusal is not none or not offer.prospect.fits()}>
       <input
         type="radio"
         name="lane_id"
@@ -176,9 +184,9 @@ view LaneChoices(
         checked={edit @lane_id}
         required
       />
-      if is_ruled_out {
+      if refusal is some(reason) {
         <strong class="lane-tag">{offer.lane}</strong>
-        <span class="verdict muted">"No move for later"</span>
+        <span class="verdict muted">{refusal_title(reason)}</span>
       } else {
         <OfferSummary offer={offer} is_best={only_lane is none and best == offer.prospect}/>
       }
