@@ -1,6 +1,6 @@
 import test_tabs { BrowserTab, css }
 import server/scenarios { becomes_true, wait }
-import ./cold_store { ColdStore, busy_monday, seen }
+import ./cold_store { ColdStore, busy_monday, enter, open_store, order, seen }
 import ./main { play }
 
 with scenarios, test_tabs
@@ -44,6 +44,27 @@ test "a planner follows a suggestion, and their colleague's screen shows it" {
     hers.click("Move Lidl to lane B")
     expect hers.is_visible("Lidl is now in lane B.")
     expect becomes_true(5s, () => his.texts(css("tbody .badge")).all(it => it == "Clear"))
+  })
+}
+
+test "of two planners who follow suggestions for one hold-up, the second doesn't make a new one" {
+  play(() => {
+    ColdStore { ann, bo, a, b, .. } = open_store()
+    _ = enter(ann, order("Lidl", 5, a, "12:00", "17:00"))
+    _ = enter(bo, order("Rewe", 4, a, "14:00", "18:00"))
+    _ = enter(bo, order("Spar", 1, b, "15:00", "19:00"))
+    (hers, his) = (ann.open_tab("/loads"), bo.open_tab("/loads"))
+    expect column(hers, 8) == ["Move to B saves 3", "Lane C saves 4", ""]
+
+    hers.set_network(:late_request(2s), only: "/_calls/loads/move")
+    hers.click("Move Lidl to lane B")
+    his.click("Move Rewe to lane C")
+    wait(10s)
+    expect his.texts(css("tbody .badge")) == ["Clear", "Clear", "Clear"]
+    expect hers.has_text(
+      css("#notices"),
+      "Lane A has just changed, and the move would now mean pulling 1 more trolley aside. The load wasn't moved.",
+    )
   })
 }
 
