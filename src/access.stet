@@ -7,6 +7,8 @@ part of state
 
 pub spec fn State.lane_row(self, id: Str) -> Lane? { @lanes.row(id) }
 
+pub spec fn State.load_row(self, id: Str) -> Load? { @loads.row(id) }
+
 pub spec fn State.load_rows(self) -> [(Text, Load)] { @loads.entries() }
 
 // Where every load but this one stands.

@@ -7,6 +7,7 @@ import ../share/placement { Placement, Stay, Trolleys }
 import ../share/store_time { WallTime, wall_time }
 import ./plan { Offer, Plan }
 import ./state { ChangeKind, CustomerName, LastChange, Load, Note, State }
+import ./suggestions { would_save }
 
 // What a planner types.
 pub data LoadDetails {
@@ -97,8 +98,8 @@ export mutation update(
   details_of(load)
 }
 
-// `shown_pulls` is the figure that they chose this lane by. Someone else may have put a load there
-// since, and a move that was meant to help shouldn't make things worse.
+// They chose this lane by two figures: its own pulls, and how many fewer those are than in the
+// load's present lane. Someone else may have changed either lane since.
 export mutation move(
   user: User,
   edit db: State,
@@ -106,7 +107,14 @@ export mutation move(
   seen: Seen<ShownLoad>,
   lane_id: Text,
   shown_pulls: Int,
+  shown_saving: Int = 0,
 ) {
+  // A move never adds to the store's count, unless they were shown that it would add as much.
+  claim if succeeds {
+    (old db).load_row(seen.value.id) is some(load)
+      and would_save(old db, seen.value.id, load, lane_id) >= min(shown_saving, 0)
+  }
+
   id = seen.value.id
   saved = db.load_to(:change, tx, id)
   seen.check_unchanged(shown(id, saved))

@@ -16,7 +16,7 @@ spec fn would_fit(db: State, id: Str, load: Load, lane_id: Text) -> Bool {
 }
 
 // How far the whole store's count of trolleys to pull aside would fall, if it moved there.
-spec fn would_save(db: State, id: Str, load: Load, lane_id: Text) -> Int {
+pub spec fn would_save(db: State, id: Str, load: Load, lane_id: Text) -> Int {
   added_pulls(load.placement, db.others_than(id))
     - added_pulls(Placement { ..load.placement, lane_id }, db.others_than(id))
 }

@@ -85,6 +85,7 @@ view HoldUp(truck: Departure<ListedLoad>, is_past: Bool, on.show) {
             load={listed.load}
             lane={better.lane}
             prospect={better.prospect}
+            saves={better.saves}
           />
         } else {
           <span class="muted">"Ask {listed.planner}"</span>

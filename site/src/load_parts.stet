@@ -39,7 +39,8 @@ pub view Badges(listed: ListedLoad) {
   </span>
 }
 
-pub view MoveButton(load: ShownLoad, lane: Str, prospect: Prospect) {
+// `saves` is negative if the screen shows that the move would make more work.
+pub view MoveButton(load: ShownLoad, lane: Str, prospect: Prospect, saves: Int) {
   live decision = calls.deciding_on(load)
 
   <button
@@ -48,7 +49,7 @@ pub view MoveButton(load: ShownLoad, lane: Str, prospect: Prospect) {
     on.click={
       // The button has usually gone by the time that the move is saved.
       done = "{load.customer} is now in lane {lane}."
-      await Server.loads.move(@decision.seen, prospect.lane_id, prospect.pulls.total())
+      await Server.loads.move(@decision.seen, prospect.lane_id, prospect.pulls.total(), saves)
       toasts.show(done, kind: :success)
     }
   >

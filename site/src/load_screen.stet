@@ -150,6 +150,8 @@ view Neighbors(loads: [ListedLoad], ...ul) {
 view OtherLanes(page: LoadPage) {
   live load = page.listed.load
   live best_first = page.offers.sorted_by(it => it.prospect.rank())
+  live pulls_here = (page.offers.first_where(it => it.prospect.lane_id == page.lane.id)
+    else panic("every lane is offered")).prospect.pulls.total()
 
   <section class="stack" tabindex="-1">
     <h2>"In each lane"</h2>
@@ -171,7 +173,12 @@ view OtherLanes(page: LoadPage) {
           if is_current {
             <span class="badge">"Its lane"</span>
           } else if page.listed.may_change and offer.prospect.fits() {
-            <MoveButton load={@load} lane={offer.lane} prospect={offer.prospect}/>
+            <MoveButton
+              load={@load}
+              lane={offer.lane}
+              prospect={offer.prospect}
+              saves={@pulls_here - offer.prospect.pulls.total()}
+            />
           }
         </div>
       }

@@ -81,7 +81,12 @@ view BetterLane(listed: ListedLoad) {
   better = listed.suggestion else return
 
   if listed.may_change {
-    <MoveButton load={listed.load} lane={better.lane} prospect={better.prospect}/>
+    <MoveButton
+      load={listed.load}
+      lane={better.lane}
+      prospect={better.prospect}
+      saves={better.saves}
+    />
   } else {
     "Lane {better.lane}"
   }
