@@ -40,5 +40,5 @@
 - Putting off its arrival in the same lane is allowed, and means that the trolleys haven't come yet. The form says so.
 - No screen invites a move that would be refused. So while the form has an arrival with which the load can't change lane, such as its old one or one that's still to come, it recommends no lane and weighs only the load's own.
 - "They move now" gives the store's current minute, and a new load starts on the store's day, even on a device whose clock is wrong.
-- A move by a button is refused if the lane has meanwhile come to mean more trolleys to pull aside than the screen said.
+- A move by a button is refused if the lane has meanwhile come to mean more trolleys to pull aside than the screen said. It's also refused if it would now add to the store's count, unless the screen showed that it would add as much.
 - A lane is at most 60 trolleys long.

@@ -1,7 +1,6 @@
 // Entering, changing, moving, removing and locking loads.
 import calls { Edit, Seen }
 import server/backend { Now, Tx, User }
-import ../share/blocking { pulls_caused_by }
 import ../share/moving { move_refusal }
 import ../share/placement { Placement, Stay, Trolleys }
 import ../share/store_time { WallTime, wall_time }
@@ -119,15 +118,26 @@ export mutation move(
   saved = db.load_to(:change, tx, id)
   seen.check_unchanged(shown(id, saved))
   placement = Placement { ..saved.placement, lane_id }
-  check_move(saved.placement, placement, tx.now, from_lane: db.lane_name_of(saved))
-  db.put_load(id, Load { ..saved, placement, last_change: stamp(tx, :moved) })
+  from_lane = db.lane_name_of(saved)
+  check_move(saved.placement, placement, tx.now, from_lane)
 
-  neighbors = Plan.during(db, user, placement.stay).neighbors(placement, except: id)
-  pulls = pulls_caused_by(placement, neighbors.map(it => it.load.placement)).total()
+  plan = Plan.during(db, user, placement.stay)
+  pulls = plan.pulls(placement, except: id).total()
+  added = pulls - plan.pulls(saved.placement, except: id).total()
+
+  // This comes before the figures' tests, since a lack of room is the better reason to give.
+  db.put_load(id, Load { ..saved, placement, last_change: stamp(tx, :moved) })
   if pulls > shown_pulls {
     trolleys = pulls.with_noun("trolley", "trolleys")
     fail calls.invalid(
       "That lane has just changed, and would now mean pulling {trolleys} aside. The load wasn't moved."
+    )
+  }
+
+  if added > 0 and -added < shown_saving {
+    trolleys = added.with_noun("more trolley", "more trolleys")
+    fail calls.invalid(
+      "Lane {from_lane} has just changed, and the move would now mean pulling {trolleys} aside. The load wasn't moved."
     )
   }
 }

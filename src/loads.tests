@@ -162,7 +162,9 @@ test "a move is refused if its lane has filled up or got worse since it was offe
     expect refusal(ann, Server.loads.move(seen(ann, id), b, 0))
       == "That lane has just changed, and would now mean pulling 3 trolleys aside. The load wasn't moved."
     expect ann.send(Server.loads.details(id)).lane_id == a
-    ann.send(Server.loads.move(seen(ann, id), b, 3))
+    expect refusal(ann, Server.loads.move(seen(ann, id), b, 3, -2))
+      .starts_with("Lane A has just changed")
+    ann.send(Server.loads.move(seen(ann, id), b, 3, -3))
     expect ann.send(Server.loads.details(id)).lane_id == b
   })
 }

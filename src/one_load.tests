@@ -1,7 +1,7 @@
 // A load's own screen, read back against the day that `busy_monday` describes.
 import test_tabs { BrowserTab, css }
 import server/scenarios { TestClient, becomes_true, wait }
-import ./cold_store { ColdStore, busy_monday }
+import ./cold_store { ColdStore, busy_monday, enter, open_store, order }
 import ./main { play }
 
 with scenarios, test_tabs
@@ -26,6 +26,17 @@ test "a load's screen shows who is in its way, whose way it's in, and each lane"
     tab.click("Move Lidl to lane B")
     expect tab.texts(css(".stats dd"))[1] == "B" and tab.is_visible("Nothing is in its way.")
     expect tab.has_text(css(".last-change"), "Last moved by Ann")
+  })
+}
+
+test "a planner can choose a lane that's shown to be worse" {
+  play(() => {
+    ColdStore { ann, a, b, .. } = open_store()
+    _ = enter(ann, order("Aldi", 2, a, "11:00", "13:00"))
+    _ = enter(ann, order("Lidl", 3, b, "12:00", "17:00"))
+    tab = open_load(ann, "Lidl")
+    tab.click("Move Lidl to lane A")
+    expect tab.texts(css(".stats dd"))[1] == "A" and tab.is_visible("Blocks 1 load")
   })
 }
 

@@ -4,8 +4,9 @@ part proofs/plan
 
 import server/backend { User }
 import ../share/advice { Prospect }
-import ../share/blocking { blocks }
+import ../share/blocking { Pulls, blocks, pulls_caused_by }
 import ../share/placement { Placement, Stay, Trolleys }
+import ../share/pull_count { added_pulls }
 import ./account
 import ./state { Lane, Load, State }
 
@@ -72,6 +73,16 @@ pub fn Plan.neighbors(self, placement: Placement, except: Str) -> List<Entry> {
   )
   entries = @by_lane.get(placement.lane_id) else return []
   entries.filter(it => it.id != except and it.load.placement.stay.overlaps(placement.stay))
+}
+
+// The trolleys that this placement would have pulled aside. `except` is the load's own id.
+pub fn Plan.pulls(self, placement: Placement, except: Str) -> Pulls {
+  proved require @span.covers(placement.stay)
+  claim result.total() == added_pulls(placement, @db.others_than(except))
+
+  neighbors = @neighbors(placement, except).map(it => it.load.placement)
+  proof pull_count.only_neighbors_matter(placement, neighbors, @db.others_than(except))
+  pulls_caused_by(placement, neighbors)
 }
 
 // A lane as it's offered for a load, with the loads that it would trap there and be trapped by.

@@ -1,6 +1,5 @@
 // A better lane for a load that's already planned.
 import ../share/advice { Prospect }
-import ../share/blocking { pulls_caused_by }
 import ../share/placement { Placement }
 import ../share/pull_count { added_pulls }
 import ./plan { Plan }
@@ -53,9 +52,7 @@ pub fn suggestion_for(plan: Plan, id: Str, load: Load, now: Moment) -> Suggestio
 
   placement = load.placement
   if load.is_locked or placement.stay.has_begun(now) { return none }
-  neighbors = plan.neighbors(placement, except: id).map(it => it.load.placement)
-  here = pulls_caused_by(placement, neighbors)
-  proof pull_count.only_neighbors_matter(placement, neighbors, plan.db.others_than(id))
+  here = plan.pulls(placement, except: id)
   if here.total() == 0 { return none }
 
   prospects = plan.offers(placement.trolleys, placement.stay, except: id).map(it => it.prospect)
