@@ -160,6 +160,23 @@ test "trolleys that move in the hour that the clocks repeat stay on the floor" {
   })
 }
 
+test "trolleys that move in the repeated hour stand in front of those that came in the hour before" {
+  play(() => {
+    move_clock(24h * 243 + 16h + 10m)  // to the second 02:10 on 31 October
+    ColdStore { ann, bo, a, b, .. } = open_store()
+    lidl = enter(ann, order("Lidl", 6, b, "10-31 01:00", "10-31 08:00"))
+    _ = enter(bo, order("Rewe", 3, a, "10-31 02:45", "10-31 06:00"))  // 25 minutes ago
+    form = ann.open_tab("/loads/{lidl}/edit")
+    form.click("They move now")
+    form.click("Lane A")
+    form.click("Save")
+
+    floor = bo.open_tab("/")
+    expect floor.texts(css("[aria-label='Lane A'] .load b")) == ["Lidl", "Rewe"]
+    expect floor.texts(css(".hold-up :is(.link, .badge)")) == ["06:00 · lane A", "6 to pull aside"]
+  })
+}
+
 test "a load that rolls in while its form is open can't be moved for later" {
   play(() => {
     ColdStore { ann, c, .. } = open_store()
