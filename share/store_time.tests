@@ -32,3 +32,11 @@ test "a time names its day only if that's another one" {
   expect seen_from(monday, utc("2027-03-09T05:00:00Z")) == "9 Mar 06:00"
   expect day_title(monday) == "Monday 1 March 2027"
 }
+
+test "any minute, in every hour of a year, is read back from a form as the same minute" {
+  start = utc("2027-01-01T00:00:00Z")
+  for minutes in 0..365 * 24 * 60 by 7 {
+    moment = start + 1m * minutes
+    expect wall_time(moment).moment() == moment
+  }
+}
