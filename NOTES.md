@@ -1,7 +1,7 @@
 # Notes
 
 ## Open questions
-- **Should a move in the hour that the clocks repeat in October count from the second 02:30?** Today it counts from the first, as any such time does, even by "They move now". The trolleys stay on the floor, but the plan has them in the new lane an hour early. A load that rolled in at the first 02:45 can't be moved in the repeated hour until 02:46.
+None.
 
 ## Rules that always hold
 1. A trolley blocks another only when it enters the same lane later and is still there when the other leaves.
@@ -23,7 +23,7 @@
 | An admin | The same as a floor manager | The same as a floor manager, and gives roles |
 
 ## Other rules
-- All times are Dutch time, to the minute, wherever the reader is. A time that the clocks skip in March is refused, and one that they repeat in October means the first.
+- All times are Dutch time, to the minute, wherever the reader is. A time that the clocks skip in March is refused, and one that they repeat in October means the first, unless the form's "after the clocks have gone back" is ticked. "They move now" ticks it when that's so.
 - Two loads that arrive in the same minute don't block each other. The one that leaves last is drawn deepest, and the floor has to roll them in that way.
 - A load has gone in the minute that it leaves. Loads that leave in the same minute don't block each other, and a load that arrives in that minute can have their places.
 - A lock holds the whole load, including its times, so a planner whose truck is late has to ask for it to be unlocked.

@@ -6,20 +6,29 @@ import ./placement { Stay }
 
 const store_zone = tzdata.load("Europe/Amsterdam") else panic("the tz database has Amsterdam")
 
-pub data WallTime { day: Date, time: TimeOfDay }
+// The clocks show one hour twice in October, and `is_second` then says which is meant.
+pub data WallTime { day: Date, time: TimeOfDay, is_second: Bool = false }
 
 pub fn wall_time(moment: Moment) -> WallTime {
-  local = store_zone.to_local(moment.round_down(1m))
-  WallTime { day: local.date, time: local.time }
+  minute = moment.round_down(1m)
+  local = store_zone.to_local(minute)
+  is_second = store_zone.to_moment(local) is :ambiguous(_, second) and second == minute
+  WallTime { day: local.date, time: local.time, is_second }
 }
 
-// This is none for a time that the clocks skip in March. Of one that they repeat in October, it's
-// the first.
+// This is none for a time that the clocks skip in March.
 pub fn WallTime.moment(self) -> Moment? {
-  match store_zone.to_moment(zone.LocalTime { date: @day, time: @time }) {
-    :unique(moment) | :ambiguous(moment, _) => moment.round_down(1m)
+  match @readings() {
+    :unique(moment) => moment.round_down(1m)
+    :ambiguous(first, second) => (if @is_second { second } else { first }).round_down(1m)
     :skipped(_, _) => none
   }
+}
+
+pub fn WallTime.comes_twice(self) -> Bool { @readings() is :ambiguous(_, _) }
+
+fn WallTime.readings(self) -> zone.LocalResult {
+  store_zone.to_moment(zone.LocalTime { date: @day, time: @time })
 }
 
 pub fn day_of(moment: Moment) -> Date { wall_time(moment).day }

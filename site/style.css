@@ -49,6 +49,7 @@ td.way-out .badges { flex-wrap: nowrap }
 .load-form > :is(footer, .form-error, .rolled-in) { grid-column: 1 / -1 }
 .rolled-in { display: flex; flex-wrap: wrap; align-items: center; justify-content: space-between; gap: .5rem }
 .day-and-time { display: grid; grid-template-columns: 3fr 2fr; gap: 1rem }
+.repeated-hour { grid-column: 1 / -1 }
 .lane-choice .empty { max-width: none; border-radius: var(--radius); background: var(--muted) }
 .lane-choice { display: grid; gap: .4rem }
 @media (width < 50rem) { .load-form { grid-template-columns: minmax(0, 1fr) } }

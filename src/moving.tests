@@ -155,7 +155,9 @@ test "trolleys that move in the hour that the clocks repeat stay on the floor" {
     form.click("They move now")
     form.click("Lane A")
     form.click("Save")
-    expect ann.send(Server.loads.details(lidl)) == order("Lidl", 6, a, "10-31 02:30", "10-31 06:00")
+    var moved = order("Lidl", 6, a, "10-31 02:30", "10-31 06:00")
+    moved.arrives.is_second = true
+    expect ann.send(Server.loads.details(lidl)) == moved
     expect taken(ann) == ["6/10", "0/6", "0/4"]
   })
 }

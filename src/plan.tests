@@ -62,6 +62,28 @@ test "a new load starts on the store's day, on a device whose clock is a day fas
   })
 }
 
+test "a time that the clocks repeat means the first, unless the planner says otherwise" {
+  play(() => {
+    ann = open_store().ann
+    tab = ann.open_tab("/new-load?day=2027-10-31")
+    fill_in(tab, "Coop", 3, "02:40", "03:00")
+    expect not tab.is_visible("Leaves after the clocks have gone back")
+    expect not tab.is_checked("Arrives after the clocks have gone back")
+    tab.type("Leaves at", "02:10")
+    tab.click("Leaves after the clocks have gone back")
+    tab.click("Lane B")
+    tab.click("Add to the plan")
+
+    // Changing something else leaves both times as they are.
+    tab.click("Change")
+    tab.type("Trolleys", "4")
+    tab.click("Save")
+    [only] = ann.send(Server.listing.upcoming()).loads else panic("there isn't just one load")
+    placement = only.load.placement
+    expect placement.trolleys == 4 and placement.stay.leaves - placement.stay.arrives == 30m
+  })
+}
+
 test "mistakes are explained, and what was typed stays" {
   play(() => {
     tab = open_store().ann.open_tab("/new-load")

@@ -123,8 +123,10 @@ view LoadFields(edit draft: Draft<LoadDetails>, id: Str, only_lane: OnlyLane? = 
     <div class="day-and-time">
       <Field label="Arrives on" type="date" value={edit @draft.arrives.day} required/>
       <Field label="Arrives at" type="time" value={edit @draft.arrives.time} required/>
+      <RepeatedHour verb="Arrives" draft={edit @draft.arrives}/>
       <Field label="Leaves on" type="date" value={edit @draft.leaves.day} required/>
       <Field label="Leaves at" type="time" value={edit @draft.leaves.time} required/>
+      <RepeatedHour verb="Leaves" draft={edit @draft.leaves}/>
     </div>
     <div>
       <label>"Note for the floor" <textarea value={edit @draft.note}></textarea></label>
@@ -146,6 +148,16 @@ view LoadFields(edit draft: Draft<LoadDetails>, id: Str, only_lane: OnlyLane? = 
       </p>
     }
   </fieldset>
+}
+
+// This only appears for a time in the hour that the clocks repeat in October.
+view RepeatedHour(verb: Str, edit draft: Draft<WallTime>) {
+  if @draft.value()?.comes_twice() == true {
+    <label class="repeated-hour">
+      <input type="checkbox" checked={edit @draft.is_second}/>
+      "{verb} after the clocks have gone back"
+    </label>
+  }
 }
 
 fn stay_between(arrival: WallTime?, departure: WallTime?) -> Stay? {
