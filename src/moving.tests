@@ -248,7 +248,7 @@ test "the form recommends no lane to standing trolleys until it has the time of 
     form = ann.open_tab("/loads/{lidl}/edit")
     expect not form.is_visible("Best")
     expect form.texts(css(".verdict"))
-      == ["Needs a later arrival", "5 trolleys to pull aside", "Needs a later arrival"]
+      == ["Needs the time of the move", "5 trolleys to pull aside", "Needs the time of the move"]
 
     form.click("They move now")
     expect form.texts(css(".offer small"))[0] == "Blocks Rewe (Bo)."

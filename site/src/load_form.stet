@@ -105,7 +105,7 @@ fn only_lane_for(saved: LoadDetails, arrival: WallTime?, now: Moment) -> OnlyLan
 
 table refusal_title(refusal: MoveRefusal) -> Str {
   :for_later           => "No move for later"
-  :needs_later_arrival => "Needs a later arrival"
+  :needs_later_arrival => "Needs the time of the move"
 }
 
 view LoadFields(edit draft: Draft<LoadDetails>, id: Str, only_lane: OnlyLane? = none) {
