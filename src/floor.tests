@@ -1,7 +1,7 @@
 // The floor plan, read back against the day that `busy_monday` describes.
 import calls { Edit }
 import test_tabs { BrowserTab, css }
-import server/scenarios { becomes_true, wait }
+import server/scenarios { becomes_true, move_clock, wait }
 import ./account { joined }
 import ./cold_store { ColdStore, busy_monday, enter, open_store, order }
 import ./lanes { LaneDetails }
@@ -105,6 +105,17 @@ test "the slider knows of the night on which the clocks go forward" {
     tab = open_store().ann.open_tab("/?day=2027-03-28")
     slide_to(tab, 2)
     expect tab.texts(css("output")) == ["03:00"]
+  })
+}
+
+test "any day opens at the time that it is now, even if the clocks change on either day" {
+  play(() => {
+    // To 10:00 on 1 March, 28 March and 31 October.
+    move_clock(each(0h, 24h * 27 - 1h, 24h * 244))
+    ann = open_store().ann
+    for day in ["2027-03-01", "2027-03-28", "2027-07-01", "2027-10-31"] {
+      expect ann.open_tab("/?day={day}").texts(css("output")) == ["10:00"]
+    }
   })
 }
 
