@@ -1,7 +1,7 @@
 // The first screen: the store as it stands at any hour of any day.
 import icons { Icon }
 import time { Date }
-import ../../share/store_time { day_of, whole_day }
+import ../../share/store_time { WallTime, day_of, wall_time, whole_day }
 import ../../src/listing { DayPlan }
 import ./day_picker { DayHeading }
 import ./hold_ups { DayFigures, HoldUps, departures_in }
@@ -59,15 +59,14 @@ view FloorScreen(edit day: Date? = none, edit minute: Int? = none) at "/" in She
   }
 }
 
-// On another day than today, it starts at the same time of day as it is now.
+// On another day than today, it starts at the same time of day as it is now, or at midnight if that
+// day skips it.
 fn chosen_moment(plan: DayPlan, minute: Int?) -> Moment {
   span = whole_day(plan.day)
-  since_midnight = match minute {
-    some(minutes) => 1m * minutes
-    none => plan.now - whole_day(day_of(plan.now)).arrives
+  match minute {
+    some(minutes) => min(max(span.arrives + 1m * minutes, span.arrives), span.leaves - 1m)
+    none => WallTime { ..wall_time(plan.now), day: plan.day }.moment() else span.arrives
   }
-
-  min(max(span.arrives + since_midnight, span.arrives), span.leaves - 1m)
 }
 
 view Floor(plan: DayPlan, moment: Moment) {
