@@ -128,3 +128,24 @@ test "a locked load isn't changed, moved or removed, even by a floor manager" {
   expect not is_allowed("ann", manager, is_locked: true, db => db.loads.put("1", later))
   expect not is_allowed("ann", manager, is_locked: true, db => db.loads.remove("1"))
 }
+
+// Lane "a" after decades of use. A load of one trolley came every hour, and stayed for two.
+const long_history = 100_000
+
+fn much_used() -> State {
+  var db = State {}
+  db.lanes.insert("a", lane(5))
+  for number in 0..long_history {
+    db.loads.insert("{number}", load("ann", placed("a", 1, number, number + 2)))
+  }
+
+  db
+}
+
+// Work that grows with the square of the history would overrun this test's time.
+test "a new release checks a long history in good time" {
+  var db = much_used()
+  expect db.all_loads_fit()
+  db.loads.insert("too many", load("ann", placed("a", 4, 77_777, 77_778)))
+  expect not db.all_loads_fit()
+}
