@@ -1,6 +1,7 @@
 // These tests break each rule on purpose. The mutations never do, so nothing else would notice if a
 // rule were weakened or removed.
-import ../share/placement { hour, placed }
+import ../share/advice
+import ../share/placement { hour, placed, stay }
 
 const manager = Role.manager.rank()
 
@@ -148,4 +149,22 @@ test "a new release checks a long history in good time" {
   expect db.all_loads_fit()
   db.loads.insert("too many", load("ann", placed("a", 4, 77_777, 77_778)))
   expect not db.all_loads_fit()
+}
+
+test "a question about all of a long history is answered in good time" {
+  (before, all_of_it) = (much_used(), stay(0, long_history))
+  bulbs = Placement { lane_id: "a", trolleys: 3, stay: all_of_it }
+  var after = copy before
+  match each("offer", "load", "length") {
+    "offer" => {
+      others = before.placements_in("a", all_of_it)
+      expect advice.prospect(bulbs, Lengths { current: 5 }, others).spare == 0
+    }
+    "load" => after.add_load("bulbs", load("ann", bulbs))
+    else => after.change_lane("a", "A", 2, since: hour(0))
+  }
+
+  var tx = saved_state.fake_tx("ann", hour(0), manager)
+  saved_state.run_rules(before, after, edit tx)
+  expect tx.broken_rule is none
 }
