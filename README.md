@@ -51,6 +51,7 @@ The proofs take the word of Stet's store, including that it makes one change at 
 - Dutch time, including the nights on which the clocks change, and the forms on a device whose clock is wrong.
 - Planners who save at once, screens that are out of date, lost replies, crashes and restarts.
 - A peak week of some 1,750 loads in 30 lanes, on the built server.
+- That a lane with 100,000 loads behind it doesn't stall a save, an offer or the start of a new release.
 
 ## Stet's parts
 The page uses Stet's look, data_table, dialog, toasts, tooltips, icons, avatar and relative_time. It leaves these:

@@ -18,6 +18,11 @@ pub fn Lengths.at(self, moment: Moment) -> Length {
   @earlier.first_where(it => moment < it.until)?.length else @current
 }
 
+pub proof fn Lengths.stays_the_same(self, from: Moment, to: Moment) {
+  require from <= to and every it in @earlier { not (from < it.until <= to) }
+  claim @at(from) == @at(to)
+}
+
 pub fn Lengths.change(edit self, length: Length, since: Moment) {
   claim @current == length
   claim every moment: Moment {

@@ -10,11 +10,50 @@ pub fn free_at(lane_id: Str, lengths: Lengths, placements: [Placement], moment: 
   lengths.at(moment) - placements.sum(it => it.places_in(lane_id, moment))
 }
 
+// Whether `room` is the least that the lane has during the stay.
+spec fn Room.is_tightest(
+  self,
+  lane_id: Str,
+  lengths: Lengths,
+  placements: [Placement],
+  stay: Stay,
+) -> Bool {
+  stay.includes(@at)
+    and @free == free_at(lane_id, lengths, placements, @at)
+    and every moment: Moment {
+      if stay.includes(moment) { @free <= free_at(lane_id, lengths, placements, moment) }
+    }
+}
+
+const few_arrivals = 32
+
+// A stay can span years of loads, and counting them all at each arrival would take the square of
+// that. So a busy stay is measured in halves, each with just its own loads.
 pub fn room_during(lane_id: Str, lengths: Lengths, placements: [Placement], stay: Stay) -> Room {
-  claim stay.includes(result.at) and result.free == free_at(lane_id, lengths, placements, result.at)
-  claim every moment: Moment {
-    if stay.includes(moment) { result.free <= free_at(lane_id, lengths, placements, moment) }
+  claim result.is_tightest(lane_id, lengths, placements, stay)
+
+  present = placements.filter(it => it.stay.overlaps(stay))
+  prove every moment: Moment {
+    if stay.includes(moment) {
+      free_at(lane_id, lengths, present, moment) == free_at(lane_id, lengths, placements, moment)
+    }
+  } by {
+    filter_sum(placements, it => it.stay.overlaps(stay), it => it.places_in(lane_id, moment))
   }
+
+  arrivals = present.map(it => it.stay.arrives).filter(it => stay.arrives < it).sorted()
+  if arrivals.size <= few_arrivals { return room_by_counting(lane_id, lengths, present, stay) }
+
+  middle = arrivals[arrivals.size / 2]
+
+  // allow(may-not-terminate): each half has at most half of the arrivals.
+  early = room_during(lane_id, lengths, present, Stay { ..stay, leaves: middle })
+  late = room_during(lane_id, lengths, present, Stay { ..stay, arrives: middle })
+  if early.free <= late.free { early } else { late }
+}
+
+fn room_by_counting(lane_id: Str, lengths: Lengths, placements: [Placement], stay: Stay) -> Room {
+  claim result.is_tightest(lane_id, lengths, placements, stay)
 
   // A lane only gets tighter when a load arrives or its length changes.
   changes = placements.map(it => it.stay.arrives) + lengths.earlier.map(it => it.until)
@@ -32,7 +71,11 @@ pub fn room_during(lane_id: Str, lengths: Lengths, placements: [Placement], stay
     if stay.includes(moment) {
       latest = moments.filter(it => it <= moment).max() else stay.arrives
       sum_le(placements, it => it.places_in(lane_id, moment), it => it.places_in(lane_id, latest))
-      prove lengths.at(latest) == lengths.at(moment)
+      prove every it in lengths.earlier {
+        if latest < it.until <= moment { moments.has(it.until) }
+      }
+
+      proof lengths.stays_the_same(latest, moment)
     }
   }
 

@@ -1,4 +1,4 @@
-import ./placement { hour, placed, stay }
+import ./placement { Early, Sketch, hour, placed, stay }
 
 const ten = Lengths { current: 10 }
 
@@ -14,6 +14,25 @@ test "a lane is tightest when most loads overlap, even in the middle of the stay
 test "a load that leaves makes room for one that arrives at the same moment" {
   loads = [placed("a", 10, 0, 6), placed("a", 10, 9, 12)]
   expect room_during("a", ten, loads, stay(6, 9)).free == 10
+}
+
+test "a busy stay has the room that counting each hour gives" (
+  sketches: List<Sketch>,
+  shift: Early,
+) {
+  // Twelve days of the same loads, each day with one fewer or one more than the last.
+  var loads = List<Placement>()
+  for day in 0..12 {
+    for it in sketches[min((day + shift) % 3, sketches.size)..] {
+      arrives = day * 8 + it.arrives
+      loads.push(Placement { ..it.placement(), stay: stay(arrives, arrives + it.hours) })
+    }
+  }
+
+  by_hour = List
+    .filled_by(99, it => it + 1)
+    .map(it => Room { free: free_at("a", ten, loads, hour(it)), at: hour(it) })
+  expect room_during("a", ten, loads, stay(1, 100)) == by_hour.min_by(it => (it.free, it.at))
 }
 
 test "each hour goes by the length that the lane had then" {

@@ -46,6 +46,7 @@ pub proof fn every_load_has_its_lane(db: State, id: Str) {
 
 const start_of_time = Moment.checked_from_micros(-(1 << 59)) else never
 pub const end_of_time = Moment.checked_from_micros(1 << 59) else never
+const all_time = Stay { arrives: start_of_time, leaves: end_of_time }
 
 // Stops any change that overfills a lane, even one that no mutation makes today. It only looks at
 // what has changed, and at a few moments.
@@ -91,7 +92,25 @@ fn State.fits(self, placement: Placement) -> Bool {
 fn State.all_loads_fit(self) -> Bool {
   claim result == @is_valid()
 
-  @loads.all().values().all(load => @fits(load.placement))
+  // Each lane is measured once, since measuring one reads all of its loads.
+  in_use = Set.of(@loads.all().values().map(load => load.placement.lane_id)).into_list()
+  prove every id: Text {
+    if @loads.row(id) is some(load) {
+      in_use.has(load.placement.lane_id) and all_time.covers(load.placement.stay)
+    }
+  }
+
+  prove every id in in_use {
+    if @is_valid() { @is_within_length(id, all_time) }
+  } by {
+    prove every moment: Moment {
+      if @is_valid() { @trolleys_in(id, moment) <= @length_of(id, moment) }
+    } by {
+      if @is_valid() { no_lane_exceeds_its_length(self, id, moment) }
+    }
+  }
+
+  in_use.all(id => @room_in(id, all_time).free >= 0)
 }
 
 spec fn State.has_room_for_new_loads(self, before: State) -> Bool {
