@@ -37,10 +37,11 @@ The rules of the lanes are plain functions in share/. The server is in src/, sta
 - **The count of trolleys to pull aside** is defined in share/pull_count.stet: a trolley counts once for each moment at which a load that it blocks leaves. The list of departures behind Floor and Trucks adds up to that count, for the loads that it's given. It's in order of time, has each leaving load once, and lists just the loads that block those.
 - **The pulls that a load causes** are the difference that it makes to that count.
 - **The suggestion that a screen is sent** has room for the whole stay, and saves just as many pulls as it says, which is more than none. No lane with room saves more. A load that's unlocked and still to come gets one whenever there's such a lane, and no other load does. That goes by all the saved loads, as do its "Trapped behind" and "Blocks" figures.
-- **A move by a button never adds to the count** by more than the button's own figures said, even if either lane has changed since they were shown.
-- **The form is offered every lane,** and is told truly whether each has room, and how many pulls it would add.
+- **A move by a button** changes that load's lane and nothing else. It adds no more to the count than the button's own figures said, even if either lane has changed since. That the button sends the figures that its screen shows, and that a fair move goes through, are only tested.
+- **Each listed load has its own planner's name, customer, lane and lock.** Floor and Trucks are sent every load that's in the store that day, and Loads every one that can still be changed.
+- **The form and a load's own screen are offered every lane,** and are told truly whether each has room, and how many pulls it would add.
 
-These stop at what the queries return and at the list of departures. The screens' use of them, the names and spare places in an offer, the offers on a load's own screen, and which loads each screen lists are only tested.
+These stop at what the queries return and at the list of departures. The screens' use of them, the names and spare places in an offer, and which neighbors a load's own screen lists are only tested. So is that the form saves what was typed.
 
 The proofs take the word of Stet's store, including that it makes one change at a time.
 

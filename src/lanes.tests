@@ -78,6 +78,19 @@ test "a lane that was full can be closed later, and its past keeps the old lengt
   })
 }
 
+test "a new length counts from the very minute of its save" {
+  play(() => {
+    ColdStore { ann, manager, c, .. } = open_store()
+    _ = enter(ann, order("Lidl", 4, c, "06:00", "10:37"))
+    closing = Edit.of(LaneDetails { name: "C", length: 4 }, LaneDetails { name: "C", length: 0 })
+    wait(36m + 30s)
+    expect refusal(manager, Server.lanes.update(c, closing))
+      == "It has to hold 4 trolleys on Mon 1 Mar 10:36. Move some loads first."
+    wait(1m)
+    expect refusal(manager, Server.lanes.update(c, closing)) == ""
+  })
+}
+
 test "a lane is shortened at once, even after the server's clock was put back" {
   play(() => {
     ColdStore { ann, manager, a, .. } = open_store()

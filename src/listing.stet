@@ -7,7 +7,7 @@ import ../share/placement { Placement, Stay }
 import ../share/store_time { day_of, whole_day }
 import ./account
 import ./loads { ShownLoad, shown }
-import ./plan { Offer, Plan }
+import ./plan { Offer, Plan, offers_every_lane }
 import ./state { Caller, ChangeKind, Lane, Load, State }
 import ./suggestions { Suggestion, is_best_advice, suggestion_for }
 
@@ -29,8 +29,15 @@ spec fn ListedLoad.describes(self, row: (Text, Load), db: State, now: Moment) ->
   opaque
 
   (id, load) = row
-  @load.id == id
-    and @load.placement == load.placement
+  @load == ShownLoad {
+    id,
+    customer: load.customer,
+    placement: load.placement,
+    is_locked: load.is_locked,
+  }
+    and @planner == (db.names.row(load.planner_id) else "")
+    and db.lane_row(load.placement.lane_id) is some(lane)
+    and @lane == lane.name
     and @trapped_behind
       == db.others_than(id).filter(it => blocks(it, load.placement)).sum(it => it.trolleys)
     and @traps == db.others_than(id).count(it => blocks(load.placement, it))
@@ -50,8 +57,20 @@ pub data Upcoming { now: Moment, loads: List<ListedLoad> }
 // Every load that can still be changed, by the time at which it leaves.
 export query upcoming(user: User, db: State, now: Now) -> Upcoming {
   claim if succeeds { are_true(result.loads, db, now) }
+  claim if succeeds {
+    is_permutation(
+      result.loads.map(it => it.load.placement),
+      db.load_rows().filter(row => not row.1.is_history(now)).map(row => row.1.placement),
+    )
+  }
 
-  rows = db.loads_during(user, Stay { arrives: now - 24h, leaves: state.end_of_time })
+  span = Stay { arrives: now - 24h, leaves: state.end_of_time }
+  rows = db.loads_during(user, span)
+  proof permutation_map(
+    rows,
+    db.load_rows().filter(row => not row.1.is_history(now)),
+    row => row.1.placement,
+  )
   Upcoming { now: now.round_down(1m), loads: describe(db, user, now, rows) }
 }
 
@@ -105,6 +124,11 @@ export query one(user: User, db: State, now: Now, id: Text) -> LoadPage {
     result.listed.load.id == id
       and are_true([result.listed], db, now)
       and are_true(result.in_lane, db, now)
+  }
+
+  claim if succeeds and db.load_row(id)?.placement is some(placement) {
+    offers_every_lane(result.offers, db)
+      and every offer in result.offers { offer.is_true(db, placement.trolleys, placement.stay, id) }
   }
 
   (load, caller) = (db.find_load(user, id), Caller.reading(user, now))

@@ -114,6 +114,19 @@ export mutation move(
       and would_save(old db, seen.value.id, load, lane_id) >= min(shown_saving, 0)
   }
 
+  // It changes that load's lane, and nothing else that anyone has entered.
+  claim if succeeds and (old db).load_row(seen.value.id) is some(was) {
+    db.load_row(seen.value.id) is some(load)
+      and load == Load {
+        ..was,
+        placement: Placement { ..was.placement, lane_id },
+        last_change: load.last_change,
+      }
+      and every other: Text {
+        other == seen.value.id or db.load_row(other) == (old db).load_row(other)
+      }
+  }
+
   id = seen.value.id
   saved = db.load_to(:change, tx, id)
   seen.check_unchanged(shown(id, saved))

@@ -2,7 +2,7 @@
 import test_tabs { BrowserTab, css, open_blank_tab }
 import server/scenarios { becomes_true, host, wait }
 import ./account { sign_in_by_form }
-import ./cold_store { ColdStore, busy_monday, changing, enter, open_store, order }
+import ./cold_store { ColdStore, busy_monday, changing, enter, open_store, order, seen }
 import ./main { play }
 import ./listing
 import ./loads
@@ -147,6 +147,17 @@ test "a load that has rolled in is moved as of now, and so stands in front" {
     tab.click("Lane A")
     tab.click("Save")
     expect ann.send(Server.loads.details(id)) == order("Coop", 2, a, "10:00", "13:30")
+  })
+}
+
+test "an offer names a load's planner, even after the floor manager has locked it" {
+  play(() => {
+    ColdStore { ann, bo, manager, a, .. } = open_store()
+    aldi = enter(bo, order("Aldi", 2, a, "11:00", "13:00"))
+    manager.send(Server.loads.set_locked(seen(manager, aldi), true))
+    tab = ann.open_tab("/new-load")
+    fill_in(tab, "Coop", 1, "12:00", "17:00")
+    expect tab.texts(css(".offer small"))[0] == "Blocks Aldi (Bo)."
   })
 }
 
