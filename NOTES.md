@@ -1,7 +1,8 @@
 # Notes
 
 ## Open questions
-None.
+- **Should a standing load's arrival be changed in its own lane, even if that changes who blocks whom?** Today it can be, as a correction, so two saves can do what one can't. Lidl moves into lane A at 10:00, in front of Rewe from 09:00. Its arrival is then set back to 08:00, and Rewe's 6 to pull aside leave the plan. Pressing "They move now" and saving with the old lane likewise puts a load in front of later ones. Such a change could be refused, or left to a floor manager, but a planner then couldn't mend a mistyped arrival.
+- **Should the form refuse a lane that has got worse since it was shown, as a Move button does?** Today it refuses only for want of room. Two planners who both see "Nothing to pull aside" and save together can trap each other, and learn of it on the screen that follows.
 
 ## Rules that always hold
 1. A trolley blocks another only when it enters the same lane later and is still there when the other leaves.

@@ -32,7 +32,7 @@ The rules of the lanes are plain functions in share/. The server is in src/, sta
 - **No lane exceeds its length at any time, and every load's lane exists.** No mutation breaks that. Every save is checked too, and it's proved that the check stops any change that would, even one that no mutation makes today. A mutation's test for room never refuses a load that fits. That the check on every save refuses nothing more is only tested.
 - **A changed lane has its new length from then on,** and keeps its old lengths for earlier hours if it has loads. That "then" is the minute of the save is only tested.
 - **No mutation** lets a planner change or remove someone else's load, changes or removes a locked load, puts a load in another's name, or changes one that left over a day ago. None lets a planner lock or unlock a load, or change a lane. These are checked on every save too.
-- **A load that has rolled in changes lane only with a later arrival,** which is no later than the current minute. Within its first minute it may keep its arrival. So no change of lane takes a standing load off the floor until later. These are checked on every save too. The test of a move's time refuses no other change.
+- **A load that has rolled in changes lane only with a later arrival,** which is no later than the current minute. Within its first minute it may keep its arrival. So no change of lane takes a standing load off the floor until later. These are checked on every save too. The test of a move's time refuses no other change. Each save is judged alone, so a second one can still change the arrival within a lane, as NOTES.md says.
 - **One load blocks another** exactly when it enters the same lane later and is still there when the other leaves. That's proved of the function that decides it, and of its agreement with the order that lanes are drawn in.
 - **The count of trolleys to pull aside** is defined in share/pull_count.stet: a trolley counts once for each moment at which a load that it blocks leaves. The list of departures behind Floor and Trucks adds up to that count, for the loads that it's given. It's in order of time, has each leaving load once, and lists just the loads that block those.
 - **The pulls that a load causes** are the difference that it makes to that count.
