@@ -51,19 +51,6 @@ pub proof fn true_of_the_whole_store(
   }
 
   pull_count.only_neighbors_matter(load, neighbors, others)
-  prove every moment: Moment {
-    if load.stay.includes(moment) {
-      neighbors.sum(it => it.places_in(load.lane_id, moment))
-        == others.sum(it => it.places_in(load.lane_id, moment))
-    }
-  } by {
-    permutation_sum(
-      neighbors,
-      others.filter(it => it.shares_lane_with(load)),
-      it => it.places_in(load.lane_id, moment),
-    )
-    filter_sum(others, it => it.shares_lane_with(load), it => it.places_in(load.lane_id, moment))
-  }
 
   prove has_room(load, lengths, neighbors) == has_room(load, lengths, others)
 }

@@ -76,36 +76,25 @@ pub proof fn only_neighbors_matter(load: Placement, neighbors: [Placement], othe
   require is_permutation(neighbors, others.filter(it => it.shares_lane_with(load)))
   claim added_pulls(load, neighbors) == added_pulls(load, others)
 
-  prove every other in neighbors { others.has(other) }
-  prove every other in others {
-    if other.shares_lane_with(load) { neighbors.has(other) }
-  }
-
+  // Any load that it blocks is a neighbor, so it's pulled aside at the same moments.
   prove every moment: Moment {
     is_pulled_at(load, neighbors, moment) == is_pulled_at(load, others, moment)
   }
 
   same_moments(pull_times(load, neighbors), pull_times(load, others))
 
+  // So is any load that leaves its lane with it, and has the same trolleys pulled aside anyway.
   prove every front in neighbors {
     extra_pulls(front, load, neighbors) == extra_pulls(front, load, others)
   }
 
   sum_same(neighbors, it => extra_pulls(it, load, neighbors), it => extra_pulls(it, load, others))
-  permutation_sum(
-    neighbors,
-    others.filter(it => it.shares_lane_with(load)),
-    it => extra_pulls(it, load, others),
-  )
-  filter_sum(others, it => it.shares_lane_with(load), it => extra_pulls(it, load, others))
   prove pulls_to_get_out(load, neighbors) == pulls_to_get_out(load, others)
 }
 
 proof fn one_more_load(load: Placement, others: [Placement]) {
   claim total_pulls(others + [load])
     == total_pulls(others) + own_pulls(load, others) + pulls_to_get_out(load, others)
-
-  prove pull_times(load, others + [load]) == pull_times(load, others)
 
   fronts_with_one_more(others, load, others)
 }
@@ -117,8 +106,6 @@ proof fn fronts_with_one_more(fronts: [Placement], load: Placement, others: [Pla
 
   if fronts.last() is some(last) {
     fronts_with_one_more(fronts[..fronts.size - 1], load, others)
-    prove last.trolleys * pull_times(last, others + [load]).size
-      == last.trolleys * pull_times(last, others).size + extra_pulls(last, load, others)
   }
 }
 

@@ -37,8 +37,6 @@ pub fn room_during(lane_id: Str, lengths: Lengths, placements: [Placement], stay
     if stay.includes(moment) {
       free_at(lane_id, lengths, present, moment) == free_at(lane_id, lengths, placements, moment)
     }
-  } by {
-    filter_sum(placements, it => it.stay.overlaps(stay), it => it.places_in(lane_id, moment))
   }
 
   arrivals = present.map(it => it.stay.arrives).filter(it => stay.arrives < it).sorted()

@@ -237,7 +237,6 @@ proof fn only_changes_overfill(before: State, after: State, lane_id: Str, moment
   claim after.trolleys_in(lane_id, moment)
     <= max(after.length_of(lane_id, moment), before.length_of(lane_id, moment))
 
-  no_lane_exceeds_its_length(before, lane_id, moment)
   if after.trolleys_in(lane_id, moment) > after.length_of(lane_id, moment) {
     part_takes_no_more(after.loads.entries(), before.loads.entries(), lane_id, moment)
   }

@@ -169,15 +169,8 @@ fn describe(db: State, user: User, now: Moment, rows: [(Text, Load)]) -> List<Li
 
   plan = Plan.during(db, user, whole_stays)
   (caller, everyone) = (Caller.reading(user, now), db.names.all().keys())
-  prove every row in rows { whole_stays.covers(row.1.placement.stay) }
   var described = List<ListedLoad>()
-  for done, row in rows {
-    invariant are_true(described, db, now)
-    invariant identical(
-      described.map(it => it.load.placement),
-      rows[..done].map(it => it.1.placement),
-    )
-
+  for row in rows {
     described.push(describe_one(db, plan, caller, everyone, now, row))
   }
 

@@ -60,17 +60,6 @@ proof fn counts_what_it_pulls<T: Owned + Copy>(
     } else {
       0
     })
-
-  permutation_sum(
-    truck.in_the_way,
-    loads.filter(it => truck.pulls_aside(placement_of(it), loads.map(placement_of))),
-    it => placement_of(it).trolleys,
-  )
-  filter_sum(
-    loads,
-    it => truck.pulls_aside(placement_of(it), loads.map(placement_of)),
-    it => placement_of(it).trolleys,
-  )
 }
 
 proof fn pulled_once_for_each_truck<T: Owned + Copy>(

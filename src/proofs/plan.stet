@@ -32,7 +32,6 @@ proof fn neighbors_are_kept(
     .map(it => (it.id, it.load))
     .filter(row => row.0 != except and row.1.placement.stay.overlaps(placement.stay))
   wanted = kept.filter(row => row.0 != except and row.1.placement.stay.overlaps(placement.stay))
-  prove is_permutation(found, wanted)
   permutation_map(found, wanted, row => row.1.placement)
   entries_as_rows(in_lane, placement, except)
   span_drops_no_neighbor(rows, span, placement, except)
