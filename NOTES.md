@@ -1,8 +1,7 @@
 # Notes
 
 ## Open questions
-- **Should a standing load's arrival be changed in its own lane, even if that changes who blocks whom?** Today it can be, as a correction, so two saves can do what one can't. Lidl moves into lane A at 10:00, in front of Rewe from 09:00. Its arrival is then set back to 08:00, and Rewe's 6 to pull aside leave the plan. Pressing "They move now" and saving with the old lane likewise puts a load in front of later ones. Such a change could be refused, or left to a floor manager, but a planner then couldn't mend a mistyped arrival.
-- **Should the form refuse a lane that has got worse since it was shown, as a Move button does?** Today it refuses only for want of room. Two planners who both see "Nothing to pull aside" and save together can trap each other, and learn of it on the screen that follows.
+None.
 
 ## Rules that always hold
 1. A trolley blocks another only when it enters the same lane later and is still there when the other leaves.
@@ -15,12 +14,15 @@
 8. A suggested lane has room for the whole stay, and means fewer trolleys to pull aside.
 9. Nobody sees the plan without signing in, and nobody gets an account without an invitation.
 10. No change of lane takes a load that's standing in the store off the floor until some later time.
+11. A replan makes exactly the moves that were shown, or none, and lowers the count of trolleys to pull aside by at least what it showed.
+12. A replan never moves a locked load or one that has rolled in, and overfills no lane, even when planners save at the same moment.
+13. Only a floor manager or an admin can replan.
 
 | Who | Sees | Does |
 |-|-|-|
 | A visitor | The sign-in form | Nothing |
 | A planner | The whole plan, with everyone's names and customers | Enters loads, and changes, moves and removes their own unlocked ones |
-| A floor manager | That, and everyone's email address | The same for anyone's unlocked load. Locks and unlocks loads, sets up lanes, and invites and disables planners |
+| A floor manager | That, and everyone's email address | The same for anyone's unlocked load. Locks and unlocks loads, replans a day, sets up lanes, and invites and disables planners |
 | An admin | The same as a floor manager | The same as a floor manager, and gives roles |
 
 ## Other rules
@@ -43,3 +45,14 @@
 - "They move now" gives the store's current minute, and a new load starts on the store's day, even on a device whose clock is wrong.
 - A move by a button is refused if the lane has meanwhile come to mean more trolleys to pull aside than the screen said. It's also refused if it would now add to the store's count, unless the screen showed that it would add as much.
 - A lane is at most 60 trolleys long.
+- Trucks lists a day's arrivals among its departures, in order of time. Within a minute departures come first, and then arrivals lane by lane, the last to leave first.
+
+### Replanning a day
+- A proposal changes only lanes, and only of unlocked loads that arrive that day, at least 30 minutes after the current minute. All other loads stay, and still take room and block. Looking at one changes nothing.
+- It goes by the whole store's count over all days, and lowers that by at least 1, so the day's own count may rise. With no gain it says "No better plan found."
+- Among the loads that it may move, no further move of one, or swap of two, lowers the count. Leaving any one of its moves out would overfill a lane or raise the count.
+- With 250 loads a day in 30 lanes, it comes within five seconds. The same plan and marks give the same proposal.
+- "Keep where it is" makes the proposal afresh with that load staying, and locks nothing. The marks last until the manager leaves the screen. Nothing can be applied until the new proposal has come.
+- The list doesn't change by itself. "Apply" is refused if a listed load has rolled in, is locked or removed, or has another lane, trolleys or times than were shown; if a lane to be entered is removed, or would overflow once all the moves are made; or if the count would fall by less than was shown. The message is "The plan has changed, so nothing was moved.", with a button to replan.
+- Nothing else stops it, such as a load that has come within 30 minutes, a new customer or note, or a change that has been undone again.
+- A replanned load stays its planner's. Until its lane next changes, Loads and its own screen say "Replanned from lane A by" and the manager's name, with the name that the lane had when the moves were applied.

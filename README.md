@@ -15,6 +15,10 @@ A move is entered when it happens, or afterwards, and can't be planned for later
 - **The app can't know whether trolleys are standing there or never came.** Putting off a load's arrival in the same lane means that they haven't come yet. Their places are free until then, and the load can be moved like any that's still to come.
 - **A moved load's hours in its old lane leave the plan.** Floor no longer draws it there at those hours, and the trolleys that were pulled aside to get it out aren't counted.
 
+## Limits of the form
+- **An arrival can be corrected within its lane,** since the app can't know when the trolleys really came. That holds even if it changes who blocks whom, so a wrong correction can hide trolleys that have to be pulled aside.
+- **The form refuses a lane for want of room, and not because it has got worse.** Two planners who both see "Nothing to pull aside" and save together can trap each other, and learn of it on the screen that follows.
+
 ## Starting it
 It's written in Stet, and needs Node 22.15 or later.
 
