@@ -1,40 +1,82 @@
-// The floor's sheet for a day: each departure, and what to pull aside for it. It's made to print.
+// The floor's sheet for a day: where each arrival goes, and what to pull aside for each departure.
+// It's made to print.
 import icons { Icon }
 import time { Date }
+import ../../share/blocking { depth_order }
 import ../../share/departures { Departure }
-import ../../share/store_time { clock, day_of }
-import ../../src/listing { ListedLoad }
+import ../../share/store_time { clock, day_of, whole_day }
+import ../../src/listing { DayPlan, ListedLoad }
 import ./day_picker { DayHeading }
 import ./hold_ups { departures_in }
 import ./layout { Shell }
 import ./load_parts { LoadName, trolleys }
 
+type Job = departure(Departure<ListedLoad>) | arrival(ListedLoad)
+
+fn Job.at(self) -> Moment {
+  match self {
+    :departure(truck) => truck.at
+    :arrival(listed) => listed.load.placement.stay.arrives
+  }
+}
+
+// Lane by lane, in the order to roll them in.
+fn arrivals_in(plan: DayPlan) -> List<ListedLoad> {
+  hours = whole_day(plan.day)
+  plan.loads
+    .filter(it => hours.includes(it.load.placement.stay.arrives))
+    .sorted_by(it => (it.load.placement.lane_id, depth_order(it.load.placement.stay)))
+}
+
+// The sort is stable, so a minute's departures come first, and free their places for its arrivals.
+fn jobs_in_order(trucks: [Departure<ListedLoad>], arrivals: [ListedLoad]) -> List<Job> {
+  (trucks.map(it => Job.departure(it)) + arrivals.map(it => Job.arrival(it))).sorted_by(it => it.at())
+}
+
 view TrucksScreen(edit day: Date? = none) at "/trucks" in Shell {
   live plan = await Server.listing.day(@day)
   live trucks = departures_in(@plan)
+  live arrivals = arrivals_in(@plan)
+  live jobs = jobs_in_order(@trucks, @arrivals)
+  live coming_in = @arrivals.sum(it => it.load.placement.trolleys)
   live going_out = @trucks.flat_map(it => it.leaving).sum(it => it.load.placement.trolleys)
 
   <title>"Trucks"</title>
   <DayHeading title="Trucks" day={@plan.day} today={day_of(@plan.now)} on.pick={@day = value}>
     <button on.click={Window.print()}><Icon name={icons.printer}/>"Print"</button>
   </DayHeading>
-  if @trucks.is_empty() {
-    <p class="empty">"No loads leave this day."</p>
+  if @jobs.is_empty() {
+    <p class="empty">"No loads arrive or leave this day."</p>
     return
   }
   <p class="summary">
-    "{trolleys(@going_out)} to go out, and {@trucks.sum(it => it.pulls)} to pull aside. Each list goes from the entrance inward, and what's pulled aside goes back as it stood."
+    "{trolleys(@coming_in)} to come in, {trolleys(@going_out)} to go out, and {@trucks.sum(it => it.pulls)} to pull aside. Roll arrivals in from the top of the sheet down. A departure's lists go from the entrance inward, and what's pulled aside goes back as it stood."
   </p>
   <ol class="sheet">
-    for truck in @trucks key (truck.at, truck.lane_id) {
-      <TruckRow truck={truck} is_past={truck.at <= @plan.now}/>
+    for i, job in @jobs key i {
+      is_past = job.at() <= @plan.now
+      match job {
+        :departure(truck) => <TruckRow truck={truck} is_past={is_past}/>
+        :arrival(listed) => <ArrivalRow listed={listed} is_past={is_past}/>
+      }
     }
   </ol>
 }
 
+view ArrivalRow(listed: ListedLoad, is_past: Bool) {
+  <li class="arrival" class.past={is_past}>
+    <time>{clock(listed.load.placement.stay.arrives)}</time>
+    <span class="direction"><Icon name={icons.arrow_right_to_line}/>"In"</span>
+    <strong class="lane-tag">{listed.lane}</strong>
+    <div class="coming-in"><LoadName listed={listed}/></div>
+    <span class="roll-in">"Roll into {listed.lane}"</span>
+  </li>
+}
+
 view TruckRow(truck: Departure<ListedLoad>, is_past: Bool) {
-  <li class.past={is_past}>
+  <li class="departure" class.past={is_past}>
     <time>{clock(truck.at)}</time>
+    <span class="direction"><Icon name={icons.truck}/>"Out"</span>
     <strong class="lane-tag">{truck.leaving.first()?.lane else ""}</strong>
     <div class="going-out">
       for listed in truck.leaving key listed.load.id {
