@@ -6,6 +6,7 @@ import ./cold_store { add_lane, between, changing, enter, order, seen }
 import ./main { play }
 import ./people { invited }
 import ./loads
+import ./replan
 
 // This finds each export by itself, and fails if a planner can change what's another's, or use
 // what's only for a floor manager. Everyone reads the same plan, so those queries are listed.
@@ -36,6 +37,7 @@ test "only a floor manager can tell what a planner's email address is" with scen
     )
 
     work_on_loads(bo, add_lane(admin, "A", 10), "Lidl")
+    expect bo.post_call(Server.replan.apply([], 1)).status() == 403
   })
 }
 
@@ -74,6 +76,7 @@ fn set_up_users(name: Str) -> Customer {
       "/_calls/people/*",
       "/_calls/lanes/* except /_calls/lanes/list",
       "/_calls/loads/set_locked",
+      "/_calls/replan/*",
     ],
     refused: [(signed_out, "/_calls/account/my_name"), (clerk, only_for_admins)],
     leavers: [(leaver, admin.new_call(Server.people.set_disabled(leaver_id, true)))],

@@ -7,6 +7,7 @@ import ../share/store_time { WallTime, wall }
 import ./account { joined, signed_in }
 import ./lanes { LaneDetails }
 import ./loads { LoadDetails, ShownLoad }
+import ./listing
 
 // Two planners, a floor manager, and the ids of lanes A, B and C, which hold 10, 6 and 4 trolleys.
 pub data ColdStore {
@@ -40,6 +41,35 @@ pub fn busy_monday() -> ColdStore {
   _ = enter(store.ann, order("Edeka", 5, store.b, "18:00", "03-02 05:00"))
   _ = enter(store.bo, order("Spar", 2, store.c, "09:00", "16:00"))
   store
+}
+
+// The same people, and the ids of two lanes of 8 and of four loads of 4 trolleys.
+pub data StuckDay {
+  ann: TestClient,
+  bo: TestClient,
+  manager: TestClient,
+  a: Text,
+  b: Text,
+  lidl: Text,
+  aldi: Text,
+  rewe: Text,
+  edeka: Text,
+}
+
+// Rewe traps Lidl in lane A. No one move helps, but Rewe and Edeka can change places.
+pub fn stuck_monday() -> StuckDay {
+  (manager, ann, bo) = (signed_in("admin"), joined("Ann"), joined("Bo"))
+  (a, b) = (add_lane(manager, "A", 8), add_lane(manager, "B", 8))
+  lidl = enter(ann, order("Lidl", 4, a, "08:00", "15:00"))
+  aldi = enter(bo, order("Aldi", 4, b, "12:30", "19:00"))
+  edeka = enter(ann, order("Edeka", 4, b, "13:30", "14:00"))
+  rewe = enter(bo, order("Rewe", 4, a, "13:00", "18:00"))
+  StuckDay { ann, bo, manager, a, b, lidl, aldi, rewe, edeka }
+}
+
+// Each load's customer and lane, such as "Aldi B", in alphabetical order.
+pub fn lanes_of(client: TestClient) -> List<Text> {
+  client.send(Server.listing.upcoming()).loads.map(it => "{it.load.customer} {it.lane}").sorted()
 }
 
 pub fn add_lane(manager: TestClient, name: Str, length: Length) -> Text {

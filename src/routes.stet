@@ -7,6 +7,7 @@ import ./lanes
 import ./listing
 import ./loads
 import ./people
+import ./replan
 import ./reset
 import ./state { database }
 
@@ -24,6 +25,7 @@ pub fn add(edit router: backend.Router) {
   listing.add_routes(edit router)
   loads.add_routes(edit router)
   people.add_routes(edit router)
+  replan.add_routes(edit router)
   reset.add_routes(edit router)
   backend.add_sign_out(edit router, database)
   router.background(() => account_mail.send_codes(database))

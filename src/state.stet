@@ -3,6 +3,7 @@
 part access
 part capacity
 part changes
+part moves
 
 import calls
 import unicode
@@ -11,6 +12,7 @@ import server/backend { Staff, Tx, User }
 import server/members
 import server/saved_state
 import server/store
+import ../share/blocking { pulls_caused_by }
 import ../share/lengths { Length, Lengths }
 import ../share/placement { Placement, Stay }
 import ../share/room { Room, room_during }

@@ -1,0 +1,141 @@
+import calls { Edit, ExportCall, Seen }
+import tasks
+import server/scenarios { TestClient, anonymous, wait }
+import ../share/placement { Placement }
+import ./cold_store {
+  StuckDay, add_lane, changing, enter, lanes_of, order, refusal, seen, stuck_monday,
+}
+import ./lanes { LaneDetails }
+import ./loads { LoadDetails }
+import ./main { play }
+import ./people { invited }
+import ./listing
+
+with scenarios
+
+const has_changed = "The plan has changed, so nothing was moved."
+
+fn move_of(client: TestClient, id: Str, lane_id: Str) -> Move {
+  Move { id, was: seen(client, id).value.placement, lane_id }
+}
+
+// Rewe and Edeka change places, which saves 4.
+fn swapping(day: StuckDay) -> ExportCall<()> {
+  Server.replan.apply([move_of(day.bo, day.rewe, day.b), move_of(day.ann, day.edeka, day.a)], 4)
+}
+
+test "two loads change places in one go, though the first alone would overfill its lane" {
+  play(() => {
+    day = stuck_monday()
+    applying = swapping(day)
+    day.manager.send(applying)
+    expect lanes_of(day.ann) == ["Aldi B", "Edeka A", "Lidl A", "Rewe B"]
+    page = day.bo.send(Server.listing.one(day.rewe))
+    expect page.listed.is_mine and page.listed.may_change and page.changed_by == "Admin"
+    expect refusal(day.manager, applying) == has_changed
+  })
+}
+
+test "nothing is moved if the plan has changed in a way that matters" {
+  play(() => {
+    day = stuck_monday()
+    StuckDay { ann, bo, manager, a, b, lidl, rewe, edeka, .. } = day
+    applying = swapping(day)
+    match each(0..10) {
+      0 => _ = enter(ann, order("Spar", 4, b, "14:00", "16:00"))
+      1 => manager.send(Server.loads.set_locked(seen(manager, edeka), true))
+      2 => _ = ann.send(changing(ann, lidl, order("Lidl", 4, a, "08:00", "18:00")))
+      3 => _ = enter(ann, order("Spar", 1, b, "12:45", "13:15"))  // B would hold 9.
+      4 => ann.send(Server.loads.remove(seen(ann, edeka)))
+      5 => _ = ann.send(changing(ann, edeka, order("Edeka", 3, b, "13:30", "14:00")))
+      6 => _ = ann.send(changing(ann, edeka, order("Edeka", 4, b, "13:30", "14:01")))
+      7 => ann.send(Server.loads.move(seen(ann, edeka), add_lane(manager, "C", 8), 0))
+      8 => wait(3h)  // Rewe rolls in.
+      else => {
+        // Everything fits, but the moves now save 3.
+        _ = bo.send(changing(bo, day.aldi, order("Aldi", 1, b, "17:00", "19:00")))
+      }
+    }
+
+    before = ann.send(Server.listing.upcoming()).loads
+    expect refusal(manager, applying) == has_changed
+    expect ann.send(Server.listing.upcoming()).loads == before
+  })
+}
+
+test "nothing is moved if a lane that a load would enter has been removed or shortened" {
+  play(() => {
+    StuckDay { manager, rewe, .. } = stuck_monday()
+    (c, lane) = (add_lane(manager, "C", 4), LaneDetails { name: "C", length: 4 })
+    applying = Server.replan.apply([move_of(manager, rewe, c)], 4)
+    if each(true, false) {
+      manager.send(Server.lanes.remove(c, Seen.of(lane)))
+    } else {
+      _ = manager.send(Server.lanes.update(c, Edit.of(lane, LaneDetails { ..lane, length: 3 })))
+    }
+
+    expect refusal(manager, applying) == has_changed
+  })
+}
+
+test "other changes don't stop the moves, and aren't undone by them" {
+  play(() => {
+    day = stuck_monday()
+    applying = swapping(day)
+    _ = enter(day.ann, order("Spar", 4, day.b, "20:00", "21:00"))
+    renamed = LoadDetails { ..order("Rewe Nord", 4, day.a, "13:00", "18:00"), note: "Tulips" }
+    _ = day.bo.send(changing(day.bo, day.rewe, renamed))
+    wait(2h + 59m)
+    day.manager.send(applying)
+    expect day.bo.send(Server.loads.details(day.rewe)) == LoadDetails { ..renamed, lane_id: day.b }
+  })
+}
+
+test "a list that no proposal would have is refused" {
+  play(() => {
+    StuckDay { manager, a, lidl, rewe, .. } = stuck_monday()
+    first = move_of(manager, rewe, add_lane(manager, "C", 4))
+    was = Placement { ..first.was, lane_id: first.lane_id }
+    again = Move { id: rewe, was, lane_id: add_lane(manager, "D", 4) }
+    for extra in [again, move_of(manager, lidl, a)] {
+      expect refusal(manager, Server.replan.apply([first, extra], 4))
+        == "A replan moves each of its loads once, to another lane."
+    }
+
+    expect refusal(manager, Server.replan.apply([], 1)) == has_changed
+  })
+}
+
+test "a floor manager may apply moves, and a planner may not, even to their own load" {
+  play(() => {
+    StuckDay { bo, manager: admin, rewe, .. } = stuck_monday()
+    applying = Server.replan.apply([move_of(bo, rewe, add_lane(admin, "C", 4))], 4)
+    expect [anonymous(), bo, invited("Cy", :manager).0].map(it => it.post_call(applying).status())
+      == [401, 403, 200]
+  })
+}
+
+test "a replan races with a save that would spoil it, and only one of them wins" {
+  play(() => {
+    day = stuck_monday()
+    StuckDay { ann, manager, b, edeka, .. } = day
+    (applying, shown) = (swapping(day), seen(ann, edeka))
+    (rival, first) = (each("load", "lock", "replan"), each(0, 1))
+    simulate(only: [], () => {
+      replies = tasks.map_index(2, i => match if i == first { "replan" } else { rival } {
+        "load" => ann.post_call(Server.loads.add(order("Spar", 4, b, "14:00", "16:00")))
+        "lock" => manager.post_call(Server.loads.set_locked(shown, true))
+        else => manager.post_call(applying)
+      })
+
+      expect replies.map(reply => reply.status()).sorted() == [200, 400]
+      is_applied = replies[first].status() == 200 or rival == "replan"
+      expect lanes_of(ann)[..4]
+        == if is_applied {
+          ["Aldi B", "Edeka A", "Lidl A", "Rewe B"]
+        } else {
+          ["Aldi B", "Edeka B", "Lidl A", "Rewe A"]
+        }
+    })
+  })
+}
