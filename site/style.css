@@ -34,6 +34,7 @@
 .load-name { overflow-wrap: anywhere }
 .load-name .planner { margin-inline-start: .25rem; color: var(--muted-foreground) }
 .badges { display: inline-flex; flex-wrap: wrap; gap: .25rem }
+.replanned { display: block; color: var(--muted-foreground) }
 td.way-out .badges { flex-wrap: nowrap }
 
 .lane-tag { display: inline-grid; place-items: center; min-width: 2rem; height: 2rem; padding-inline: .4rem; border-radius: var(--radius); background: var(--foreground); color: var(--background); white-space: nowrap }

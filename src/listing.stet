@@ -11,6 +11,8 @@ import ./plan { Offer, Plan, offers_every_lane }
 import ./state { Caller, ChangeKind, Lane, Load, State }
 import ./suggestions { Suggestion, is_best_advice, suggestion_for }
 
+pub data ShownReplan { from_lane: Text, manager: Text }
+
 pub data ListedLoad {
   load: ShownLoad,
   note: Text,
@@ -22,6 +24,7 @@ pub data ListedLoad {
   trapped_behind: Int,  // The trolleys in its way when it leaves.
   traps: Int,           // The loads that it's in the way of.
   suggestion: Suggestion?,
+  replanned: ShownReplan?,
 }
 
 // Whether it shows that row, with what's true of it among all the saved loads.
@@ -42,6 +45,8 @@ spec fn ListedLoad.describes(self, row: (Text, Load), db: State, now: Moment) ->
       == db.others_than(id).filter(it => blocks(it, load.placement)).sum(it => it.trolleys)
     and @traps == db.others_than(id).count(it => blocks(load.placement, it))
     and is_best_advice(@suggestion, db, id, load, now)
+    and @replanned?.from_lane == load.replanned?.from_lane
+    and @replanned?.manager == load.replanned.map(it => db.names.row(it.manager_id) else "")
 }
 
 spec fn are_true(loads: [ListedLoad], db: State, now: Moment) -> Bool {
@@ -202,5 +207,9 @@ fn describe_one(
     trapped_behind: neighbors.filter(it => blocks(it, load.placement)).sum(it => it.trolleys),
     traps: neighbors.count(it => blocks(load.placement, it)),
     suggestion: suggestion_for(plan, id, load, now),
+    replanned: load.replanned.map(it => ShownReplan {
+      from_lane: it.from_lane,
+      manager: account.name_of(db, it.manager_id),
+    }),
   }
 }

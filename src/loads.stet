@@ -81,10 +81,9 @@ export mutation update(
   placement = placement_of(typed, tx.now, saved_arrival: saved.placement.stay.arrives)
   check_move(saved.placement, placement, tx.now, from_lane: db.lane_name_of(saved))
   load = Load {
-    ..saved,
+    ..saved.with_placement(placement),
     customer: typed.customer,
     note: typed.note,
-    placement,
     last_change: stamp(tx, :changed),
   }
 
@@ -121,6 +120,7 @@ export mutation move(
         ..was,
         placement: Placement { ..was.placement, lane_id },
         last_change: load.last_change,
+        replanned: if lane_id == was.placement.lane_id { was.replanned } else { none },
       }
       and every other: Text {
         other == seen.value.id or db.load_row(other) == (old db).load_row(other)
@@ -139,7 +139,7 @@ export mutation move(
   added = pulls - plan.pulls(saved.placement, except: id).total()
 
   // This comes before the figures' tests, since a lack of room is the better reason to give.
-  db.put_load(id, Load { ..saved, placement, last_change: stamp(tx, :moved) })
+  db.put_load(id, Load { ..saved.with_placement(placement), last_change: stamp(tx, :moved) })
   if pulls > shown_pulls {
     trolleys = pulls.with_noun("trolley", "trolleys")
     fail calls.invalid(

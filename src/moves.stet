@@ -36,7 +36,8 @@ fn State.make_move(edit self, move: Move, manager_id: Str, now: Moment) -> Int {
   @loads.remove(move.id)
   saving = @pulls_added_by(move.was) - @pulls_added_by(move.wanted())
   last_change = LastChange { kind: :moved, user_id: manager_id, at: now }
-  @loads.put(move.id, Load { ..load, placement: move.wanted(), last_change })
+  replanned = Replanned { from_lane: @lane_name_of(load), manager_id }
+  @loads.put(move.id, Load { ..load, placement: move.wanted(), last_change, replanned })
   saving
 }
 

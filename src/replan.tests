@@ -1,6 +1,7 @@
 import calls { Edit, ExportCall, Seen }
 import tasks
-import server/scenarios { TestClient, anonymous, wait }
+import test_tabs { css }
+import server/scenarios { TestClient, anonymous, kill, start, wait }
 import ../share/placement { Placement }
 import ./cold_store {
   StuckDay, add_lane, changing, enter, lanes_of, order, refusal, seen, stuck_monday,
@@ -137,5 +138,47 @@ test "a replan races with a save that would spoil it, and only one of them wins"
           ["Aldi B", "Edeka B", "Lidl A", "Rewe A"]
         }
     })
+  })
+}
+
+test "a load says that it was replanned until its lane next changes" with test_tabs {
+  play(() => {
+    day = stuck_monday()
+    StuckDay { ann, bo, manager, b, rewe, edeka, .. } = day
+    invited("Cy", :manager).0.send(swapping(day))
+
+    noted = LoadDetails { ..order("Rewe", 4, b, "13:00", "18:30"), note: "Tulips" }
+    _ = bo.send(changing(bo, rewe, noted))
+    bo.send(Server.loads.move(seen(bo, rewe), b, 0))
+    manager.send(Server.loads.set_locked(seen(bo, rewe), true))
+    manager.send(Server.loads.set_locked(seen(bo, rewe, is_locked: true), false))
+    kill()
+    start([])
+    expect bo.open_tab("/loads/{rewe}").is_visible("Replanned from lane A by Cy")
+    expect bo.open_tab("/loads").texts(css(".replanned"))
+      == ["Replanned from lane B by Cy", "Replanned from lane A by Cy"]
+
+    c = add_lane(manager, "C", 8)
+    _ = bo.send(changing(bo, rewe, LoadDetails { ..noted, lane_id: c }))
+    ann.send(Server.loads.move(seen(ann, edeka), c, 0))
+    bo.send(Server.loads.move(seen(bo, rewe), b, 0))
+    expect bo.open_tab("/loads").count(css(".replanned")) == 0
+  })
+}
+
+test "it gives the old lane's name as it was then, once that's renamed or removed" with test_tabs {
+  play(() => {
+    StuckDay { bo, manager, rewe, .. } = stuck_monday()
+    (c, lane) = (add_lane(manager, "C", 8), LaneDetails { name: "C", length: 8 })
+    bo.send(Server.loads.move(seen(bo, rewe), c, 0))
+    spar = enter(bo, order("Spar", 4, c, "11:00", "14:00"))
+    manager.send(Server.replan.apply([move_of(bo, rewe, add_lane(manager, "D", 8))], 4))
+
+    renamed = LaneDetails { ..lane, name: "North" }
+    _ = manager.send(Server.lanes.update(c, Edit.of(lane, renamed)))
+    expect bo.open_tab("/loads").is_visible("Replanned from lane C by Admin")
+    bo.send(Server.loads.remove(seen(bo, spar)))
+    manager.send(Server.lanes.remove(c, Seen.of(renamed)))
+    expect bo.open_tab("/loads/{rewe}").is_visible("Replanned from lane C by Admin")
   })
 }

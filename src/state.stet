@@ -42,6 +42,9 @@ pub LaneIndexes is store.Indexes<Text, Lane> {
 pub type ChangeKind = entered | changed | moved | locked | unlocked
 pub data LastChange { kind: ChangeKind, user_id: Text, at: Moment }
 
+// A replan put the load in its lane. The old lane goes by name, since it may be renamed or removed.
+pub data Replanned { from_lane: Text, manager_id: Text }
+
 pub data Load {
   planner_id: Text,
   customer: CustomerName,
@@ -49,6 +52,13 @@ pub data Load {
   placement: Placement,
   is_locked: Bool = false,
   last_change: LastChange,
+  replanned: Replanned? = none,
+}
+
+// A load counts as replanned until its lane next changes.
+pub fn Load.with_placement(self, placement: Placement) -> Load {
+  replanned = if placement.lane_id == @placement.lane_id { @replanned } else { none }
+  Load { ..self, placement, replanned }
 }
 
 // A truck can be late, so there's a day in which to correct a load that should have left.
@@ -164,6 +174,20 @@ pub State is saved_state.Stored {
     kept_arrival =
       tx.keeps_rule("a load that has rolled in changes lane only with a later arrival", enters_anew)
     proved require kept_arrival
+
+    true_replans = loads.all_changes(before.loads, (_, old_load, new_load) => {
+      load = new_load else return true
+      was = old_load else return load.replanned is none
+      if load.placement.lane_id == was.placement.lane_id { return load.replanned == was.replanned }
+      replanned = load.replanned else return true
+      is_manager and replanned.manager_id == tx.user_id and tx.now < was.placement.stay.arrives
+    })
+
+    kept_replans = tx.keeps_rule(
+      "only a floor manager replans a load, before it rolls in, and it says so until it next moves",
+      true_replans,
+    )
+    proved require kept_replans
 
     // No mutation even tries to overfill a lane, so it's never left to `invariants` to refuse one.
     if not tx.skips_proof {

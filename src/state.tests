@@ -130,6 +130,27 @@ test "a locked load isn't changed, moved or removed, even by a floor manager" {
   expect not is_allowed("ann", manager, is_locked: true, db => db.loads.remove("1"))
 }
 
+fn replanned(lane_id: Str, manager_id: Str) -> Load {
+  Load {
+    ..load("ann", placed(lane_id, 3, 6, 12)),
+    replanned: Replanned { from_lane: "A", manager_id },
+  }
+}
+
+test "only a floor manager replans a load, in their own name and before it rolls in" {
+  for (role, now, id, lane_id, manager_id, is_fine) in [
+    (manager, 5, "1", "z", "ann", true),
+    (0, 5, "1", "z", "ann", false),
+    (manager, 6, "1", "z", "ann", false),  // Even in its first minute.
+    (manager, 5, "1", "z", "bo", false),
+    (manager, 5, "1", "a", "ann", false),  // It hasn't moved.
+    (manager, 5, "2", "z", "ann", false),  // It's new.
+  ] {
+    moved = replanned(lane_id, manager_id)
+    expect is_allowed("ann", role, at: now, db => db.loads.put(id, moved)) == is_fine
+  }
+}
+
 // Lane "a" after decades of use. A load of one trolley came every hour, and stayed for two.
 const long_history = 100_000
 

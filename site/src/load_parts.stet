@@ -39,6 +39,12 @@ pub view Badges(listed: ListedLoad) {
   </span>
 }
 
+pub view ReplanNote(listed: ListedLoad) {
+  replanned = listed.replanned else return
+
+  <small class="replanned">"Replanned from lane {replanned.from_lane} by {replanned.manager}"</small>
+}
+
 // `saves` is negative if the screen shows that the move would make more work.
 pub view MoveButton(load: ShownLoad, lane: Str, prospect: Prospect, saves: Int) {
   live decision = calls.deciding_on(load)

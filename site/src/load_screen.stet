@@ -12,7 +12,7 @@ import ../../src/listing { ListedLoad, LoadPage }
 import ../../src/state { ChangeKind }
 import ./lane_drawing { LaneDrawing, standing_in }
 import ./layout { Shell }
-import ./load_parts { Badges, LoadName, MoveButton, Planner }
+import ./load_parts { Badges, LoadName, MoveButton, Planner, ReplanNote }
 import ./offers { OfferSummary }
 import ../../src/loads
 
@@ -36,6 +36,7 @@ view LoadScreen(id: Text) at "/loads/{id}" in Shell {
       <p class="row">
         <Planner listed={@listed}/>
         <Badges listed={@listed}/>
+        <ReplanNote listed={@listed}/>
       </p>
     </hgroup>
     <LoadButtons page={@page}/>

@@ -5,7 +5,7 @@ import extra/data_table { DataTable, column }
 import ../../share/store_time { day_and_clock }
 import ../../src/listing { ListedLoad }
 import ./layout { Shell }
-import ./load_parts { Badges, MoveButton, Planner }
+import ./load_parts { Badges, MoveButton, Planner, ReplanNote }
 
 // The columns sort and filter by these fields, and the cells draw from `listed`.
 data Row {
@@ -67,6 +67,7 @@ view LoadsScreen(edit mine: Bool = false, edit left: Bool = false) at "/loads" i
       match field {
         "customer" => <a href="/loads/{row.listed.load.id}">{row.customer}</a>
         "planner" => <Planner listed={row.listed}/>
+        "lane" => <div>{row.lane}<ReplanNote listed={row.listed}/></div>
         "arrives" => "{day_and_clock(row.arrives)}"
         "leaves" => "{day_and_clock(row.leaves)}"
         "trapped_behind" => <Badges listed={row.listed}/>
