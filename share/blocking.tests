@@ -27,7 +27,7 @@ test "trolleys count again for each truck that they hold up, but once for loads 
 // It knows nothing of `blocks`.
 pub fn pulls_by_rolling(placements: [Placement]) -> Int {
   var pulled = 0
-  for lane_id in ["a", "b"] {
+  for lane_id in Set.of(placements.map(it => it.lane_id)) {
     var lane = List<Placement>()  // From the back wall to the entrance.
     for now in List.filled_by(last_hour + 1, hour) {
       var aside = List<Placement>()

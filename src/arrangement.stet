@@ -1,0 +1,147 @@
+// A choice of lanes for the loads that may move, made for a search to try millions of changes on.
+// The loads that stay are weighed once, at the start, so a change only looks at those that may
+// move. Loads and lanes go by their positions in the Puzzle.
+import ../share/blocking { Pulls, pulls_caused_by }
+import ../share/lengths { Lengths }
+import ../share/placement { Placement, Stay }
+import ../share/room { room_during }
+
+// `fixed` has to include every other load that's in the store with a movable one.
+pub data Puzzle { lanes: List<(Text, Lengths)>, movable: List<Placement>, fixed: List<Placement> }
+
+// What one movable load would meet in one lane.
+data Spot {
+  load: Int,
+  trolleys: Int,
+  stay: Stay,
+  with_fixed: Pulls,
+
+  // Trolleys that arrive after this are pulled aside anyway, for a fixed load that leaves with it.
+  pulled_anyway_after: Moment,
+}
+
+// The movable loads' arrivals and departures cut time into periods. A load is there for `from..to`.
+data Movable { home: Int, trolleys: Int, from: Int, to: Int, spots: List<Spot> }
+
+// `loads` are in the order in which they leave, and `free` has the fewest places in each period.
+data Lane { loads: List<Spot> = [], free: List<Int> }
+
+pub type Arrangement {
+  movable: List<Movable>,
+  lanes: List<Lane>,
+  pub readonly lane_of: List<Int>,
+  pub readonly pulls: Int = 0,  // What the movable loads add to the store's count.
+  pub readonly moves: Int = 0,  // How many of them aren't in the lane that they started in.
+}
+
+// Each load starts in the lane that it's planned for.
+pub fn Arrangement.new(puzzle: Puzzle) -> Arrangement {
+  times = puzzle.movable.flat_map(it => [it.stay.arrives, it.stay.leaves])
+  cuts = Set.of(times).into_list().sorted()
+  fixed = puzzle.lanes.map(((id, _)) => puzzle.fixed.filter(it => it.lane_id == id))
+  var lanes = List<Lane>()
+  for lane, (id, lengths) in puzzle.lanes {
+    var free = List<Int>()
+    for i in 1..cuts.size {
+      free.push(
+        room_during(id, lengths, fixed[lane], Stay { arrives: cuts[i - 1], leaves: cuts[i] }).free
+      )
+    }
+
+    lanes.push(Lane { free })
+  }
+
+  var movable = List<Movable>()
+  for load, planned in puzzle.movable {
+    movable.push(Movable {
+      home: puzzle.lanes.find_where(it => it.0 == planned.lane_id) else panic("its lane exists"),
+      trolleys: planned.trolleys,
+      from: cuts.partition_point(it => it < planned.stay.arrives),
+      to: cuts.partition_point(it => it < planned.stay.leaves),
+      spots: List.filled_by(lanes.size, lane => {
+        spot_among(fixed[lane], load, Placement { ..planned, lane_id: puzzle.lanes[lane].0 })
+      }),
+    })
+  }
+
+  var arrangement = Arrangement { lane_of: movable.map(it => it.home), movable, lanes }
+  for load in 0..puzzle.movable.size { arrangement.put(load, arrangement.home_of(load)) }
+  arrangement
+}
+
+fn spot_among(fixed: [Placement], load: Int, placement: Placement) -> Spot {
+  stay = placement.stay
+  leaving_too = fixed.filter(it => it.stay.leaves == stay.leaves)
+  Spot {
+    load,
+    trolleys: placement.trolleys,
+    stay,
+    with_fixed: pulls_caused_by(placement, fixed),
+    pulled_anyway_after: leaving_too.map(it => it.stay.arrives).min() else stay.leaves,
+  }
+}
+
+pub fn Arrangement.lane_count(self) -> Int { @lanes.size }
+
+pub fn Arrangement.home_of(self, load: Int) -> Int { @movable[load].home }
+
+pub fn Arrangement.are_in_together(self, load: Int, other: Int) -> Bool {
+  @movable[load].from < @movable[other].to and @movable[other].from < @movable[load].to
+}
+
+// The movable loads that are in a lane during this one's stay.
+pub fn Arrangement.neighbors(self, load: Int, lane: Int) -> List<Int> {
+  @lanes[lane].loads.map(it => it.load).filter(other => @are_in_together(load, other))
+}
+
+// Takes a load out of its lane. It's then in none, until it's `put` in one.
+pub fn Arrangement.lift(edit self, load: Int) {
+  lane = @lane_of[load]
+  @lanes[lane].loads.retain(it => it.load != load)
+  @tally(load, lane, sign: -1)
+}
+
+// ## For a load that has been lifted
+
+pub fn Arrangement.put(edit self, load: Int, lane: Int) {
+  @tally(load, lane, sign: 1)
+  spot = @movable[load].spots[lane]
+  edit loads = @lanes[lane].loads
+  loads.insert(loads.partition_point(it => it.stay.leaves < spot.stay.leaves), spot)
+  @lane_of[load] = lane
+}
+
+fn Arrangement.tally(edit self, load: Int, lane: Int, sign: Int) {
+  Movable { home, trolleys, from, to, .. } = @movable[load]
+  @pulls += sign * @pulls_in(load, lane)
+  if lane != home { @moves += sign }
+  for edit free in @lanes[lane].free[from..to] { free -= sign * trolleys }
+}
+
+pub fn Arrangement.has_room(self, load: Int, lane: Int) -> Bool {
+  Movable { trolleys, from, to, .. } = @movable[load]
+  @lanes[lane].free[from..to].all(free => free >= trolleys)
+}
+
+// What it would add to the count in that lane. This is `pulls_caused_by`, in one pass.
+pub fn Arrangement.pulls_in(self, load: Int, lane: Int) -> Int {
+  Spot { trolleys, stay, with_fixed, pulled_anyway_after, .. } = @movable[load].spots[lane]
+  var pulls = with_fixed.own, fixed_in_the_way = with_fixed.others
+  var last_truck = stay.arrives, deepest_leaver = pulled_anyway_after
+  for other in @lanes[lane].loads {
+    Stay { arrives, leaves } = other.stay
+    if leaves < stay.leaves {
+      if last_truck < leaves and arrives < stay.arrives <= other.pulled_anyway_after {
+        pulls += trolleys
+        last_truck = leaves
+      }
+    } else if leaves == stay.leaves {
+      deepest_leaver = min(deepest_leaver, arrives)
+      fixed_in_the_way = min(fixed_in_the_way, max(with_fixed.others - other.with_fixed.others, 0))
+    } else if stay.arrives < arrives < stay.leaves and arrives <= deepest_leaver {
+      pulls += other.trolleys
+    }
+  }
+
+  pulls + fixed_in_the_way
+}
