@@ -1,10 +1,43 @@
 // Replanning a whole day, which is for floor managers.
-import calls
-import server/backend { Staff, Tx }
-import ./state { Move, State }
+import time { Date }
+import server/backend { Now, Staff, Tx, User }
+import ../share/blocking { depth_order }
+import ../share/departures { departures }
+import ../share/placement { Placement, Stay }
+import ../share/store_time { whole_day }
+import ./account
+import ./arrangement { Puzzle }
+import ./lane_search { better_lanes, rounds_for }
+import ./state { Load, Move, State }
+
+pub data NamedLoad { key id: Text, customer: Text, planner: Text, placement: Placement, lane: Text }
+
+pub data ProposedMove { load: NamedLoad, new_lane_id: Text, new_lane: Text }
 
 // How far the whole store's count of trolleys to pull aside falls.
 pub type Saving = Int where it >= 1
+
+// The moves are in order of arrival. `day_before` and `day_after` are the day's own count.
+pub data BetterPlan { moves: List<ProposedMove>, saving: Saving, day_before: Int, day_after: Int }
+
+// It has the loads that were marked to be kept, so that their marks can be taken off again.
+pub data Proposal { better: BetterPlan?, kept: List<NamedLoad> }
+
+export query propose(
+  staff: Staff,
+  db: State,
+  now: Now,
+  day: Date,
+  kept_ids: List<Text>,
+) -> Proposal {
+  (user, hours) = (User.of_staff(staff), whole_day(day))
+  rows = db.loads_during(user, hours).sorted_by(row => depth_order(row.1.placement.stay))
+  movable = rows.filter(row => may_move(row.1, hours, now) and not kept_ids.has(row.0))
+  Proposal {
+    better: try_out(db, user, now, hours, find_moves(db, user, movable)),
+    kept: rows.filter(row => kept_ids.has(row.0)).map(row => named(db, row.0, row.1)),
+  }
+}
 
 // Makes all of the moves, or none. The plan may have changed since they were shown.
 export mutation apply(
@@ -15,4 +48,72 @@ export mutation apply(
   shown_saving: Saving,
 ) {
   if db.make_moves(moves, tx.user_id, tx.now) < shown_saving { fail state.plan_has_changed() }
+}
+
+// The floor needs this long to hear of a new lane.
+const least_notice = 30m
+
+fn may_move(load: Load, hours: Stay, now: Moment) -> Bool {
+  arrives = load.placement.stay.arrives
+  not load.is_locked and hours.includes(arrives) and arrives >= now.round_down(1m) + least_notice
+}
+
+fn find_moves(db: State, user: User, movable: [(Text, Load)]) -> List<Move> {
+  // This covers their whole stays, since a load can be trapped by one that only comes tomorrow.
+  placements = movable.map(row => row.1.placement)
+  whole_stays = Stay {
+    arrives: placements.map(it => it.stay.arrives).min() else return [],
+    leaves: placements.map(it => it.stay.leaves).max() else return [],
+  }
+
+  ids = Set.of(movable.map(row => row.0))
+  puzzle = Puzzle {
+    lanes: db.all_lanes(user).map(((id, lane)) => (id, lane.lengths)),
+    movable: placements,
+    fixed: db.loads_during(user, whole_stays)
+      .filter(row => not ids.has(row.0))
+      .map(row => row.1.placement),
+  }
+
+  lane_of = better_lanes(puzzle, rounds_for(puzzle))
+  var moves = List<Move>()
+  for i, (id, load) in movable {
+    lane_id = puzzle.lanes[lane_of[i]].0
+    if lane_id != load.placement.lane_id { moves.push(Move { id, was: load.placement, lane_id }) }
+  }
+
+  moves
+}
+
+// The figures come from making the moves on a copy, as `apply` would, and not from the search.
+fn try_out(db: State, user: User, now: Moment, hours: Stay, moves: [Move]) -> BetterPlan? {
+  if moves.is_empty() { return none }
+  var trial = copy db
+
+  // allow(lost-edit): looking at a proposal changes nothing.
+  saving = trial.make_moves(moves, user.id, now)
+  BetterPlan {
+    moves: moves.map(move => ProposedMove {
+      load: named(db, move.id, db.find_load(user, move.id)),
+      new_lane_id: move.lane_id,
+      new_lane: trial.lane_name_of(trial.find_load(user, move.id)),
+    }),
+    saving: Saving.of(saving) else panic("the search only moves loads for a gain"),
+    day_before: count_during(db, user, hours),
+    day_after: count_during(trial, user, hours),
+  }
+}
+
+fn count_during(db: State, user: User, hours: Stay) -> Int {
+  departures(db.loads_during(user, hours), row => row.1.placement, hours).sum(it => it.pulls)
+}
+
+fn named(db: State, id: Text, load: Load) -> NamedLoad {
+  NamedLoad {
+    id,
+    customer: load.customer,
+    planner: account.name_of(db, load.planner_id),
+    placement: load.placement,
+    lane: db.lane_name_of(load),
+  }
 }

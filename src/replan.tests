@@ -3,8 +3,11 @@ import tasks
 import test_tabs { css }
 import server/scenarios { TestClient, anonymous, kill, start, wait }
 import ../share/placement { Placement }
+import ../share/store_time { wall_time }
+import ./account { joined, signed_in }
 import ./cold_store {
-  StuckDay, add_lane, changing, enter, lanes_of, order, refusal, seen, stuck_monday,
+  ColdStore, StuckDay, add_lane, at, changing, enter, lanes_of, open_store, order, refusal, seen,
+  stuck_monday,
 }
 import ./lanes { LaneDetails }
 import ./loads { LoadDetails }
@@ -13,6 +16,117 @@ import ./people { invited }
 import ./listing
 
 with scenarios
+
+// ## The proposal
+
+fn proposal(manager: TestClient, on: Str = "12:00", kept_ids: List<Text> = []) -> BetterPlan? {
+  manager.send(Server.replan.propose(at(on).day, kept_ids)).better
+}
+
+// Such as "Rewe A>B saves 4, and the day goes 4>0".
+fn summary(plan: BetterPlan?) -> Text {
+  BetterPlan { moves, saving, day_before, day_after } = plan else return "none"
+  listed = moves.map(it => "{it.load.customer} {it.load.lane}>{it.new_lane}").join(", ")
+  "{listed} saves {saving}, and the day goes {day_before}>{day_after}"
+}
+
+const the_swap = "Rewe A>B, Edeka B>A saves 4, and the day goes 4>0"
+
+test "a proposal moves loads together, by arrival, and looking at it changes nothing" {
+  play(() => {
+    StuckDay { ann, manager, .. } = stuck_monday()
+    before = ann.send(Server.listing.upcoming()).loads
+    expect before.all(it => it.suggestion is none)
+    expect summary(proposal(manager)) == the_swap
+    expect summary(proposal(invited("Cy", :manager).0)) == the_swap
+    expect ann.post_call(Server.replan.propose(at("12:00").day, [])).status() == 403
+    expect ann.send(Server.listing.upcoming()).loads == before
+  })
+}
+
+test "a load that's kept or locked stays, and still takes room" {
+  play(() => {
+    StuckDay { manager, aldi, edeka, .. } = stuck_monday()
+    expect proposal(manager, kept_ids: [edeka]) is none
+    expect summary(proposal(manager, kept_ids: [aldi, "removed"])) == the_swap
+    manager.send(Server.loads.set_locked(seen(manager, edeka), true))
+    expect proposal(manager) is none
+  })
+}
+
+test "a load may be moved until 30 minutes before it arrives, going by the current minute" {
+  play(() => {
+    manager = stuck_monday().manager
+    wait(2h + 30m + 45s)
+    expect summary(proposal(manager)) == the_swap
+    wait(15s)
+    expect proposal(manager) is none
+  })
+}
+
+test "a proposal goes by the count over all days, and moves only that day's arrivals" {
+  play(() => {
+    (manager, ann) = (signed_in("admin"), joined("Ann"))
+    (a, b) = (add_lane(manager, "A", 8), add_lane(manager, "B", 8))
+    _ = enter(ann, order("Lidl", 4, a, "08:00", "15:00"))
+    _ = enter(ann, order("Rewe", 2, a, "13:00", "03-02 09:00"))
+    spar = enter(ann, order("Spar", 5, b, "03-02 06:00", "03-02 12:00"))
+    expect proposal(manager) is none
+
+    _ = ann.send(changing(ann, spar, order("Spar", 1, b, "03-02 06:00", "03-02 12:00")))
+    expect summary(proposal(manager)) == "Rewe A>B saves 1, and the day goes 2>0"
+    expect proposal(manager, on: "03-02 12:00") is none
+  })
+}
+
+test "a load that arrives at midnight belongs to the day that begins then" {
+  play(() => {
+    ColdStore { ann, manager, a, .. } = open_store()
+    _ = enter(ann, order("Lidl", 4, a, "08:00", "03-02 05:00"))
+    _ = enter(ann, order("Rewe", 5, a, "03-02 00:00", "03-02 09:00"))
+    expect proposal(manager) is none
+    expect summary(proposal(manager, on: "03-02 12:00")) == "Rewe A>B saves 5, and the day goes 5>0"
+  })
+}
+
+test "a day of 48 loads goes from 160 to 4 or fewer, as Floor then counts" with test_tabs {
+  set_time_limit(2m)
+  play(() => {
+    (manager, ann) = (signed_in("admin"), joined("Ann"))
+    lane_ids = List.filled_by(12, i => add_lane(manager, "L{i}", 12))
+    for i in 0..48 {
+      arrives = (at("03-02 04:00").moment() else never) + 15m * (13 * i % 40)
+      details = LoadDetails {
+        customer: "Load {i}",
+        trolleys: 1 + i % 6,
+        arrives: wall_time(arrives),
+        leaves: wall_time(arrives + 1h * (2 + i % 7)),
+        lane_id: "",
+      }
+
+      expect lane_ids.any(
+        lane_id => refusal(ann, Server.loads.add(LoadDetails { ..details, lane_id })) == ""
+      )
+    }
+
+    (floor, count) = (ann.open_tab("/?day=2027-03-02"), css(".stats div:nth-child(2) dt + dd"))
+    expect floor.texts(count) == ["160 trolleys"]
+    plan = proposal(manager, on: "03-02 12:00") else panic("there's a better plan")
+    expect plan.day_before == 160 and plan.day_after <= 4 and plan.saving == 160 - plan.day_after
+    expect proposal(manager, on: "03-02 12:00") == plan
+    arrivals = plan.moves.map(it => it.load.placement.stay.arrives)
+    expect arrivals == arrivals.sorted()
+
+    moves =
+      plan.moves.map(it => Move { id: it.load.id, was: it.load.placement, lane_id: it.new_lane_id })
+    manager.send(Server.replan.apply(moves, plan.saving))
+    floor.reload()
+    expect floor.texts(count) == [plan.day_after.with_noun("trolley", "trolleys")]
+    expect ann.send(Server.listing.upcoming()).loads.all(it => it.suggestion is none)
+  })
+}
+
+// ## Applying it
 
 const has_changed = "The plan has changed, so nothing was moved."
 
