@@ -117,9 +117,9 @@ test "a day of 48 loads goes from 160 to 4 or fewer, as Floor then counts" with 
     arrivals = plan.moves.map(it => it.load.placement.stay.arrives)
     expect arrivals == arrivals.sorted()
 
-    moves =
-      plan.moves.map(it => Move { id: it.load.id, was: it.load.placement, lane_id: it.new_lane_id })
-    manager.send(Server.replan.apply(moves, plan.saving))
+    tab = manager.open_tab("/replan/2027-03-02")
+    expect tab.texts(css("tbody tr > :first-child")) == plan.moves.map(it => it.load.customer)
+    tab.click("Apply")
     floor.reload()
     expect floor.texts(count) == [plan.day_after.with_noun("trolley", "trolleys")]
     expect ann.send(Server.listing.upcoming()).loads.all(it => it.suggestion is none)

@@ -9,6 +9,7 @@ import ./load_form
 import ./load_screen
 import ./loads_screen
 import ./people_screen
+import ./replan_screen
 import ./reset_screens
 import ./sign_in { SignInForm }
 import ./trucks_screen

@@ -2,6 +2,7 @@
 import icons { Icon }
 import time { Date }
 import ../../share/store_time { WallTime, day_of, wall_time, whole_day }
+import ../../src/account
 import ../../src/listing { DayPlan }
 import ./day_picker { DayHeading }
 import ./hold_ups { DayFigures, HoldUps, departures_in }
@@ -13,6 +14,7 @@ import ./load_parts { Planner }
 // `minute` counts from midnight. Without it, the drawing follows the clock.
 view FloorScreen(edit day: Date? = none, edit minute: Int? = none) at "/" in Shell {
   live plan = await Server.listing.day(@day)
+  live is_manager = await Server.account.is_staff()
   live moment = chosen_moment(@plan, @minute)
   live span = whole_day(@plan.day)
   live trucks = departures_in(@plan)
@@ -27,6 +29,9 @@ view FloorScreen(edit day: Date? = none, edit minute: Int? = none) at "/" in She
 
   <title>"Floor"</title>
   <DayHeading title="Floor" day={@plan.day} today={day_of(@plan.now)} on.pick={@day = value}>
+    if @is_manager {
+      <a class="button" href="/replan/{@plan.day}"><Icon name={icons.shuffle}/>"Replan this day"</a>
+    }
     <a class="button primary" href="/new-load?day={@plan.day}">
       <Icon name={icons.plus}/>"New load"
     </a>

@@ -42,7 +42,9 @@ pub view Badges(listed: ListedLoad) {
 pub view ReplanNote(listed: ListedLoad) {
   replanned = listed.replanned else return
 
-  <small class="replanned">"Replanned from lane {replanned.from_lane} by {replanned.manager}"</small>
+  <small class="replanned">
+    "Replanned from lane {replanned.from_lane} by {replanned.manager}"
+  </small>
 }
 
 // `saves` is negative if the screen shows that the move would make more work.

@@ -30,7 +30,9 @@ fn arrivals_in(plan: DayPlan) -> List<ListedLoad> {
 
 // The sort is stable, so a minute's departures come first, and free their places for its arrivals.
 fn jobs_in_order(trucks: [Departure<ListedLoad>], arrivals: [ListedLoad]) -> List<Job> {
-  (trucks.map(it => Job.departure(it)) + arrivals.map(it => Job.arrival(it))).sorted_by(it => it.at())
+  (trucks.map(it => Job.departure(it)) + arrivals.map(it => Job.arrival(it))).sorted_by(
+    it => it.at()
+  )
 }
 
 view TrucksScreen(edit day: Date? = none) at "/trucks" in Shell {
