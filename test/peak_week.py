@@ -2,7 +2,8 @@
 """Runs the built server through the week before Valentine's Day, when every lane is full.
 
 Eight clients try to enter 3,000 loads in 30 lanes at once. This then counts each lane's trolleys
-for itself, and times the queries that an open screen repeats.
+for itself, and times the queries that an open screen repeats. Last, it replans a day of over
+250 loads, and counts for itself what that saves.
 """
 import datetime
 import http.client
@@ -81,6 +82,18 @@ def fullest(placements):
     return most
 
 
+def count_pulls(placements):
+    def trucks_held_up(front):
+        return {
+            back["stay"]["leaves"]
+            for back in placements
+            if back["lane_id"] == front["lane_id"]
+            and back["stay"]["arrives"] < front["stay"]["arrives"] < back["stay"]["leaves"] < front["stay"]["leaves"]
+        }
+
+    return sum(front["trolleys"] * len(trucks_held_up(front)) for front in placements)
+
+
 def timed(export, **arguments):
     start = time.monotonic()
     body = call(export, **arguments)
@@ -88,6 +101,26 @@ def timed(export, **arguments):
     print(f"{export}: {seconds * 1000:.0f} ms")
     assert seconds < 5, "a screen would hang"
     return body
+
+
+def saved_placements():
+    return {it["load"]["id"]: it["load"]["placement"] for it in call("listing/upcoming")["loads"]}
+
+
+def check_replan(lane_ids):
+    day, before = f"{FIRST_DAY:%Y-%m-%d}", saved_placements()
+    assert len(call("listing/day", date=day)["loads"]) >= 250
+    plan = timed("replan/propose", day=day, kept_ids=[])["better"]
+    assert saved_placements() == before
+
+    moves = [{"id": it["load"]["id"], "was": it["load"]["placement"], "lane_id": it["new_lane_id"]} for it in plan["moves"]]
+    timed("replan/apply", moves=moves, shown_saving=plan["saving"])
+    print(f"{len(moves)} moves saved {plan['saving']}")
+    after = saved_placements()
+    assert after == before | {it["id"]: it["was"] | {"lane_id": it["lane_id"]} for it in moves}
+    assert count_pulls(before.values()) - count_pulls(after.values()) == plan["saving"]
+    for lane_id in lane_ids:
+        assert fullest([it for it in after.values() if it["lane_id"] == lane_id]) <= LENGTH
 
 
 def check():
@@ -105,6 +138,7 @@ def check():
 
     timed("listing/day", date=f"{FIRST_DAY + datetime.timedelta(3):%Y-%m-%d}")
     timed("listing/one", id=loads[len(loads) // 2]["id"])
+    check_replan(lane_ids)
 
 
 settings = {"ADMIN_EMAIL": "admin@example.com", "ADMIN_PASSWORD": "tulips-in-rows"}
