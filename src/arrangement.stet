@@ -101,8 +101,7 @@ pub fn Arrangement.lift(edit self, load: Int) {
   @tally(load, lane, sign: -1)
 }
 
-// ## For a load that has been lifted
-
+// The load has to have been lifted.
 pub fn Arrangement.put(edit self, load: Int, lane: Int) {
   @tally(load, lane, sign: 1)
   spot = @movable[load].spots[lane]
@@ -118,17 +117,20 @@ fn Arrangement.tally(edit self, load: Int, lane: Int, sign: Int) {
   for edit free in @lanes[lane].free[from..to] { free -= sign * trolleys }
 }
 
+// The load has to have been lifted.
 pub fn Arrangement.has_room(self, load: Int, lane: Int) -> Bool {
   Movable { trolleys, from, to, .. } = @movable[load]
   @lanes[lane].free[from..to].all(free => free >= trolleys)
 }
 
-// What it would add to the count in that lane. This is `pulls_caused_by`, in one pass.
-pub fn Arrangement.pulls_in(self, load: Int, lane: Int) -> Int {
+// What a load adds to the count in that lane, or would if it took `replacing`'s place there. This
+// is `pulls_caused_by`, in one pass.
+pub fn Arrangement.pulls_in(self, load: Int, lane: Int, replacing: Int? = none) -> Int {
   Spot { trolleys, stay, with_fixed, pulled_anyway_after, .. } = @movable[load].spots[lane]
   var pulls = with_fixed.own, fixed_in_the_way = with_fixed.others
   var last_truck = stay.arrives, deepest_leaver = pulled_anyway_after
   for other in @lanes[lane].loads {
+    if other.load == load or other.load == replacing { continue }
     Stay { arrives, leaves } = other.stay
     if leaves < stay.leaves {
       if last_truck < leaves and arrives < stay.arrives <= other.pulled_anyway_after {

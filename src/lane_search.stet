@@ -112,7 +112,11 @@ fn settle(edit arrangement: Arrangement) {
         (here, there) = (arrangement.lane_of[load], arrangement.lane_of[other])
 
         // If they're never in together, a swap only helps if one of its halves does.
-        if here != there and arrangement.are_in_together(load, other) {
+        if here == there or not arrangement.are_in_together(load, other) { continue }
+        present = arrangement.pulls_in(load, here) + arrangement.pulls_in(other, there)
+        swapped = arrangement.pulls_in(load, there, replacing: other)
+          + arrangement.pulls_in(other, here, replacing: load)
+        if swapped <= present {
           keep_if_better(edit arrangement, [(load, there), (other, here)])
         }
       }
