@@ -68,12 +68,17 @@ fn Load.differs_only_in_lock(self, was: Load) -> Bool {
   self == Load { ..was, is_locked: @is_locked, last_change: @last_change }
 }
 
-pub data LoadIndexes { lane: store.Index<Text>, leaves: store.Index<Moment> }
+pub data LoadIndexes {
+  lane: store.Index<Text>,
+  leaves: store.Index<Moment>,
+  leaves_lane: store.Index<(Text, Moment)>,
+}
 
 pub LoadIndexes is store.Indexes<Text, Load> {
   fn add_keys(edit self, _id: Text, load: Load) {
     @lane.add(load.placement.lane_id)
     @leaves.add(load.placement.stay.leaves)
+    @leaves_lane.add((load.placement.lane_id, load.placement.stay.leaves))
   }
 }
 

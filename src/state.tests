@@ -189,3 +189,18 @@ test "a question about all of a long history is answered in good time" {
   saved_state.run_rules(before, after, edit tx)
   expect tx.broken_rule is none
 }
+
+test "a replan doesn't read a lane's long history for each of its moves" {
+  var before = much_used(), moves = List<Move>()
+  before.lanes.insert("z", Lane { ..lane(5), name: "Z" })
+  for number in long_history..long_history + 1000 {
+    was = placed("z", 1, number, number + 1)
+    before.loads.insert("{number}", load("ann", was))
+    moves.push(Move { id: "{number}", was, lane_id: "a" })
+  }
+
+  var after = copy before, tx = saved_state.fake_tx("bo", hour(0), manager)
+  expect after.make_moves(moves, "bo", hour(0)) == 0
+  saved_state.run_rules(before, after, edit tx)
+  expect tx.broken_rule is none
+}
