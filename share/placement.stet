@@ -27,6 +27,10 @@ pub spec fn Placement.touches(self, span: Stay) -> Bool {
   @stay.arrives < span.leaves and span.arrives <= @stay.leaves
 }
 
+pub spec fn Placement.is_in(self, lane_id: Str, during: Stay) -> Bool {
+  @lane_id == lane_id and @stay.overlaps(during)
+}
+
 pub spec fn Placement.shares_lane_with(self, other: Placement) -> Bool {
   @lane_id == other.lane_id and @stay.overlaps(other.stay)
 }

@@ -41,6 +41,21 @@ pub proof fn a_whole_span_has_every_pull(loads: [Placement], span: Stay) {
   }
 }
 
+pub proof fn order_does_not_count(a: [Placement], b: [Placement]) {
+  require is_permutation(a, b)
+  claim total_pulls(a) == total_pulls(b)
+
+  prove every front in a { pull_times(front, a).size == pull_times(front, b).size } by {
+    same_moments(pull_times(front, a), pull_times(front, b))
+  }
+
+  sum_same(
+    a,
+    front => front.trolleys * pull_times(front, a).size,
+    front => front.trolleys * pull_times(front, b).size,
+  )
+}
+
 // The difference that one load makes to that count.
 pub spec fn added_pulls(load: Placement, others: [Placement]) -> Int {
   opaque

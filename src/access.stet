@@ -11,6 +11,8 @@ pub spec fn State.load_row(self, id: Str) -> Load? { @loads.row(id) }
 
 pub spec fn State.load_rows(self) -> [(Text, Load)] { @loads.entries() }
 
+pub spec fn State.placements(self) -> [Placement] { @load_rows().map(row => row.1.placement) }
+
 // Where every load but this one stands.
 pub spec fn State.others_than(self, id: Str) -> [Placement] {
   @load_rows().filter(row => row.0 != id).map(row => row.1.placement)

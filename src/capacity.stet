@@ -191,7 +191,15 @@ fn State.placements_in(self, lane_id: Str, stay: Stay) -> List<Placement> {
     }
   }
 
+  claim is_permutation(result, @placements().filter(it => it.is_in(lane_id, stay)))
+
   rows = @rows_in(lane_id, stay)
+  proof rows_as_placements(@load_rows(), lane_id, stay)
+  proof permutation_map(
+    rows,
+    @load_rows().filter(row => row.1.placement.is_in(lane_id, stay)),
+    row => row.1.placement,
+  )
   prove every moment: Moment {
     if stay.includes(moment) {
       places_taken(rows, lane_id, moment) == @trolleys_in(lane_id, moment)
@@ -203,11 +211,7 @@ fn State.placements_in(self, lane_id: Str, stay: Stay) -> List<Placement> {
 
 // A replan asks this for each of its moves, so it mustn't read the lane's whole history.
 fn State.rows_in(self, lane_id: Str, stay: Stay) -> List<(Text, Load)> {
-  claim is_permutation(
-    result,
-    @load_rows()
-      .filter(row => row.1.placement.lane_id == lane_id and row.1.placement.stay.overlaps(stay)),
-  )
+  claim is_permutation(result, @load_rows().filter(row => row.1.placement.is_in(lane_id, stay)))
 
   not_gone = @loads.all_by(it => it.leaves_lane).under(lane_id).from((lane_id, stay.arrives)).keys()
   prove every id: Text {
@@ -228,10 +232,7 @@ fn State.rows_in(self, lane_id: Str, stay: Stay) -> List<(Text, Load)> {
     not_gone.filter(id => @loads.read(id, load => load.placement.stay.overlaps(stay)) == true)
   ids = Set.of(present).into_list()
   prove every id: Text {
-    ids.has(id)
-      == (@loads.row(id) is some(load)
-        and load.placement.lane_id == lane_id
-        and load.placement.stay.overlaps(stay))
+    ids.has(id) == (@loads.row(id) is some(load) and load.placement.is_in(lane_id, stay))
   }
 
   prove ids.all_distinct(id => id)
@@ -239,21 +240,24 @@ fn State.rows_in(self, lane_id: Str, stay: Stay) -> List<(Text, Load)> {
   prove every row in @load_rows() { @loads.row(row.0) == row.1 }
   prove every row in rows { @loads.row(row.0) == row.1 and ids.has(row.0) }
   prove every row in rows {
-    row.1.placement.lane_id == lane_id
-      and row.1.placement.stay.overlaps(stay)
-      and @load_rows().has(row)
+    row.1.placement.is_in(lane_id, stay) and @load_rows().has(row)
   }
 
   prove every row in @load_rows() {
-    if row.1.placement.lane_id == lane_id and row.1.placement.stay.overlaps(stay) { rows.has(row) }
+    if row.1.placement.is_in(lane_id, stay) { rows.has(row) }
   }
 
-  proof same_rows(
-    rows,
-    @load_rows()
-      .filter(row => row.1.placement.lane_id == lane_id and row.1.placement.stay.overlaps(stay)),
-  )
+  proof same_rows(rows, @load_rows().filter(row => row.1.placement.is_in(lane_id, stay)))
   rows
+}
+
+proof fn rows_as_placements(rows: [(Text, Load)], lane_id: Str, stay: Stay) {
+  claim identical(
+    rows.filter(row => row.1.placement.is_in(lane_id, stay)).map(row => row.1.placement),
+    rows.map(row => row.1.placement).filter(it => it.is_in(lane_id, stay)),
+  )
+
+  if rows.size > 0 { rows_as_placements(rows[..rows.size - 1], lane_id, stay) }
 }
 
 proof fn part_takes_no_more(

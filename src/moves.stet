@@ -11,22 +11,83 @@ pub fn plan_has_changed() -> calls.CallError {
   calls.invalid("The plan has changed, so nothing was moved.")
 }
 
+// Whether the load was as the move says, unlocked and still to come, and now has its new lane.
+// Nothing else about it has changed, but that it says who moved it and from where.
+pub spec fn Move.is_made(self, before: State, after: State, manager_id: Text, now: Moment) -> Bool {
+  before.load_row(@id) is some(load)
+    and load.placement == @was
+    and not load.is_locked
+    and now < @was.stay.arrives
+    and @lane_id != @was.lane_id
+    and before.lane_row(@was.lane_id) is some(lane)
+    and after.load_row(@id) == Load {
+      ..load,
+      placement: Placement { ..@was, lane_id: @lane_id },
+      last_change: LastChange { kind: :moved, user_id: manager_id, at: now },
+      replanned: Replanned { from_lane: lane.name, manager_id },
+    }
+}
+
+pub spec fn State.differs_only_by(self, before: State, moves: [Move]) -> Bool {
+  every id: Text {
+    @load_row(id) == before.load_row(id) or any move in moves { move.id == id }
+  }
+}
+
 // Returns how far the whole store's count of trolleys to pull aside has fallen.
 pub fn State.make_moves(edit self, moves: [Move], manager_id: Str, now: Moment) -> Int {
+  claim if succeeds {
+    @differs_only_by(old self, moves)
+      and every move in moves { move.is_made(old self, self, manager_id, now) }
+  }
+
+  claim if succeeds {
+    result == total_pulls((old self).placements()) - total_pulls(@placements())
+  }
+
+  claim if succeeds and (old self).is_valid() { @is_valid() }
+  claim identical(self, State { ..old self, loads: @loads })
+
   has_repeats = Set.of(moves.map(it => it.id)).size < moves.size
   if has_repeats or moves.any(it => it.lane_id == it.was.lane_id) {
     fail calls.invalid("A replan moves each of its loads once, to another lane.")
   }
 
+  prove moves.all_distinct(it => it.id)
   var saving = 0
-  for move in moves { saving += @make_move(move, manager_id, now) }
+  for done, move in moves {
+    invariant identical(self, State { ..old self, loads: @loads })
+    invariant @differs_only_by(old self, moves[..done])
+    invariant every made in moves[..done] { made.is_made(old self, self, manager_id, now) }
+    invariant saving == total_pulls((old self).placements()) - total_pulls(@placements())
+
+    saving += @make_move(move, manager_id, now)
+  }
 
   // A lane that has been removed has no room either.
   if not moves.all(it => @fits(it.wanted())) { fail plan_has_changed() }
+  prove @has_room_for_new_loads(old self)
+  prove if (old self).is_valid() { @is_valid() } by {
+    prove every lane_id: Text {
+      every moment: Moment { @trolleys_in(lane_id, moment) <= @length_of(lane_id, moment) }
+    } by {
+      only_changes_overfill(old self, self, lane_id, moment)
+    }
+  }
+
   saving
 }
 
 fn State.make_move(edit self, move: Move, manager_id: Str, now: Moment) -> Int {
+  proved require move.lane_id != move.was.lane_id
+  claim if succeeds { move.is_made(old self, self, manager_id, now) }
+  claim if succeeds {
+    result == total_pulls((old self).placements()) - total_pulls(@placements())
+  }
+
+  claim @loads.differs_only_at(old @loads, move.id)
+  claim identical(self, State { ..old self, loads: @loads })
+
   load = @loads.get(move.id) else fail plan_has_changed()
   if load.placement != move.was or load.is_locked or move.was.stay.has_begun(now) {
     fail plan_has_changed()
@@ -34,13 +95,35 @@ fn State.make_move(edit self, move: Move, manager_id: Str, now: Moment) -> Int {
 
   // Both lanes are weighed while the load is in neither.
   @loads.remove(move.id)
+  spec without = self
+  proof one_more_row(without, old self, move.id, load)
   saving = @pulls_added_by(move.was) - @pulls_added_by(move.wanted())
   last_change = LastChange { kind: :moved, user_id: manager_id, at: now }
   replanned = Replanned { from_lane: @lane_name_of(load), manager_id }
   @loads.put(move.id, Load { ..load, placement: move.wanted(), last_change, replanned })
+  proof one_more_row(without, self, move.id, @load_row(move.id) else never)
   saving
 }
 
 fn State.pulls_added_by(self, placement: Placement) -> Int {
-  pulls_caused_by(placement, @placements_in(placement.lane_id, placement.stay)).total()
+  claim result == added_pulls(placement, @placements())
+
+  neighbors = @placements_in(placement.lane_id, placement.stay)
+  proof pull_count.only_neighbors_matter(placement, neighbors, @placements())
+  pulls_caused_by(placement, neighbors).total()
+}
+
+proof fn one_more_row(without: State, db: State, id: Text, load: Load) {
+  require without.load_row(id) is none and db.load_row(id) == load
+  require every other: Text { other == id or db.load_row(other) == without.load_row(other) }
+  claim total_pulls(db.placements())
+    == total_pulls(without.placements()) + added_pulls(load.placement, without.placements())
+
+  rows = without.load_rows() + [(id, load)]
+  prove every row in db.load_rows() { db.load_row(row.0) == row.1 }
+  prove every row in without.load_rows() { without.load_row(row.0) == row.1 }
+  prove every row in rows { db.load_row(row.0) == row.1 }
+  same_rows(db.load_rows(), rows)
+  permutation_map(db.load_rows(), rows, row => row.1.placement)
+  pull_count.order_does_not_count(db.placements(), without.placements() + [load.placement])
 }

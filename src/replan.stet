@@ -4,6 +4,7 @@ import server/backend { Now, Staff, Tx, User }
 import ../share/blocking { depth_order }
 import ../share/departures { departures }
 import ../share/placement { Placement, Stay }
+import ../share/pull_count { total_pulls }
 import ../share/store_time { whole_day }
 import ./account
 import ./arrangement { Puzzle }
@@ -47,6 +48,25 @@ export mutation apply(
   moves: List<Move>,
   shown_saving: Saving,
 ) {
+  claim if succeeds {
+    db.differs_only_by(old db, moves)
+      and every move in moves { move.is_made(old db, db, tx.user_id, tx.now) }
+  }
+
+  claim if succeeds {
+    total_pulls(db.placements()) <= total_pulls((old db).placements()) - shown_saving
+  }
+
+  // Whatever list is sent, trolleys that are standing in the store or locked stay where they are.
+  claim if succeeds {
+    every id: Text {
+      if (old db).load_row(id) is some(load)
+          and (load.is_locked or load.placement.stay.arrives <= tx.now) {
+        db.load_row(id) == load
+      }
+    }
+  }
+
   if db.make_moves(moves, tx.user_id, tx.now) < shown_saving { fail state.plan_has_changed() }
 }
 
@@ -105,7 +125,8 @@ fn try_out(db: State, user: User, now: Moment, hours: Stay, moves: [Move]) -> Be
 }
 
 fn count_during(db: State, user: User, hours: Stay) -> Int {
-  departures(db.loads_during(user, hours), row => row.1.placement, hours).sum(it => it.pulls)
+  present = db.loads_during(user, hours).map(row => row.1.placement)
+  departures(present, it => it, hours).sum(it => it.pulls)
 }
 
 fn named(db: State, id: Text, load: Load) -> NamedLoad {

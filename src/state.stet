@@ -15,6 +15,7 @@ import server/store
 import ../share/blocking { pulls_caused_by }
 import ../share/lengths { Length, Lengths }
 import ../share/placement { Placement, Stay }
+import ../share/pull_count { added_pulls, total_pulls }
 import ../share/room { Room, room_during }
 import ../share/store_time
 import ./roles { Role }
