@@ -41,6 +41,32 @@ pub proof fn a_whole_span_has_every_pull(loads: [Placement], span: Stay) {
   }
 }
 
+pub proof fn only_those_present_matter(present: [Placement], loads: [Placement], span: Stay) {
+  require is_permutation(present, loads.filter(it => it.touches(span)))
+  claim pulls_during(present, span) == pulls_during(loads, span)
+
+  // A load that leaves within the span is present, and so is any that's pulled aside for it.
+  prove every front in loads {
+    pull_times(front, loads).count(it => span.includes(it))
+      == if front.touches(span) {
+        pull_times(front, present).count(it => span.includes(it))
+      } else {
+        0
+      }
+  } by {
+    same_moments(
+      pull_times(front, loads).filter(it => span.includes(it)),
+      pull_times(front, present).filter(it => span.includes(it)),
+    )
+  }
+
+  filter_sum(
+    loads,
+    it => it.touches(span),
+    front => front.trolleys * pull_times(front, present).count(it => span.includes(it)),
+  )
+}
+
 pub proof fn order_does_not_count(a: [Placement], b: [Placement]) {
   require is_permutation(a, b)
   claim total_pulls(a) == total_pulls(b)

@@ -4,7 +4,7 @@ import server/backend { Now, Staff, Tx, User }
 import ../share/blocking { depth_order }
 import ../share/departures { departures }
 import ../share/placement { Placement, Stay }
-import ../share/pull_count { total_pulls }
+import ../share/pull_count { pulls_during, total_pulls }
 import ../share/store_time { whole_day }
 import ./account
 import ./arrangement { Puzzle }
@@ -24,6 +24,35 @@ pub data BetterPlan { moves: List<ProposedMove>, saving: Saving, day_before: Int
 // It has the loads that were marked to be kept, so that their marks can be taken off again.
 pub data Proposal { better: BetterPlan?, kept: List<NamedLoad> }
 
+// Whether it names a saved load and two saved lanes truly.
+spec fn ProposedMove.is_true(self, db: State) -> Bool {
+  db.load_row(@load.id) is some(load)
+    and @load.customer == load.customer
+    and @load.planner == (db.names.row(load.planner_id) else "")
+    and @load.placement == load.placement
+    and db.lane_row(load.placement.lane_id)?.name == @load.lane
+    and db.lane_row(@new_lane_id)?.name == @new_lane
+}
+
+// Whether `after` is the store once its moves are made, and no others.
+spec fn BetterPlan.leads_to(self, before: State, after: State) -> Bool {
+  are_made = every move in @moves {
+    after.load_row(move.load.id)?.placement
+      == Placement { ..move.load.placement, lane_id: move.new_lane_id }
+  }
+
+  are_made and every id: Text {
+    after.load_row(id) == before.load_row(id) or any move in @moves { move.load.id == id }
+  }
+}
+
+spec fn BetterPlan.has_true_figures(self, before: State, after: State, hours: Stay) -> Bool {
+  @leads_to(before, after)
+    and @saving == total_pulls(before.placements()) - total_pulls(after.placements())
+    and @day_before == pulls_during(before.placements(), hours)
+    and @day_after == pulls_during(after.placements(), hours)
+}
+
 export query propose(
   staff: Staff,
   db: State,
@@ -31,6 +60,20 @@ export query propose(
   day: Date,
   kept_ids: List<Text>,
 ) -> Proposal {
+  claim if succeeds and result.better is some(plan) and whole_day(day) returns span {
+    any after: State { plan.has_true_figures(db, after, span) }
+  }
+
+  claim if succeeds and result.better is some(plan) and whole_day(day) returns span {
+    every move in plan.moves {
+      move.is_true(db)
+        and db.load_row(move.load.id)?.is_locked == false
+        and not kept_ids.has(move.load.id)
+        and span.includes(move.load.placement.stay.arrives)
+        and move.load.placement.stay.arrives >= now.round_down(1m) + 30m
+    }
+  }
+
   (user, hours) = (User.of_staff(staff), whole_day(day))
   rows = db.loads_during(user, hours).sorted_by(row => depth_order(row.1.placement.stay))
   movable = rows.filter(row => may_move(row.1, hours, now) and not kept_ids.has(row.0))
@@ -70,7 +113,7 @@ export mutation apply(
   if db.make_moves(moves, tx.user_id, tx.now) < shown_saving { fail state.plan_has_changed() }
 }
 
-// The floor needs this long to hear of a new lane.
+// This limits only the proposal. Its moves can be applied until one of the loads rolls in.
 const least_notice = 30m
 
 fn may_move(load: Load, hours: Stay, now: Moment) -> Bool {
@@ -79,6 +122,10 @@ fn may_move(load: Load, hours: Stay, now: Moment) -> Bool {
 }
 
 fn find_moves(db: State, user: User, movable: [(Text, Load)]) -> List<Move> {
+  claim every move in result {
+    any row in movable { row.0 == move.id }
+  }
+
   // This covers their whole stays, since a load can be trapped by one that only comes tomorrow.
   placements = movable.map(row => row.1.placement)
   whole_stays = Stay {
@@ -107,12 +154,22 @@ fn find_moves(db: State, user: User, movable: [(Text, Load)]) -> List<Move> {
 
 // The figures come from making the moves on a copy, as `apply` would, and not from the search.
 fn try_out(db: State, user: User, now: Moment, hours: Stay, moves: [Move]) -> BetterPlan? {
+  claim if succeeds and result is some(plan) {
+    any after: State { plan.has_true_figures(db, after, hours) }
+  }
+
+  claim if succeeds and result is some(plan) {
+    every listed in plan.moves {
+      listed.is_true(db) and any move in moves { move.id == listed.load.id }
+    }
+  }
+
   if moves.is_empty() { return none }
   var trial = copy db
 
   // allow(lost-edit): looking at a proposal changes nothing.
   saving = trial.make_moves(moves, user.id, now)
-  BetterPlan {
+  plan = BetterPlan {
     moves: moves.map(move => ProposedMove {
       load: named(db, move.id, db.find_load(user, move.id)),
       new_lane_id: move.lane_id,
@@ -122,11 +179,33 @@ fn try_out(db: State, user: User, now: Moment, hours: Stay, moves: [Move]) -> Be
     day_before: count_during(db, user, hours),
     day_after: count_during(trial, user, hours),
   }
+
+  prove plan.has_true_figures(db, trial, hours)
+  plan
 }
 
 fn count_during(db: State, user: User, hours: Stay) -> Int {
-  present = db.loads_during(user, hours).map(row => row.1.placement)
+  claim result == pulls_during(db.placements(), hours)
+
+  rows = db.loads_during(user, hours)
+  present = rows.map(row => row.1.placement)
+  proof permutation_map(
+    rows,
+    db.load_rows().filter(row => row.1.placement.touches(hours)),
+    row => row.1.placement,
+  )
+  proof rows_as_placements(db.load_rows(), hours)
+  proof pull_count.only_those_present_matter(present, db.placements(), hours)
   departures(present, it => it, hours).sum(it => it.pulls)
+}
+
+proof fn rows_as_placements(rows: [(Text, Load)], hours: Stay) {
+  claim identical(
+    rows.filter(row => row.1.placement.touches(hours)).map(row => row.1.placement),
+    rows.map(row => row.1.placement).filter(it => it.touches(hours)),
+  )
+
+  if rows.size > 0 { rows_as_placements(rows[..rows.size - 1], hours) }
 }
 
 fn named(db: State, id: Text, load: Load) -> NamedLoad {
