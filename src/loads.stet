@@ -74,6 +74,10 @@ export mutation update(
   id: Text,
   change: Edit<LoadDetails>,
 ) -> LoadDetails {
+  claim if succeeds and (old db).load_row(id) is some(was) and db.load_row(id) is some(load) {
+    load.placement.lane_id == was.placement.lane_id or load.replanned is none
+  }
+
   saved = db.load_to(:change, tx, id)
   typed = change.over(details_of(saved))
   if typed == details_of(saved) { return typed }
