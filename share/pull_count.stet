@@ -59,12 +59,6 @@ pub proof fn only_those_present_matter(present: [Placement], loads: [Placement],
       pull_times(front, present).filter(it => span.includes(it)),
     )
   }
-
-  filter_sum(
-    loads,
-    it => it.touches(span),
-    front => front.trolleys * pull_times(front, present).count(it => span.includes(it)),
-  )
 }
 
 pub proof fn order_does_not_count(a: [Placement], b: [Placement]) {
@@ -74,12 +68,6 @@ pub proof fn order_does_not_count(a: [Placement], b: [Placement]) {
   prove every front in a { pull_times(front, a).size == pull_times(front, b).size } by {
     same_moments(pull_times(front, a), pull_times(front, b))
   }
-
-  sum_same(
-    a,
-    front => front.trolleys * pull_times(front, a).size,
-    front => front.trolleys * pull_times(front, b).size,
-  )
 }
 
 // The difference that one load makes to that count.

@@ -195,11 +195,6 @@ fn State.placements_in(self, lane_id: Str, stay: Stay) -> List<Placement> {
 
   rows = @rows_in(lane_id, stay)
   proof rows_as_placements(@load_rows(), lane_id, stay)
-  proof permutation_map(
-    rows,
-    @load_rows().filter(row => row.1.placement.is_in(lane_id, stay)),
-    row => row.1.placement,
-  )
   prove every moment: Moment {
     if stay.includes(moment) {
       places_taken(rows, lane_id, moment) == @trolleys_in(lane_id, moment)

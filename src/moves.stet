@@ -56,9 +56,10 @@ pub fn State.make_moves(edit self, moves: [Move], manager_id: Str, now: Moment) 
   prove moves.all_distinct(it => it.id)
   var saving = 0
   for done, move in moves {
-    invariant identical(self, State { ..old self, loads: @loads })
     invariant @differs_only_by(old self, moves[..done])
     invariant every made in moves[..done] { made.is_made(old self, self, manager_id, now) }
+
+    // Each move is weighed against the plan that the last one left, so their savings add up.
     invariant saving == total_pulls((old self).placements()) - total_pulls(@placements())
 
     saving += @make_move(move, manager_id, now)
@@ -120,10 +121,6 @@ proof fn one_more_row(without: State, db: State, id: Text, load: Load) {
     == total_pulls(without.placements()) + added_pulls(load.placement, without.placements())
 
   rows = without.load_rows() + [(id, load)]
-  prove every row in db.load_rows() { db.load_row(row.0) == row.1 }
-  prove every row in without.load_rows() { without.load_row(row.0) == row.1 }
-  prove every row in rows { db.load_row(row.0) == row.1 }
   same_rows(db.load_rows(), rows)
-  permutation_map(db.load_rows(), rows, row => row.1.placement)
   pull_count.order_does_not_count(db.placements(), without.placements() + [load.placement])
 }

@@ -189,11 +189,6 @@ fn count_during(db: State, user: User, hours: Stay) -> Int {
 
   rows = db.loads_during(user, hours)
   present = rows.map(row => row.1.placement)
-  proof permutation_map(
-    rows,
-    db.load_rows().filter(row => row.1.placement.touches(hours)),
-    row => row.1.placement,
-  )
   proof rows_as_placements(db.load_rows(), hours)
   proof pull_count.only_those_present_matter(present, db.placements(), hours)
   departures(present, it => it, hours).sum(it => it.pulls)
