@@ -3,12 +3,18 @@
 A lane plan for a flower cold store. Each lane has one entrance, so the last trolley in blocks the others. Planners enter their loads and choose lanes, and the app shows whose trolleys will be trapped when the truck comes.
 
 - **Floor** draws the store at any hour, counts the trolleys to pull aside, and suggests better lanes.
+- **Replan this day,** on Floor, proposes new lanes for a whole day's arrivals, which the floor manager applies in one go.
 - **New load** says what each lane would mean while a load is being typed in.
-- **Trucks** is the floor's sheet for a day, to print.
+- **Trucks** is the floor's sheet of a day's arrivals and departures, to print.
 - **Loads** lists everything that's planned. A load's own screen moves, changes or locks it.
 - **Lanes** and **People** are where the floor manager sets lengths and invites planners.
 
 [NOTES.md](NOTES.md) has the rules, who may do what, and any question that's still open.
+
+## Replanning a day
+**A proposal needn't be the best possible plan,** and "No better plan found." doesn't mean that there's none. The search stops after a fixed amount of work. But among the loads that it may move, no further move of one or swap of two lowers the count, and none of its moves is idle.
+
+With 250 loads a day in 30 lanes it takes about a second, or up to three with a whole year booked ahead. Each "Keep where it is" starts the search afresh, so the other moves may change too.
 
 ## Moving trolleys that have rolled in
 A move is entered when it happens, or afterwards, and can't be planned for later. There are two limits:
@@ -30,7 +36,7 @@ Open http://127.0.0.1:8081 and sign in with those. Add the lanes, and invite the
     stet test --thorough --scripts
     stet accept    # after a saved type changes
 
-The rules of the lanes are plain functions in share/. The server is in src/, starting from state.stet, and the page is in site/.
+The rules of the lanes are plain functions in share/. The server is in src/, starting from state.stet, and the page is in site/. For a replan, src/lane_search.stet proposes and src/moves.stet decides, so nothing that's proved rests on the search.
 
 ## What's proved
 - **No lane exceeds its length at any time, and every load's lane exists.** No mutation breaks that. Every save is checked too, and it's proved that the check stops any change that would, even one that no mutation makes today. A mutation's test for room never refuses a load that fits. That the check on every save refuses nothing more is only tested.
@@ -41,9 +47,12 @@ The rules of the lanes are plain functions in share/. The server is in src/, sta
 - **The count of trolleys to pull aside** is defined in share/pull_count.stet: a trolley counts once for each moment at which a load that it blocks leaves. The list of departures behind Floor and Trucks adds up to that count, for the loads that it's given. It's in order of time, has each leaving load once, and lists just the loads that block those.
 - **The pulls that a load causes** are the difference that it makes to that count.
 - **The suggestion that a screen is sent** has room for the whole stay, and saves just as many pulls as it says, which is more than none. No lane with room saves more. A load that's unlocked and still to come gets one whenever there's such a lane, and no other load does. That goes by all the saved loads, as do its "Trapped behind" and "Blocks" figures.
-- **A move by a button** changes that load's lane and nothing else. It adds no more to the count than the button's own figures said, even if either lane has changed since. That the button sends the figures that its screen shows, and that a fair move goes through, are only tested.
+- **A move by a button** changes that load's lane and nothing else that anyone has entered. It adds no more to the count than the button's own figures said, even if either lane has changed since. That the button sends the figures that its screen shows, and that a fair move goes through, are only tested.
 - **Each listed load has its own planner's name, customer, lane and lock.** Floor and Trucks are sent every load that's in the store that day, and Loads every one that can still be changed.
 - **The form and a load's own screen are offered every lane,** and are told truly whether each has room, and how many pulls it would add.
+- **"Apply" makes exactly the moves that it's sent, or none,** and lowers the whole store's count by at least the saving that it's sent. It changes no other load, and none that's locked, has rolled in, or has another lane, trolleys or times than it was sent. That the button sends what its screen shows, and that no other change stops it, are only tested.
+- **A proposal moves only** unlocked loads that aren't marked to be kept, and that arrive that day, at least 30 minutes after the current minute. Each move has its load's own customer, planner, trolleys, times and lane. The saving, and the day's count before and after, are what those moves would give. That it finds any moves is only tested.
+- **Only a floor manager or an admin marks a load as replanned,** in their own name, and with its old lane's name as it was then. The mark stays while the lane does, a change of lane by the form or a button ends it, and each listed load is sent with its own.
 
 These stop at what the queries return and at the list of departures. The screens' use of them, the names and spare places in an offer, and which neighbors a load's own screen lists are only tested. So is that the form saves what was typed.
 
@@ -51,18 +60,20 @@ The proofs take the word of Stet's store, including that it makes one change at 
 
 ## What's only tested
 - That the count's definition is what happens on the floor, against a model that rolls trolleys in and out of generated lanes.
+- That a proposal can't be bettered by one move or swap, and has no idle move, against that model on generated days. How good it is beyond that is tested on one day of 48 loads.
+- That a proposal's moves are in order of arrival, and that a planner is refused one.
 - Each screen's figures, lists and drawings, against answers worked out by hand.
 - That a visitor sees nothing, and that planners can't see email addresses.
 - Dutch time, including the nights on which the clocks change, and the forms on a device whose clock is wrong.
 - Planners who save at once, screens that are out of date, lost replies, crashes and restarts.
-- A peak week of some 1,750 loads in 30 lanes, on the built server.
-- That a lane with 100,000 loads behind it doesn't stall a save, an offer or the start of a new release.
+- A peak week of some 1,750 loads in 30 lanes, on the built server, and that one of its days is replanned within five seconds.
+- That a lane with 100,000 loads behind it doesn't stall a save, an offer, a replan or the start of a new release.
 
 ## Stet's parts
 The page uses Stet's look, data_table, dialog, toasts, tooltips, icons, avatar and relative_time. It leaves these:
 - **sortable,** since the order in a lane follows from the arrivals, and isn't anyone's to choose.
 - **zoomable,** since the floor is drawn to the screen's width, and a load that's too narrow for its name has a tooltip.
-- **data_table on Trucks and Lanes.** One is a sheet in a fixed order that has to print whole, and the other is a short list that's edited in place.
+- **data_table on Trucks, on Lanes and for a proposal's kept loads.** The first is a sheet in a fixed order that has to print whole, and the others are short lists that are edited in place.
 - **combobox for choosing a lane,** since the point is to compare all the lanes at once.
 
 ## Putting it online
