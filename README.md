@@ -12,7 +12,7 @@ A lane plan for a flower cold store. Each lane has one entrance, so the last tro
 [NOTES.md](NOTES.md) has the rules, who may do what, and any question that's still open.
 
 ## Replanning a day
-**A proposal needn't be the best possible plan,** and "No better plan found." doesn't mean that there's none. The search stops after a fixed amount of work. But among the loads that it may move, no further move of one or swap of two lowers the count, and none of its moves is idle.
+**A proposal needn't be the best possible plan,** and "No better plan found." doesn't mean that there's none. The search stops after a fixed amount of work, so replanning a busy day a second time can save a little more. But among the loads that it may move, no further move of one or swap of two lowers the count, and none of its moves is idle.
 
 With 250 loads a day in 30 lanes it takes about a second, or up to three with a whole year booked ahead. Each "Keep where it is" starts the search afresh, so the other moves may change too.
 
