@@ -1,7 +1,10 @@
 # Notes
 
 ## Open questions
-None.
+The ticket for "30 min late" puts off all of a truck's loads. In three cases that would break a rule that always holds, so the rule wins, none of the truck's loads is put off, and the person is told why. Should any of them give way?
+- **One of the loads is another planner's** (rule 3). A floor manager can put off such a truck.
+- **One of the loads is locked** (rule 4), even if a floor manager presses. It has to be unlocked first.
+- **A lane would overflow in the extra 30 minutes** (rule 2). The truck is late anyway, but the plan can't show that until another load has been moved or changed.
 
 ## Rules that always hold
 1. A trolley blocks another only when it enters the same lane later and is still there when the other leaves.
@@ -17,11 +20,13 @@ None.
 11. A replan makes exactly the moves that were shown, or none, and lowers the count of trolleys to pull aside by at least what it showed.
 12. A replan never moves a locked load or one that has rolled in, and overfills no lane, even when planners save at the same moment.
 13. Only a floor manager or an admin can replan.
+14. A truck's loads are put off together, by exactly 30 minutes, or not at all.
+15. Putting off a truck leaves its loads' lanes, trolleys and arrivals as they were, and every other load too.
 
 | Who | Sees | Does |
 |-|-|-|
 | A visitor | The sign-in form | Nothing |
-| A planner | The whole plan, with everyone's names and customers | Enters loads, and changes, moves and removes their own unlocked ones |
+| A planner | The whole plan, with everyone's names and customers | Enters loads, and changes, moves, puts off and removes their own unlocked ones |
 | A floor manager | That, and everyone's email address | The same for anyone's unlocked load. Locks and unlocks loads, replans a day, sets up lanes, and invites and disables planners |
 | An admin | The same as a floor manager | The same as a floor manager, and gives roles |
 
@@ -46,6 +51,15 @@ None.
 - A move by a button is refused if the lane has meanwhile come to mean more trolleys to pull aside than the screen said. It's also refused if it would now add to the store's count, unless the screen showed that it would add as much.
 - A lane is at most 60 trolleys long.
 - Trucks lists a day's arrivals among its departures, in order of time. Within a minute departures come first, and then arrivals lane by lane, the last to leave first.
+
+### Putting off a late truck
+- On Trucks, a departing load has a button, "30 min late", for whoever may change that load. So it stays after the truck's time, until the load is history, and a locked load has none. It isn't printed.
+- A load's truck is every load that has the same customer and leaves in the same minute, in any lane. Capitals, and spaces at either end of a name, make no difference.
+- The button asks "Put off Lidl from 15:00 to 15:30?", with the pressed load's customer. On yes, the truck's loads leave 30 real minutes later than planned, also over midnight or when the clocks change. It can be pressed again.
+- The screen then says "Lidl now leaves at 15:30." If the whole store's count has risen, it adds "That means 3 more trolleys to pull aside." A rise doesn't stop it.
+- If the pressed load's departure is no longer the one in the question, nothing changes, and the message is "This truck's time has already changed." Nor does anything change if that load has been removed, or is now another customer's, since the question was about a different truck. Otherwise the truck is the loads that it has when yes is pressed.
+- A refusal for a locked load, another planner's load or a full lane names the lane.
+- Each of the loads then says "Last changed by" whoever pressed. A "Replanned from" line stays.
 
 ### Replanning a day
 - A proposal changes only lanes, and only of unlocked loads that arrive that day, at least 30 minutes after the current minute. All other loads stay, and still take room and block. Looking at one changes nothing.
