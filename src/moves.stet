@@ -94,15 +94,29 @@ fn State.make_move(edit self, move: Move, manager_id: Str, now: Moment) -> Int {
     fail plan_has_changed()
   }
 
-  // Both lanes are weighed while the load is in neither.
-  @loads.remove(move.id)
-  spec without = self
-  proof one_more_row(without, old self, move.id, load)
-  saving = @pulls_added_by(move.was) - @pulls_added_by(move.wanted())
   last_change = LastChange { kind: :moved, user_id: manager_id, at: now }
   replanned = Replanned { from_lane: @lane_name_of(load), manager_id }
-  @loads.put(move.id, Load { ..load, placement: move.wanted(), last_change, replanned })
-  proof one_more_row(without, self, move.id, @load_row(move.id) else never)
+  @replace_load(move.id, Load { ..load, placement: move.wanted(), last_change, replanned })
+}
+
+// Returns how far the whole store's count has fallen. It leaves the caller to measure the room.
+fn State.replace_load(edit self, id: Str, load: Load) -> Int {
+  claim if succeeds { @load_row(id) == load }
+  claim if succeeds {
+    result == total_pulls((old self).placements()) - total_pulls(@placements())
+  }
+
+  claim @loads.differs_only_at(old @loads, id)
+  claim identical(self, State { ..old self, loads: @loads })
+
+  // Both placements are weighed while the load is out of the plan.
+  was = @saved_load(id)
+  @loads.remove(id)
+  spec without = self
+  proof one_more_row(without, old self, id, was)
+  saving = @pulls_added_by(was.placement) - @pulls_added_by(load.placement)
+  @loads.put(id, load)
+  proof one_more_row(without, self, id, load)
   saving
 }
 
