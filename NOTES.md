@@ -58,7 +58,7 @@ The ticket for "30 min late" puts off all of a truck's loads. In three cases tha
 - The button asks "Put off Lidl from 15:00 to 15:30?", with the pressed load's customer. On yes, the truck's loads leave 30 real minutes later than planned, also over midnight or when the clocks change. It can be pressed again.
 - The screen then says "Lidl now leaves at 15:30." If the whole store's count has risen, it adds "That means 3 more trolleys to pull aside." A rise doesn't stop it.
 - If the pressed load's departure is no longer the one in the question, nothing changes, and the message is "This truck's time has already changed." Nor does anything change if that load has been removed, or is now another customer's, since the question was about a different truck. Otherwise the truck is the loads that it has when yes is pressed.
-- A refusal for a locked load, another planner's load or a full lane names the lane.
+- A refusal names the lane that would overflow, or that has the truck's other load which is locked or another planner's.
 - Each of the loads then says "Last changed by" whoever pressed. A "Replanned from" line stays.
 
 ### Replanning a day

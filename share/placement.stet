@@ -12,6 +12,9 @@ pub fn Stay.includes(self, moment: Moment) -> Bool { @arrives <= moment < @leave
 
 pub fn Stay.has_begun(self, now: Moment) -> Bool { @arrives <= now }
 
+// The stay once its truck has been put off, by one press of "30 min late".
+pub fn Stay.put_off(self) -> Stay { Stay { ..self, leaves: @leaves + 30m } }
+
 pub spec fn Stay.covers(self, other: Stay) -> Bool {
   @arrives <= other.arrives and other.leaves <= @leaves
 }

@@ -141,6 +141,21 @@ pub fn State.load_to(self, action: LoadAction, tx: Tx, id: Str) -> Load {
   load
 }
 
+// Returns the ids of a truck's loads if the caller may change every one, since they go together.
+pub fn State.truck_to_change(self, tx: Tx, truck: Truck) -> List<Text> {
+  ids = @loads_on(truck)
+  for id in ids {
+    load = @saved_load(id)
+    if Caller.changing(tx).refusal(:change, load) is some(reason) {
+      fail calls.forbidden(
+        "Nothing was put off, since this truck also takes a load from lane {@lane_name_of(load)}. {reason}"
+      )
+    }
+  }
+
+  ids
+}
+
 fn State.saved_load(self, id: Str) -> Load {
   @loads.get(id) else fail calls.not_found("That load has been removed.")
 }

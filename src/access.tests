@@ -2,7 +2,7 @@ import server/access_test { Customer }
 import server/scenarios { TestClient, anonymous }
 import server/two_worlds
 import ./account { joined, signed_in }
-import ./cold_store { add_lane, between, changing, enter, order, seen }
+import ./cold_store { add_lane, between, changing, enter, order, putting_off, seen }
 import ./main { play }
 import ./people { invited }
 import ./loads
@@ -20,6 +20,7 @@ test "each route keeps users apart" with scenarios {
     :shared("/_calls/loads/details"),
     :shared("/_calls/loads/offers"),
     :shared_input("/_calls/loads/*", "lane_id"),  // The lanes are everyone's.
+    :shared_reply("/_calls/trucks/put_off"),      // It counts the whole store, or names a lane.
   ])
 }
 
@@ -54,6 +55,7 @@ fn work_on_loads(planner: TestClient, lane_id: Str, customer: Str) {
   planner.send(Server.loads.move(seen(planner, id), lane_id, 0))
   _ = planner.send(Server.loads.offers(id, 1, between("03-02 09:00", "03-02 14:00")))
   canceled = enter(planner, order(customer, 1, lane_id, "03-03 08:00", "03-03 12:00"))
+  _ = planner.send(putting_off(planner, canceled))
   planner.send(Server.loads.remove(seen(planner, canceled)))
 }
 

@@ -3,11 +3,13 @@ import calls { Edit, ExportCall, Seen }
 import server/scenarios { TestClient }
 import ../share/lengths { Length }
 import ../share/placement { Placement, Stay, Trolleys }
-import ../share/store_time { WallTime, wall }
+import ../share/store_time { WallTime, clock, wall }
 import ./account { joined, signed_in }
 import ./lanes { LaneDetails }
 import ./loads { LoadDetails, ShownLoad }
 import ./listing
+import ./state { Truck }
+import ./trucks
 
 // Two planners, a floor manager, and the ids of lanes A, B and C, which hold 10, 6 and 4 trolleys.
 pub data ColdStore {
@@ -65,6 +67,34 @@ pub fn stuck_monday() -> StuckDay {
   edeka = enter(ann, order("Edeka", 4, b, "13:30", "14:00"))
   rewe = enter(bo, order("Rewe", 4, a, "13:00", "18:00"))
   StuckDay { ann, bo, manager, a, b, lidl, aldi, rewe, edeka }
+}
+
+// The same store, and the ids of the loads that leave at 15:00.
+pub data LateDay { store: ColdStore, lidl_a: Text, lidl_b: Text, rewe: Text }
+
+// The loads are all Ann's, and nothing has to be pulled aside until a truck is late. Rewe stands in
+// front of Lidl in lane A, and Lidl in front of Aldi in lane B.
+pub fn late_monday(customer_in_b: Str = "Lidl") -> LateDay {
+  store = open_store()
+  lidl_a = enter(store.ann, order("Lidl", 4, store.a, "08:00", "15:00"))
+  rewe = enter(store.ann, order("Rewe", 3, store.a, "12:00", "15:00"))
+  _ = enter(store.ann, order("Aldi", 2, store.b, "09:00", "15:15"))
+  lidl_b = enter(store.ann, order(customer_in_b, 3, store.b, "11:00", "15:00"))
+  _ = enter(store.ann, order("Lidl", 2, store.c, "11:00", "17:00"))
+  LateDay { store, lidl_a, lidl_b, rewe }
+}
+
+// Each load's lane, customer and departure, such as "B Aldi 15:15", in alphabetical order.
+pub fn departures_of(client: TestClient) -> List<Text> {
+  client.send(Server.listing.upcoming()).loads
+    .map(it => "{it.lane} {it.load.customer} {clock(it.load.placement.stay.leaves)}")
+    .sorted()
+}
+
+// The call that "30 min late" makes, if it's pressed on this load now.
+pub fn putting_off(client: TestClient, id: Str) -> ExportCall<Int> {
+  load = seen(client, id).value
+  Server.trucks.put_off(id, Truck { customer: load.customer, leaves: load.placement.stay.leaves })
 }
 
 // Each load's customer and lane, such as "Aldi B", in alphabetical order.

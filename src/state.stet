@@ -3,6 +3,7 @@
 part access
 part capacity
 part changes
+part delays
 part moves
 
 import calls
@@ -64,6 +65,10 @@ pub fn Load.with_placement(self, placement: Placement) -> Load {
 
 // A truck can be late, so there's a day in which to correct a load that should have left.
 pub fn Load.is_history(self, now: Moment) -> Bool { now > @placement.stay.leaves + 24h }
+
+pub fn Load.is_for(self, customer: Str) -> Bool {
+  unicode.name_key(@customer) == unicode.name_key(customer)
+}
 
 fn Load.differs_only_in_lock(self, was: Load) -> Bool {
   self == Load { ..was, is_locked: @is_locked, last_change: @last_change }

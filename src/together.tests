@@ -5,7 +5,7 @@ import test_tabs
 import server/scenarios { anonymous, kill, start }
 import ./account { joined }
 import ./cold_store {
-  ColdStore, between, busy_monday, changing, enter, full_day, open_store, order, seen,
+  ColdStore, between, busy_monday, changing, enter, full_day, open_store, order, putting_off, seen,
 }
 import ./lanes { LaneDetails }
 import ./listing
@@ -101,6 +101,7 @@ test "a visitor can't read the plan, add to it or make an account" {
       visitor.post_call(Server.loads.offers("", 1, between("12:00", "13:00"))),
       visitor.post_call(Server.loads.add(details)),
       visitor.post_call(Server.loads.remove(seen(ann, id))),
+      visitor.post_call(putting_off(ann, id)),
     ]
 
     expect replies.all(reply => reply.status() == 401)
