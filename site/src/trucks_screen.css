@@ -6,6 +6,8 @@
 .sheet .lane-tag { justify-self: start }
 .going-out, .pulls { display: grid; justify-items: start; gap: .15rem }
 .going-out small { color: var(--muted-foreground); white-space: pre-wrap; overflow-wrap: anywhere }
+.leaving { display: flex; flex-wrap: wrap; align-items: baseline; gap: .15rem .75rem }
+@media print { .late { display: none } }
 
 /* A word and an outline tell the two kinds of row apart, since paper may have no color. */
 .direction { padding: .1rem .35rem; border: 1.5px solid transparent; border-radius: var(--radius); font-weight: 600; white-space: nowrap }

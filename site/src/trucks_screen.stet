@@ -2,10 +2,15 @@
 // It's made to print.
 import icons { Icon }
 import time { Date }
+import widgets/dialog
+import widgets/toasts
 import ../../share/blocking { depth_order }
 import ../../share/departures { Departure }
 import ../../share/store_time { clock, day_of, whole_day }
 import ../../src/listing { DayPlan, ListedLoad }
+import ../../src/loads { ShownLoad }
+import ../../src/state { Truck }
+import ../../src/trucks
 import ./day_picker { DayHeading }
 import ./hold_ups { departures_in }
 import ./layout { Shell }
@@ -36,6 +41,9 @@ fn jobs_in_order(trucks: [Departure<ListedLoad>], arrivals: [ListedLoad]) -> Lis
 }
 
 view TrucksScreen(edit day: Date? = none) at "/trucks" in Shell {
+  // The load whose truck is being asked about, as it was when its button was pressed.
+  var late: ShownLoad? = none
+
   live plan = await Server.listing.day(@day)
   live trucks = departures_in(@plan)
   live arrivals = arrivals_in(@plan)
@@ -47,6 +55,9 @@ view TrucksScreen(edit day: Date? = none) at "/trucks" in Shell {
   <DayHeading title="Trucks" day={@plan.day} today={day_of(@plan.now)} on.pick={@day = value}>
     <button on.click={Window.print()}><Icon name={icons.printer}/>"Print"</button>
   </DayHeading>
+  if @late is some(load) {
+    <PutOffQuestion load={load} on.close={@late = none}/>
+  }
   if @jobs.is_empty() {
     <p class="empty">"No loads arrive or leave this day."</p>
     return
@@ -54,11 +65,11 @@ view TrucksScreen(edit day: Date? = none) at "/trucks" in Shell {
   <p class="summary">
     "{trolleys(@coming_in)} to come in, {trolleys(@going_out)} to go out, and {@trucks.sum(it => it.pulls)} to pull aside. Roll arrivals in from the top of the sheet down. A departure's lists go from the entrance inward, and what's pulled aside goes back as it stood."
   </p>
-  <ol class="sheet">
+  <ol class="sheet" tabindex="-1">
     for i, job in @jobs key i {
       is_past = job.at() <= @plan.now
       match job {
-        :departure(truck) => <TruckRow truck={truck} is_past={is_past}/>
+        :departure(truck) => <TruckRow truck={truck} is_past={is_past} on.late={@late = value}/>
         :arrival(listed) => <ArrivalRow listed={listed} is_past={is_past}/>
       }
     }
@@ -75,14 +86,25 @@ view ArrivalRow(listed: ListedLoad, is_past: Bool) {
   </li>
 }
 
-view TruckRow(truck: Departure<ListedLoad>, is_past: Bool) {
+view TruckRow(truck: Departure<ListedLoad>, is_past: Bool, on.late: ShownLoad) {
   <li class="departure" class.past={is_past}>
     <time>{clock(truck.at)}</time>
     <span class="direction"><Icon name={icons.truck}/>"Out"</span>
     <strong class="lane-tag">{truck.leaving.first()?.lane else ""}</strong>
     <div class="going-out">
       for listed in truck.leaving key listed.load.id {
-        <LoadName listed={listed}/>
+        <div class="leaving">
+          <LoadName listed={listed}/>
+          if listed.may_change {
+            <button
+              class="small late"
+              aria-label="30 min late: {listed.load.customer} in lane {listed.lane}"
+              on.click={on.late(listed.load)}
+            >
+              "30 min late"
+            </button>
+          }
+        </div>
         if not listed.note.is_blank() { <small>{listed.note}</small> }
       }
     </div>
@@ -95,4 +117,32 @@ view TruckRow(truck: Departure<ListedLoad>, is_past: Bool) {
       }
     </div>
   </li>
+}
+
+// `dialog.confirm` would withdraw the question whenever someone else's change moved the pressed row.
+view PutOffQuestion(load: ShownLoad, on.close) {
+  live customer = Text(load.customer.trim())
+  live stay = load.placement.stay
+  live later = clock(@stay.put_off().leaves)
+
+  fn put_off() {
+    (truck, done) =
+      (Truck { customer: @customer, leaves: @stay.leaves }, "{@customer} now leaves at {@later}.")
+    on.close()
+    rise = await Server.trucks.put_off(load.id, truck)
+    if rise > 0 {
+      more = rise.with_noun("more trolley", "more trolleys")
+      toasts.show("{done} That means {more} to pull aside.", kind: :warning, duration: 10s)
+    } else {
+      toasts.show(done, kind: :success)
+    }
+  }
+
+  <dialog.AlertDialog aria-labelledby="put-off-question" on.close={on.close()}>
+    <h2 id="put-off-question">"Put off {@customer} from {clock(@stay.leaves)} to {@later}?"</h2>
+    <footer>
+      <button on.click={on.close()}>"No"</button>
+      <button class="primary" autofocus on.click={await put_off()}>"Yes"</button>
+    </footer>
+  </dialog.AlertDialog>
 }
