@@ -206,3 +206,14 @@ test "each link in the bar leads to its screen, and only a floor manager has Peo
     expect not ann.open_tab("/").is_visible("People")
   })
 }
+
+test "the tick stands on the line of its sentence, and clear of it" {
+  play(() => {
+    tab = open_store().ann.open_tab("/")
+    tab.resize(each(320, 1400), 900)
+    tick = tab.bounding_box(css("aside .empty svg"))
+    words = tab.bounding_box(css("aside .empty span"))
+    expect (tick.y + tick.height / 2.0 - words.y - words.height / 2.0).abs() < 1.0
+    expect words.x - tick.x - tick.width >= 4.0
+  })
+}

@@ -1,5 +1,7 @@
 aside { --gap: .6rem }
 aside h2 { font-size: 1rem }
+.empty { display: flex; align-items: center; justify-content: center; gap: .5rem }
+.empty > :global(svg) { flex: none; margin: 0 }
 .hold-up { display: grid; gap: .5rem; padding: .8rem 1rem }
 .hold-up > * { margin: 0 }
 .hold-up.past { background: none; box-shadow: none }
