@@ -134,3 +134,23 @@ test "the moves that were shown at 10:00 are made at 12:59, though a new proposa
     expect lanes_of(day.ann)[..4] == swapped
   })
 }
+
+test "on a phone, the day's count before and after stays whole on one line" {
+  play(() => {
+    day = stuck_monday()
+    long = add_lane(day.manager, "C", 60)
+    for (trolleys, arrives, leaves) in [
+      (1, "06:00", "14:00"), (1, "06:00", "15:00"), (55, "07:00", "16:00"),
+    ] {
+      _ = enter(day.ann, order("Coop", trolleys, long, arrives, leaves))
+    }
+
+    tab = open_proposal(day)
+    tab.resize(each(320, 390), 800)
+    expect tab.texts(css(".stats dt + dd"))[1] == "From 114 to 110"
+    [saving, count, _] = tab.bounding_boxes(css(".stats dt + dd")) else panic("there are three")
+    expect count.height == saving.height
+    expect not tab.overflows_horizontally(css(".stats div:nth-child(2) dt + dd"))
+    expect not tab.overflows_horizontally(css(".stats"))
+  })
+}
