@@ -5,7 +5,8 @@ import test_tabs
 import server/scenarios { anonymous, kill, start }
 import ./account { joined }
 import ./cold_store {
-  ColdStore, between, busy_monday, changing, enter, full_day, open_store, order, putting_off, seen,
+  ColdStore, LateDay, at, between, busy_monday, changing, departures_of, enter, full_day,
+  late_monday, open_store, order, putting_off, refusal, seen,
 }
 import ./lanes { LaneDetails }
 import ./listing
@@ -58,6 +59,59 @@ test "a move for later races with a new load for its places, and neither is save
         tasks.map_index(2, i => if i == 0 { ann.post_call(moving) } else { bo.post_call(adding) })
       expect replies.map(reply => reply.status()) == [400, 400]
     })
+  })
+}
+
+test "three people report one delay at once, and the truck is put off only once" {
+  play(() => {
+    LateDay { store, lidl_a, lidl_b, .. } = late_monday()
+    presses = [
+      (store.ann, lidl_a),
+      (store.manager, lidl_b),
+      (invited("Cy", :manager).0, lidl_a),
+    ].map(((person, id)) => (person, putting_off(person, id)))
+    simulate(only: [], () => {
+      told = tasks.map_index(3, i => refusal(presses[i].0, presses[i].1))
+      too_late = "This truck's time has already changed."
+      expect told.sorted() == ["", too_late, too_late]
+      expect departures_of(store.ann).filter(it => it.contains("Lidl"))
+        == ["A Lidl 15:30", "B Lidl 15:30", "C Lidl 17:00"]
+    })
+  })
+}
+
+test "a late truck races with a new load for its places, or with a lock, and only one wins" {
+  play(() => {
+    LateDay { store, lidl_a, lidl_b, .. } = late_monday()
+    ColdStore { ann, bo, manager, b, .. } = store
+    (pressing, first, is_lock) = (putting_off(ann, lidl_a), each(0, 1), each(false, true))
+    adding = Server.loads.add(order("Spar", 4, b, "15:00", "18:00"))
+    locking = Server.loads.set_locked(seen(manager, lidl_b), true)
+    simulate(only: [], () => {
+      told = tasks.map_index(2, i => {
+        if i == first { return refusal(ann, pressing) }
+        if is_lock { refusal(manager, locking) } else { refusal(bo, adding) }
+      })
+
+      expect told.count(it => it.is_empty()) == 1
+      leaves = if told[first].is_empty() { "15:30" } else { "15:00" }
+      expect departures_of(ann).filter(it => it.contains("Lidl"))
+        == ["A Lidl {leaves}", "B Lidl {leaves}", "C Lidl 17:00"]
+    })
+  })
+}
+
+test "a truck is put off whole or not at all, even if the server crashes or its disk fails" {
+  set_time_limit(2m)
+  play(() => {
+    LateDay { store, lidl_a, lidl_b, .. } = late_monday()
+    ids = [lidl_a, lidl_b]
+    same_call = store.ann.with_header("idempotency-key", "late-truck")
+    pressing = putting_off(store.ann, lidl_a)
+    _ = simulate(() => same_call.post_call(pressing))
+    expect Set.of(ids.map(id => store.ann.send(Server.loads.details(id)).leaves.time)).size == 1
+    expect same_call.send(pressing) == 3
+    expect ids.all(id => store.ann.send(Server.loads.details(id)).leaves == at("15:30"))
   })
 }
 

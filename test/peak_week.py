@@ -3,7 +3,7 @@
 
 Eight clients try to enter 3,000 loads in 30 lanes at once. This then counts each lane's trolleys
 for itself, and times the queries that an open screen repeats. Last, it replans a day of over
-250 loads, and counts for itself what that saves.
+250 loads and puts off a truck that takes loads from every lane, and counts for itself what each does.
 """
 import datetime
 import http.client
@@ -123,6 +123,28 @@ def check_replan(lane_ids):
         assert fullest([it for it in after.values() if it["lane_id"] == lane_id]) <= LENGTH
 
 
+def check_late_truck(lane_ids):
+    # Each lane is filled with loads of one trolley, and the one at the back is another truck's.
+    start = FIRST_DAY + datetime.timedelta(DAYS + 3, hours=6)
+
+    def add(lane_id, place):
+        arrives = start + datetime.timedelta(minutes=place)
+        leaves = start + datetime.timedelta(hours=9, minutes=0 if place else 15)
+        times = {"arrives": wall_time(arrives), "leaves": wall_time(leaves)}
+        return call("loads/add", typed={"customer": "Lidl", "trolleys": 1, "lane_id": lane_id} | times)
+
+    for lane_id in lane_ids:
+        add(lane_id, 0)
+    truck = [add(lane_id, place) for lane_id in lane_ids for place in range(1, LENGTH)]
+    before = saved_placements()
+    leaves = before[truck[0]]["stay"]["leaves"]
+    rise = timed("trucks/put_off", id=truck[0], shown={"customer": "Lidl", "leaves": leaves})
+
+    after, later = saved_placements(), leaves.replace(":00:00", ":30:00")
+    assert after == before | {it: before[it] | {"stay": before[it]["stay"] | {"leaves": later}} for it in truck}
+    assert rise == len(truck) == count_pulls(after.values()) - count_pulls(before.values())
+
+
 def check():
     sign_in()
     lane_ids = [call("lanes/add", details={"name": f"L{n}", "length": LENGTH}) for n in range(LANES)]
@@ -139,6 +161,7 @@ def check():
     timed("listing/day", date=f"{FIRST_DAY + datetime.timedelta(3):%Y-%m-%d}")
     timed("listing/one", id=loads[len(loads) // 2]["id"])
     check_replan(lane_ids)
+    check_late_truck(lane_ids)
 
 
 settings = {"ADMIN_EMAIL": "admin@example.com", "ADMIN_PASSWORD": "tulips-in-rows"}
