@@ -143,6 +143,19 @@ pub fn State.load_to(self, action: LoadAction, tx: Tx, id: Str) -> Load {
 
 // Returns the ids of a truck's loads if the caller may change every one, since they go together.
 pub fn State.truck_to_change(self, tx: Tx, truck: Truck) -> List<Text> {
+  claim if succeeds { result.all_distinct(id => id) }
+  claim if succeeds {
+    every id: Text {
+      result.has(id) == (@load_row(id) is some(load) and truck.takes(load))
+    }
+  }
+
+  claim succeeds == every id: Text {
+    if @load_row(id) is some(load) and truck.takes(load) {
+      Caller.changing(tx).refusal(:change, load) is none
+    }
+  }
+
   ids = @loads_on(truck)
   for id in ids {
     load = @saved_load(id)

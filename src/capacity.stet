@@ -294,3 +294,19 @@ proof fn only_changes_overfill(before: State, after: State, lane_id: Str, moment
     part_takes_no_more(after.loads.entries(), before.loads.entries(), lane_id, moment)
   }
 }
+
+// So a change to several loads need only measure the room for their new placements.
+proof fn stays_valid(before: State, after: State) {
+  require identical(after.lanes, before.lanes) and after.has_room_for_new_loads(before)
+  claim if before.is_valid() { after.is_valid() }
+
+  if before.is_valid() {
+    prove every lane_id: Text {
+      every moment: Moment {
+        after.trolleys_in(lane_id, moment) <= after.length_of(lane_id, moment)
+      }
+    } by {
+      only_changes_overfill(before, after, lane_id, moment)
+    }
+  }
+}

@@ -68,14 +68,7 @@ pub fn State.make_moves(edit self, moves: [Move], manager_id: Str, now: Moment) 
   // A lane that has been removed has no room either.
   if not moves.all(it => @fits(it.wanted())) { fail plan_has_changed() }
   prove @has_room_for_new_loads(old self)
-  prove if (old self).is_valid() { @is_valid() } by {
-    prove every lane_id: Text {
-      every moment: Moment { @trolleys_in(lane_id, moment) <= @length_of(lane_id, moment) }
-    } by {
-      only_changes_overfill(old self, self, lane_id, moment)
-    }
-  }
-
+  proof stays_valid(old self, self)
   saving
 }
 

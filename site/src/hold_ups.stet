@@ -41,7 +41,9 @@ pub view HoldUps(trucks: [Departure<ListedLoad>], now: Moment, on.show: Moment) 
   <aside class="stack" aria-label="Trucks held up" tabindex="-1">
     <h2>"Trucks held up"</h2>
     if @held_up.is_empty() {
-      <p class="empty"><Icon name={icons.circle_check}/><span>"No truck has to wait this day."</span></p>
+      <p class="empty">
+        <Icon name={icons.circle_check}/><span>"No truck has to wait this day."</span>
+      </p>
     }
 
     // Those that can still be helped come first.

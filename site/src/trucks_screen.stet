@@ -119,7 +119,8 @@ view TruckRow(truck: Departure<ListedLoad>, is_past: Bool, on.late: ShownLoad) {
   </li>
 }
 
-// `dialog.confirm` would withdraw the question whenever someone else's change moved the pressed row.
+// `dialog.confirm` would withdraw the question whenever someone else's change moved the pressed
+// row.
 view PutOffQuestion(load: ShownLoad, on.close) {
   live customer = Text(load.customer.trim())
   live stay = load.placement.stay
