@@ -5,7 +5,7 @@ A lane plan for a flower cold store. Each lane has one entrance, so the last tro
 - **Floor** draws the store at any hour, counts the trolleys to pull aside, and suggests better lanes.
 - **Replan this day,** on Floor, proposes new lanes for a whole day's arrivals, which the floor manager applies in one go.
 - **New load** says what each lane would mean while a load is being typed in.
-- **Trucks** is the floor's sheet of a day's arrivals and departures, to print.
+- **Trucks** is the floor's sheet of a day's arrivals and departures, to print. Its "30 min late" puts off all of a late truck's loads.
 - **Loads** lists everything that's planned. A load's own screen moves, changes or locks it.
 - **Lanes** and **People** are where the floor manager sets lengths and invites planners.
 
@@ -15,6 +15,11 @@ A lane plan for a flower cold store. Each lane has one entrance, so the last tro
 **A proposal needn't be the best possible plan,** and "No better plan found." doesn't mean that there's none. The search stops after a fixed amount of work, so replanning a busy day a second time can save a little more. But among the loads that it may move, no further move of one or swap of two lowers the count, and none of its moves is idle.
 
 With 250 loads a day in 30 lanes it takes about a second, or up to three with a whole year booked ahead. Each "Keep where it is" starts the search afresh, so the other moves may change too.
+
+## Putting off a late truck
+**A truck is only a customer and a minute.** So two trucks for one customer at the same time count as one, and so does a truck that's put off onto the time of that customer's next. The form changes a single load's departure, and is also the way to take a delay back.
+
+**The whole truck is refused** if a lane would overflow, if one of its loads is locked, or if a planner presses and one is another planner's. The message says which lane to look at.
 
 ## Moving trolleys that have rolled in
 A move is entered when it happens, or afterwards, and can't be planned for later. There are two limits:
@@ -53,10 +58,11 @@ The rules of the lanes are plain functions in share/. The server is in src/, sta
 - **"Apply" makes exactly the moves that it's sent, or none,** and lowers the whole store's count by at least the saving that it's sent. It changes no other load, and none that's locked, has rolled in, or has another lane, trolleys or times than it was sent. That the button sends what its screen shows, and that no other change stops it, are only tested.
 - **A proposal moves only** unlocked loads that aren't marked to be kept, and that arrive that day, at least 30 minutes after the current minute. Each move has its load's own customer, planner, trolleys, times and lane. The saving, and the day's count before and after, are what those moves would give. That it finds any moves is only tested.
 - **Only a floor manager or an admin marks a load as replanned,** in their own name, and with its old lane's name as it was then. The mark stays while the lane does, a change of lane by the form or a button ends it, and each listed load is sent with its own.
+- **"30 min late" puts off every load of the pressed load's truck, or none.** Each leaves exactly 30 minutes later and is marked as changed by whoever pressed. Nothing else about it changes, and nor does any other load. It goes through only if the pressed load still has the customer and the departure that it's sent, and the figure that it returns is the change in the whole store's count. That the button sends what its question showed, that capitals and outer spaces don't count in a name, and that nothing but the reasons in NOTES.md stops it, are only tested.
 
 These stop at what the queries return and at the list of departures. The screens' use of them, the names and spare places in an offer, and which neighbors a load's own screen lists are only tested. So is that the form saves what was typed.
 
-The proofs take the word of Stet's store, including that it makes one change at a time.
+The proofs take the word of Stet's store, including that it makes one change at a time, and saves nothing of one that's refused.
 
 ## What's only tested
 - That the count's definition is what happens on the floor, against a model that rolls trolleys in and out of generated lanes.
@@ -66,7 +72,7 @@ The proofs take the word of Stet's store, including that it makes one change at 
 - That a visitor sees nothing, and that planners can't see email addresses.
 - Dutch time, including the nights on which the clocks change, and the forms on a device whose clock is wrong.
 - Planners who save at once, screens that are out of date, lost replies, crashes and restarts.
-- A peak week of some 1,750 loads in 30 lanes, on the built server, and that one of its days is replanned within five seconds.
+- A peak week of some 1,750 loads in 30 lanes, on the built server, and that one of its days is replanned, and a truck of 570 loads put off, within five seconds each.
 - That a lane with 100,000 loads behind it doesn't stall a save, an offer, a replan or the start of a new release.
 
 ## Stet's parts
@@ -74,6 +80,7 @@ The page uses Stet's look, data_table, dialog, toasts, tooltips, icons, avatar a
 - **sortable,** since the order in a lane follows from the arrivals, and isn't anyone's to choose.
 - **zoomable,** since the floor is drawn to the screen's width, and a load that's too narrow for its name has a tooltip.
 - **data_table on Trucks, on Lanes and for a proposal's kept loads.** The first is a sheet in a fixed order that has to print whole, and the others are short lists that are edited in place.
+- **`dialog.confirm` for "30 min late",** which uses the same widget's AlertDialog. `confirm` withdraws its question when someone else's change moves the pressed row, as a second report of the same delay does.
 - **combobox for choosing a lane,** since the point is to compare all the lanes at once.
 
 ## Putting it online
