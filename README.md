@@ -44,25 +44,37 @@ Open http://127.0.0.1:8081 and sign in with those. Add the lanes, and invite the
 The rules of the lanes are plain functions in share/. The server is in src/, starting from state.stet, and the page is in site/. For a replan, src/lane_search.stet proposes and src/moves.stet decides, so nothing that's proved rests on the search.
 
 ## What's proved
-- **No lane exceeds its length at any time, and every load's lane exists.** No mutation breaks that. Every save is checked too, and it's proved that the check stops any change that would, even one that no mutation makes today. A mutation's test for room never refuses a load that fits. That the check on every save refuses nothing more is only tested.
-- **A changed lane has its new length from then on,** and keeps its old lengths for earlier hours if it has loads. That "then" is the minute of the save is only tested.
-- **No mutation** lets a planner change or remove someone else's load, changes or removes a locked load, puts a load in another's name, or changes one that left over a day ago. None lets a planner lock or unlock a load, or change a lane. These are checked on every save too.
-- **A load that has rolled in changes lane only with a later arrival,** which is no later than the current minute. Within its first minute it may keep its arrival. So no change of lane takes a standing load off the floor until later. These are checked on every save too. The test of a move's time refuses no other change. Each save is judged alone, so a second one can still change the arrival within a lane, as NOTES.md says.
-- **One load blocks another** exactly when it enters the same lane later and is still there when the other leaves. That's proved of the function that decides it, and of its agreement with the order that lanes are drawn in.
-- **The count of trolleys to pull aside** is defined in share/pull_count.stet: a trolley counts once for each moment at which a load that it blocks leaves. The list of departures behind Floor and Trucks adds up to that count, for the loads that it's given. It's in order of time, has each leaving load once, and lists just the loads that block those.
-- **The pulls that a load causes** are the difference that it makes to that count.
-- **The suggestion that a screen is sent** has room for the whole stay, and saves just as many pulls as it says, which is more than none. No lane with room saves more. A load that's unlocked and still to come gets one whenever there's such a lane, and no other load does. That goes by all the saved loads, as do its "Trapped behind" and "Blocks" figures.
-- **A move by a button** changes that load's lane and nothing else that anyone has entered. It adds no more to the count than the button's own figures said, even if either lane has changed since. That the button sends the figures that its screen shows, and that a fair move goes through, are only tested.
-- **Each listed load has its own planner's name, customer, lane and lock.** Floor and Trucks are sent every load that's in the store that day, and Loads every one that can still be changed.
-- **The form and a load's own screen are offered every lane,** and are told truly whether each has room, and how many pulls it would add.
-- **"Apply" makes exactly the moves that it's sent, or none,** and lowers the whole store's count by at least the saving that it's sent. It changes no other load, and none that's locked, has rolled in, or has another lane, trolleys or times than it was sent. That the button sends what its screen shows, and that no other change stops it, are only tested.
-- **A proposal moves only** unlocked loads that aren't marked to be kept, and that arrive that day, at least 30 minutes after the current minute. Each move has its load's own customer, planner, trolleys, times and lane. The saving, and the day's count before and after, are what those moves would give. That it finds any moves is only tested.
-- **Only a floor manager or an admin marks a load as replanned,** in their own name, and with its old lane's name as it was then. The mark stays while the lane does, a change of lane by the form or a button ends it, and each listed load is sent with its own.
-- **"30 min late" puts off every load of the pressed load's truck, or none.** Each leaves exactly 30 minutes later and is marked as changed by whoever pressed. Nothing else about it changes, and nor does any other load. It goes through only if the pressed load still has the customer and the departure that it's sent, and the figure that it returns is the change in the whole store's count. That the button sends what its question showed, that capitals and outer spaces don't count in a name, and that nothing but the reasons in NOTES.md stops it, are only tested.
+"The count" is the number of trolleys to pull aside, over the whole store and all days.
 
-These stop at what the queries return and at the list of departures. The screens' use of them, the names and spare places in an offer, and which neighbors a load's own screen lists are only tested. So is that the form saves what was typed.
+**Whatever anyone saves.** These are also checked on every save.
+- **No lane exceeds its length at any time,** and every load is in a lane that exists.
+- **A planner changes and removes only their own loads,** and can't lock or unlock a load, or add, change or remove a lane.
+- **Nobody changes or removes a load that left over a day ago,** or a locked load until it's unlocked. A load stays in the name of whoever entered it.
+- **A load that has rolled in changes lane only with a later arrival,** no later than the current minute. In its first minute it may keep its arrival. So no change of lane takes a standing load off the floor until later. Each save is judged alone, and another can still change the arrival within a lane.
+- **Only a floor manager or an admin marks a load as replanned,** and only in their own name. The mark stays while the load keeps its lane.
 
-The proofs take the word of Stet's store, including that it makes one change at a time, and saves nothing of one that's refused.
+**What each action does**
+- **A load is refused for want of room only if it doesn't fit,** and a move is refused for its time only if it breaks the rule on loads that have rolled in. That the last check on each save refuses nothing more is only tested.
+- **A changed lane has its new length from then on,** and earlier hours keep their old lengths if it has loads. That "then" is the minute of the save is only tested.
+- **A "Move to" button** changes that load's lane, and nothing else that anyone has entered. It never raises the count, unless it showed a rise at least as large. If the plan has changed meanwhile, it may save less than it showed.
+- **"Apply" makes exactly its moves, or none,** and lowers the count by at least the saving that it showed. It changes no other load, and none that's locked, has rolled in, or has since got another lane, trolleys or times. Each moved load is marked with its old lane's name, until the form or a button changes its lane again.
+- **"30 min late" puts off all of the pressed load's truck, or none of it.** Each load leaves exactly 30 minutes later, and is marked as changed by whoever pressed. Nothing else changes. It goes through only if the pressed load still has the customer and the departure in the question, and the rise that it reports is the count's. That capitals and outer spaces don't matter in a name is only tested.
+
+**What the screens are told**
+- **One load blocks another** exactly when it enters the same lane later and is still there when the other leaves. The order that a lane is drawn in agrees with that.
+- **A trolley counts once** for each moment at which a load that it blocks leaves (share/pull_count.stet). The list of departures on Floor and Trucks adds up to that for the day. It's in order of time, has each leaving load once, and names just the loads that block those.
+- **Floor and Trucks get every load that's in the store that day,** and Loads gets every one that didn't leave over a day ago. Each has its own planner, customer, lane, trolleys, times, lock and "Replanned" line, and true figures for "Trapped behind" and "Blocks".
+- **The form and a load's own screen get every lane,** and are told truly whether the load fits there, and how much it would add to the count.
+- **A suggested lane** has room for the whole stay, and saves just what it says, which is at least 1. No lane with room saves more. A load that's unlocked and still to come gets a suggestion whenever there's such a lane, and no other load does.
+- **A replan proposes to move only** unlocked loads that aren't marked to be kept, and that arrive that day, at least 30 minutes after the current minute. Each move has its load's own customer, planner, trolleys, times and lane. The saving, and the day's figures before and after, are what those moves would give.
+
+**Where the proofs stop.** These are only tested:
+- That the screens show what they're told, that a button sends what its screen showed, and that the form saves what was typed.
+- That a screen gets the day that it asked for, and where a Dutch day begins and ends.
+- That a fair move, "Apply" or "30 min late" goes through, that a replan finds any moves, and that a screen gets its answer in time. With a year booked ahead, Loads doesn't ([REVIEWS.md](REVIEWS.md)).
+- The rest of what a screen is told, such as notes, lanes' lengths, spare places, which buttons to show, and which other loads a lane's verdict or a load's own screen names.
+
+The proofs rely on Stet to say who is signed in, to make one change at a time, and to save nothing of one that's refused.
 
 ## What's only tested
 - That the count's definition is what happens on the floor, against a model that rolls trolleys in and out of generated lanes.
