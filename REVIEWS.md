@@ -39,3 +39,31 @@ I saw each of these. They follow the written rules, but could hurt someone.
 6. **Two planners who save together can trap each other.** Both choose the empty lane A, for 12:00 to 15:00 and for 13:00 to 18:00. Both are saved, and the second learns of it only from "Blocks 1 load" on the next screen.
 7. **A move in the minute of another arrival is taken to be behind it.** Lidl rolls into A at 10:00, until 12:00. Forty seconds later Rewe, which stays until 18:00, goes there by "They move now". The form says "Nothing to pull aside", and Trucks says "Straight out" for Lidl, which is trapped if it did go in first.
 8. **October's repeated hour isn't marked on Trucks.** On 31 October the question is "Put off Spar from 02:45 to 02:15?", and the sheet then lists 02:15 below 02:30, with nothing to say that it's the second 02:15.
+
+## 9 January 2027, a second review, at 62bd081
+I looked where the first review didn't, and found one more bug. The code hasn't changed since then, so its two bugs are still open. The cases start as they do above.
+
+### What I tried
+- **In Chromium, against the built server:** printing a day of 250 loads, typing dates and times key by key, a slow line, a double click and a held Enter on "30 min late", a proposal of 146 moves with loads kept, the longest names and lanes, and calls forged by another site's page.
+- **Accounts:** inviting an address that's taken, links that were replaced, withdrawn or disabled, a changed password with two sessions, and an ADMIN_EMAIL that's already a planner's.
+- **Saved data:** an upgrade from a build before Replan and back again, a second server on one folder, and each file cut in half or removed. Each time it either had every load or refused to start. I didn't try out/backup, or a real mail relay.
+- **Speed:** loads that stay for days, weeks or nearly a year, with up to 350 days booked. Replan took at most 1.7 s, Floor 0.8 s and a load's own screen 3.6 s. With 90 days booked, six planners on Loads didn't hold up anyone's saves.
+- **In scenes:** departures that change after loads have rolled in together, a half-typed form across a reload, Back and a sign-out, screens left open over midnight, and someone who is disabled with a question open.
+
+### Bug
+**Standing trolleys change places when a truck is late, so a trapped load is shown as "Straight out".**
+- Input: Ann enters two loads in A that both arrive at 11:00. Rewe has 3 trolleys until 15:15, and Lidl has 4 until 15:00. Trucks tells the floor to roll in Rewe and then Lidl, and at 14:00 Floor draws Lidl at the entrance. She then presses "30 min late" on Lidl, and answers yes.
+- Right: "Lidl now leaves at 15:30. That means 4 more trolleys to pull aside." Floor counts 4, and Rewe is trapped. Lidl went in after Rewe, as the sheet said it must, and is still there when Rewe leaves. That's SPEC.md's rule for blocking, and nobody has moved a trolley.
+- Seen: just "Lidl now leaves at 15:30." Floor now draws Rewe at the entrance and Lidl at the back wall, counts 0, and says "No truck has to wait this day." Trucks says "Straight out" for Rewe, and its 11:00 rows have changed places, so it now says that Lidl went in first.
+- The form does the same. With both standing since 08:00, changing Lidl's departure to 18:00 shows "Nothing to pull aside". So does an earlier truck: with Rewe behind Lidl until 18:00 and then brought forward to 12:00, Trucks says "Straight out".
+- NOTES.md does say that loads that arrive in the same minute don't block each other, but that rests on the floor rolling them in by their departures, which it can't do again afterwards. It takes no unusual input, only two loads that come into one lane together.
+
+### For the owner to decide
+I saw each of these too.
+1. **On a phone, long lanes look empty until they're scrolled sideways.** At 390 pixels Floor shows the 18 places nearest the entrance, and trolleys stand at the other end. With 30 lanes of 30, 73 of the 98 standing loads were wholly out of sight, though each lane's count was right. A lane of 60 does the same at 1,280 pixels. README.md says that the floor is drawn to the screen's width.
+2. **On paper, a departure's lane is the faintest text on the sheet.** Printed without backgrounds, it's pale gray on white, and the row names its lane nowhere else. Only the first of the day's 36 pages has the date.
+3. **"Note for the floor" is on the sheet only when the load leaves.** Lidl comes on Monday with "Put in water on arrival", and leaves on Wednesday. Monday's sheet doesn't have the note.
+4. **Last year's date is taken without a question, and a load's times are shown with no year.** A load that's meant for tomorrow, but typed as arriving on 2 March 2026, is saved as "Mon 2 Mar 12:00". It's then not among tomorrow's arrivals on Trucks.
+5. **A lane that was set too short can't be put right for loads that are standing in it.** B really holds 8, and has had Lidl's 6 since 08:00. Once the manager has corrected it to 8, Aldi's 2 that have stood there since 09:00 are still refused. They'd have to be entered with a false arrival.
+6. **Disabling an admin doesn't end the invitations that they sent.** One who had invited a second address as an admin was disabled, then used that link and signed in as an admin. People does list the invitation, where it can be deleted first.
+7. **Quick presses of "Day after" are lost on a slow line.** With 400 ms of delay, three presses went forward one day. The heading does give the day that's shown.
