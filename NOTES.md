@@ -1,10 +1,7 @@
 # Notes
 
 ## Open questions
-The ticket for "30 min late" puts off all of a truck's loads. In three cases that would break a rule that always holds, so the rule wins, none of the truck's loads is put off, and the person is told why. Should any of them give way?
-- **One of the loads is another planner's** (rule 3). A floor manager can put off such a truck.
-- **One of the loads is locked** (rule 4), even if a floor manager presses. It has to be unlocked first.
-- **A lane would overflow in the extra 30 minutes** (rule 2). The truck is late anyway, but the plan can't show that until another load has been moved or changed.
+There are none.
 
 ## Rules that always hold
 1. A trolley blocks another only when it enters the same lane later and is still there when the other leaves.
@@ -58,7 +55,7 @@ The ticket for "30 min late" puts off all of a truck's loads. In three cases tha
 - The button asks "Put off Lidl from 15:00 to 15:30?", with the pressed load's customer. On yes, the truck's loads leave 30 real minutes later than planned, also over midnight or when the clocks change. It can be pressed again.
 - The screen then says "Lidl now leaves at 15:30." If the whole store's count has risen, it adds "That means 3 more trolleys to pull aside." A rise doesn't stop it.
 - If the pressed load's departure is no longer the one in the question, nothing changes, and the message is "This truck's time has already changed." Nor does anything change if that load has been removed, or is now another customer's, since the question was about a different truck. Otherwise the truck is the loads that it has when yes is pressed.
-- A refusal names the lane that would overflow, or that has the truck's other load which is locked or another planner's.
+- The whole truck is refused if a lane would overflow in the extra 30 minutes, if one of its loads is locked, or if a planner presses and one is another planner's. Rules 2, 3 and 4 don't give way, even to a truck that's late anyway. The refusal names the lane that would overflow, or that has that other load.
 - Each of the loads then says "Last changed by" whoever pressed. A "Replanned from" line stays.
 
 ### Replanning a day
