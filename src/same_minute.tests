@@ -1,0 +1,98 @@
+// Loads that enter a lane in one minute. They go in with the last to leave first, and then stay so.
+import test_tabs { BrowserTab, css }
+import server/scenarios { TestClient, kill, move_clock, start }
+import ./cold_store { ColdStore, changing, enter, open_store, order }
+import ./main { play }
+
+with scenarios, test_tabs
+
+// Ann's 3 trolleys for Rewe and 4 for Lidl enter lane A at 11:00, and Lidl leaves at 15:00. This
+// also returns Rewe's id.
+fn rewe_and_lidl(rewe_leaves: Str = "15:15") -> (ColdStore, Text) {
+  store = open_store()
+  rewe = enter(store.ann, order("Rewe", 3, store.a, "11:00", rewe_leaves))
+  _ = enter(store.ann, order("Lidl", 4, store.a, "11:00", "15:00"))
+  (store, rewe)
+}
+
+fn put_off(client: TestClient, customer: Str) -> BrowserTab {
+  tab = client.open_tab("/trucks")
+  tab.click("30 min late: {customer} in lane A")
+  tab.click("Yes")
+  tab
+}
+
+fn floor_count(client: TestClient) -> Text {
+  client.open_tab("/").texts(css(".stats div:nth-child(2) dt + dd")).join("")
+}
+
+fn from_entrance(client: TestClient) -> List<Text> { client.open_tab("/").texts(css(".load b")) }
+
+fn arrivals(client: TestClient) -> List<Text> {
+  client.open_tab("/trucks").texts(css(".coming-in a"))
+}
+
+test "a load that's put off stays at the entrance, and traps the one behind it" {
+  play(() => {
+    ann = rewe_and_lidl().0.ann
+    move_clock(4h)
+    expect put_off(ann, "Lidl")
+      .is_visible("Lidl now leaves at 15:30. That means 4 more trolleys to pull aside.")
+    if each(false, true) {
+      kill()
+      start([])
+    }
+
+    expect floor_count(ann) == "4 trolleys" and from_entrance(ann) == ["Lidl", "Rewe"]
+    expect ann.open_tab("/").texts(css(".trapped b")) == ["Rewe"]
+    expect arrivals(ann) == ["Rewe", "Lidl"]
+    expect ann.open_tab("/trucks").texts(css(".departure :is(time, .status)"))
+      == ["15:15", "Pull 4 aside", "15:30", "Straight out"]
+  })
+}
+
+test "a load that's put off before it rolls in goes in first" {
+  play(() => {
+    ann = rewe_and_lidl().0.ann
+    expect put_off(ann, "Lidl").is_visible("Lidl now leaves at 15:30.")
+    expect floor_count(ann) == "0 trolleys" and arrivals(ann) == ["Lidl", "Rewe"]
+  })
+}
+
+test "the form counts what's in the way of an earlier departure, which can be taken back" {
+  play(() => {
+    (ColdStore { ann, a, .. }, rewe) = rewe_and_lidl()
+    move_clock(4h)
+    form = ann.open_tab("/loads/{rewe}/edit")
+    form.type("Leaves at", "14:30")
+    expect form.texts(css(".verdict"))[0] == "4 trolleys to pull aside"
+    form.click("Save")
+    expect floor_count(ann) == "4 trolleys"
+    expect form.texts(css(".in-the-way .load-name")) == ["Lidl × 4 Ann"]
+
+    _ = ann.send(changing(ann, rewe, order("Rewe", 3, a, "11:00", "15:15")))
+    expect floor_count(ann) == "0 trolleys"
+  })
+}
+
+test "loads that are entered afterwards take their places as if they had come together" {
+  play(() => {
+    ColdStore { ann, a, .. } = open_store()
+    lidl = enter(ann, order("Lidl", 4, a, "08:00", "15:00"))
+    _ = enter(ann, order("Rewe", 3, a, "08:00", "15:15"))
+    expect floor_count(ann) == "0 trolleys" and from_entrance(ann) == ["Lidl", "Rewe"]
+    _ = ann.send(changing(ann, lidl, order("Lidl", 4, a, "08:00", "18:00")))
+    expect floor_count(ann) == "4 trolleys" and from_entrance(ann) == ["Lidl", "Rewe"]
+  })
+}
+
+test "loads that were to leave together keep their order too" {
+  play(() => {
+    ann = rewe_and_lidl(rewe_leaves: "15:00").0.ann
+    move_clock(4h)
+    expect arrivals(ann) == ["Rewe", "Lidl"]
+    (late, count) = each(("Rewe", "0 trolleys"), ("Lidl", "4 trolleys"))
+    _ = put_off(ann, late)
+    expect floor_count(ann) == count and arrivals(ann) == ["Rewe", "Lidl"]
+  })
+}
