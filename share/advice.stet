@@ -1,7 +1,7 @@
 // Which lane is best for a load.
 import ./blocking { Pulls, blocks, pulls_caused_by }
 import ./lengths { Lengths }
-import ./placement { Placement }
+import ./occupant { Occupant }
 import ./pull_count { added_pulls }
 import ./room { free_at, room_during }
 
@@ -18,21 +18,17 @@ pub fn Prospect.rank(self) -> (Bool, Int, Bool, Int) {
   (not @fits(), @pulls.total(), @is_trapped, @spare)
 }
 
-pub spec fn has_room(load: Placement, lengths: Lengths, others: [Placement]) -> Bool {
+pub spec fn has_room(load: Occupant, lengths: Lengths, others: [Occupant]) -> Bool {
   every moment: Moment {
     if load.stay.includes(moment) {
-      load.trolleys + others.sum(it => it.places_in(load.lane_id, moment)) <= lengths.at(moment)
+      load.trolleys + others.sum(it => it.placement().places_in(load.lane_id, moment))
+        <= lengths.at(moment)
     }
   }
 }
 
 // Whether it tells the truth about putting `load` among `others`.
-pub spec fn Prospect.describes(
-  self,
-  load: Placement,
-  lengths: Lengths,
-  others: [Placement],
-) -> Bool {
+pub spec fn Prospect.describes(self, load: Occupant, lengths: Lengths, others: [Occupant]) -> Bool {
   @lane_id == load.lane_id
     and (@spare >= 0) == has_room(load, lengths, others)
     and @pulls.own + @pulls.others == added_pulls(load, others)
@@ -40,10 +36,10 @@ pub spec fn Prospect.describes(
 }
 
 pub proof fn true_of_the_whole_store(
-  load: Placement,
+  load: Occupant,
   lengths: Lengths,
-  neighbors: [Placement],
-  others: [Placement],
+  neighbors: [Occupant],
+  others: [Occupant],
 ) {
   require is_permutation(neighbors, others.filter(it => it.shares_lane_with(load)))
   claim every found: Prospect {
@@ -56,17 +52,18 @@ pub proof fn true_of_the_whole_store(
 }
 
 // `others` are the loads that are planned, without this one.
-pub fn prospect(load: Placement, lengths: Lengths, others: [Placement]) -> Prospect {
+pub fn prospect(load: Occupant, lengths: Lengths, others: [Occupant]) -> Prospect {
   claim result.describes(load, lengths, others)
   claim result.fits() == every moment: Moment {
     if load.stay.includes(moment) {
-      load.trolleys <= free_at(load.lane_id, lengths, others, moment)
+      load.trolleys <= free_at(load.lane_id, lengths, others.map(it => it.placement()), moment)
     }
   }
 
+  placements = others.map(it => it.placement())
   Prospect {
     lane_id: load.lane_id,
-    spare: room_during(load.lane_id, lengths, others, load.stay).free - load.trolleys,
+    spare: room_during(load.lane_id, lengths, placements, load.stay).free - load.trolleys,
     pulls: pulls_caused_by(load, others),
     is_trapped: others.any(other => blocks(other, load)),
   }

@@ -1,4 +1,5 @@
 import ./blocking { pulls_by_rolling }
+import ./occupant { occupants, unsaved }
 import ./placement { Sketch, hour, last_hour }
 
 fn lane(lane_id: Str, spare: Int, pulls: Int) -> Prospect {
@@ -20,17 +21,17 @@ test "following a suggestion saves what it promises, and overfills nothing" (
   moving: Sketch,
   sketches: List<Sketch>,
 ) {
-  (load, others) = (moving.placement(), sketches.map(it => it.placement()))
+  (load, others) = (unsaved(moving), occupants(sketches))
   here = pulls_caused_by(load, others)
   prospects = ["a", "b"].map(lane_id => {
-    prospect(Placement { ..load, lane_id }, Lengths { current: 12 }, others)
+    prospect(load.in_lane(lane_id), Lengths { current: 12 }, others)
   })
 
   better = better_than(here, prospects) else return
-  after = others + [Placement { ..load, lane_id: better.lane_id }]
+  after = others + [load.in_lane(better.lane_id)]
   expect pulls_by_rolling(others + [load]) - pulls_by_rolling(after)
     == here.total() - better.pulls.total()
   for now in List.filled_by(last_hour, hour).filter(it => load.stay.includes(it)) {
-    expect after.sum(it => it.places_in(better.lane_id, now)) <= 12
+    expect after.sum(it => it.placement().places_in(better.lane_id, now)) <= 12
   }
 }

@@ -1,9 +1,9 @@
 // Who is in whose way. A lane has one entrance, so the last trolley in stands in front of the rest.
-import ./placement { Placement, Stay }
+import ./occupant { Occupant }
 import ./pull_count { added_pulls, own_pulls, pull_times }
 
 // Whether the trolleys of `front` have to be pulled aside for those of `back` to leave.
-pub fn blocks(front: Placement, back: Placement) -> Bool {
+pub fn blocks(front: Occupant, back: Occupant) -> Bool {
   // It enters the same lane later, and is still there when the other leaves.
   claim result
     == (front.lane_id == back.lane_id
@@ -16,23 +16,26 @@ pub fn blocks(front: Placement, back: Placement) -> Bool {
 }
 
 // Whether `front` has to be pulled aside when these loads leave together.
-pub fn blocks_any(front: Placement, leaving: [Placement]) -> Bool {
+pub fn blocks_any(front: Occupant, leaving: [Occupant]) -> Bool {
   leaving.any(back => blocks(front, back))
 }
 
 // Sorts a lane's loads from the back wall to the entrance. Of those that arrive together, the one
-// that leaves last is rolled in first.
-pub fn depth_order(stay: Stay) -> (Moment, Int) { (stay.arrives, -stay.leaves.micros()) }
+// that leaves last is rolled in first, and of those that leave together too, the one that was
+// entered first.
+pub fn depth_order(load: Occupant) -> (Moment, Int, Text) {
+  (load.stay.arrives, -load.stay.leaves.micros(), load.id)
+}
 
 // No load is held up unannounced, and none is blamed for nothing. Of two loads that share a lane,
 // one blocks the other exactly if it's drawn nearer the entrance and stays longer.
-pub proof fn drawing_agrees(front: Placement, back: Placement) {
+pub proof fn drawing_agrees(front: Occupant, back: Occupant) {
   require front.lane_id == back.lane_id and front.stay.overlaps(back.stay)
   claim blocks(front, back)
-    == (depth_order(back.stay) < depth_order(front.stay) and back.stay.leaves < front.stay.leaves)
+    == (depth_order(back) < depth_order(front) and back.stay.leaves < front.stay.leaves)
 }
 
-pub proof fn only_neighbors_block(load: Placement, neighbors: [Placement], others: [Placement]) {
+pub proof fn only_neighbors_block(load: Occupant, neighbors: [Occupant], others: [Occupant]) {
   require is_permutation(neighbors, others.filter(it => it.shares_lane_with(load)))
   claim neighbors.filter(it => blocks(it, load)).sum(it => it.trolleys)
     == others.filter(it => blocks(it, load)).sum(it => it.trolleys)
@@ -49,7 +52,7 @@ pub fn Pulls.total(self) -> Int { @own + @others }
 
 // How many more trolleys are pulled aside with `load` in the store than with only `others`. Loads
 // that leave together get out in one go, so a trolley in front of several of them counts once.
-pub fn pulls_caused_by(load: Placement, others: [Placement]) -> Pulls {
+pub fn pulls_caused_by(load: Occupant, others: [Occupant]) -> Pulls {
   claim result.total() == added_pulls(load, others)
   claim result.own == own_pulls(load, others)
   claim if others.all(other => not blocks(load, other) and not blocks(other, load)) {

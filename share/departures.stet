@@ -2,7 +2,8 @@
 part proofs/departures
 
 import ./blocking { blocks_any, depth_order }
-import ./placement { Placement, Stay }
+import ./occupant { Occupant }
+import ./placement { Stay }
 import ./pull_count { is_pulled_at, pull_times, pulls_during }
 
 // The loads that leave one lane at one moment, and those that are pulled aside for them. Each list
@@ -18,41 +19,41 @@ pub data Departure<T: Owned> {
 // The departures within `span`, earliest first. `loads` has to include all that are there in it.
 pub fn departures<T: Owned + Copy>(
   loads: [T],
-  placement_of: fn(T) -> Placement,
+  occupant_of: fn(T) -> Occupant,
   span: Stay,
 ) -> List<Departure<T>> {
   // Each load that leaves within the span is in exactly one departure, and they come in order.
   claim every truck in result {
-    span.includes(truck.at) and truck.is_right(loads, placement_of)
+    span.includes(truck.at) and truck.is_right(loads, occupant_of)
   }
 
   claim every load in loads {
-    if span.includes(placement_of(load).stay.leaves) {
-      any truck in result { truck.takes(placement_of(load)) }
+    if span.includes(occupant_of(load).stay.leaves) {
+      any truck in result { truck.takes(occupant_of(load)) }
     }
   }
 
   claim result.all_distinct(it => (it.at, it.lane_id))
   claim every i in 1..result.size { result[i - 1].at <= result[i].at }
-  claim result.sum(it => it.pulls) == pulls_during(loads.map(placement_of), span)
+  claim result.sum(it => it.pulls) == pulls_during(loads.map(occupant_of), span)
 
-  from_entrance = loads.sorted_by(it => depth_order(placement_of(it).stay)).reversed()
+  from_entrance = loads.sorted_by(it => depth_order(occupant_of(it))).reversed()
   prove is_permutation(from_entrance, loads)
-  by_lane = from_entrance.group_by(it => placement_of(it).lane_id)
-  going = loads.map(placement_of).filter(it => span.includes(it.stay.leaves))
+  by_lane = from_entrance.group_by(it => occupant_of(it).lane_id)
+  going = loads.map(occupant_of).filter(it => span.includes(it.stay.leaves))
   trucks = Set.of(going.map(it => (it.stay.leaves, it.lane_id))).into_list().sorted()
   prove trucks.all_distinct(it => it)
   prove every truck in trucks {
     any load in loads {
-      placement_of(load).stay.leaves == truck.0
-        and placement_of(load).lane_id == truck.1
+      occupant_of(load).stay.leaves == truck.0
+        and occupant_of(load).lane_id == truck.1
         and span.includes(truck.0)
     }
   }
 
   prove every load in loads {
-    if span.includes(placement_of(load).stay.leaves) {
-      trucks.has((placement_of(load).stay.leaves, placement_of(load).lane_id))
+    if span.includes(occupant_of(load).stay.leaves) {
+      trucks.has((occupant_of(load).stay.leaves, occupant_of(load).lane_id))
     }
   }
 
@@ -60,57 +61,57 @@ pub fn departures<T: Owned + Copy>(
   for done, (at, lane_id) in trucks {
     invariant found.size == done
     invariant every i, truck in found { truck.at == trucks[i].0 and truck.lane_id == trucks[i].1 }
-    invariant every truck in found { truck.is_right(loads, placement_of) }
+    invariant every truck in found { truck.is_right(loads, occupant_of) }
 
-    found.push(departure(by_lane[lane_id], placement_of, at, lane_id, proof_only(loads)))
+    found.push(departure(by_lane[lane_id], occupant_of, at, lane_id, proof_only(loads)))
   }
 
-  proof pulls_add_up(found, loads, placement_of, span)
+  proof pulls_add_up(found, loads, occupant_of, span)
   found
 }
 
 fn departure<T: Owned + Copy>(
   in_lane: [T],
-  placement_of: fn(T) -> Placement,
+  occupant_of: fn(T) -> Occupant,
   at: Moment,
   lane_id: Text,
   loads: ProofOnly<List<T>>,
 ) -> Departure<T> {
-  proved require is_permutation(in_lane, loads.filter(it => placement_of(it).lane_id == lane_id))
+  proved require is_permutation(in_lane, loads.filter(it => occupant_of(it).lane_id == lane_id))
   proved require any load in loads {
-    placement_of(load).stay.leaves == at and placement_of(load).lane_id == lane_id
+    occupant_of(load).stay.leaves == at and occupant_of(load).lane_id == lane_id
   }
 
-  claim result.at == at and result.lane_id == lane_id and result.is_right(loads, placement_of)
+  claim result.at == at and result.lane_id == lane_id and result.is_right(loads, occupant_of)
 
-  leaving = in_lane.filter(it => placement_of(it).stay.leaves == at)
-  behind = leaving.map(it => placement_of(it))
+  leaving = in_lane.filter(it => occupant_of(it).stay.leaves == at)
+  behind = leaving.map(it => occupant_of(it))
   prove every front in loads {
-    blocks_any(placement_of(front), behind)
-      == (placement_of(front).lane_id == lane_id
-        and is_pulled_at(placement_of(front), loads.map(placement_of), at))
+    blocks_any(occupant_of(front), behind)
+      == (occupant_of(front).lane_id == lane_id
+        and is_pulled_at(occupant_of(front), loads.map(occupant_of), at))
   }
 
-  in_the_way = in_lane.filter(it => blocks_any(placement_of(it), behind))
-  pulls = in_the_way.sum(it => placement_of(it).trolleys)
+  in_the_way = in_lane.filter(it => blocks_any(occupant_of(it), behind))
+  pulls = in_the_way.sum(it => occupant_of(it).trolleys)
   Departure { at, lane_id, leaving, in_the_way, pulls }
 }
 
-spec fn Departure.takes(self, load: Placement) -> Bool {
+spec fn Departure.takes(self, load: Occupant) -> Bool {
   load.lane_id == @lane_id and load.stay.leaves == @at
 }
 
-spec fn Departure.pulls_aside(self, front: Placement, loads: [Placement]) -> Bool {
+spec fn Departure.pulls_aside(self, front: Occupant, loads: [Occupant]) -> Bool {
   front.lane_id == @lane_id and is_pulled_at(front, loads, @at)
 }
 
 // It lists just the loads that leave its lane then, and just those that block one of them.
-spec fn Departure.is_right(self, loads: [T], placement_of: fn(T) -> Placement) -> Bool {
+spec fn Departure.is_right(self, loads: [T], occupant_of: fn(T) -> Occupant) -> Bool {
   @leaving.size > 0
-    and is_permutation(@leaving, loads.filter(it => @takes(placement_of(it))))
+    and is_permutation(@leaving, loads.filter(it => @takes(occupant_of(it))))
     and is_permutation(
       @in_the_way,
-      loads.filter(it => @pulls_aside(placement_of(it), loads.map(placement_of))),
+      loads.filter(it => @pulls_aside(occupant_of(it), loads.map(occupant_of))),
     )
-    and @pulls == @in_the_way.sum(it => placement_of(it).trolleys)
+    and @pulls == @in_the_way.sum(it => occupant_of(it).trolleys)
 }

@@ -1,4 +1,4 @@
-// Where a load stands, and for how long. That's all that the rules of the lanes need to know of it.
+// Where a load stands, and for how long. That's all that the rules of room need to know of it.
 import ./lengths { max_length }
 
 pub type Trolleys = Int where 1 <= it <= max_length, "Enter from 1 to 60 trolleys."
@@ -32,10 +32,6 @@ pub spec fn Placement.touches(self, span: Stay) -> Bool {
 
 pub spec fn Placement.is_in(self, lane_id: Str, during: Stay) -> Bool {
   @lane_id == lane_id and @stay.overlaps(during)
-}
-
-pub spec fn Placement.shares_lane_with(self, other: Placement) -> Bool {
-  @lane_id == other.lane_id and @stay.overlaps(other.stay)
 }
 
 // How many of a lane's places it takes up at that moment.

@@ -1,15 +1,16 @@
 // What the count of trolleys to pull aside means. None of this runs. The code works out its figures
 // in quicker ways, and claims that they're these.
 import ./blocking { blocks }
-import ./placement { Placement, Stay }
+import ./occupant { Occupant }
+import ./placement { Stay }
 
 // Whether `front` is in the way of a load that leaves at that moment.
-pub spec fn is_pulled_at(front: Placement, loads: [Placement], moment: Moment) -> Bool {
+pub spec fn is_pulled_at(front: Occupant, loads: [Occupant], moment: Moment) -> Bool {
   any back in loads { back.stay.leaves == moment and blocks(front, back) }
 }
 
 // The moments at which `front` is pulled aside. Each counts once, however many loads leave then.
-pub spec fn pull_times(front: Placement, loads: [Placement]) -> [Moment] {
+pub spec fn pull_times(front: Occupant, loads: [Occupant]) -> [Moment] {
   claim every moment: Moment { result.has(moment) == is_pulled_at(front, loads, moment) }
   claim result.all_distinct(it => it)
 
@@ -23,16 +24,16 @@ pub spec fn pull_times(front: Placement, loads: [Placement]) -> [Moment] {
 }
 
 // All the trolleys that are pulled aside in a store that has these loads.
-pub spec fn total_pulls(loads: [Placement]) -> Int {
+pub spec fn total_pulls(loads: [Occupant]) -> Int {
   loads.sum(front => front.trolleys * pull_times(front, loads).size)
 }
 
 // Those of them that are pulled aside within `span`.
-pub spec fn pulls_during(loads: [Placement], span: Stay) -> Int {
+pub spec fn pulls_during(loads: [Occupant], span: Stay) -> Int {
   loads.sum(front => front.trolleys * pull_times(front, loads).count(it => span.includes(it)))
 }
 
-pub proof fn a_whole_span_has_every_pull(loads: [Placement], span: Stay) {
+pub proof fn a_whole_span_has_every_pull(loads: [Occupant], span: Stay) {
   require every load in loads { span.includes(load.stay.leaves) }
   claim pulls_during(loads, span) == total_pulls(loads)
 
@@ -41,14 +42,14 @@ pub proof fn a_whole_span_has_every_pull(loads: [Placement], span: Stay) {
   }
 }
 
-pub proof fn only_those_present_matter(present: [Placement], loads: [Placement], span: Stay) {
-  require is_permutation(present, loads.filter(it => it.touches(span)))
+pub proof fn only_those_present_matter(present: [Occupant], loads: [Occupant], span: Stay) {
+  require is_permutation(present, loads.filter(it => it.placement().touches(span)))
   claim pulls_during(present, span) == pulls_during(loads, span)
 
   // A load that leaves within the span is present, and so is any that's pulled aside for it.
   prove every front in loads {
     pull_times(front, loads).count(it => span.includes(it))
-      == if front.touches(span) {
+      == if front.placement().touches(span) {
         pull_times(front, present).count(it => span.includes(it))
       } else {
         0
@@ -61,7 +62,7 @@ pub proof fn only_those_present_matter(present: [Placement], loads: [Placement],
   }
 }
 
-pub proof fn order_does_not_count(a: [Placement], b: [Placement]) {
+pub proof fn order_does_not_count(a: [Occupant], b: [Occupant]) {
   require is_permutation(a, b)
   claim total_pulls(a) == total_pulls(b)
 
@@ -71,7 +72,7 @@ pub proof fn order_does_not_count(a: [Placement], b: [Placement]) {
 }
 
 // The difference that one load makes to that count.
-pub spec fn added_pulls(load: Placement, others: [Placement]) -> Int {
+pub spec fn added_pulls(load: Occupant, others: [Occupant]) -> Int {
   opaque
 
   // A load never makes less work, so a lane with nothing to pull aside can't be bettered.
@@ -83,16 +84,16 @@ pub spec fn added_pulls(load: Placement, others: [Placement]) -> Int {
   total_pulls(others + [load]) - total_pulls(others)
 }
 
-pub spec fn own_pulls(load: Placement, others: [Placement]) -> Int {
+pub spec fn own_pulls(load: Occupant, others: [Occupant]) -> Int {
   load.trolleys * pull_times(load, others).size
 }
 
 // This leaves out the trolleys that are pulled aside then anyway, for another load.
-pub spec fn pulls_to_get_out(load: Placement, others: [Placement]) -> Int {
+pub spec fn pulls_to_get_out(load: Occupant, others: [Occupant]) -> Int {
   others.sum(front => extra_pulls(front, load, others))
 }
 
-pub spec fn extra_pulls(front: Placement, load: Placement, others: [Placement]) -> Int {
+pub spec fn extra_pulls(front: Occupant, load: Occupant, others: [Occupant]) -> Int {
   if blocks(front, load) and not is_pulled_at(front, others, load.stay.leaves) {
     front.trolleys
   } else {
@@ -101,7 +102,7 @@ pub spec fn extra_pulls(front: Placement, load: Placement, others: [Placement]) 
 }
 
 // The code weighs a load against its neighbors alone, which gives the same as the whole store.
-pub proof fn only_neighbors_matter(load: Placement, neighbors: [Placement], others: [Placement]) {
+pub proof fn only_neighbors_matter(load: Occupant, neighbors: [Occupant], others: [Occupant]) {
   require is_permutation(neighbors, others.filter(it => it.shares_lane_with(load)))
   claim added_pulls(load, neighbors) == added_pulls(load, others)
 
@@ -121,14 +122,14 @@ pub proof fn only_neighbors_matter(load: Placement, neighbors: [Placement], othe
   prove pulls_to_get_out(load, neighbors) == pulls_to_get_out(load, others)
 }
 
-proof fn one_more_load(load: Placement, others: [Placement]) {
+proof fn one_more_load(load: Occupant, others: [Occupant]) {
   claim total_pulls(others + [load])
     == total_pulls(others) + own_pulls(load, others) + pulls_to_get_out(load, others)
 
   fronts_with_one_more(others, load, others)
 }
 
-proof fn fronts_with_one_more(fronts: [Placement], load: Placement, others: [Placement]) {
+proof fn fronts_with_one_more(fronts: [Occupant], load: Occupant, others: [Occupant]) {
   claim fronts.sum(front => front.trolleys * pull_times(front, others + [load]).size)
     == fronts.sum(front => front.trolleys * pull_times(front, others).size)
       + fronts.sum(front => extra_pulls(front, load, others))

@@ -11,11 +11,11 @@ pub spec fn State.load_row(self, id: Str) -> Load? { @loads.row(id) }
 
 pub spec fn State.load_rows(self) -> [(Text, Load)] { @loads.entries() }
 
-pub spec fn State.placements(self) -> [Placement] { @load_rows().map(row => row.1.placement) }
+pub spec fn State.occupants(self) -> [Occupant] { @load_rows().map(row => row.1.occupant(row.0)) }
 
 // Where every load but this one stands.
-pub spec fn State.others_than(self, id: Str) -> [Placement] {
-  @load_rows().filter(row => row.0 != id).map(row => row.1.placement)
+pub spec fn State.others_than(self, id: Str) -> [Occupant] {
+  @load_rows().filter(row => row.0 != id).map(row => row.1.occupant(row.0))
 }
 
 // ## Lanes

@@ -3,11 +3,12 @@
 // move. Loads and lanes go by their positions in the Puzzle.
 import ../share/blocking { Pulls, pulls_caused_by }
 import ../share/lengths { Lengths }
-import ../share/placement { Placement, Stay }
+import ../share/occupant { Occupant }
+import ../share/placement { Stay }
 import ../share/room { room_during }
 
 // `fixed` has to include every other load that's in the store with a movable one.
-pub data Puzzle { lanes: List<(Text, Lengths)>, movable: List<Placement>, fixed: List<Placement> }
+pub data Puzzle { lanes: List<(Text, Lengths)>, movable: List<Occupant>, fixed: List<Occupant> }
 
 // What one movable load would meet in one lane.
 data Spot {
@@ -41,10 +42,11 @@ pub fn Arrangement.new(puzzle: Puzzle) -> Arrangement {
   fixed = puzzle.lanes.map(((id, _)) => puzzle.fixed.filter(it => it.lane_id == id))
   var lanes = List<Lane>()
   for lane, (id, lengths) in puzzle.lanes {
+    placements = fixed[lane].map(it => it.placement())
     var free = List<Int>()
     for i in 1..cuts.size {
       free.push(
-        room_during(id, lengths, fixed[lane], Stay { arrives: cuts[i - 1], leaves: cuts[i] }).free
+        room_during(id, lengths, placements, Stay { arrives: cuts[i - 1], leaves: cuts[i] }).free
       )
     }
 
@@ -59,7 +61,7 @@ pub fn Arrangement.new(puzzle: Puzzle) -> Arrangement {
       from: cuts.partition_point(it => it < planned.stay.arrives),
       to: cuts.partition_point(it => it < planned.stay.leaves),
       spots: List.filled_by(lanes.size, lane => {
-        spot_among(fixed[lane], load, Placement { ..planned, lane_id: puzzle.lanes[lane].0 })
+        spot_among(fixed[lane], load, planned.in_lane(puzzle.lanes[lane].0))
       }),
     })
   }
@@ -69,14 +71,14 @@ pub fn Arrangement.new(puzzle: Puzzle) -> Arrangement {
   arrangement
 }
 
-fn spot_among(fixed: [Placement], load: Int, placement: Placement) -> Spot {
-  stay = placement.stay
+fn spot_among(fixed: [Occupant], load: Int, occupant: Occupant) -> Spot {
+  stay = occupant.stay
   leaving_too = fixed.filter(it => it.stay.leaves == stay.leaves)
   Spot {
     load,
-    trolleys: placement.trolleys,
+    trolleys: occupant.trolleys,
     stay,
-    with_fixed: pulls_caused_by(placement, fixed),
+    with_fixed: pulls_caused_by(occupant, fixed),
     pulled_anyway_after: leaving_too.map(it => it.stay.arrives).min() else stay.leaves,
   }
 }

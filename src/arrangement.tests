@@ -3,8 +3,8 @@ import ../share/blocking { pulls_by_rolling }
 import ../share/placement { hour, last_hour, placed }
 
 // Counts each lane's trolleys at each hour.
-pub fn all_fit(puzzle: Puzzle, movable: [Placement]) -> Bool {
-  loads = puzzle.fixed + movable
+pub fn all_fit(puzzle: Puzzle, movable: [Occupant]) -> Bool {
+  loads = (puzzle.fixed + movable).map(it => it.placement())
   puzzle.lanes.all(((id, lengths)) => {
     List.filled_by(last_hour, hour)
       .all(now => loads.sum(it => it.places_in(id, now)) <= lengths.at(now))
@@ -21,9 +21,10 @@ pub fn small_puzzle(seed: u32) -> Puzzle {
     puzzle.lanes.push((id, lengths))
   }
 
-  for _ in 0..rng.below(40) {
+  for number in 0..rng.below(40) {
     (lane_id, arrives) = (puzzle.lanes[rng.below(puzzle.lanes.size)].0, rng.below(7))
-    load = placed(lane_id, rng.between(1, 4), arrives, arrives + rng.between(1, 5))
+    placement = placed(lane_id, rng.between(1, 4), arrives, arrives + rng.between(1, 5))
+    load = Occupant(number.zero_pad(2), placement)
     if not all_fit(puzzle, puzzle.movable + [load]) { continue }
     if rng.chance(0.3) { puzzle.fixed.push(load) } else { puzzle.movable.push(load) }
   }
@@ -32,11 +33,8 @@ pub fn small_puzzle(seed: u32) -> Puzzle {
 }
 
 // The movable loads, each in the lane that has that position.
-pub fn in_lanes(puzzle: Puzzle, lane_of: [Int]) -> List<Placement> {
-  List.filled_by(lane_of.size, i => Placement {
-    ..puzzle.movable[i],
-    lane_id: puzzle.lanes[lane_of[i]].0,
-  })
+pub fn in_lanes(puzzle: Puzzle, lane_of: [Int]) -> List<Occupant> {
+  List.filled_by(lane_of.size, i => puzzle.movable[i].in_lane(puzzle.lanes[lane_of[i]].0))
 }
 
 test "after any moves, its figures are what rolling the trolleys gives" (seed: u32) {

@@ -191,10 +191,7 @@ fn State.placements_in(self, lane_id: Str, stay: Stay) -> List<Placement> {
     }
   }
 
-  claim is_permutation(result, @placements().filter(it => it.is_in(lane_id, stay)))
-
   rows = @rows_in(lane_id, stay)
-  proof rows_as_placements(@load_rows(), lane_id, stay)
   prove every moment: Moment {
     if stay.includes(moment) {
       places_taken(rows, lane_id, moment) == @trolleys_in(lane_id, moment)
@@ -244,15 +241,6 @@ fn State.rows_in(self, lane_id: Str, stay: Stay) -> List<(Text, Load)> {
 
   proof same_rows(rows, @load_rows().filter(row => row.1.placement.is_in(lane_id, stay)))
   rows
-}
-
-proof fn rows_as_placements(rows: [(Text, Load)], lane_id: Str, stay: Stay) {
-  claim identical(
-    rows.filter(row => row.1.placement.is_in(lane_id, stay)).map(row => row.1.placement),
-    rows.map(row => row.1.placement).filter(it => it.is_in(lane_id, stay)),
-  )
-
-  if rows.size > 0 { rows_as_placements(rows[..rows.size - 1], lane_id, stay) }
 }
 
 proof fn part_takes_no_more(

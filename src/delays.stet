@@ -53,7 +53,7 @@ pub fn State.put_off_loads(edit self, ids: [Text], user_id: Str, now: Moment) ->
   proved require ids.all_distinct(id => id)
   claim if succeeds { @has_put_off(old self, ids, user_id, now) }
   claim if succeeds {
-    result == total_pulls(@placements()) - total_pulls((old self).placements())
+    result == total_pulls(@occupants()) - total_pulls((old self).occupants())
   }
 
   claim if succeeds and (old self).is_valid() { @is_valid() }
@@ -62,7 +62,7 @@ pub fn State.put_off_loads(edit self, ids: [Text], user_id: Str, now: Moment) ->
   var rise = 0
   for done, id in ids {
     invariant @has_put_off(old self, ids[..done], user_id, now)
-    invariant rise == total_pulls(@placements()) - total_pulls((old self).placements())
+    invariant rise == total_pulls(@occupants()) - total_pulls((old self).occupants())
 
     rise += @put_off_load(id, user_id, now)
   }

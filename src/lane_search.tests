@@ -1,6 +1,6 @@
 import ../share/blocking { pulls_by_rolling }
 import ../share/lengths { Lengths }
-import ../share/placement { placed }
+import ../share/occupant { standing }
 import ./arrangement { all_fit, in_lanes, small_puzzle }
 
 // The count with the loads in these lanes, or none if a lane would overflow.
@@ -35,8 +35,8 @@ test "the lanes fit, no move or swap betters them, and no move is idle" (seed: u
 test "one load changes places with two, where no move or swap has room" {
   puzzle = Puzzle {
     lanes: [("a", Lengths { current: 5 }), ("b", Lengths { current: 4 })],
-    movable: [placed("a", 4, 1, 9), placed("b", 2, 2, 4), placed("b", 2, 2, 4)],
-    fixed: [placed("a", 1, 0, 5)],
+    movable: [standing("a", 4, 1, 9), standing("b", 2, 2, 4), standing("b", 2, 2, 4)],
+    fixed: [standing("a", 1, 0, 5)],
   }
 
   expect better_lanes(puzzle, rounds: 0) == [0, 1, 1]

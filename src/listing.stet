@@ -42,8 +42,8 @@ spec fn ListedLoad.describes(self, row: (Text, Load), db: State, now: Moment) ->
     and db.lane_row(load.placement.lane_id) is some(lane)
     and @lane == lane.name
     and @trapped_behind
-      == db.others_than(id).filter(it => blocks(it, load.placement)).sum(it => it.trolleys)
-    and @traps == db.others_than(id).count(it => blocks(load.placement, it))
+      == db.others_than(id).filter(it => blocks(it, load.occupant(id))).sum(it => it.trolleys)
+    and @traps == db.others_than(id).count(it => blocks(load.occupant(id), it))
     and is_best_advice(@suggestion, db, id, load, now)
     and @replanned?.from_lane == load.replanned?.from_lane
     and @replanned?.manager == load.replanned.map(it => db.names.row(it.manager_id) else "")
@@ -131,13 +131,13 @@ export query one(user: User, db: State, now: Now, id: Text) -> LoadPage {
       and are_true(result.in_lane, db, now)
   }
 
-  claim if succeeds and db.load_row(id)?.placement is some(placement) {
+  claim if succeeds and db.load_row(id) is some(saved) {
     offers_every_lane(result.offers, db)
-      and every offer in result.offers { offer.is_true(db, placement.trolleys, placement.stay, id) }
+      and every offer in result.offers { offer.is_true(db, saved.occupant(id)) }
   }
 
   (load, caller) = (db.find_load(user, id), Caller.reading(user, now))
-  Placement { lane_id, trolleys, stay } = load.placement
+  Placement { lane_id, stay, .. } = load.placement
   plan = Plan.during(db, user, stay)
   rows = db.loads_during(user, stay).filter(((_, other)) => other.placement.lane_id == lane_id)
   in_lane = describe(db, user, now, rows)
@@ -152,7 +152,7 @@ export query one(user: User, db: State, now: Now, id: Text) -> LoadPage {
     may_lock: caller.refusal(:lock, load) is none,
     lane: drawn(lane_id, plan.lanes[lane_id]),
     in_lane,
-    offers: plan.offers(trolleys, stay, except: id),
+    offers: plan.offers(load.occupant(id)),
   }
 }
 
@@ -194,8 +194,9 @@ fn describe_one(
   claim result.describes(row, db, now) and result.load.placement == row.1.placement
 
   (id, load) = row
-  neighbors = plan.neighbors(load.placement, except: id).map(it => it.load.placement)
-  proof blocking.only_neighbors_block(load.placement, neighbors, db.others_than(id))
+  occupant = load.occupant(id)
+  neighbors = plan.neighbors(occupant).map(it => it.occupant())
+  proof blocking.only_neighbors_block(occupant, neighbors, db.others_than(id))
   ListedLoad {
     load: shown(id, load),
     note: load.note,
@@ -204,8 +205,8 @@ fn describe_one(
     color: (everyone.find(load.planner_id) else 0) % color_count,
     is_mine: caller.owns(load),
     may_change: caller.refusal(:change, load) is none,
-    trapped_behind: neighbors.filter(it => blocks(it, load.placement)).sum(it => it.trolleys),
-    traps: neighbors.count(it => blocks(load.placement, it)),
+    trapped_behind: neighbors.filter(it => blocks(it, occupant)).sum(it => it.trolleys),
+    traps: neighbors.count(it => blocks(occupant, it)),
     suggestion: suggestion_for(plan, id, load, now),
     replanned: load.replanned.map(it => ShownReplan {
       from_lane: it.from_lane,

@@ -2,6 +2,7 @@
 import calls { Edit, Seen }
 import server/backend { Now, Tx, User }
 import ../share/moving { move_refusal }
+import ../share/occupant { Occupant, unsaved_id }
 import ../share/placement { Placement, Stay, Trolleys }
 import ../share/store_time { WallTime, wall_time }
 import ./plan { Offer, Plan }
@@ -43,10 +44,14 @@ export query offers(
 ) -> List<Offer> {
   claim if succeeds {
     plan.offers_every_lane(result, db)
-      and every offer in result { offer.is_true(db, trolleys, stay, id) }
+      and every offer in result { offer.is_true(db, as_typed(id, trolleys, stay)) }
   }
 
-  Plan.during(db, user, stay).offers(trolleys, stay, except: id)
+  Plan.during(db, user, stay).offers(as_typed(id, trolleys, stay))
+}
+
+fn as_typed(id: Str, trolleys: Trolleys, stay: Stay) -> Occupant {
+  Occupant(if id.is_empty() { unsaved_id } else { id }, Placement { lane_id: "", trolleys, stay })
 }
 
 export mutation add(edit db: State, edit tx: Tx, typed: LoadDetails) -> Text {
@@ -139,8 +144,8 @@ export mutation move(
   check_move(saved.placement, placement, tx.now, from_lane)
 
   plan = Plan.during(db, user, placement.stay)
-  pulls = plan.pulls(placement, except: id).total()
-  added = pulls - plan.pulls(saved.placement, except: id).total()
+  pulls = plan.pulls(saved.occupant(id).in_lane(lane_id)).total()
+  added = pulls - plan.pulls(saved.occupant(id)).total()
 
   // This comes before the figures' tests, since a lack of room is the better reason to give.
   db.put_load(id, Load { ..saved.with_placement(placement), last_change: stamp(tx, :moved) })

@@ -42,7 +42,7 @@ pub fn State.make_moves(edit self, moves: [Move], manager_id: Str, now: Moment) 
   }
 
   claim if succeeds {
-    result == total_pulls((old self).placements()) - total_pulls(@placements())
+    result == total_pulls((old self).occupants()) - total_pulls(@occupants())
   }
 
   claim if succeeds and (old self).is_valid() { @is_valid() }
@@ -60,7 +60,7 @@ pub fn State.make_moves(edit self, moves: [Move], manager_id: Str, now: Moment) 
     invariant every made in moves[..done] { made.is_made(old self, self, manager_id, now) }
 
     // Each move is weighed against the plan that the last one left, so their savings add up.
-    invariant saving == total_pulls((old self).placements()) - total_pulls(@placements())
+    invariant saving == total_pulls((old self).occupants()) - total_pulls(@occupants())
 
     saving += @make_move(move, manager_id, now)
   }
@@ -76,7 +76,7 @@ fn State.make_move(edit self, move: Move, manager_id: Str, now: Moment) -> Int {
   proved require move.lane_id != move.was.lane_id
   claim if succeeds { move.is_made(old self, self, manager_id, now) }
   claim if succeeds {
-    result == total_pulls((old self).placements()) - total_pulls(@placements())
+    result == total_pulls((old self).occupants()) - total_pulls(@occupants())
   }
 
   claim @loads.differs_only_at(old @loads, move.id)
@@ -96,7 +96,7 @@ fn State.make_move(edit self, move: Move, manager_id: Str, now: Moment) -> Int {
 fn State.replace_load(edit self, id: Str, load: Load) -> Int {
   claim if succeeds { @load_row(id) == load }
   claim if succeeds {
-    result == total_pulls((old self).placements()) - total_pulls(@placements())
+    result == total_pulls((old self).occupants()) - total_pulls(@occupants())
   }
 
   claim @loads.differs_only_at(old @loads, id)
@@ -107,27 +107,39 @@ fn State.replace_load(edit self, id: Str, load: Load) -> Int {
   @loads.remove(id)
   spec without = self
   proof one_more_row(without, old self, id, was)
-  saving = @pulls_added_by(was.placement) - @pulls_added_by(load.placement)
+  saving = @pulls_added_by(was.occupant(id)) - @pulls_added_by(load.occupant(id))
   @loads.put(id, load)
   proof one_more_row(without, self, id, load)
   saving
 }
 
-fn State.pulls_added_by(self, placement: Placement) -> Int {
-  claim result == added_pulls(placement, @placements())
+fn State.pulls_added_by(self, load: Occupant) -> Int {
+  claim result == added_pulls(load, @occupants())
 
-  neighbors = @placements_in(placement.lane_id, placement.stay)
-  proof pull_count.only_neighbors_matter(placement, neighbors, @placements())
-  pulls_caused_by(placement, neighbors).total()
+  neighbors = @rows_in(load.lane_id, load.stay).map(row => row.1.occupant(row.0))
+  proof rows_as_occupants(@load_rows(), load)
+  proof pull_count.only_neighbors_matter(load, neighbors, @occupants())
+  pulls_caused_by(load, neighbors).total()
+}
+
+proof fn rows_as_occupants(rows: [(Text, Load)], load: Occupant) {
+  claim identical(
+    rows
+      .filter(row => row.1.placement.is_in(load.lane_id, load.stay))
+      .map(row => row.1.occupant(row.0)),
+    rows.map(row => row.1.occupant(row.0)).filter(it => it.shares_lane_with(load)),
+  )
+
+  if rows.size > 0 { rows_as_occupants(rows[..rows.size - 1], load) }
 }
 
 proof fn one_more_row(without: State, db: State, id: Text, load: Load) {
   require without.load_row(id) is none and db.load_row(id) == load
   require every other: Text { other == id or db.load_row(other) == without.load_row(other) }
-  claim total_pulls(db.placements())
-    == total_pulls(without.placements()) + added_pulls(load.placement, without.placements())
+  claim total_pulls(db.occupants())
+    == total_pulls(without.occupants()) + added_pulls(load.occupant(id), without.occupants())
 
   rows = without.load_rows() + [(id, load)]
   same_rows(db.load_rows(), rows)
-  pull_count.order_does_not_count(db.placements(), without.placements() + [load.placement])
+  pull_count.order_does_not_count(db.occupants(), without.occupants() + [load.occupant(id)])
 }

@@ -5,12 +5,15 @@ part proofs/plan
 import server/backend { User }
 import ../share/advice { Prospect }
 import ../share/blocking { Pulls, blocks, pulls_caused_by }
-import ../share/placement { Placement, Stay, Trolleys }
+import ../share/occupant { Occupant }
+import ../share/placement { Stay }
 import ../share/pull_count { added_pulls }
 import ./account
 import ./state { Lane, Load, State }
 
 pub data Entry { id: Text, load: Load, planner: Text }
+
+pub fn Entry.occupant(self) -> Occupant { @load.occupant(@id) }
 
 // `db` and `span` say what it's a copy of.
 pub type Plan {
@@ -56,44 +59,37 @@ pub fn Plan.during(db: State, user: User, span: Stay) -> Plan {
   }
 }
 
-// The loads that would share a lane with this placement, apart from the one that has this id.
-pub fn Plan.neighbors(self, placement: Placement, except: Str) -> List<Entry> {
-  proved require @span.covers(placement.stay)
+// The other loads that would share a lane with this one.
+pub fn Plan.neighbors(self, load: Occupant) -> List<Entry> {
+  proved require @span.covers(load.stay)
   claim is_permutation(
-    result.map(it => it.load.placement),
-    @db.others_than(except).filter(it => it.shares_lane_with(placement)),
+    result.map(it => it.occupant()),
+    @db.others_than(load.id).filter(it => it.shares_lane_with(load)),
   )
 
-  proof neighbors_are_kept(
-    @by_lane.get(placement.lane_id) else [],
-    @db.load_rows(),
-    @span,
-    placement,
-    except,
-  )
-  entries = @by_lane.get(placement.lane_id) else return []
-  entries.filter(it => it.id != except and it.load.placement.stay.overlaps(placement.stay))
+  proof neighbors_are_kept(@by_lane.get(load.lane_id) else [], @db.load_rows(), @span, load)
+  entries = @by_lane.get(load.lane_id) else return []
+  entries.filter(it => it.id != load.id and it.load.placement.stay.overlaps(load.stay))
 }
 
-// The trolleys that this placement would have pulled aside. `except` is the load's own id.
-pub fn Plan.pulls(self, placement: Placement, except: Str) -> Pulls {
-  proved require @span.covers(placement.stay)
-  claim result.total() == added_pulls(placement, @db.others_than(except))
+// The trolleys that this load would have pulled aside.
+pub fn Plan.pulls(self, load: Occupant) -> Pulls {
+  proved require @span.covers(load.stay)
+  claim result.total() == added_pulls(load, @db.others_than(load.id))
 
-  neighbors = @neighbors(placement, except).map(it => it.load.placement)
-  proof pull_count.only_neighbors_matter(placement, neighbors, @db.others_than(except))
-  pulls_caused_by(placement, neighbors)
+  neighbors = @neighbors(load).map(it => it.occupant())
+  proof pull_count.only_neighbors_matter(load, neighbors, @db.others_than(load.id))
+  pulls_caused_by(load, neighbors)
 }
 
 // A lane as it's offered for a load, with the loads that it would trap there and be trapped by.
 pub data Offer { lane: Text, prospect: Prospect, traps: List<Text>, trapped_by: List<Text> }
 
-// Whether it tells the truth about its lane, going by every saved load but `except`.
-pub spec fn Offer.is_true(self, db: State, trolleys: Trolleys, stay: Stay, except: Str) -> Bool {
-  placement = Placement { lane_id: @prospect.lane_id, trolleys, stay }
-  db.lane_row(placement.lane_id) is some(lane)
+// Whether it tells the truth about putting that load in its lane, going by every other saved load.
+pub spec fn Offer.is_true(self, db: State, load: Occupant) -> Bool {
+  db.lane_row(@prospect.lane_id) is some(lane)
     and @lane == lane.name
-    and @prospect.describes(placement, lane.lengths, db.others_than(except))
+    and @prospect.describes(load.in_lane(@prospect.lane_id), lane.lengths, db.others_than(load.id))
 }
 
 pub spec fn offers_every_lane(offers: [Offer], db: State) -> Bool {
@@ -104,29 +100,29 @@ pub spec fn offers_every_lane(offers: [Offer], db: State) -> Bool {
   }
 }
 
-// An offer for each lane. `except` is the load's own id, or "" if it's new.
-pub fn Plan.offers(self, trolleys: Trolleys, stay: Stay, except: Str) -> List<Offer> {
-  proved require @span.covers(stay)
-  claim every offer in result { offer.is_true(@db, trolleys, stay, except) }
+// An offer for each lane.
+pub fn Plan.offers(self, load: Occupant) -> List<Offer> {
+  proved require @span.covers(load.stay)
+  claim every offer in result { offer.is_true(@db, load) }
   claim offers_every_lane(result, @db)
 
-  @lanes.keys().map(lane_id => @offer(Placement { lane_id, trolleys, stay }, except))
+  @lanes.keys().map(lane_id => @offer(load, lane_id))
 }
 
-fn Plan.offer(self, placement: Placement, except: Str) -> Offer {
-  proved require @span.covers(placement.stay)
-  claim result.prospect.lane_id == placement.lane_id
-  claim result.is_true(@db, placement.trolleys, placement.stay, except)
+fn Plan.offer(self, load: Occupant, lane_id: Str) -> Offer {
+  proved require @span.covers(load.stay)
+  claim result.prospect.lane_id == lane_id and result.is_true(@db, load)
 
-  lane = @lanes[placement.lane_id]
-  neighbors = @neighbors(placement, except)
-  others = neighbors.map(it => it.load.placement)
-  proof advice.true_of_the_whole_store(placement, lane.lengths, others, @db.others_than(except))
+  lane = @lanes[lane_id]
+  there = load.in_lane(lane_id)
+  neighbors = @neighbors(there)
+  others = neighbors.map(it => it.occupant())
+  proof advice.true_of_the_whole_store(there, lane.lengths, others, @db.others_than(load.id))
   Offer {
     lane: lane.name,
-    prospect: advice.prospect(placement, lane.lengths, others),
-    traps: neighbors.filter(it => blocks(placement, it.load.placement)).map(label),
-    trapped_by: neighbors.filter(it => blocks(it.load.placement, placement)).map(label),
+    prospect: advice.prospect(there, lane.lengths, others),
+    traps: neighbors.filter(it => blocks(there, it.occupant())).map(label),
+    trapped_by: neighbors.filter(it => blocks(it.occupant(), there)).map(label),
   }
 }
 

@@ -48,9 +48,9 @@ spec fn BetterPlan.leads_to(self, before: State, after: State) -> Bool {
 
 spec fn BetterPlan.has_true_figures(self, before: State, after: State, hours: Stay) -> Bool {
   @leads_to(before, after)
-    and @saving == total_pulls(before.placements()) - total_pulls(after.placements())
-    and @day_before == pulls_during(before.placements(), hours)
-    and @day_after == pulls_during(after.placements(), hours)
+    and @saving == total_pulls(before.occupants()) - total_pulls(after.occupants())
+    and @day_before == pulls_during(before.occupants(), hours)
+    and @day_after == pulls_during(after.occupants(), hours)
 }
 
 export query propose(
@@ -75,7 +75,7 @@ export query propose(
   }
 
   (user, hours) = (User.of_staff(staff), whole_day(day))
-  rows = db.loads_during(user, hours).sorted_by(row => depth_order(row.1.placement.stay))
+  rows = db.loads_during(user, hours).sorted_by(row => depth_order(row.1.occupant(row.0)))
   movable = rows.filter(row => may_move(row.1, hours, now) and not kept_ids.has(row.0))
   Proposal {
     better: try_out(db, user, now, hours, find_moves(db, user, movable)),
@@ -97,7 +97,7 @@ export mutation apply(
   }
 
   claim if succeeds {
-    total_pulls(db.placements()) <= total_pulls((old db).placements()) - shown_saving
+    total_pulls(db.occupants()) <= total_pulls((old db).occupants()) - shown_saving
   }
 
   // Whatever list is sent, trolleys that are standing in the store or locked stay where they are.
@@ -127,19 +127,19 @@ fn find_moves(db: State, user: User, movable: [(Text, Load)]) -> List<Move> {
   }
 
   // This covers their whole stays, since a load can be trapped by one that only comes tomorrow.
-  placements = movable.map(row => row.1.placement)
+  occupants = movable.map(row => row.1.occupant(row.0))
   whole_stays = Stay {
-    arrives: placements.map(it => it.stay.arrives).min() else return [],
-    leaves: placements.map(it => it.stay.leaves).max() else return [],
+    arrives: occupants.map(it => it.stay.arrives).min() else return [],
+    leaves: occupants.map(it => it.stay.leaves).max() else return [],
   }
 
   ids = Set.of(movable.map(row => row.0))
   puzzle = Puzzle {
     lanes: db.all_lanes(user).map(((id, lane)) => (id, lane.lengths)),
-    movable: placements,
+    movable: occupants,
     fixed: db.loads_during(user, whole_stays)
       .filter(row => not ids.has(row.0))
-      .map(row => row.1.placement),
+      .map(row => row.1.occupant(row.0)),
   }
 
   lane_of = better_lanes(puzzle, rounds_for(puzzle))
@@ -185,22 +185,22 @@ fn try_out(db: State, user: User, now: Moment, hours: Stay, moves: [Move]) -> Be
 }
 
 fn count_during(db: State, user: User, hours: Stay) -> Int {
-  claim result == pulls_during(db.placements(), hours)
+  claim result == pulls_during(db.occupants(), hours)
 
   rows = db.loads_during(user, hours)
-  present = rows.map(row => row.1.placement)
-  proof rows_as_placements(db.load_rows(), hours)
-  proof pull_count.only_those_present_matter(present, db.placements(), hours)
+  present = rows.map(row => row.1.occupant(row.0))
+  proof rows_as_occupants(db.load_rows(), hours)
+  proof pull_count.only_those_present_matter(present, db.occupants(), hours)
   departures(present, it => it, hours).sum(it => it.pulls)
 }
 
-proof fn rows_as_placements(rows: [(Text, Load)], hours: Stay) {
+proof fn rows_as_occupants(rows: [(Text, Load)], hours: Stay) {
   claim identical(
-    rows.filter(row => row.1.placement.touches(hours)).map(row => row.1.placement),
-    rows.map(row => row.1.placement).filter(it => it.touches(hours)),
+    rows.filter(row => row.1.placement.touches(hours)).map(row => row.1.occupant(row.0)),
+    rows.map(row => row.1.occupant(row.0)).filter(it => it.placement().touches(hours)),
   )
 
-  if rows.size > 0 { rows_as_placements(rows[..rows.size - 1], hours) }
+  if rows.size > 0 { rows_as_occupants(rows[..rows.size - 1], hours) }
 }
 
 fn named(db: State, id: Text, load: Load) -> NamedLoad {

@@ -15,6 +15,7 @@ import server/saved_state
 import server/store
 import ../share/blocking { pulls_caused_by }
 import ../share/lengths { Length, Lengths }
+import ../share/occupant { Occupant }
 import ../share/placement { Placement, Stay }
 import ../share/pull_count { added_pulls, total_pulls }
 import ../share/room { Room, room_during }
@@ -56,6 +57,8 @@ pub data Load {
   last_change: LastChange,
   replanned: Replanned? = none,
 }
+
+pub fn Load.occupant(self, id: Str) -> Occupant { Occupant(id, @placement) }
 
 // A load counts as replanned until its lane next changes.
 pub fn Load.with_placement(self, placement: Placement) -> Load {

@@ -1,6 +1,5 @@
 // A better lane for a load that's already planned.
 import ../share/advice { Prospect }
-import ../share/placement { Placement }
 import ../share/pull_count { added_pulls }
 import ./plan { Plan }
 import ./state { Load, State }
@@ -11,13 +10,13 @@ pub data Suggestion { lane: Text, prospect: Prospect, saves: Int }
 // Whether the load that has this id would fit in that lane for its whole stay.
 spec fn would_fit(db: State, id: Str, load: Load, lane_id: Text) -> Bool {
   db.lane_row(lane_id) is some(lane)
-    and advice.has_room(Placement { ..load.placement, lane_id }, lane.lengths, db.others_than(id))
+    and advice.has_room(load.occupant(id).in_lane(lane_id), lane.lengths, db.others_than(id))
 }
 
 // How far the whole store's count of trolleys to pull aside would fall, if it moved there.
 pub spec fn would_save(db: State, id: Str, load: Load, lane_id: Text) -> Int {
-  added_pulls(load.placement, db.others_than(id))
-    - added_pulls(Placement { ..load.placement, lane_id }, db.others_than(id))
+  added_pulls(load.occupant(id), db.others_than(id))
+    - added_pulls(load.occupant(id).in_lane(lane_id), db.others_than(id))
 }
 
 // A load that's unlocked and still to come gets the lane with room that saves most, if any saves.
@@ -50,12 +49,12 @@ pub fn suggestion_for(plan: Plan, id: Str, load: Load, now: Moment) -> Suggestio
   proved require plan.span.covers(load.placement.stay)
   claim is_best_advice(result, plan.db, id, load, now)
 
-  placement = load.placement
-  if load.is_locked or placement.stay.has_begun(now) { return none }
-  here = plan.pulls(placement, except: id)
+  if load.is_locked or load.placement.stay.has_begun(now) { return none }
+  occupant = load.occupant(id)
+  here = plan.pulls(occupant)
   if here.total() == 0 { return none }
 
-  prospects = plan.offers(placement.trolleys, placement.stay, except: id).map(it => it.prospect)
+  prospects = plan.offers(occupant).map(it => it.prospect)
   prove every it in prospects {
     (it.spare >= 0) == would_fit(plan.db, id, load, it.lane_id)
       and here.own + here.others - it.pulls.own - it.pulls.others

@@ -22,7 +22,7 @@ export mutation put_off(user: User, edit db: State, edit tx: Tx, id: Text, shown
   }
 
   claim if succeeds {
-    result == total_pulls(db.placements()) - total_pulls((old db).placements())
+    result == total_pulls(db.occupants()) - total_pulls((old db).occupants())
   }
 
   // Whatever is sent, the plan gives away no place that it had kept for a load.

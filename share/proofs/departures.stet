@@ -4,58 +4,58 @@ part of departures
 proof fn pulls_add_up<T: Owned + Copy>(
   trucks: [Departure<T>],
   loads: [T],
-  placement_of: fn(T) -> Placement,
+  occupant_of: fn(T) -> Occupant,
   span: Stay,
 ) {
   require every truck in trucks {
-    span.includes(truck.at) and truck.is_right(loads, placement_of)
+    span.includes(truck.at) and truck.is_right(loads, occupant_of)
   }
 
   require every load in loads {
-    if span.includes(placement_of(load).stay.leaves) {
-      any truck in trucks { truck.takes(placement_of(load)) }
+    if span.includes(occupant_of(load).stay.leaves) {
+      any truck in trucks { truck.takes(occupant_of(load)) }
     }
   }
 
   require trucks.all_distinct(it => (it.at, it.lane_id))
-  claim trucks.sum(it => it.pulls) == pulls_during(loads.map(placement_of), span)
+  claim trucks.sum(it => it.pulls) == pulls_during(loads.map(occupant_of), span)
 
   // Counting truck by truck gives the same as counting load by load.
-  placements = loads.map(placement_of)
-  prove every front in placements {
-    front.trolleys * pull_times(front, placements).count(it => span.includes(it))
-      == trucks.sum(truck => if truck.pulls_aside(front, placements) { front.trolleys } else { 0 })
+  occupants = loads.map(occupant_of)
+  prove every front in occupants {
+    front.trolleys * pull_times(front, occupants).count(it => span.includes(it))
+      == trucks.sum(truck => if truck.pulls_aside(front, occupants) { front.trolleys } else { 0 })
   } by {
-    pulled_once_for_each_truck(trucks, front, placements, span)
+    pulled_once_for_each_truck(trucks, front, occupants, span)
   }
 
   prove every truck in trucks {
-    truck.pulls == placements.sum(front => if truck.pulls_aside(front, placements) {
+    truck.pulls == occupants.sum(front => if truck.pulls_aside(front, occupants) {
       front.trolleys
     } else {
       0
     })
   } by {
-    counts_what_it_pulls(truck, loads, placement_of)
+    counts_what_it_pulls(truck, loads, occupant_of)
   }
 
   sum_by_rows_or_columns(
     trucks,
-    placements,
-    (truck, front) => if truck.pulls_aside(front, placements) { front.trolleys } else { 0 },
+    occupants,
+    (truck, front) => if truck.pulls_aside(front, occupants) { front.trolleys } else { 0 },
     truck => truck.pulls,
-    front => front.trolleys * pull_times(front, placements).count(it => span.includes(it)),
+    front => front.trolleys * pull_times(front, occupants).count(it => span.includes(it)),
   )
 }
 
 proof fn counts_what_it_pulls<T: Owned + Copy>(
   truck: Departure<T>,
   loads: [T],
-  placement_of: fn(T) -> Placement,
+  occupant_of: fn(T) -> Occupant,
 ) {
-  require truck.is_right(loads, placement_of)
+  require truck.is_right(loads, occupant_of)
   claim truck.pulls
-    == loads.map(placement_of).sum(front => if truck.pulls_aside(front, loads.map(placement_of)) {
+    == loads.map(occupant_of).sum(front => if truck.pulls_aside(front, loads.map(occupant_of)) {
       front.trolleys
     } else {
       0
@@ -64,8 +64,8 @@ proof fn counts_what_it_pulls<T: Owned + Copy>(
 
 proof fn pulled_once_for_each_truck<T: Owned + Copy>(
   trucks: [Departure<T>],
-  front: Placement,
-  loads: [Placement],
+  front: Occupant,
+  loads: [Occupant],
   span: Stay,
 ) {
   require every truck in trucks { span.includes(truck.at) }

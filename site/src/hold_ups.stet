@@ -3,10 +3,10 @@ import icons { Icon }
 import ../../share/departures { Departure, departures }
 import ../../share/store_time { clock, whole_day }
 import ../../src/listing { DayPlan, ListedLoad }
-import ./load_parts { LoadName, MoveButton, trolleys }
+import ./load_parts { LoadName, MoveButton, occupant_of, trolleys }
 
 pub fn departures_in(plan: DayPlan) -> List<Departure<ListedLoad>> {
-  departures(plan.loads, it => it.load.placement, whole_day(plan.day))
+  departures(plan.loads, occupant_of, whole_day(plan.day))
 }
 
 pub view DayFigures(plan: DayPlan, trucks: [Departure<ListedLoad>], moment: Moment) {

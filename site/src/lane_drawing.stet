@@ -3,13 +3,13 @@ import icons { Icon }
 import ../../share/blocking { blocks, depth_order }
 import ../../share/store_time { day_and_clock, day_of, seen_from }
 import ../../src/listing { DrawnLane, ListedLoad }
-import ./load_parts { trolleys }
+import ./load_parts { occupant_of, trolleys }
 
 // The loads in a lane, from its entrance to its back wall.
 pub fn standing_in(lane_id: Str, loads: [ListedLoad], moment: Moment) -> List<ListedLoad> {
   loads
     .filter(it => it.load.placement.places_in(lane_id, moment) > 0)
-    .sorted_by(it => depth_order(it.load.placement.stay))
+    .sorted_by(it => depth_order(occupant_of(it)))
     .reversed()
 }
 
@@ -33,7 +33,7 @@ pub view LaneDrawing(lane: DrawnLane, loads: [ListedLoad], moment: Moment, scale
         >
           for _ in @taken..@length { <i class="free"></i> }
           for listed in @standing key listed.load.id {
-            traps = @standing.count(it => blocks(listed.load.placement, it.load.placement))
+            traps = @standing.count(it => blocks(occupant_of(listed), occupant_of(it)))
             <LoadDrawing listed={listed} traps={traps} moment={moment}/>
           }
         </div>

@@ -3,10 +3,15 @@ import calls
 import icons { Icon }
 import widgets/toasts
 import ../../share/advice { Prospect }
+import ../../share/occupant { Occupant }
 import ../../src/listing { ListedLoad }
 import ../../src/loads { ShownLoad }
 
 pub fn trolleys(count: Int) -> Text { count.with_noun("trolley", "trolleys") }
+
+pub fn occupant_of(listed: ListedLoad) -> Occupant {
+  Occupant(listed.load.id, listed.load.placement)
+}
 
 // A planner's name, with the color that their loads are drawn in.
 pub view Planner(listed: ListedLoad) {

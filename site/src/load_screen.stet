@@ -12,7 +12,7 @@ import ../../src/listing { ListedLoad, LoadPage }
 import ../../src/state { ChangeKind }
 import ./lane_drawing { LaneDrawing, standing_in }
 import ./layout { Shell }
-import ./load_parts { Badges, LoadName, MoveButton, Planner, ReplanNote }
+import ./load_parts { Badges, LoadName, MoveButton, Planner, ReplanNote, occupant_of }
 import ./offers { OfferSummary }
 import ../../src/loads
 
@@ -100,14 +100,14 @@ view LoadButtons(page: LoadPage) {
 }
 
 view WayOut(page: LoadPage) {
-  live placement = page.listed.load.placement
-  live in_the_way = standing_in(page.lane.id, page.in_lane, @placement.stay.leaves - 1m)
-    .filter(it => blocks(it.load.placement, @placement))
-  live held_up = page.in_lane.filter(it => blocks(@placement, it.load.placement))
+  live load = occupant_of(page.listed)
+  live in_the_way = standing_in(page.lane.id, page.in_lane, @load.stay.leaves - 1m)
+    .filter(it => blocks(occupant_of(it), @load))
+  live held_up = page.in_lane.filter(it => blocks(@load, occupant_of(it)))
 
   <section class="stack">
     <h2>"When its truck comes"</h2>
-    <LaneBefore page={page} truck={@placement.stay.leaves}/>
+    <LaneBefore page={page} truck={@load.stay.leaves}/>
     if @in_the_way.is_empty() {
       <p>"Nothing is in its way."</p>
     } else {

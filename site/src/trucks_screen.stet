@@ -14,7 +14,7 @@ import ../../src/trucks
 import ./day_picker { DayHeading }
 import ./hold_ups { departures_in }
 import ./layout { Shell }
-import ./load_parts { LoadName, trolleys }
+import ./load_parts { LoadName, occupant_of, trolleys }
 
 type Job = departure(Departure<ListedLoad>) | arrival(ListedLoad)
 
@@ -30,7 +30,7 @@ fn arrivals_in(plan: DayPlan) -> List<ListedLoad> {
   hours = whole_day(plan.day)
   plan.loads
     .filter(it => hours.includes(it.load.placement.stay.arrives))
-    .sorted_by(it => (it.load.placement.lane_id, depth_order(it.load.placement.stay)))
+    .sorted_by(it => (it.load.placement.lane_id, depth_order(occupant_of(it))))
 }
 
 // The sort is stable, so a minute's departures come first, and free their places for its arrivals.
