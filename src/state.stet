@@ -13,7 +13,7 @@ import server/backend { Staff, Tx, User }
 import server/members
 import server/saved_state
 import server/store
-import ../share/blocking { pulls_caused_by }
+import ../share/blocking { depth_order, pulls_caused_by }
 import ../share/lengths { Length, Lengths }
 import ../share/occupant { Occupant }
 import ../share/placement { Placement, Stay }
@@ -188,6 +188,18 @@ pub State is saved_state.Stored {
     kept_arrival =
       tx.keeps_rule("a load that has rolled in changes lane only with a later arrival", enters_anew)
     proved require kept_arrival
+
+    // Standing trolleys can't change places, so only a move or a corrected arrival reorders a lane.
+    keeps_place = loads.all_changes(before.loads, (id, old_load, new_load) => {
+      was = (old_load else return true).occupant(id)
+      load = (new_load else return true).occupant(id)
+      if load.lane_id != was.lane_id or load.stay.arrives != was.stay.arrives { return true }
+      tx.now < was.stay.arrives or depth_order(load) == depth_order(was)
+    })
+
+    kept_place =
+      tx.keeps_rule("a load that has rolled in keeps its place in its lane's order", keeps_place)
+    proved require kept_place
 
     true_replans = loads.all_changes(before.loads, (_, old_load, new_load) => {
       load = new_load else return true

@@ -7,6 +7,13 @@ const manager = Role.manager.rank()
 
 fn lane(length: lengths.Length) -> Lane { Lane { name: "A", lengths: Lengths { current: length } } }
 
+// For tests that call the exports directly. Each lane is named by its id.
+pub fn with_lanes(ids: [LaneName], length: lengths.Length) -> State {
+  var db = State {}
+  for id in ids { db.lanes.insert(id, Lane { ..lane(length), name: id }) }
+  db
+}
+
 fn load(planner_id: Str, placement: Placement) -> Load {
   last_change = LastChange { kind: :entered, user_id: planner_id, at: hour(0) }
   Load { planner_id, customer: "Bloemen", placement, last_change }
@@ -108,6 +115,18 @@ test "a load that has rolled in changes lane only with a later arrival, even a f
   ] {
     moved = load("ann", placed(lane_id, 3, arrives, 20))
     expect is_allowed("bo", manager, at: now, db => db.loads.put("1", moved)) == is_fine
+  }
+}
+
+test "a load that has rolled in keeps its place in its lane's order" {
+  for (now, arrives, is_fine) in [
+    (6, 6, false),
+    (13, 6, false),  // Its truck is late.
+    (5, 6, true),    // It hasn't rolled in.
+    (8, 7, true),    // Its arrival is corrected.
+  ] {
+    later = load("ann", placed("a", 3, arrives, 20))
+    expect is_allowed("bo", manager, at: now, db => db.loads.put("1", later)) == is_fine
   }
 }
 
