@@ -19,6 +19,7 @@ There are none.
 13. Only a floor manager or an admin can replan.
 14. A truck's loads are put off together, by exactly 30 minutes, or not at all.
 15. Putting off a truck leaves its loads' lanes, trolleys and arrivals as they were, and every other load too.
+16. No change of departure makes trolleys that have rolled in change places, and whatever stands in a leaving load's way is counted.
 
 | Who | Sees | Does |
 |-|-|-|
@@ -29,7 +30,8 @@ There are none.
 
 ## Other rules
 - All times are Dutch time, to the minute, wherever the reader is. A time that the clocks skip in March is refused, and one that they repeat in October means the first, unless the form's "after the clocks have gone back" is ticked. "They move now" ticks it when that's so.
-- Two loads that arrive in the same minute don't block each other. The one that leaves last is drawn deepest, and the floor has to roll them in that way.
+- Loads that enter a lane in the same minute go in with the last to leave first, or if they leave together, in the order that they were entered. The floor has to roll them in that way. Once they've rolled in, that order stays, whatever becomes of their departures. The one nearer the entrance has entered later, for every drawing, count, suggestion and replan.
+- A load that's entered, moved or corrected into a minute that has already begun takes its place by the departure that it has then, against those that the others had as they went in.
 - A load has gone in the minute that it leaves. Loads that leave in the same minute don't block each other, and a load that arrives in that minute can have their places.
 - A lock holds the whole load, including its times, so a planner whose truck is late has to ask for it to be unlocked.
 - A lane's length is the number of trolleys that fit in it. A new length counts from the minute that it's set, and earlier hours keep the length that they had, unless the lane has no loads at all. That holds even if the server's clock has been put back since the last change. A length of 0 closes the lane.
@@ -47,7 +49,7 @@ There are none.
 - "They move now" gives the store's current minute, and a new load starts on the store's day, even on a device whose clock is wrong.
 - A move by a button is refused if the lane has meanwhile come to mean more trolleys to pull aside than the screen said. It's also refused if it would now add to the store's count, unless the screen showed that it would add as much.
 - A lane is at most 60 trolleys long.
-- Trucks lists a day's arrivals among its departures, in order of time. Within a minute departures come first, and then arrivals lane by lane, the last to leave first.
+- Trucks lists a day's arrivals among its departures, in order of time. Within a minute departures come first, and then arrivals lane by lane, in the order that they go in.
 
 ### Putting off a late truck
 - On Trucks, a departing load has a button, "30 min late", for whoever may change that load. So it stays after the truck's time, until the load is history, and a locked load has none. It isn't printed.

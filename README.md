@@ -28,6 +28,7 @@ A move is entered when it happens, or afterwards, and can't be planned for later
 
 ## Limits of the form
 - **An arrival can be corrected within its lane,** since the app can't know when the trolleys really came. That holds even if it changes who blocks whom, so a wrong correction can hide trolleys that have to be pulled aside.
+- **The app can't know the order within a minute, so it assumes the one on Trucks:** the last to leave goes in first. Once they've rolled in, no change of departure alters that. A load that's entered, moved or corrected into a minute that has already begun takes its place by the departure that it has then, as if it had come with the others, even if it really went in after them.
 - **The form refuses a lane for want of room, and not because it has got worse.** Two planners who both see "Nothing to pull aside" and save together can trap each other, and learn of it on the screen that follows.
 
 ## Starting it
@@ -51,6 +52,7 @@ The rules of the lanes are plain functions in share/. The server is in src/, sta
 - **A planner changes and removes only their own loads,** and can't lock or unlock a load, or add, change or remove a lane.
 - **Nobody changes or removes a load that left over a day ago,** or a locked load until it's unlocked. A load stays in the name of whoever entered it.
 - **A load that has rolled in changes lane only with a later arrival,** no later than the current minute. In its first minute it may keep its arrival. So no change of lane takes a standing load off the floor until later. Each save is judged alone, and another can still change the arrival within a lane.
+- **A load that has rolled in keeps its place in its lane's order,** for as long as it keeps its lane and arrival. Any other takes its place by the departure that it's saved with.
 - **Only a floor manager or an admin marks a load as replanned,** and only in their own name. The mark stays while the load keeps its lane.
 
 **What each action does**
@@ -58,13 +60,13 @@ The rules of the lanes are plain functions in share/. The server is in src/, sta
 - **A changed lane has its new length from then on,** and earlier hours keep their old lengths if it has loads. That "then" is the minute of the save is only tested.
 - **A "Move to" button** changes that load's lane, and nothing else that anyone has entered. It never raises the count, unless it showed a rise at least as large. If the plan has changed meanwhile, it may save less than it showed.
 - **"Apply" makes exactly its moves, or none,** and lowers the count by at least the saving that it showed. It changes no other load, and none that's locked, has rolled in, or has since got another lane, trolleys or times. Each moved load is marked with its old lane's name, until the form or a button changes its lane again.
-- **"30 min late" puts off all of the pressed load's truck, or none of it.** Each load leaves exactly 30 minutes later, and is marked as changed by whoever pressed. Nothing else changes. It goes through only if the pressed load still has the customer and the departure in the question, and the rise that it reports is the count's. That capitals and outer spaces don't matter in a name is only tested.
+- **"30 min late" puts off all of the pressed load's truck, or none of it.** Each load leaves exactly 30 minutes later, and is marked as changed by whoever pressed. One that has rolled in keeps its place in the lane's order, and nothing else changes. It goes through only if the pressed load still has the customer and the departure in the question, and the rise that it reports is the count's. That capitals and outer spaces don't matter in a name is only tested.
 
 **What the screens are told**
-- **One load blocks another** exactly when it enters the same lane later and is still there when the other leaves. The order that a lane is drawn in agrees with that.
+- **One load blocks another** exactly when it enters the same lane later and is still there when the other leaves. Within a minute, the later is the one that was due to leave sooner as they went in, or else the one that was entered later. The order that a lane is drawn in agrees with that.
 - **A trolley counts once** for each moment at which a load that it blocks leaves (share/pull_count.stet). The list of departures on Floor and Trucks adds up to that for the day. It's in order of time, has each leaving load once, and names just the loads that block those.
-- **Floor and Trucks get every load that's in the store that day,** and Loads gets every one that didn't leave over a day ago. Each has its own planner, customer, lane, trolleys, times, lock and "Replanned" line, and true figures for "Trapped behind" and "Blocks".
-- **The form and a load's own screen get every lane,** and are told truly whether the load fits there, and how much it would add to the count.
+- **Floor and Trucks get every load that's in the store that day,** and Loads gets every one that didn't leave over a day ago. Each has its own planner, customer, lane, trolleys, times, place in the lane's order, lock and "Replanned" line, and true figures for "Trapped behind" and "Blocks".
+- **The form and a load's own screen get every lane,** and are told truly whether the load fits there, and how much it would add to the count. A changed load is saved in the place that the form weighed it in. That a new one is, is only tested.
 - **A suggested lane** has room for the whole stay, and saves just what it says, which is at least 1. No lane with room saves more. A load that's unlocked and still to come gets a suggestion whenever there's such a lane, and no other load does.
 - **A replan proposes to move only** unlocked loads that aren't marked to be kept, and that arrive that day, at least 30 minutes after the current minute. Each move has its load's own customer, planner, trolleys, times and lane. The saving, and the day's figures before and after, are what those moves would give.
 
@@ -77,7 +79,7 @@ The rules of the lanes are plain functions in share/. The server is in src/, sta
 The proofs rely on Stet to say who is signed in, to make one change at a time, and to save nothing of one that's refused.
 
 ## What's only tested
-- That the count's definition is what happens on the floor, against a model that rolls trolleys in and out of generated lanes.
+- That the count's definition is what happens on the floor, against a model that rolls trolleys in and out of generated lanes. Another plays generated days in which loads are entered, moved, corrected and put off as time passes.
 - That a proposal can't be bettered by one move or swap, and has no idle move, against that model on generated days. How good it is beyond that is tested on one day of 48 loads.
 - That a proposal's moves are in order of arrival, and that a planner is refused one.
 - Each screen's figures, lists and drawings, against answers worked out by hand.

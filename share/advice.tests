@@ -1,6 +1,6 @@
 import ./blocking { pulls_by_rolling }
-import ./occupant { occupants, unsaved }
-import ./placement { Sketch, hour, last_hour }
+import ./occupant { LoadSketch, occupants, unsaved }
+import ./placement { hour, last_hour }
 
 fn lane(lane_id: Str, spare: Int, pulls: Int) -> Prospect {
   Prospect { lane_id, spare, pulls: Pulls { own: pulls, others: 0 } }
@@ -18,8 +18,8 @@ test "a lane that's only as good isn't suggested" {
 }
 
 test "following a suggestion saves what it promises, and overfills nothing" (
-  moving: Sketch,
-  sketches: List<Sketch>,
+  moving: LoadSketch,
+  sketches: List<LoadSketch>,
 ) {
   (load, others) = (unsaved(moving), occupants(sketches))
   here = pulls_caused_by(load, others)

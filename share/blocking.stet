@@ -7,12 +7,19 @@ pub fn blocks(front: Occupant, back: Occupant) -> Bool {
   // It enters the same lane later, and is still there when the other leaves.
   claim result
     == (front.lane_id == back.lane_id
-      and front.stay.arrives > back.stay.arrives
+      and enters_later(front, back)
       and back.stay.includes(front.stay.arrives)
       and front.stay.includes(back.stay.leaves))
 
   front.lane_id == back.lane_id
-    and back.stay.arrives < front.stay.arrives < back.stay.leaves < front.stay.leaves
+    and front.stay.arrives < back.stay.leaves < front.stay.leaves
+    and depth_order(back) < depth_order(front)
+}
+
+spec fn enters_later(front: Occupant, back: Occupant) -> Bool {
+  if front.stay.arrives != back.stay.arrives { return front.stay.arrives > back.stay.arrives }
+  if front.departure_at_entry == back.departure_at_entry { return front.id > back.id }
+  front.departure_at_entry < back.departure_at_entry
 }
 
 // Whether `front` has to be pulled aside when these loads leave together.
@@ -20,11 +27,10 @@ pub fn blocks_any(front: Occupant, leaving: [Occupant]) -> Bool {
   leaving.any(back => blocks(front, back))
 }
 
-// Sorts a lane's loads from the back wall to the entrance. Of those that arrive together, the one
-// that leaves last is rolled in first, and of those that leave together too, the one that was
-// entered first.
+// Sorts a lane's loads as they enter it, from the back wall to the entrance. Of those that arrive
+// together, the one that's then due to leave last goes in first, or else the first to be entered.
 pub fn depth_order(load: Occupant) -> (Moment, Int, Text) {
-  (load.stay.arrives, -load.stay.leaves.micros(), load.id)
+  (load.stay.arrives, -load.departure_at_entry.micros(), load.id)
 }
 
 // No load is held up unannounced, and none is blamed for nothing. Of two loads that share a lane,
@@ -33,6 +39,21 @@ pub proof fn drawing_agrees(front: Occupant, back: Occupant) {
   require front.lane_id == back.lane_id and front.stay.overlaps(back.stay)
   claim blocks(front, back)
     == (depth_order(back) < depth_order(front) and back.stay.leaves < front.stay.leaves)
+}
+
+// Loads that arrive together are in nobody's way for as long as their trucks keep their times.
+pub proof fn a_kept_plan_blocks_nobody(front: Occupant, back: Occupant) {
+  require front.stay.arrives == back.stay.arrives
+  require every load in [front, back] { load.departure_at_entry == load.stay.leaves }
+  claim not blocks(front, back)
+}
+
+// Whatever their times, two loads can't slip past each other. If the one that leaves first isn't
+// counted as held up, then it's the one nearer the entrance.
+pub proof fn no_load_slips_past(first_out: Occupant, other: Occupant) {
+  require first_out.id != other.id and first_out.shares_lane_with(other)
+  require first_out.stay.leaves < other.stay.leaves
+  claim blocks(other, first_out) or depth_order(other) < depth_order(first_out)
 }
 
 pub proof fn only_neighbors_block(load: Occupant, neighbors: [Occupant], others: [Occupant]) {

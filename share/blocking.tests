@@ -1,5 +1,5 @@
-import ./occupant { occupants, standing, unsaved }
-import ./placement { Sketch, hour, last_hour }
+import ./occupant { LoadSketch, occupants, standing, unsaved }
+import ./placement { hour, last_hour }
 
 test "a load blocks one that came before it and leaves before it" {
   back = standing("a", 3, 6, 12)
@@ -40,14 +40,15 @@ pub fn pulls_by_rolling(loads: [Occupant]) -> Int {
       pulled += aside.sum(it => it.trolleys)
       lane.extend(aside.reversed())
       arriving = loads.filter(it => it.lane_id == lane_id and it.stay.arrives == now)
-      lane.extend(arriving.sorted_by(it => it.stay.leaves).reversed())
+      first_entered_last = arriving.sorted_by(it => it.id).reversed()
+      lane.extend(first_entered_last.sorted_by(it => it.departure_at_entry).reversed())
     }
   }
 
   pulled
 }
 
-test "the count is what rolling the trolleys gives" (new: Sketch, sketches: List<Sketch>) {
+test "the count is what rolling the trolleys gives" (new: LoadSketch, sketches: List<LoadSketch>) {
   (load, others) = (unsaved(new), occupants(sketches))
   expect pulls_caused_by(load, others).total()
     == pulls_by_rolling(others + [load]) - pulls_by_rolling(others)

@@ -1,6 +1,6 @@
 import ./blocking { pulls_by_rolling }
-import ./occupant { occupants, standing }
-import ./placement { Sketch, hour, last_hour, stay }
+import ./occupant { LoadSketch, occupants, standing }
+import ./placement { hour, last_hour, stay }
 
 test "loads that leave a lane together are one departure, and what's between them is pulled once" {
   (deep, between, near, front) = (
@@ -20,7 +20,7 @@ test "loads that leave a lane together are one departure, and what's between the
   }
 }
 
-test "the pulls add up to what rolling the trolleys gives" (sketches: List<Sketch>) {
+test "the pulls add up to what rolling the trolleys gives" (sketches: List<LoadSketch>) {
   loads = occupants(sketches)
   found = departures(loads, it => it, stay(0, last_hour + 1))
   expect found.sum(it => it.pulls) == pulls_by_rolling(loads)

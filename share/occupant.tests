@@ -1,13 +1,21 @@
 // Helpers for the tests of who blocks whom.
-import ./placement { Sketch, placed }
+import ./placement { Few, Sketch, hour, placed }
 
 pub fn standing(lane_id: Str, trolleys: Trolleys, arrives: Int, leaves: Int) -> Occupant {
   Occupant("", placed(lane_id, trolleys, arrives, leaves))
 }
 
-// Each is entered after the one before it.
-pub fn occupants(sketches: [Sketch]) -> List<Occupant> {
-  List.filled_by(sketches.size, i => Occupant(i.zero_pad(6), sketches[i].placement()))
+// A load to generate. `was_for` is how many hours it was to stay as it rolled in, if that's
+// changed.
+pub data LoadSketch { sketch: Sketch, was_for: Few? }
+
+fn LoadSketch.occupant(self, id: Str) -> Occupant {
+  Occupant(id, @sketch.placement(), @was_for.map(hours => hour(@sketch.arrives + hours)))
 }
 
-pub fn unsaved(sketch: Sketch) -> Occupant { Occupant(unsaved_id, sketch.placement()) }
+// Each is entered after the one before it.
+pub fn occupants(sketches: [LoadSketch]) -> List<Occupant> {
+  List.filled_by(sketches.size, i => sketches[i].occupant(i.zero_pad(6)))
+}
+
+pub fn unsaved(sketch: LoadSketch) -> Occupant { sketch.occupant(unsaved_id) }

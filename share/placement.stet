@@ -26,9 +26,11 @@ pub fn Stay.overlaps(self, other: Stay) -> Bool {
 }
 
 // Whether it's in the store at some time in `span`, or leaves just as that begins.
-pub spec fn Placement.touches(self, span: Stay) -> Bool {
-  @stay.arrives < span.leaves and span.arrives <= @stay.leaves
+pub spec fn Stay.touches(self, span: Stay) -> Bool {
+  @arrives < span.leaves and span.arrives <= @leaves
 }
+
+pub spec fn Placement.touches(self, span: Stay) -> Bool { @stay.touches(span) }
 
 pub spec fn Placement.is_in(self, lane_id: Str, during: Stay) -> Bool {
   @lane_id == lane_id and @stay.overlaps(during)

@@ -43,13 +43,13 @@ pub proof fn a_whole_span_has_every_pull(loads: [Occupant], span: Stay) {
 }
 
 pub proof fn only_those_present_matter(present: [Occupant], loads: [Occupant], span: Stay) {
-  require is_permutation(present, loads.filter(it => it.placement().touches(span)))
+  require is_permutation(present, loads.filter(it => it.stay.touches(span)))
   claim pulls_during(present, span) == pulls_during(loads, span)
 
   // A load that leaves within the span is present, and so is any that's pulled aside for it.
   prove every front in loads {
     pull_times(front, loads).count(it => span.includes(it))
-      == if front.placement().touches(span) {
+      == if front.stay.touches(span) {
         pull_times(front, present).count(it => span.includes(it))
       } else {
         0

@@ -15,7 +15,7 @@ pub spec fn State.occupants(self) -> [Occupant] { @load_rows().map(row => row.1.
 
 // Where every load but this one stands.
 pub spec fn State.others_than(self, id: Str) -> [Occupant] {
-  @load_rows().filter(row => row.0 != id).map(row => row.1.occupant(row.0))
+  @occupants().filter(it => it.id != id)
 }
 
 // ## Lanes
@@ -125,6 +125,26 @@ pub fn State.loads_during(self, _user: User, span: Stay) -> List<(Text, Load)> {
   rows
 }
 
+// The same loads, as the rules of blocking see them.
+pub proof fn same_occupants(db: State, rows: [(Text, Load)], span: Stay) {
+  require is_permutation(rows, db.load_rows().filter(row => row.1.placement.touches(span)))
+  claim is_permutation(
+    rows.map(row => row.1.occupant(row.0)),
+    db.occupants().filter(it => it.stay.touches(span)),
+  )
+
+  touching_as_occupants(db.load_rows(), span)
+}
+
+proof fn touching_as_occupants(rows: [(Text, Load)], span: Stay) {
+  claim identical(
+    rows.filter(row => row.1.placement.touches(span)).map(row => row.1.occupant(row.0)),
+    rows.map(row => row.1.occupant(row.0)).filter(it => it.stay.touches(span)),
+  )
+
+  if rows.size > 0 { touching_as_occupants(rows[..rows.size - 1], span) }
+}
+
 proof fn same_rows(a: [(Text, Load)], b: [(Text, Load)]) {
   require a.all_distinct(row => row.0) and b.all_distinct(row => row.0)
   require every row in a { b.has(row) }
@@ -133,6 +153,8 @@ proof fn same_rows(a: [(Text, Load)], b: [(Text, Load)]) {
 }
 
 pub fn State.find_load(self, _user: User, id: Str) -> Load { @saved_load(id) }
+
+pub fn State.load_if_saved(self, _user: User, id: Str) -> Load? { @loads.get(id) }
 
 // Returns the load if the caller may do `action` to it. Otherwise the page shows why they may not.
 pub fn State.load_to(self, action: LoadAction, tx: Tx, id: Str) -> Load {

@@ -1,7 +1,7 @@
 // A choice of lanes for the loads that may move, made for a search to try millions of changes on.
 // The loads that stay are weighed once, at the start, so a change only looks at those that may
 // move. Loads and lanes go by their positions in the Puzzle.
-import ../share/blocking { Pulls, pulls_caused_by }
+import ../share/blocking { Pulls, depth_order, pulls_caused_by }
 import ../share/lengths { Lengths }
 import ../share/occupant { Occupant }
 import ../share/placement { Stay }
@@ -15,10 +15,11 @@ data Spot {
   load: Int,
   trolleys: Int,
   stay: Stay,
+  turn: Int,  // It's higher for a load that enters later.
   with_fixed: Pulls,
 
-  // Trolleys that arrive after this are pulled aside anyway, for a fixed load that leaves with it.
-  pulled_anyway_after: Moment,
+  // Loads whose turn is after this are pulled aside anyway, for a fixed load that leaves with it.
+  pulled_anyway_after: Int,
 }
 
 // The movable loads' arrivals and departures cut time into periods. A load is there for `from..to`.
@@ -53,6 +54,9 @@ pub fn Arrangement.new(puzzle: Puzzle) -> Arrangement {
     lanes.push(Lane { free })
   }
 
+  // A load has one place in this order for its own lane, and one for all the others.
+  everyone = puzzle.fixed + puzzle.movable + puzzle.movable.map(it => it.in_lane(""))
+  entries = everyone.sorted_by(it => depth_order(it))
   var movable = List<Movable>()
   for load, planned in puzzle.movable {
     movable.push(Movable {
@@ -61,7 +65,7 @@ pub fn Arrangement.new(puzzle: Puzzle) -> Arrangement {
       from: cuts.partition_point(it => it < planned.stay.arrives),
       to: cuts.partition_point(it => it < planned.stay.leaves),
       spots: List.filled_by(lanes.size, lane => {
-        spot_among(fixed[lane], load, planned.in_lane(puzzle.lanes[lane].0))
+        spot_among(fixed[lane], entries, load, planned.in_lane(puzzle.lanes[lane].0))
       }),
     })
   }
@@ -71,16 +75,21 @@ pub fn Arrangement.new(puzzle: Puzzle) -> Arrangement {
   arrangement
 }
 
-fn spot_among(fixed: [Occupant], load: Int, occupant: Occupant) -> Spot {
+fn spot_among(fixed: [Occupant], entries: [Occupant], load: Int, occupant: Occupant) -> Spot {
   stay = occupant.stay
   leaving_too = fixed.filter(it => it.stay.leaves == stay.leaves)
   Spot {
     load,
     trolleys: occupant.trolleys,
     stay,
+    turn: turn_of(occupant, entries),
     with_fixed: pulls_caused_by(occupant, fixed),
-    pulled_anyway_after: leaving_too.map(it => it.stay.arrives).min() else stay.leaves,
+    pulled_anyway_after: leaving_too.map(it => turn_of(it, entries)).min() else entries.size,
   }
+}
+
+fn turn_of(occupant: Occupant, entries: [Occupant]) -> Int {
+  entries.partition_point(it => depth_order(it) < depth_order(occupant))
 }
 
 pub fn Arrangement.lane_count(self) -> Int { @lanes.size }
@@ -128,21 +137,21 @@ pub fn Arrangement.has_room(self, load: Int, lane: Int) -> Bool {
 // What a load adds to the count in that lane, or would if it took `replacing`'s place there. This
 // is `pulls_caused_by`, in one pass.
 pub fn Arrangement.pulls_in(self, load: Int, lane: Int, replacing: Int? = none) -> Int {
-  Spot { trolleys, stay, with_fixed, pulled_anyway_after, .. } = @movable[load].spots[lane]
+  Spot { trolleys, stay, turn, with_fixed, pulled_anyway_after, .. } = @movable[load].spots[lane]
   var pulls = with_fixed.own, fixed_in_the_way = with_fixed.others
   var last_truck = stay.arrives, deepest_leaver = pulled_anyway_after
   for other in @lanes[lane].loads {
     if other.load == load or other.load == replacing { continue }
     Stay { arrives, leaves } = other.stay
     if leaves < stay.leaves {
-      if last_truck < leaves and arrives < stay.arrives <= other.pulled_anyway_after {
+      if last_truck < leaves and other.turn < turn <= other.pulled_anyway_after {
         pulls += trolleys
         last_truck = leaves
       }
     } else if leaves == stay.leaves {
-      deepest_leaver = min(deepest_leaver, arrives)
+      deepest_leaver = min(deepest_leaver, other.turn)
       fixed_in_the_way = min(fixed_in_the_way, max(with_fixed.others - other.with_fixed.others, 0))
-    } else if stay.arrives < arrives < stay.leaves and arrives <= deepest_leaver {
+    } else if arrives < stay.leaves and turn < other.turn <= deepest_leaver {
       pulls += other.trolleys
     }
   }

@@ -24,7 +24,8 @@ pub fn small_puzzle(seed: u32) -> Puzzle {
   for number in 0..rng.below(40) {
     (lane_id, arrives) = (puzzle.lanes[rng.below(puzzle.lanes.size)].0, rng.below(7))
     placement = placed(lane_id, rng.between(1, 4), arrives, arrives + rng.between(1, 5))
-    load = Occupant(number.zero_pad(2), placement)
+    was_due = if rng.chance(0.3) { some(hour(arrives + rng.between(1, 5))) } else { none }
+    load = Occupant(number.zero_pad(2), placement, was_due)
     if not all_fit(puzzle, puzzle.movable + [load]) { continue }
     if rng.chance(0.3) { puzzle.fixed.push(load) } else { puzzle.movable.push(load) }
   }

@@ -9,14 +9,22 @@ pub spec fn Truck.takes(self, load: Load) -> Bool {
     and unicode.name_key(load.customer) == unicode.name_key(@customer)
 }
 
-// Whether it's `was` with a departure that's 30 minutes later, and says who changed it.
+// Whether it's `was` with a departure that's 30 minutes later, and says who changed it. If it
+// has rolled in, it keeps its place in the lane's order.
 pub spec fn Load.is_put_off(self, was: Load, user_id: Text, now: Moment) -> Bool {
   stay = Stay { arrives: was.placement.stay.arrives, leaves: was.placement.stay.leaves + 30m }
-  self == Load {
+  is_later = self == Load {
     ..was,
     placement: Placement { ..was.placement, stay },
     last_change: LastChange { kind: :changed, user_id, at: now },
+    departure_at_entry: @departure_at_entry,
   }
+
+  is_later
+    and if stay.arrives <= now {
+      (@departure_at_entry else stay.leaves)
+        == (was.departure_at_entry else was.placement.stay.leaves)
+    }
 }
 
 // Whether the loads that have these ids are put off, and every other is as it was.
@@ -82,10 +90,23 @@ pub fn State.put_off_loads(edit self, ids: [Text], user_id: Str, now: Moment) ->
 }
 
 fn State.put_off_load(edit self, id: Str, user_id: Str, now: Moment) -> Int {
+  claim if succeeds {
+    (old self).load_row(id) is some(was)
+      and @load_row(id) is some(later)
+      and later.is_put_off(was, user_id, now)
+  }
+
+  claim if succeeds {
+    result == total_pulls(@occupants()) - total_pulls((old self).occupants())
+  }
+
+  claim @loads.differs_only_at(old @loads, id)
+  claim identical(self, State { ..old self, loads: @loads })
+
   load = @saved_load(id)
   placement = Placement { ..load.placement, stay: load.placement.stay.put_off() }
   last_change = LastChange { kind: :changed, user_id, at: now }
-  -@replace_load(id, Load { ..load, placement, last_change })
+  -@replace_load(id, Load { ..load.with_placement(placement, now), last_change })
 }
 
 fn State.check_room_to_stay(self, placement: Placement) {

@@ -15,6 +15,7 @@ pub data ShownReplan { from_lane: Text, manager: Text }
 
 pub data ListedLoad {
   load: ShownLoad,
+  departure_at_entry: Moment?,  // With its arrival, this gives its place in the lane's order.
   note: Text,
   lane: Text,
   planner: Text,
@@ -38,6 +39,7 @@ spec fn ListedLoad.describes(self, row: (Text, Load), db: State, now: Moment) ->
     placement: load.placement,
     is_locked: load.is_locked,
   }
+    and @departure_at_entry == load.departure_at_entry
     and @planner == (db.names.row(load.planner_id) else "")
     and db.lane_row(load.placement.lane_id) is some(lane)
     and @lane == lane.name
@@ -195,10 +197,13 @@ fn describe_one(
 
   (id, load) = row
   occupant = load.occupant(id)
-  neighbors = plan.neighbors(occupant).map(it => it.occupant())
+  neighbors = plan.neighbors(occupant).map(it => it.occupant)
   proof blocking.only_neighbors_block(occupant, neighbors, db.others_than(id))
+  traps = neighbors.count(it => blocks(occupant, it))
+  prove traps == db.others_than(id).count(it => blocks(load.occupant(id), it))
   ListedLoad {
     load: shown(id, load),
+    departure_at_entry: load.departure_at_entry,
     note: load.note,
     lane: plan.lanes[load.placement.lane_id].name,
     planner: account.name_of(db, load.planner_id),
@@ -206,7 +211,7 @@ fn describe_one(
     is_mine: caller.owns(load),
     may_change: caller.refusal(:change, load) is none,
     trapped_behind: neighbors.filter(it => blocks(it, occupant)).sum(it => it.trolleys),
-    traps: neighbors.count(it => blocks(occupant, it)),
+    traps,
     suggestion: suggestion_for(plan, id, load, now),
     replanned: load.replanned.map(it => ShownReplan {
       from_lane: it.from_lane,

@@ -38,20 +38,24 @@ export query current_minute(now: Now) -> Moment { now.round_down(1m) }
 export query offers(
   user: User,
   db: State,
+  now: Now,
   id: Text,
   trolleys: Trolleys,
   stay: Stay,
 ) -> List<Offer> {
   claim if succeeds {
-    plan.offers_every_lane(result, db)
-      and every offer in result { offer.is_true(db, as_typed(id, trolleys, stay)) }
+    plan.offers_every_lane(result, db) and every offer in result {
+      offer.is_true(db, as_typed(db.load_row(id), id, trolleys, stay, now))
+    }
   }
 
-  Plan.during(db, user, stay).offers(as_typed(id, trolleys, stay))
+  Plan.during(db, user, stay).offers(as_typed(db.load_if_saved(user, id), id, trolleys, stay, now))
 }
 
-fn as_typed(id: Str, trolleys: Trolleys, stay: Stay) -> Occupant {
-  Occupant(if id.is_empty() { unsaved_id } else { id }, Placement { lane_id: "", trolleys, stay })
+// The load as it would be if it were saved now, in the lane that it has, if any.
+fn as_typed(saved: Load?, id: Str, trolleys: Trolleys, stay: Stay, now: Moment) -> Occupant {
+  load = saved else return Occupant(unsaved_id, Placement { lane_id: "", trolleys, stay })
+  load.with_placement(Placement { ..load.placement, trolleys, stay }, now).occupant(id)
 }
 
 export mutation add(edit db: State, edit tx: Tx, typed: LoadDetails) -> Text {
@@ -83,6 +87,13 @@ export mutation update(
     load.placement.lane_id == was.placement.lane_id or load.replanned is none
   }
 
+  // It stands in its lane's order just where the form weighed it.
+  claim if succeeds and db.load_row(id) is some(load) {
+    Placement { lane_id, trolleys, stay } = load.placement
+    load.occupant(id)
+      == as_typed((old db).load_row(id), id, trolleys, stay, tx.now).in_lane(lane_id)
+  }
+
   saved = db.load_to(:change, tx, id)
   typed = change.over(details_of(saved))
   if typed == details_of(saved) { return typed }
@@ -90,7 +101,7 @@ export mutation update(
   placement = placement_of(typed, tx.now, saved_arrival: saved.placement.stay.arrives)
   check_move(saved.placement, placement, tx.now, from_lane: db.lane_name_of(saved))
   load = Load {
-    ..saved.with_placement(placement),
+    ..saved.with_placement(placement, tx.now),
     customer: typed.customer,
     note: typed.note,
     last_change: stamp(tx, :changed),
@@ -130,6 +141,11 @@ export mutation move(
         placement: Placement { ..was.placement, lane_id },
         last_change: load.last_change,
         replanned: if lane_id == was.placement.lane_id { was.replanned } else { none },
+        departure_at_entry: if lane_id == was.placement.lane_id {
+          was.departure_at_entry
+        } else {
+          none
+        },
       }
       and every other: Text {
         other == seen.value.id or db.load_row(other) == (old db).load_row(other)
@@ -148,7 +164,11 @@ export mutation move(
   added = pulls - plan.pulls(saved.occupant(id)).total()
 
   // This comes before the figures' tests, since a lack of room is the better reason to give.
-  db.put_load(id, Load { ..saved.with_placement(placement), last_change: stamp(tx, :moved) })
+  db.put_load(id, Load {
+    ..saved.with_placement(placement, tx.now),
+    last_change: stamp(tx, :moved),
+  })
+
   if pulls > shown_pulls {
     trolleys = pulls.with_noun("trolley", "trolleys")
     fail calls.invalid(

@@ -25,6 +25,7 @@ pub spec fn Move.is_made(self, before: State, after: State, manager_id: Text, no
       placement: Placement { ..@was, lane_id: @lane_id },
       last_change: LastChange { kind: :moved, user_id: manager_id, at: now },
       replanned: Replanned { from_lane: lane.name, manager_id },
+      departure_at_entry: none,
     }
 }
 
@@ -89,7 +90,7 @@ fn State.make_move(edit self, move: Move, manager_id: Str, now: Moment) -> Int {
 
   last_change = LastChange { kind: :moved, user_id: manager_id, at: now }
   replanned = Replanned { from_lane: @lane_name_of(load), manager_id }
-  @replace_load(move.id, Load { ..load, placement: move.wanted(), last_change, replanned })
+  @replace_load(move.id, Load { ..load.with_placement(move.wanted(), now), last_change, replanned })
 }
 
 // Returns how far the whole store's count has fallen. It leaves the caller to measure the room.

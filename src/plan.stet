@@ -9,11 +9,9 @@ import ../share/occupant { Occupant }
 import ../share/placement { Stay }
 import ../share/pull_count { added_pulls }
 import ./account
-import ./state { Lane, Load, State }
+import ./state { Lane, State }
 
-pub data Entry { id: Text, load: Load, planner: Text }
-
-pub fn Entry.occupant(self) -> Occupant { @load.occupant(@id) }
+pub data Entry { occupant: Occupant, customer: Text, planner: Text }
 
 // `db` and `span` say what it's a copy of.
 pub type Plan {
@@ -25,10 +23,8 @@ pub type Plan {
   claim every id: Text { @lanes.get(id) == @db.lane_row(id) }
   claim every id: Text {
     is_permutation(
-      (@by_lane.get(id) else []).map(it => (it.id, it.load)),
-      @db.load_rows()
-        .filter(row => row.1.placement.touches(@span))
-        .filter(row => row.1.placement.lane_id == id),
+      (@by_lane.get(id) else []).map(it => it.occupant),
+      @db.occupants().filter(it => it.stay.touches(@span)).filter(it => it.lane_id == id),
     )
   }
 
@@ -36,18 +32,23 @@ pub fn Plan.during(db: State, user: User, span: Stay) -> Plan {
   claim identical(result.db, db) and result.span == span
 
   rows = db.loads_during(user, span)
-  entries =
-    rows.map(((id, load)) => Entry { id, load, planner: account.name_of(db, load.planner_id) })
-  prove identical(entries.map(it => (it.id, it.load)), rows)
-  by_lane = entries.group_by(it => it.load.placement.lane_id)
+  entries = rows.map(((id, load)) => Entry {
+    occupant: load.occupant(id),
+    customer: load.customer,
+    planner: account.name_of(db, load.planner_id),
+  })
+
+  proof state.same_occupants(db, rows, span)
+  prove identical(entries.map(it => it.occupant), rows.map(row => row.1.occupant(row.0)))
+  by_lane = entries.group_by(it => it.occupant.lane_id)
   prove every id: Text {
-    identical(by_lane.get(id) else [], entries.filter(it => it.load.placement.lane_id == id))
+    identical(by_lane.get(id) else [], entries.filter(it => it.occupant.lane_id == id))
   }
 
   prove every id: Text {
     identical(
-      (by_lane.get(id) else []).map(it => (it.id, it.load)),
-      rows.filter(row => row.1.placement.lane_id == id),
+      (by_lane.get(id) else []).map(it => it.occupant),
+      entries.map(it => it.occupant).filter(it => it.lane_id == id),
     )
   }
 
@@ -63,13 +64,13 @@ pub fn Plan.during(db: State, user: User, span: Stay) -> Plan {
 pub fn Plan.neighbors(self, load: Occupant) -> List<Entry> {
   proved require @span.covers(load.stay)
   claim is_permutation(
-    result.map(it => it.occupant()),
+    result.map(it => it.occupant),
     @db.others_than(load.id).filter(it => it.shares_lane_with(load)),
   )
 
-  proof neighbors_are_kept(@by_lane.get(load.lane_id) else [], @db.load_rows(), @span, load)
+  proof neighbors_are_kept(@by_lane.get(load.lane_id) else [], @db.occupants(), @span, load)
   entries = @by_lane.get(load.lane_id) else return []
-  entries.filter(it => it.id != load.id and it.load.placement.stay.overlaps(load.stay))
+  entries.filter(it => it.occupant.id != load.id and it.occupant.stay.overlaps(load.stay))
 }
 
 // The trolleys that this load would have pulled aside.
@@ -77,7 +78,7 @@ pub fn Plan.pulls(self, load: Occupant) -> Pulls {
   proved require @span.covers(load.stay)
   claim result.total() == added_pulls(load, @db.others_than(load.id))
 
-  neighbors = @neighbors(load).map(it => it.occupant())
+  neighbors = @neighbors(load).map(it => it.occupant)
   proof pull_count.only_neighbors_matter(load, neighbors, @db.others_than(load.id))
   pulls_caused_by(load, neighbors)
 }
@@ -116,14 +117,14 @@ fn Plan.offer(self, load: Occupant, lane_id: Str) -> Offer {
   lane = @lanes[lane_id]
   there = load.in_lane(lane_id)
   neighbors = @neighbors(there)
-  others = neighbors.map(it => it.occupant())
+  others = neighbors.map(it => it.occupant)
   proof advice.true_of_the_whole_store(there, lane.lengths, others, @db.others_than(load.id))
   Offer {
     lane: lane.name,
     prospect: advice.prospect(there, lane.lengths, others),
-    traps: neighbors.filter(it => blocks(there, it.occupant())).map(label),
-    trapped_by: neighbors.filter(it => blocks(it.occupant(), there)).map(label),
+    traps: neighbors.filter(it => blocks(there, it.occupant)).map(label),
+    trapped_by: neighbors.filter(it => blocks(it.occupant, there)).map(label),
   }
 }
 
-fn label(entry: Entry) -> Text { "{entry.load.customer} ({entry.planner})" }
+fn label(entry: Entry) -> Text { "{entry.customer} ({entry.planner})" }

@@ -77,6 +77,7 @@ export query propose(
   (user, hours) = (User.of_staff(staff), whole_day(day))
   rows = db.loads_during(user, hours).sorted_by(row => depth_order(row.1.occupant(row.0)))
   movable = rows.filter(row => may_move(row.1, hours, now) and not kept_ids.has(row.0))
+  prove every row in movable { db.load_row(row.0) == row.1 and may_move(row.1, hours, now) }
   Proposal {
     better: try_out(db, user, now, hours, find_moves(db, user, movable)),
     kept: rows.filter(row => kept_ids.has(row.0)).map(row => named(db, row.0, row.1)),
@@ -189,18 +190,9 @@ fn count_during(db: State, user: User, hours: Stay) -> Int {
 
   rows = db.loads_during(user, hours)
   present = rows.map(row => row.1.occupant(row.0))
-  proof rows_as_occupants(db.load_rows(), hours)
+  proof state.same_occupants(db, rows, hours)
   proof pull_count.only_those_present_matter(present, db.occupants(), hours)
   departures(present, it => it, hours).sum(it => it.pulls)
-}
-
-proof fn rows_as_occupants(rows: [(Text, Load)], hours: Stay) {
-  claim identical(
-    rows.filter(row => row.1.placement.touches(hours)).map(row => row.1.occupant(row.0)),
-    rows.map(row => row.1.occupant(row.0)).filter(it => it.placement().touches(hours)),
-  )
-
-  if rows.size > 0 { rows_as_occupants(rows[..rows.size - 1], hours) }
 }
 
 fn named(db: State, id: Text, load: Load) -> NamedLoad {

@@ -1,8 +1,10 @@
 // Loads that enter a lane in one minute. They go in with the last to leave first, and then stay so.
 import test_tabs { BrowserTab, css }
 import server/scenarios { TestClient, kill, move_clock, start }
-import ./cold_store { ColdStore, changing, enter, open_store, order }
+import ./cold_store { ColdStore, at, changing, enter, open_store, order }
+import ./listing
 import ./main { play }
+import ./replan
 
 with scenarios, test_tabs
 
@@ -94,5 +96,22 @@ test "loads that were to leave together keep their order too" {
     (late, count) = each(("Rewe", "0 trolleys"), ("Lidl", "4 trolleys"))
     _ = put_off(ann, late)
     expect floor_count(ann) == count and arrivals(ann) == ["Rewe", "Lidl"]
+  })
+}
+
+test "suggestions and replans go by the order in which standing loads went in" {
+  play(() => {
+    ColdStore { ann, manager, a, b, .. } = open_store()
+    _ = enter(ann, order("Rewe", 3, a, "08:00", "15:15"))
+    lidl = enter(ann, order("Lidl", 4, a, "08:00", "15:00"))
+    _ = ann.send(changing(ann, lidl, order("Lidl", 4, a, "08:00", "15:30")))
+
+    // Spar traps Aldi, and in lane A it would be pulled aside for Rewe, but not for Lidl.
+    _ = enter(ann, order("Aldi", 1, b, "08:00", "13:00"))
+    spar = enter(ann, order("Spar", 2, b, "12:00", "15:20"))
+    expect ann.send(Server.listing.one(spar)).offers.map(it => it.prospect.pulls.total())
+      == [2, 2, 0]
+    plan = manager.send(Server.replan.propose(at("12:00").day, [])).better
+    expect plan?.day_before == 6 and plan?.day_after == 4
   })
 }

@@ -112,7 +112,7 @@ test "whatever changes, the figures go by the order in which the trolleys went i
     } else {
       var load = some_change(model, edit rng)
       stay = Stay { arrives: moment(load.arrives), leaves: moment(load.leaves) }
-      offers = loads.offers(ann, db, load.id, load.trolleys, stay)
+      offers = loads.offers(ann, db, now, load.id, load.trolleys, stay)
       if load.id.is_empty() {
         load.id = loads.add(edit db, edit tx, typed(load))
       } else {

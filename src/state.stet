@@ -56,14 +56,25 @@ pub data Load {
   is_locked: Bool = false,
   last_change: LastChange,
   replanned: Replanned? = none,
+
+  // When it was due to leave as it rolled in. This is none until its departure changes after that.
+  departure_at_entry: Moment? = none,
 }
 
-pub fn Load.occupant(self, id: Str) -> Occupant { Occupant(id, @placement) }
+pub fn Load.occupant(self, id: Str) -> Occupant { Occupant(id, @placement, @departure_at_entry) }
 
-// A load counts as replanned until its lane next changes.
-pub fn Load.with_placement(self, placement: Placement) -> Load {
-  replanned = if placement.lane_id == @placement.lane_id { @replanned } else { none }
-  Load { ..self, placement, replanned }
+// A load counts as replanned until its lane next changes. Once it has rolled in, it keeps its place
+// in the lane's order until it gets another lane or arrival.
+pub fn Load.with_placement(self, placement: Placement, now: Moment) -> Load {
+  (was, stay) = (@placement.stay, placement.stay)
+  if placement.lane_id != @placement.lane_id {
+    return Load { ..self, placement, replanned: none, departure_at_entry: none }
+  }
+
+  if stay == was { return Load { ..self, placement } }
+  is_standing = stay.arrives == was.arrives and was.has_begun(now)
+  departure_at_entry = if is_standing { some(@departure_at_entry else was.leaves) } else { none }
+  Load { ..self, placement, departure_at_entry }
 }
 
 // A truck can be late, so there's a day in which to correct a load that should have left.
@@ -200,6 +211,23 @@ pub State is saved_state.Stored {
     kept_place =
       tx.keeps_rule("a load that has rolled in keeps its place in its lane's order", keeps_place)
     proved require kept_place
+
+    takes_place = loads.all_changes(before.loads, (_, old_load, new_load) => {
+      load = new_load else return true
+      if old_load is some(was) and was.placement.lane_id == load.placement.lane_id {
+        (old_stay, stay) = (was.placement.stay, load.placement.stay)
+        if stay.arrives == old_stay.arrives and old_stay.has_begun(tx.now) { return true }
+        if stay == old_stay and load.departure_at_entry == was.departure_at_entry { return true }
+      }
+
+      load.departure_at_entry is none
+    })
+
+    took_place = tx.keeps_rule(
+      "a load that's new, moved, corrected or still to come takes its place by its departure",
+      takes_place,
+    )
+    proved require took_place
 
     true_replans = loads.all_changes(before.loads, (_, old_load, new_load) => {
       load = new_load else return true

@@ -130,6 +130,19 @@ test "a load that has rolled in keeps its place in its lane's order" {
   }
 }
 
+test "only a load that stays where it stood goes by the departure that it rolled in with" {
+  for (now, id, lane_id, arrives, is_fine) in [
+    (6, "1", "a", 6, true),
+    (5, "1", "a", 6, false),  // It hasn't rolled in.
+    (6, "1", "z", 6, false),  // It moves.
+    (8, "1", "a", 7, false),  // Its arrival is corrected.
+    (8, "2", "z", 6, false),  // It's new.
+  ] {
+    later = Load { ..load("ann", placed(lane_id, 3, arrives, 20)), departure_at_entry: hour(12) }
+    expect is_allowed("ann", at: now, db => db.loads.put(id, later)) == is_fine
+  }
+}
+
 fn set_lock(edit db: State, is_locked: Bool) {
   _ = db.loads.update("1", load => { load.is_locked = is_locked })
 }
