@@ -30,3 +30,46 @@ test "a long lane's loads and back wall are in view, on Floor and on a load's ow
     }
   })
 }
+
+// Every lane that's drawn is inside its frame, and each load can be seen, in its own places.
+fn check_drawings(tab: BrowserTab, frame: Str, lanes: [Text]) {
+  expect not tab.overflows_horizontally(css("html, {frame}"))
+  for name in lanes {
+    drawn = "{frame} [aria-label='Lane {name}']"
+    (lane, loads) =
+      (tab.bounding_box(css("{drawn} .places")), tab.bounding_boxes(css("{drawn} .load")))
+    expect is_inside(lane, tab.bounding_box(css(frame)))
+    expect loads.all(it => is_inside(it, lane) and it.width >= 2.0)
+    for i in 1..loads.size {
+      expect loads[i - 1].x + loads[i - 1].width <= loads[i].x + 0.5
+    }
+  }
+}
+
+test "lanes of any length fit each screen that draws them, at any width from 390 pixels" {
+  set_time_limit(3m)
+  play(() => {
+    (longest, long_name) = each((14, "D"), (24, "D"), (60, "D"), (60, "WWWWWWWWWWWW"))
+    ColdStore { ann, manager, .. } = open_store()
+    (long, short) = (add_lane(manager, long_name, longest), add_lane(manager, "E", 1))
+    _ = enter(ann, order("Spar", 1, short, "08:00", "15:00"))
+
+    // Each but the first and the last is both trapped and in the way.
+    ids = List.filled_by(4, i => {
+      enter(ann, order("Blumen Hoffmann", [1, 1, 7, 1][i], long, "0{5 + i}:00", "1{5 + i}:00"))
+    })
+
+    tab = manager.open_tab("/")
+    for address in ["/", "/loads/{ids[0]}", "/lanes"] {
+      tab.visit(address)
+      for width in [390, 639, 640, 800, 1024, 1120, 1280, 1920] {
+        tab.resize(width, 800)
+        match address {
+          "/" => check_drawings(tab, ".lanes", [long_name, "E"])
+          "/lanes" => expect not tab.overflows_horizontally(css("html, .lane-places"))
+          else => check_drawings(tab, ".drawing", [long_name])
+        }
+      }
+    }
+  })
+}
