@@ -49,6 +49,7 @@ There are none.
 - "They move now" gives the store's current minute, and a new load starts on the store's day, even on a device whose clock is wrong.
 - A move by a button is refused if the lane has meanwhile come to mean more trolleys to pull aside than the screen said. It's also refused if it would now add to the store's count, unless the screen showed that it would add as much.
 - A lane is at most 60 trolleys long.
+- Wherever a lane is drawn, all of it is in view, from 390 pixels up. Floor draws its lanes to one scale. A load that's too narrow goes without its name, but a trapped one still stands out.
 - Trucks lists a day's arrivals among its departures, in order of time. Within a minute departures come first, and then arrivals lane by lane, in the order that they go in.
 
 ### Putting off a late truck

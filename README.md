@@ -83,6 +83,7 @@ The proofs rely on Stet to say who is signed in, to make one change at a time, a
 - That a proposal can't be bettered by one move or swap, and has no idle move, against that model on generated days. How good it is beyond that is tested on one day of 48 loads.
 - That a proposal's moves are in order of arrival, and that a planner is refused one.
 - Each screen's figures, lists and drawings, against answers worked out by hand.
+- That lanes of 1 to 60 are drawn whole, in Chromium at widths from 390 to 1,920 pixels.
 - That a visitor sees nothing, and that planners can't see email addresses.
 - Dutch time, including the nights on which the clocks change, and the forms on a device whose clock is wrong.
 - Planners who save at once, screens that are out of date, lost replies, crashes and restarts.

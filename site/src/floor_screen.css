@@ -3,7 +3,7 @@
 
 .floor { min-width: 0; background: var(--muted) }
 
-.lanes { display: grid; gap: .4rem; overflow-x: auto; padding-bottom: .25rem }
+.lanes { display: grid; gap: .4rem; padding-bottom: .25rem }
 .ends { display: flex; justify-content: space-between; padding-inline-start: calc(var(--tag-width) + 4rem); color: var(--muted-foreground); font-size: .75rem; letter-spacing: .04em; text-transform: uppercase }
 .ends span { display: flex; align-items: center; gap: .35rem }
 

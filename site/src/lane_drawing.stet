@@ -22,15 +22,11 @@ pub view LaneDrawing(lane: DrawnLane, loads: [ListedLoad], moment: Moment, scale
   <div class="lane" role="group" aria-label="Lane {lane.name}">
     <strong class="lane-tag">{lane.name}</strong>
     <span class="taken">"{@taken}/{@length}"</span>
-    <div class="track" style.min-width="{scale}rem">
+    <div class="track">
       if @length == 0 {
         <span class="muted">"Closed"</span>
       } else {
-        <div
-          class="places"
-          style.width="{F64(@length) * 100.0 / F64(max(scale, @length))}%"
-          style.grid-template-columns="repeat({@length}, minmax(0, 1fr))"
-        >
+        <div class="places" style.--length="{@length}" style.--scale="{max(scale, @length)}">
           for _ in @taken..@length { <i class="free"></i> }
           for listed in @standing key listed.load.id {
             traps = @standing.count(it => blocks(occupant_of(listed), occupant_of(it)))
@@ -51,7 +47,7 @@ view LoadDrawing(listed: ListedLoad, traps: Int, moment: Moment) {
     class.trapped={listed.trapped_behind > 0}
     class.blocking={traps > 0}
     href="/loads/{listed.load.id}"
-    style.grid-column="span {@placement.trolleys}"
+    style.--trolleys="{@placement.trolleys}"
     aria-label={description(listed, traps)}
     data-tip={description(listed, traps)}
   >
