@@ -20,6 +20,7 @@ There are none.
 14. A truck's loads are put off together, by exactly 30 minutes, or not at all.
 15. Putting off a truck leaves its loads' lanes, trolleys and arrivals as they were, and every other load too.
 16. No change of departure makes trolleys that have rolled in change places, and whatever stands in a leaving load's way is counted.
+17. The form never saves one person's day with another person's time, unless someone typed that.
 
 | Who | Sees | Does |
 |-|-|-|
@@ -30,6 +31,7 @@ There are none.
 
 ## Other rules
 - All times are Dutch time, to the minute, wherever the reader is. A time that the clocks skip in March is refused, and one that they repeat in October means the first, unless the form's "after the clocks have gone back" is ticked. "They move now" ticks it when that's so.
+- In the form, a day, its time and October's tick are one choice, for an arrival as for a departure. If two people change any of them, "Keep mine" keeps the whole of one's own, and "Use theirs" takes the whole of the other's. After a reload or Back, a typed time is only put back if the saved one is as it was.
 - Loads that enter a lane in the same minute go in with the last to leave first, or if they leave together, in the order that they were entered. The floor has to roll them in that way. Once they've rolled in, that order stays, whatever becomes of their departures. The one nearer the entrance has entered later, for every drawing, count, suggestion and replan.
 - A load that's entered, moved or corrected into a minute that has already begun takes its place by the departure that it has then, against those that the others had as they went in.
 - A load has gone in the minute that it leaves. Loads that leave in the same minute don't block each other, and a load that arrives in that minute can have their places.

@@ -86,6 +86,7 @@ The proofs rely on Stet to say who is signed in, to make one change at a time, a
 - That lanes of 1 to 60 are drawn whole, in Chromium at widths from 390 to 1,920 pixels.
 - That a visitor sees nothing, and that planners can't see email addresses.
 - Dutch time, including the nights on which the clocks change, and the forms on a device whose clock is wrong.
+- That the form saves one person's whole day and time when two change them, also across a reload.
 - Planners who save at once, screens that are out of date, lost replies, crashes and restarts.
 - A peak week of some 1,750 loads in 30 lanes, on the built server, and that one of its days is replanned, and a truck of 570 loads put off, within five seconds each.
 - That a lane with 100,000 loads behind it doesn't stall a save, an offer, a replan or the start of a new release.

@@ -9,6 +9,34 @@ const store_zone = tzdata.load("Europe/Amsterdam") else panic("the tz database h
 // The clocks show one hour twice in October, and `is_second` then says which is meant.
 pub data WallTime { day: Date, time: TimeOfDay, is_second: Bool = false }
 
+// A form merges two people's changes to a record field by field, but holds one that's text whole.
+pub WallTime is Shown, FromText {
+  misfit = "needs a day and a time"
+
+  fn text(self) -> Text {
+    time = "{@time.hour.zero_pad(2)}:{@time.minute.zero_pad(2)}"
+    TimeEntry { day: "{@day}", time, is_second: @is_second }.text()
+  }
+
+  fn read(text: Str) -> WallTime? {
+    TimeEntry { day, time, is_second } = TimeEntry.read(text)
+    WallTime { day: try Date.parse(day), time: try TimeOfDay.parse(time), is_second }
+  }
+}
+
+// A WallTime as it's being typed, when its day or its time may be blank.
+pub data TimeEntry { day: Text, time: Text = "", is_second: Bool = false }
+
+const second_time = ", after the clocks have gone back"
+
+pub fn TimeEntry.text(self) -> Text { "{@day} {@time}{if @is_second { second_time } else { "" }}" }
+
+pub fn TimeEntry.read(text: Str) -> TimeEntry {
+  first = text.strip_suffix(second_time)
+  (day, time) = (first else text).cut(' ')
+  TimeEntry { day, time: time else "", is_second: first is not none }
+}
+
 pub fn wall_time(moment: Moment) -> WallTime {
   minute = moment.round_down(1m)
   local = store_zone.to_local(minute)

@@ -1,8 +1,5 @@
 // Reads a time such as "2027-03-01 14:30".
-pub fn wall(text: Str) -> WallTime {
-  (day, some(clock_time)) = text.cut(' ') else never
-  WallTime { day: Date.parse(day) else never, time: TimeOfDay.parse(clock_time) else never }
-}
+pub fn wall(text: Str) -> WallTime { WallTime.read(text) else never }
 
 fn utc(text: Str) -> Moment { time.parse(text) else never }
 
@@ -37,6 +34,6 @@ test "any minute, in every hour of a year, is read back from a form as the same 
   start = utc("2027-01-01T00:00:00Z")
   for minutes in 0..365 * 24 * 60 by 7 {
     moment = start + 1m * minutes
-    expect wall_time(moment).moment() == moment
+    expect WallTime.read("{wall_time(moment)}")?.moment() == moment
   }
 }

@@ -49,7 +49,7 @@ td.way-out .badges { flex-wrap: nowrap }
 .load-form { display: grid; grid-template-columns: minmax(0, 24rem) minmax(0, 36rem); align-items: start; gap: 1.5rem 3rem; max-width: none }
 .load-form > :is(footer, .form-error, .rolled-in) { grid-column: 1 / -1 }
 .rolled-in { display: flex; flex-wrap: wrap; align-items: center; justify-content: space-between; gap: .5rem }
-.day-and-time { display: grid; grid-template-columns: 3fr 2fr; gap: 1rem }
+.day-and-time > div { display: grid; grid-template-columns: 3fr 2fr; gap: 1rem }
 .repeated-hour { grid-column: 1 / -1 }
 .lane-choice .empty { max-width: none; border-radius: var(--radius); background: var(--muted) }
 .lane-choice { display: grid; gap: .4rem }

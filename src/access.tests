@@ -37,7 +37,10 @@ test "only a floor manager can tell what a planner's email address is" with scen
       () => admin.post_call(Server.people.invite("Ann", "amy@example.com", :planner)),
     )
 
-    work_on_loads(bo, add_lane(admin, "A", 10), "Lidl")
+    lane_id = add_lane(admin, "A", 10)
+    work_on_loads(bo, lane_id, "Lidl")
+    own = enter(bo, order("Aldi", 1, lane_id, "03-04 08:00", "03-04 12:00"))
+    expect bo.post_call(Server.loads.set_locked(seen(bo, own), true)).status() == 403
     expect bo.post_call(Server.replan.apply([], 1)).status() == 403
   })
 }

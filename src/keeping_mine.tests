@@ -9,13 +9,6 @@ import ./main { play }
 
 with scenarios, test_tabs
 
-// The first Save stops to ask.
-fn save_with(form: BrowserTab, choice: Str) {
-  form.click("Save")
-  form.click(choice)
-  form.click("Save")
-}
-
 test "a truck is put off over midnight, and its planner keeps all of her departure or takes all of his" {
   play(() => {
     (field, typed, choice, leaves) = each(
@@ -29,8 +22,11 @@ test "a truck is put off over midnight, and its planner keeps all of her departu
     form = ann.open_tab("/loads/{spar}/edit")
     form.type(field, typed)
     _ = manager.send(putting_off(manager, spar))
-    wait(5s)
-    save_with(form, choice)
+    wait(each(0s, 5s))  // The form may have heard of that, or not.
+    form.click("Save")
+    expect form.has_text(css(".field-error"), "This changed to “2027-03-02 00:15”")
+    form.click(choice)
+    form.click("Save")
     expect ann.send(Server.loads.details(spar)) == order("Spar", 2, a, "20:00", leaves)
   })
 }
@@ -86,7 +82,7 @@ test "whichever parts of a time two people change, one person's whole time is sa
         retype(form, verb, was, mine)
         _ = manager.send(changing(manager, spar, load_with(verb, theirs, a)))
         wait(5s)
-        save_with(form, choice)
+        for button in ["Save", choice, "Save"] { form.click(button) }
         expect ann.send(Server.loads.details(spar))
           == load_with(verb, if choice == "Keep mine" { mine } else { theirs }, a)
         ann.send(Server.loads.remove(seen(ann, spar)))

@@ -61,7 +61,7 @@ fn as_typed(saved: Load?, id: Str, trolleys: Trolleys, stay: Stay, now: Moment) 
 export mutation add(edit db: State, edit tx: Tx, typed: LoadDetails) -> Text {
   placement = placement_of(typed, tx.now)
   if placement.stay.leaves <= tx.now {
-    fail calls.invalid("That time has already passed.", field: "leaves.time")
+    fail calls.invalid("That time has already passed.", field: "leaves")
   }
 
   id = tx.new_id()
@@ -109,7 +109,7 @@ export mutation update(
 
   // Otherwise a slip in the date could never be put right.
   if load.is_history(tx.now) {
-    fail calls.invalid("That's over a day ago.", field: "leaves.day")
+    fail calls.invalid("That's over a day ago.", field: "leaves")
   }
 
   db.put_load(id, load)
@@ -215,12 +215,12 @@ fn details_of(load: Load) -> LoadDetails {
 }
 
 fn placement_of(typed: LoadDetails, now: Moment, saved_arrival: Moment? = none) -> Placement {
-  arrives = moment_of(typed.arrives, field: "arrives.time")
-  leaves = moment_of(typed.leaves, field: "leaves.time")
-  if saved_arrival != arrives { check_year(arrives, now, field: "arrives.day") }
-  check_year(leaves, now, field: "leaves.day")
+  arrives = moment_of(typed.arrives, field: "arrives")
+  leaves = moment_of(typed.leaves, field: "leaves")
+  if saved_arrival != arrives { check_year(arrives, now, field: "arrives") }
+  check_year(leaves, now, field: "leaves")
   if leaves <= arrives {
-    fail calls.invalid("A load has to leave after it arrives.", field: "leaves.time")
+    fail calls.invalid("A load has to leave after it arrives.", field: "leaves")
   }
 
   if typed.lane_id.is_empty() { fail calls.invalid("Choose a lane.", field: "lane_id") }

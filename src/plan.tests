@@ -100,6 +100,19 @@ test "mistakes are explained, and what was typed stays" {
   })
 }
 
+test "a half-typed time is kept over a reload, and isn't saved" {
+  play(() => {
+    tab = open_store().ann.open_tab("/new-load")
+    fill_in(tab, "Coop", 3, "15:00", "")
+    tab.type("Leaves on", "2027-03-02")
+    tab.reload()
+    expect ["Arrives on", "Arrives at", "Leaves on", "Leaves at"].map(it => tab.value(it))
+      == ["2027-03-01", "15:00", "2027-03-02", ""]
+    tab.click("Add to the plan")
+    expect tab.is_visible("This needs a day and a time.")
+  })
+}
+
 test "of two planners who both see room in a lane, the second is told that it has gone" {
   play(() => {
     ColdStore { ann, bo, .. } = open_store()

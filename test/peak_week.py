@@ -47,7 +47,7 @@ def sign_in():
 
 
 def wall_time(moment):
-    return {"day": f"{moment:%Y-%m-%d}", "time": f"{moment:%H:%M}"}
+    return f"{moment:%Y-%m-%d %H:%M}"
 
 
 def random_load(lane_ids):

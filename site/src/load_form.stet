@@ -8,17 +8,19 @@ import widgets/toasts
 import ../../share/advice
 import ../../share/moving { MoveRefusal, move_refusal }
 import ../../share/placement { Stay, Trolleys }
-import ../../share/store_time { WallTime, day_of, wall_time }
+import ../../share/store_time { TimeEntry, WallTime, day_of, wall_time }
 import ../../src/loads { LoadDetails }
 import ./layout { Field, Shell }
 import ./offers { OfferSummary }
+import ./time_fields { TimeFields }
 
 view NewLoadScreen(day: Date? = none) at "/new-load" in Shell {
   live now = await Server.loads.current_minute()
   var today = day_of(@now)
   var draft = Draft<LoadDetails>.blank().preset((edit new) => {
-    new.arrives.day.set(day else @today)
-    new.leaves.day.set(day else @today)
+    just_the_day = TimeEntry { day: "{day else @today}" }.text()
+    editing.enter(edit new.arrives, just_the_day)
+    editing.enter(edit new.leaves, just_the_day)
   })
 
   <title>"New load"</title>
@@ -87,7 +89,7 @@ view EditLoadScreen(id: Text) at "/loads/{id}/edit" in Shell {
         </button>
       </div>
     }
-    <LoadFields draft={edit @draft} id={id} only_lane={@only_lane}/>
+    <LoadFields draft={edit @draft} id={id} saved={@saved} only_lane={@only_lane}/>
     <footer>
       <button class="primary">"Save"</button>
       <button type="button" on.click={router.return_to("/loads/{id}")}>"Cancel"</button>
@@ -108,7 +110,12 @@ table refusal_title(refusal: MoveRefusal) -> Str {
   :needs_later_arrival => "Needs the time of the move"
 }
 
-view LoadFields(edit draft: Draft<LoadDetails>, id: Str, only_lane: OnlyLane? = none) {
+view LoadFields(
+  edit draft: Draft<LoadDetails>,
+  id: Str,
+  saved: LoadDetails? = none,
+  only_lane: OnlyLane? = none,
+) {
   live stay = stay_between(@draft.arrives.value(), @draft.leaves.value())
 
   <div class="stack">
@@ -120,14 +127,8 @@ view LoadFields(edit draft: Draft<LoadDetails>, id: Str, only_lane: OnlyLane? = 
       required
       autocomplete="off"
     />
-    <div class="day-and-time">
-      <Field label="Arrives on" type="date" value={edit @draft.arrives.day} required/>
-      <Field label="Arrives at" type="time" value={edit @draft.arrives.time} required/>
-      <RepeatedHour verb="Arrives" draft={edit @draft.arrives}/>
-      <Field label="Leaves on" type="date" value={edit @draft.leaves.day} required/>
-      <Field label="Leaves at" type="time" value={edit @draft.leaves.time} required/>
-      <RepeatedHour verb="Leaves" draft={edit @draft.leaves}/>
-    </div>
+    <TimeFields verb="Arrives" name="arrives" draft={edit @draft.arrives} saved={saved?.arrives}/>
+    <TimeFields verb="Leaves" name="leaves" draft={edit @draft.leaves} saved={saved?.leaves}/>
     <div>
       <label>"Note for the floor" <textarea value={edit @draft.note}></textarea></label>
     </div>
@@ -148,16 +149,6 @@ view LoadFields(edit draft: Draft<LoadDetails>, id: Str, only_lane: OnlyLane? = 
       </p>
     }
   </fieldset>
-}
-
-// This only appears for a time in the hour that the clocks repeat in October.
-view RepeatedHour(verb: Str, edit draft: Draft<WallTime>) {
-  if @draft.value()?.comes_twice() == true {
-    <label class="repeated-hour">
-      <input type="checkbox" checked={edit @draft.is_second}/>
-      "{verb} after the clocks have gone back"
-    </label>
-  }
 }
 
 fn stay_between(arrival: WallTime?, departure: WallTime?) -> Stay? {
