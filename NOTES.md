@@ -21,6 +21,7 @@ There are none.
 15. Putting off a truck leaves its loads' lanes, trolleys and arrivals as they were, and every other load too.
 16. No change of departure makes trolleys that have rolled in change places, and whatever stands in a leaving load's way is counted.
 17. The form never saves one person's day with another person's time, unless someone typed that.
+18. No invitation outlasts its sender's being disabled or demoted, apart from those sent before senders were recorded.
 
 | Who | Sees | Does |
 |-|-|-|
@@ -50,6 +51,7 @@ There are none.
 - No screen invites a move that would be refused. So while the form has an arrival with which the load can't change lane, such as its old one or one that's still to come, it recommends no lane and weighs only the load's own.
 - "They move now" gives the store's current minute, and a new load starts on the store's day, even on a device whose clock is wrong.
 - A move by a button is refused if the lane has meanwhile come to mean more trolleys to pull aside than the screen said. It's also refused if it would now add to the store's count, unless the screen showed that it would add as much.
+- Disabling someone, or lowering their role, deletes the unused invitations that they were the last to send, whatever role those give. Undoing that doesn't bring them back, but the address can be invited afresh. Other invitations stay, and so do accounts that are in use.
 - A lane is at most 60 trolleys long.
 - Wherever a lane is drawn, all of it is in view, from 390 pixels up. Floor draws its lanes to one scale. A load that's too narrow goes without its name, but a trapped one still stands out.
 - Trucks lists a day's arrivals among its departures, in order of time. Within a minute departures come first, and then arrivals lane by lane, in the order that they go in.

@@ -31,6 +31,11 @@ A move is entered when it happens, or afterwards, and can't be planned for later
 - **The app can't know the order within a minute, so it assumes the one on Trucks:** the last to leave goes in first. Once they've rolled in, no change of departure alters that. A load that's entered, moved or corrected into a minute that has already begun takes its place by the departure that it has then, as if it had come with the others, even if it really went in after them.
 - **The form refuses a lane for want of room, and not because it has got worse.** Two planners who both see "Nothing to pull aside" and save together can trap each other, and learn of it on the screen that follows.
 
+## When someone leaves
+Disabling someone, or lowering their role, deletes the unused invitations that they were the last to send. Two things stay, so look through People as well:
+- **Invitations that were sent before this rule came in,** in January 2027, since the app didn't record their senders. Their links expire after a week, and People can delete them sooner.
+- **Accounts that are already in use,** whoever invited them.
+
 ## Starting it
 It's written in Stet, and needs Node 22.15 or later.
 
@@ -84,6 +89,7 @@ The proofs rely on Stet to say who is signed in, to make one change at a time, a
 - That a proposal's moves are in order of arrival, and that a planner is refused one.
 - Each screen's figures, lists and drawings, against answers worked out by hand.
 - That lanes of 1 to 60 are drawn whole, in Chromium at widths from 390 to 1,920 pixels.
+- That an invitation ends when its sender is disabled or demoted, and no other does, against a model on generated runs.
 - That a visitor sees nothing, and that planners can't see email addresses.
 - Dutch time, including the nights on which the clocks change, and the forms on a device whose clock is wrong.
 - That the form saves one person's whole day and time when two change them, also across a reload.

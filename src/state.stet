@@ -106,6 +106,9 @@ pub LoadIndexes is store.Indexes<Text, Load> {
 pub type State {
   // By user id. Show these to others, and not email addresses.
   pub names: store.Table<Text, UserName> = store.Table(),
+
+  // By user id, the id of whoever last invited them. They may have accepted since.
+  pub inviters: store.Table<Text, Text> = store.Table(),
   lanes: store.Table<Text, Lane, store.InMemory, LaneIndexes> = store.Table(),  // by id
   loads: store.Table<Text, Load, store.InMemory, LoadIndexes> = store.Table(),  // by id
 }
@@ -133,11 +136,17 @@ pub State is saved_state.Stored {
   // This runs after every change, whichever mutation made it. If a rule is broken, nothing is
   // saved. Each `proved require` also shows that no mutation tries to break its rule.
   fn rules(before: State, after: State, edit tx: saved_state.Tx) {
-    State { names, lanes, loads } = after
+    State { names, inviters, lanes, loads } = after
     is_manager = tx.role >= Role.manager.rank()
 
     only_own_name = names.all_changes(before.names, (member_id, _, _) => member_id == tx.user_id)
     tx.guard_rule("only a floor manager can set someone else's name", only_own_name or is_manager)
+
+    own_invitations = inviters.all_changes(before.inviters, (_, _, inviter_id) => {
+      is_manager and (inviter_id is none or inviter_id == tx.user_id)
+    })
+
+    tx.guard_rule("only a floor manager invites, and only in their own name", own_invitations)
 
     managers_lanes = lanes.all_changes(before.lanes, (_, _, _) => is_manager)
     kept_lanes = tx.keeps_rule("only a floor manager can change a lane", managers_lanes)

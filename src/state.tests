@@ -44,6 +44,12 @@ test "only a floor manager can set someone else's name" {
   expect is_allowed("bo", manager, db => db.names.put("ann", "Ann"))
 }
 
+test "only a floor manager invites, and only in their own name" {
+  expect is_allowed("bo", manager, db => db.inviters.put("cy", "bo"))
+  expect not is_allowed("bo", manager, db => db.inviters.put("cy", "ann"))
+  expect not is_allowed("bo", db => db.inviters.put("cy", "bo"))
+}
+
 test "only a floor manager can change a lane" {
   role = each(0, manager)
   expect is_allowed("bo", role, db => db.lanes.put("a", lane(9))) == (role == manager)
