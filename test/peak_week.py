@@ -6,48 +6,13 @@ for itself, and times the queries that an open screen repeats. Last, it replans 
 250 loads and puts off a truck that takes loads from every lane, and counts for itself what each does.
 """
 import datetime
-import http.client
-import json
-import os
 import random
-import subprocess
-import time
 from concurrent.futures import ThreadPoolExecutor
 
-PORT = int(os.environ["PORT"])
+from built_server import call, post, run, timed, wall_time
+
 LANES, LENGTH, LOADS, DAYS = 30, 20, 3000, 7
 FIRST_DAY = datetime.datetime.combine(datetime.date.today(), datetime.time()) + datetime.timedelta(2)
-cookie = ""
-
-
-def post(export, **arguments):
-    connection = http.client.HTTPConnection("127.0.0.1", PORT, timeout=30)
-    headers = {"content-type": "application/json", "cookie": cookie, "origin": os.environ["URL"]}
-    connection.request("POST", "/_calls/" + export, json.dumps(arguments), headers)
-    reply = connection.getresponse()
-    return reply, json.loads(reply.read() or "null")
-
-
-def call(export, **arguments):
-    reply, body = post(export, **arguments)
-    assert reply.status == 200, (export, reply.status, body)
-    return body
-
-
-def sign_in():
-    global cookie
-    for _ in range(300):
-        try:
-            reply, _ = post("account/sign_in", email="admin@example.com", password="tulips-in-rows")
-            cookie = reply.getheader("set-cookie").split(";")[0]
-            return
-        except ConnectionError:
-            time.sleep(0.1)
-    raise SystemExit("the server didn't start")
-
-
-def wall_time(moment):
-    return f"{moment:%Y-%m-%d %H:%M}"
 
 
 def random_load(lane_ids):
@@ -94,15 +59,6 @@ def count_pulls(placements):
     return sum(front["trolleys"] * len(trucks_held_up(front)) for front in placements)
 
 
-def timed(export, **arguments):
-    start = time.monotonic()
-    body = call(export, **arguments)
-    seconds = time.monotonic() - start
-    print(f"{export}: {seconds * 1000:.0f} ms")
-    assert seconds < 5, "a screen would hang"
-    return body
-
-
 def saved_placements():
     return {it["load"]["id"]: it["load"]["placement"] for it in call("listing/upcoming")["loads"]}
 
@@ -146,7 +102,6 @@ def check_late_truck(lane_ids):
 
 
 def check():
-    sign_in()
     lane_ids = [call("lanes/add", details={"name": f"L{n}", "length": LENGTH}) for n in range(LANES)]
     random.seed(14)
     with ThreadPoolExecutor(8) as clients:
@@ -164,10 +119,4 @@ def check():
     check_late_truck(lane_ids)
 
 
-settings = {"ADMIN_EMAIL": "admin@example.com", "ADMIN_PASSWORD": "tulips-in-rows"}
-server = subprocess.Popen([os.environ["PROGRAM"]], env=os.environ | settings, stderr=subprocess.DEVNULL)
-try:
-    check()
-finally:
-    server.terminate()
-    server.wait()
+run(check)
