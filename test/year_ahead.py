@@ -1,5 +1,9 @@
 #!/usr/bin/env python3
-"""Books 250 loads a day in 30 lanes for 360 days on the built server, and then opens Loads."""
+"""Books 250 loads a day in 30 lanes for 360 days on the built server, and times every screen.
+
+It does that again once each lane also has a load that stays all year. Such a load's figures depend
+on every day, so they would show up a screen that's only quick because it looks at a few.
+"""
 import datetime
 import random
 from concurrent.futures import ThreadPoolExecutor
@@ -28,6 +32,21 @@ def book(load, lane_ids):
     raise SystemExit("no lane has room")
 
 
+def add_bulbs(lane, until):
+    call("lanes/update", id=lane["id"], change={"was": lane["details"], "now": lane["details"] | {"length": LENGTH + 2}})
+    arrives = wall_time(FIRST_DAY + datetime.timedelta(hours=12))
+    return book({"customer": "Bulbs", "trolleys": 1, "arrives": arrives, "leaves": until}, [lane["id"]])
+
+
+def time_every_screen(load_id):
+    day = f"{FIRST_DAY:%Y-%m-%d}"
+    timed("listing/day", date=day)
+    placement = timed("listing/one", id=load_id)["listed"]["load"]["placement"]
+    timed("loads/offers", id=load_id, trolleys=1, stay=placement["stay"])
+    timed("lanes/list")
+    assert load_id in {it["load"]["id"] for it in timed("listing/upcoming")["loads"]}
+
+
 def check():
     lane_ids = [call("lanes/add", details={"name": f"L{n}", "length": LENGTH}) for n in range(LANES)]
     random.seed(7)
@@ -35,7 +54,8 @@ def check():
     with ThreadPoolExecutor(8) as clients:
         ids = list(clients.map(book, loads, [random.sample(lane_ids, LANES) for _ in loads]))
 
-    assert ids[0] in {it["load"]["id"] for it in timed("listing/upcoming")["loads"]}
+    time_every_screen(ids[0])
+    time_every_screen([add_bulbs(lane, until=loads[-1]["leaves"]) for lane in call("lanes/list")][0])
 
 
 run(check)
