@@ -54,6 +54,7 @@ There are none.
 - Disabling someone, or lowering their role, deletes the unused invitations that they were the last to send, whatever role those give. Undoing that doesn't bring them back, but the address can be invited afresh. Other invitations stay, and so do accounts that are in use.
 - A lane is at most 60 trolleys long.
 - Wherever a lane is drawn, all of it is in view, from 390 pixels up. Floor draws its lanes to one scale. A load that's too narrow goes without its name, but a trapped one still stands out.
+- Loads opens within five seconds with 250 loads a day booked for a year. While over 8,000 loads are booked from its first day on, it has those that are in the store on 31 days, and says which days those are. "Earlier", "Later" and a date lead to the rest, and a search looks only at the days that are shown. Otherwise it has them all at once. A load's figures go by the whole plan either way.
 - Trucks lists a day's arrivals among its departures, in order of time. Within a minute departures come first, and then arrivals lane by lane, in the order that they go in.
 
 ### Putting off a late truck

@@ -6,7 +6,7 @@ A lane plan for a flower cold store. Each lane has one entrance, so the last tro
 - **Replan this day,** on Floor, proposes new lanes for a whole day's arrivals, which the floor manager applies in one go.
 - **New load** says what each lane would mean while a load is being typed in.
 - **Trucks** is the floor's sheet of a day's arrivals and departures, to print. Its "30 min late" puts off all of a late truck's loads.
-- **Loads** lists everything that's planned. A load's own screen moves, changes or locks it.
+- **Loads** lists everything that's planned, a month at a time if that's over 8,000 loads. A load's own screen moves, changes or locks it.
 - **Lanes** and **People** are where the floor manager sets lengths and invites planners.
 
 [NOTES.md](NOTES.md) has the rules, who may do what, and any question that's still open.
@@ -70,15 +70,15 @@ The rules of the lanes are plain functions in share/. The server is in src/, sta
 **What the screens are told**
 - **One load blocks another** exactly when it enters the same lane later and is still there when the other leaves. Within a minute, the later is the one that was due to leave sooner as they went in, or else the one that was entered later. The order that a lane is drawn in agrees with that.
 - **A trolley counts once** for each moment at which a load that it blocks leaves (share/pull_count.stet). The list of departures on Floor and Trucks adds up to that for the day. It's in order of time, has each leaving load once, and names just the loads that block those.
-- **Floor and Trucks get every load that's in the store that day,** and Loads gets every one that didn't leave over a day ago. Each has its own planner, customer, lane, trolleys, times, place in the lane's order, lock and "Replanned" line, and true figures for "Trapped behind" and "Blocks".
+- **Floor and Trucks get every load that's in the store that day,** and Loads gets every one that didn't leave over a day ago, within the times that it's told it has. Each has its own planner, customer, lane, trolleys, times, place in the lane's order, lock and "Replanned" line, and true figures for "Trapped behind" and "Blocks".
 - **The form and a load's own screen get every lane,** and are told truly whether the load fits there, and how much it would add to the count. A changed load is saved in the place that the form weighed it in. That a new one is, is only tested.
 - **A suggested lane** has room for the whole stay, and saves just what it says, which is at least 1. No lane with room saves more. A load that's unlocked and still to come gets a suggestion whenever there's such a lane, and no other load does.
 - **A replan proposes to move only** unlocked loads that aren't marked to be kept, and that arrive that day, at least 30 minutes after the current minute. Each move has its load's own customer, planner, trolleys, times and lane. The saving, and the day's figures before and after, are what those moves would give.
 
 **Where the proofs stop.** These are only tested:
 - That the screens show what they're told, that a button sends what its screen showed, and that the form saves what was typed.
-- That a screen gets the day that it asked for, and where a Dutch day begins and ends.
-- That a fair move, "Apply" or "30 min late" goes through, that a replan finds any moves, and that a screen gets its answer in time. With a year booked ahead, Loads doesn't ([REVIEWS.md](REVIEWS.md)).
+- That a screen gets the day that it asked for, that Loads' months leave no gap, and where a Dutch day begins and ends.
+- That a fair move, "Apply" or "30 min late" goes through, that a replan finds any moves, and that a screen gets its answer in time.
 - The rest of what a screen is told, such as notes, lanes' lengths, spare places, which buttons to show, and which other loads a lane's verdict or a load's own screen names.
 
 The proofs rely on Stet to say who is signed in, to make one change at a time, and to save nothing of one that's refused.
@@ -95,6 +95,7 @@ The proofs rely on Stet to say who is signed in, to make one change at a time, a
 - That the form saves one person's whole day and time when two change them, also across a reload.
 - Planners who save at once, screens that are out of date, lost replies, crashes and restarts.
 - A peak week of some 1,750 loads in 30 lanes, on the built server, and that one of its days is replanned, and a truck of 570 loads put off, within five seconds each.
+- A year of 250 loads a day in 30 lanes, on the built server: that Loads, Floor, the form and a load's own screen are answered within five seconds, and that Loads reaches every load.
 - That a lane with 100,000 loads behind it doesn't stall a save, an offer, a replan or the start of a new release.
 
 ## Stet's parts

@@ -152,6 +152,11 @@ proof fn same_rows(a: [(Text, Load)], b: [(Text, Load)]) {
   claim is_permutation(a, b)
 }
 
+// How many loads leave at that moment or later.
+pub fn State.count_loads_from(self, _user: User, moment: Moment) -> Int {
+  @loads.all_by(it => it.leaves).from(moment).count()
+}
+
 pub fn State.find_load(self, _user: User, id: Str) -> Load { @saved_load(id) }
 
 pub fn State.load_if_saved(self, _user: User, id: Str) -> Load? { @loads.get(id) }

@@ -3,6 +3,7 @@ import time { Date }
 import server/backend { Now, User }
 import ../share/blocking { blocks }
 import ../share/lengths { Lengths }
+import ../share/paging { days_at_a_time }
 import ../share/placement { Placement, Stay }
 import ../share/store_time { day_of, whole_day }
 import ./account
@@ -59,26 +60,54 @@ spec fn are_true(loads: [ListedLoad], db: State, now: Moment) -> Bool {
 
 const color_count = 8  // site/style.css has this many, which then repeat.
 
-pub data Upcoming { now: Moment, loads: List<ListedLoad> }
+// `from` is none if it leaves out no earlier load, and `until` is none if it leaves out no later
+// one.
+pub data Upcoming { now: Moment, from: Moment?, until: Moment?, loads: List<ListedLoad> }
 
-// Every load that can still be changed, by the time at which it leaves.
-export query upcoming(user: User, db: State, now: Now) -> Upcoming {
+spec fn is_upcoming(load: Load, now: Moment, from: Moment?, until: Moment?) -> Bool {
+  stay = load.placement.stay
+  not load.is_history(now)
+    and (if from is some(start) { start <= stay.leaves })
+    and (if until is some(end) { stay.arrives < end })
+}
+
+const most_at_once = 8000  // About a month of a busy store.
+
+// The loads that can still be changed, by the time at which they leave. It begins with today unless
+// a later day is given, and stops after a month if there are too many to send.
+export query upcoming(user: User, db: State, now: Now, first_day: Date? = none) -> Upcoming {
   claim if succeeds { are_true(result.loads, db, now) }
   claim if succeeds {
     is_permutation(
       result.loads.map(it => it.load.placement),
-      db.load_rows().filter(row => not row.1.is_history(now)).map(row => row.1.placement),
+      db.load_rows()
+        .filter(row => is_upcoming(row.1, now, result.from, result.until))
+        .map(row => row.1.placement),
     )
   }
 
-  span = Stay { arrives: now - 24h, leaves: state.end_of_time }
+  claim if succeeds and first_day is none { result.from is none }
+
+  day = max(first_day else day_of(now), day_of(now))
+  from = if day > day_of(now) { some(max(whole_day(day).arrives, now)) } else { none }
+  start = from else (now - 24h)
+  until = month_end(db, user, day, start)
+  span = Stay { arrives: start, leaves: until else state.end_of_time }
   rows = db.loads_during(user, span)
   proof permutation_map(
     rows,
-    db.load_rows().filter(row => not row.1.is_history(now)),
+    db.load_rows().filter(row => is_upcoming(row.1, now, from, until)),
     row => row.1.placement,
   )
-  Upcoming { now: now.round_down(1m), loads: describe(db, user, now, rows) }
+  Upcoming { now: now.round_down(1m), from, until, loads: describe(db, user, now, rows) }
+}
+
+// Where to stop a list that begins on that day, unless all that's booked from `start` on can be
+// sent.
+fn month_end(db: State, user: User, day: Date, start: Moment) -> Moment? {
+  end = whole_day(try day.plus_days(days_at_a_time)).arrives
+  is_too_much = db.count_loads_from(user, start) > most_at_once
+  if is_too_much and db.count_loads_from(user, end) > 0 { end } else { none }
 }
 
 pub data DrawnLane { key id: Text, name: Text, lengths: Lengths }

@@ -1,6 +1,8 @@
 import test_tabs { BrowserTab, css }
 import server/scenarios { becomes_true, wait }
-import ./cold_store { ColdStore, busy_monday, enter, open_store, order, seen }
+import ../share/store_time { wall_time }
+import ./cold_store { ColdStore, at, busy_monday, enter, open_store, order, seen }
+import ./loads { LoadDetails }
 import ./main { play }
 
 with scenarios, test_tabs
@@ -75,5 +77,61 @@ test "a load that's locked or has rolled in gets no suggestion" {
     manager.send(Server.loads.set_locked(seen(manager, rewe), true))
     wait(2h)
     expect ann.send(Server.listing.upcoming()).loads.all(it => it.suggestion is none)
+  })
+}
+
+test "a store that isn't busy has every load at once, however far ahead" {
+  play(() => {
+    ColdStore { ann, a, .. } = busy_monday()
+    _ = enter(ann, order("Coop", 1, a, "12-24 08:00", "12-24 12:00"))
+    tab = ann.open_tab("/loads")
+    expect column(tab, 1).size == 6 and tab.count(css(".days-shown")) == 0
+  })
+}
+
+fn found(tab: BrowserTab, customer: Str) -> List<Text> {
+  tab.type(css("input[type=search]"), customer)
+  wait(1s)
+  tab.texts(css("tbody :is(a, .badge, button)"))
+}
+
+test "a busy store has a month at a time, which says its days and has true figures at its ends" {
+  set_time_limit(3m)
+  play(() => {
+    ColdStore { ann, a, c, .. } = open_store()
+    _ = enter(ann, order("Coop March", 2, a, "03-31 23:59", "04-01 09:00"))
+    _ = enter(ann, order("Coop April", 5, a, "04-01 00:00", "04-01 12:00"))
+    _ = enter(ann, order("Coop Winter", 1, a, "12-24 08:00", "12-24 12:00"))
+    for i in 0..most_at_once {
+      arrives = (at("04-02 00:00").moment() else never) + 30m * i
+      (from, to) = (wall_time(arrives), wall_time(arrives + 30m))
+      _ = enter(ann, LoadDetails {
+        customer: "Filler",
+        trolleys: 1,
+        arrives: from,
+        leaves: to,
+        lane_id: c,
+      })
+    }
+
+    tab = ann.open_tab("/loads")
+    days = css(".days-shown p")
+    expect tab.has_text(days, "from Monday 1 March 2027 to Wednesday 31 March 2027.")
+    expect found(tab, "Coop") == ["Coop March", "Trapped behind 5", "Move to C"]
+    expect tab.is_disabled("Earlier")
+
+    tab.click("Later")
+    expect tab.has_text(days, "from Thursday 1 April 2027 to Saturday 1 May 2027.")
+    expect column(tab, 1) == ["Coop March", "Coop April"]
+
+    // What's left is few enough to show at once.
+    tab.click("Later")
+    expect tab.has_text(days, "from Sunday 2 May 2027 on.") and tab.is_disabled("Later")
+    expect column(tab, 1) == ["Coop Winter"]
+
+    tab.type("First day", "2027-03-20")
+    expect tab.has_text(days, "from Saturday 20 March 2027 to Monday 19 April 2027.")
+    tab.click("Earlier")
+    expect tab.has_text(days, "from Monday 1 March 2027 to") and tab.is_disabled("Earlier")
   })
 }

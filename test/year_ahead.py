@@ -47,6 +47,22 @@ def time_every_screen(load_id):
     assert load_id in {it["load"]["id"] for it in timed("listing/upcoming")["loads"]}
 
 
+def check_every_load_is_reached(ids):
+    listed, first_day = {}, None
+    while True:
+        month = timed("listing/upcoming", first_day=first_day)
+        listed |= {it["load"]["id"]: it for it in month["loads"]}
+        if not month.get("until"):
+            break
+        first_day = f"{datetime.date.fromisoformat(month['until'][:10]) + datetime.timedelta(1)}"  # It's in UTC.
+
+    assert listed.keys() == set(ids)
+    last_day = [listed[it] for it in ids[-LOADS_A_DAY:]]
+    assert any(it["trapped_behind"] and it.get("suggestion") for it in last_day)
+    for it in last_day[::10] + [listed[it] for it in ids[::2000]]:
+        assert it == call("listing/one", id=it["load"]["id"])["listed"]
+
+
 def check():
     lane_ids = [call("lanes/add", details={"name": f"L{n}", "length": LENGTH}) for n in range(LANES)]
     random.seed(7)
@@ -55,6 +71,7 @@ def check():
         ids = list(clients.map(book, loads, [random.sample(lane_ids, LANES) for _ in loads]))
 
     time_every_screen(ids[0])
+    check_every_load_is_reached(ids)
     time_every_screen([add_bulbs(lane, until=loads[-1]["leaves"]) for lane in call("lanes/list")][0])
 
 

@@ -1,9 +1,12 @@
-// A table of every load that's planned, in the store or has only just left.
+// A table of every load that's planned, in the store or has only just left. A store that's booked
+// far ahead has a month of them at a time.
 import fields
 import icons { Icon }
+import time { Date }
 import extra/data_table { DataTable, column }
-import ../../share/store_time { day_and_clock }
-import ../../src/listing { ListedLoad }
+import ../../share/paging { days_at_a_time }
+import ../../share/store_time { day_and_clock, day_of, day_title }
+import ../../src/listing { ListedLoad, Upcoming }
 import ./layout { Shell }
 import ./load_parts { Badges, MoveButton, Planner, ReplanNote }
 
@@ -35,8 +38,13 @@ fn row_of(listed: ListedLoad) -> Row {
   }
 }
 
-view LoadsScreen(edit mine: Bool = false, edit left: Bool = false) at "/loads" in Shell {
-  live upcoming = await Server.listing.upcoming()
+view LoadsScreen(
+  edit mine: Bool = false,
+  edit left: Bool = false,
+  edit from: Date? = none,
+) at "/loads" in Shell {
+  live upcoming = await Server.listing.upcoming(@from)
+  live is_everything = @upcoming.from is none and @upcoming.until is none
   live rows = @upcoming.loads
     .filter(it => it.is_mine or not @mine)
     .filter(it => @left or it.load.placement.stay.leaves > @upcoming.now)
@@ -58,7 +66,22 @@ view LoadsScreen(edit mine: Bool = false, edit left: Bool = false) at "/loads" i
     <h1>"Loads"</h1>
     <a class="button primary" href="/new-load"><Icon name={icons.plus}/>"New load"</a>
   </header>
-  <DataTable table={@table} label="Loads" empty="No loads are planned.">
+  if not @is_everything {
+    <DaysShown
+      upcoming={@upcoming}
+      on.pick={
+        @from = value
+        @table.show(@table.shown_query.with_page(1))
+      }
+    />
+  }
+  <DataTable
+    table={@table}
+    label="Loads"
+    empty={
+      if @is_everything { "No loads are planned." } else { "No loads are planned for these days." }
+    }
+  >
     view filters() {
       <label><input type="checkbox" checked={edit @mine}/>"Only mine"</label>
       <label><input type="checkbox" checked={edit @left}/>"Include the last 24 hours"</label>
@@ -76,6 +99,30 @@ view LoadsScreen(edit mine: Bool = false, edit left: Bool = false) at "/loads" i
       }
     }
   </DataTable>
+}
+
+// `on.pick` is given the first day to show.
+view DaysShown(upcoming: Upcoming, on.pick: Date?) {
+  live first = day_of(upcoming.from else upcoming.now)
+  live last = upcoming.until.map(end => "to {day_title(day_of(end - 1m))}") else "on"
+
+  <div class="row days-shown">
+    <p>
+      "These are the loads in the store from {day_title(@first)} {@last}. Searches and filters look only at those days."
+    </p>
+    <div class="row day-picker end">
+      <button
+        disabled={upcoming.from is none}
+        on.click={on.pick(@first.plus_days(-days_at_a_time))}
+      >
+        "Earlier"
+      </button>
+      <input type="date" aria-label="First day" value={@first} on.change={on.pick(value)}/>
+      <button disabled={upcoming.until is none} on.click={on.pick(upcoming.until.map(day_of))}>
+        "Later"
+      </button>
+    </div>
+  </div>
 }
 
 view BetterLane(listed: ListedLoad) {
