@@ -10,23 +10,26 @@ import ../share/placement { Stay }
 import ../share/pull_count { added_pulls }
 import ./account
 import ./state { Lane, State }
-
-pub data Entry { occupant: Occupant, customer: Text, planner: Text }
+import ./timeline { Entry, Timeline }
 
 // `db` and `span` say what it's a copy of.
 pub type Plan {
   pub readonly lanes: Map<Text, Lane>,
-  by_lane: Map<Text, List<Entry>>,
+  by_lane: Map<Text, Timeline>,
   pub readonly db: ProofOnly<State>,
   pub readonly span: ProofOnly<Stay>,
 }
   claim every id: Text { @lanes.get(id) == @db.lane_row(id) }
   claim every id: Text {
     is_permutation(
-      (@by_lane.get(id) else []).map(it => it.occupant),
+      entries_in(@by_lane, id).map(it => it.occupant),
       @db.occupants().filter(it => it.stay.touches(@span)).filter(it => it.lane_id == id),
     )
   }
+
+spec fn entries_in(by_lane: Map<Text, Timeline>, lane_id: Str) -> [Entry] {
+  if by_lane.get(lane_id) is some(lane) { lane.entries() } else { [] }
+}
 
 pub fn Plan.during(db: State, user: User, span: Stay) -> Plan {
   claim identical(result.db, db) and result.span == span
@@ -40,14 +43,15 @@ pub fn Plan.during(db: State, user: User, span: Stay) -> Plan {
 
   proof state.same_occupants(db, rows, span)
   prove identical(entries.map(it => it.occupant), rows.map(row => row.1.occupant(row.0)))
-  by_lane = entries.group_by(it => it.occupant.lane_id)
+  groups = entries.group_by(it => it.occupant.lane_id)
   prove every id: Text {
-    identical(by_lane.get(id) else [], entries.filter(it => it.occupant.lane_id == id))
+    identical(groups.get(id) else [], entries.filter(it => it.occupant.lane_id == id))
   }
 
+  by_lane = timelines_of(groups)
   prove every id: Text {
     identical(
-      (by_lane.get(id) else []).map(it => it.occupant),
+      entries_in(by_lane, id).map(it => it.occupant),
       entries.map(it => it.occupant).filter(it => it.lane_id == id),
     )
   }
@@ -60,6 +64,21 @@ pub fn Plan.during(db: State, user: User, span: Stay) -> Plan {
   }
 }
 
+fn timelines_of(groups: Map<Text, List<Entry>>) -> Map<Text, Timeline> {
+  claim every id: Text { identical(entries_in(result, id), groups.get(id) else []) }
+
+  var by_lane = Map<Text, Timeline>()
+  for lane_id, entries in groups {
+    invariant every id: Text {
+      identical(entries_in(by_lane, id), if _rest.has(id) { [] } else { groups.get(id) else [] })
+    }
+
+    by_lane[lane_id] = Timeline(entries)
+  }
+
+  by_lane
+}
+
 // The other loads that would share a lane with this one.
 pub fn Plan.neighbors(self, load: Occupant) -> List<Entry> {
   proved require @span.covers(load.stay)
@@ -68,9 +87,9 @@ pub fn Plan.neighbors(self, load: Occupant) -> List<Entry> {
     @db.others_than(load.id).filter(it => it.shares_lane_with(load)),
   )
 
-  proof neighbors_are_kept(@by_lane.get(load.lane_id) else [], @db.occupants(), @span, load)
-  entries = @by_lane.get(load.lane_id) else return []
-  entries.filter(it => it.occupant.id != load.id and it.occupant.stay.overlaps(load.stay))
+  proof neighbors_are_kept(entries_in(@by_lane, load.lane_id), @db.occupants(), @span, load)
+  lane = @by_lane.get(load.lane_id) else return []
+  lane.beside(load)
 }
 
 // The trolleys that this load would have pulled aside.

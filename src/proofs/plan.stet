@@ -9,7 +9,7 @@ proof fn neighbors_are_kept(in_lane: [Entry], loads: [Occupant], span: Stay, loa
   )
   claim is_permutation(
     in_lane
-      .filter(it => it.occupant.id != load.id and it.occupant.stay.overlaps(load.stay))
+      .filter(it => it.is_beside(load))
       .map(it => it.occupant),
     loads.filter(it => it.id != load.id).filter(it => it.shares_lane_with(load)),
   )
@@ -22,7 +22,7 @@ proof fn entries_as_occupants(entries: [Entry], load: Occupant) {
   claim identical(
     entries.map(it => it.occupant).filter(it => it.id != load.id and it.stay.overlaps(load.stay)),
     entries
-      .filter(it => it.occupant.id != load.id and it.occupant.stay.overlaps(load.stay))
+      .filter(it => it.is_beside(load))
       .map(it => it.occupant),
   )
 
