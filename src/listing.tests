@@ -133,5 +133,6 @@ test "a busy store has a month at a time, which says its days and has true figur
     expect tab.has_text(days, "from Saturday 20 March 2027 to Monday 19 April 2027.")
     tab.click("Earlier")
     expect tab.has_text(days, "from Monday 1 March 2027 to") and tab.is_disabled("Earlier")
+    expect tab.value("First day") == "2027-03-01"
   })
 }

@@ -69,6 +69,7 @@ view LoadsScreen(
   if not @is_everything {
     <DaysShown
       upcoming={@upcoming}
+      chosen={@from}
       on.pick={
         @from = value
         @table.show(@table.shown_query.with_page(1))
@@ -101,9 +102,11 @@ view LoadsScreen(
   </DataTable>
 }
 
-// `on.pick` is given the first day to show.
-view DaysShown(upcoming: Upcoming, on.pick: Date?) {
+// `on.pick` is given the first day to show. The field keeps what was `chosen`, even if that's in the
+// past, as a date is while its year is being typed.
+view DaysShown(upcoming: Upcoming, chosen: Date?, on.pick: Date?) {
   live first = day_of(upcoming.from else upcoming.now)
+  live earlier = @first.plus_days(-days_at_a_time)
   live last = upcoming.until.map(end => "to {day_title(day_of(end - 1m))}") else "on"
 
   <div class="row days-shown">
@@ -113,11 +116,11 @@ view DaysShown(upcoming: Upcoming, on.pick: Date?) {
     <div class="row day-picker end">
       <button
         disabled={upcoming.from is none}
-        on.click={on.pick(@first.plus_days(-days_at_a_time))}
+        on.click={on.pick(@earlier.map(day => max(day, day_of(upcoming.now))))}
       >
         "Earlier"
       </button>
-      <input type="date" aria-label="First day" value={@first} on.change={on.pick(value)}/>
+      <input type="date" aria-label="First day" value={chosen else @first} on.change={on.pick(value)}/>
       <button disabled={upcoming.until is none} on.click={on.pick(upcoming.until.map(day_of))}>
         "Later"
       </button>
