@@ -57,7 +57,7 @@ The rules of the lanes are plain functions in share/. The server is in src/, sta
 - **A planner changes and removes only their own loads,** and can't lock or unlock a load, or add, change or remove a lane.
 - **Nobody changes or removes a load that left over a day ago,** or a locked load until it's unlocked. A load stays in the name of whoever entered it.
 - **A load that has rolled in changes lane only with a later arrival,** no later than the current minute. In its first minute it may keep its arrival. So no change of lane takes a standing load off the floor until later. Each save is judged alone, and another can still change the arrival within a lane.
-- **A load that has rolled in keeps its place in its lane's order,** for as long as it keeps its lane and arrival. Any other takes its place by the departure that it's saved with.
+- **A load that has rolled in keeps its place in its lane's order,** for as long as it keeps its lane and arrival. One that's entered, moved or given another arrival, or whose departure changes before it rolls in, takes its place by the departure that it's saved with.
 - **Only a floor manager or an admin marks a load as replanned,** and only in their own name. The mark stays while the load keeps its lane.
 
 **What each action does**
@@ -71,7 +71,7 @@ The rules of the lanes are plain functions in share/. The server is in src/, sta
 - **One load blocks another** exactly when it enters the same lane later and is still there when the other leaves. Within a minute, the later is the one that was due to leave sooner as they went in, or else the one that was entered later. The order that a lane is drawn in agrees with that.
 - **A trolley counts once** for each moment at which a load that it blocks leaves (share/pull_count.stet). The list of departures on Floor and Trucks adds up to that for the day. It's in order of time, has each leaving load once, and names just the loads that block those.
 - **Floor and Trucks get every load that's in the store that day,** and Loads gets every one that didn't leave over a day ago, within the times that it's told it has. Each has its own planner, customer, lane, trolleys, times, place in the lane's order, lock and "Replanned" line, and true figures for "Trapped behind" and "Blocks".
-- **The form and a load's own screen get every lane,** and are told truly whether the load fits there, and how much it would add to the count. A changed load is saved in the place that the form weighed it in. That a new one is, is only tested.
+- **The form and a load's own screen get every lane,** and are told truly whether the load fits there, and how much it would add to the count. A changed load is saved at the place in its lane's order that the form would weigh it at just then. For a new load that's only tested.
 - **A suggested lane** has room for the whole stay, and saves just what it says, which is at least 1. No lane with room saves more. A load that's unlocked and still to come gets a suggestion whenever there's such a lane, and no other load does.
 - **A replan proposes to move only** unlocked loads that aren't marked to be kept, and that arrive that day, at least 30 minutes after the current minute. Each move has its load's own customer, planner, trolleys, times and lane. The saving, and the day's figures before and after, are what those moves would give.
 
@@ -81,7 +81,7 @@ The rules of the lanes are plain functions in share/. The server is in src/, sta
 - That a fair move, "Apply" or "30 min late" goes through, that a replan finds any moves, and that a screen gets its answer in time.
 - The rest of what a screen is told, such as notes, lanes' lengths, spare places, which buttons to show, and which other loads a lane's verdict or a load's own screen names.
 
-The proofs rely on Stet to say who is signed in, to make one change at a time, and to save nothing of one that's refused.
+The proofs rely on Stet to say who is signed in, to give later loads later ids, to make one change at a time, and to save nothing of one that's refused.
 
 ## What's only tested
 - That the count's definition is what happens on the floor, against a model that rolls trolleys in and out of generated lanes. Another plays generated days in which loads are entered, moved, corrected and put off as time passes.
@@ -103,6 +103,7 @@ The page uses Stet's look, data_table, dialog, toasts, tooltips, icons, avatar a
 - **sortable,** since the order in a lane follows from the arrivals, and isn't anyone's to choose.
 - **zoomable,** since the floor is drawn to the screen's width, and a load that's too narrow for its name has a tooltip.
 - **data_table on Trucks, on Lanes and for a proposal's kept loads.** The first is a sheet in a fixed order that has to print whole, and the others are short lists that are edited in place.
+- **data_table's paging on a server, for Loads.** Sorting a year by "Way out" would need every load's figures, so the server sends a month, and the table pages that.
 - **`dialog.confirm` for "30 min late",** which uses the same widget's AlertDialog. `confirm` withdraws its question when someone else's change moves the pressed row, as a second report of the same delay does.
 - **combobox for choosing a lane,** since the point is to compare all the lanes at once.
 

@@ -1,4 +1,5 @@
 # Reviews
+The three bugs below have since been fixed, and so have the second review's cases 1 and 6. The owner has decided that the other cases stay as they are.
 
 ## 9 January 2027, at 297ea52
 I found two bugs. Nothing that I tried overfilled a lane, gave a wrong count, or let anyone see or change what isn't theirs.

@@ -102,8 +102,8 @@ view LoadsScreen(
   </DataTable>
 }
 
-// `on.pick` is given the first day to show. The field keeps what was `chosen`, even if that's in the
-// past, as a date is while its year is being typed.
+// `on.pick` is given the first day to show. The field keeps what was `chosen`, even if that's in
+// the past, as a date is while its year is being typed.
 view DaysShown(upcoming: Upcoming, chosen: Date?, on.pick: Date?) {
   live first = day_of(upcoming.from else upcoming.now)
   live earlier = @first.plus_days(-days_at_a_time)
@@ -120,7 +120,12 @@ view DaysShown(upcoming: Upcoming, chosen: Date?, on.pick: Date?) {
       >
         "Earlier"
       </button>
-      <input type="date" aria-label="First day" value={chosen else @first} on.change={on.pick(value)}/>
+      <input
+        type="date"
+        aria-label="First day"
+        value={chosen else @first}
+        on.change={on.pick(value)}
+      />
       <button disabled={upcoming.until is none} on.click={on.pick(upcoming.until.map(day_of))}>
         "Later"
       </button>

@@ -8,9 +8,7 @@ proof fn neighbors_are_kept(in_lane: [Entry], loads: [Occupant], span: Stay, loa
     loads.filter(it => it.stay.touches(span)).filter(it => it.lane_id == load.lane_id),
   )
   claim is_permutation(
-    in_lane
-      .filter(it => it.is_beside(load))
-      .map(it => it.occupant),
+    in_lane.filter(it => it.is_beside(load)).map(it => it.occupant),
     loads.filter(it => it.id != load.id).filter(it => it.shares_lane_with(load)),
   )
 
@@ -21,9 +19,7 @@ proof fn neighbors_are_kept(in_lane: [Entry], loads: [Occupant], span: Stay, loa
 proof fn entries_as_occupants(entries: [Entry], load: Occupant) {
   claim identical(
     entries.map(it => it.occupant).filter(it => it.id != load.id and it.stay.overlaps(load.stay)),
-    entries
-      .filter(it => it.is_beside(load))
-      .map(it => it.occupant),
+    entries.filter(it => it.is_beside(load)).map(it => it.occupant),
   )
 
   if entries.size > 0 { entries_as_occupants(entries[..entries.size - 1], load) }
