@@ -1,3 +1,4 @@
+// What the server proposes and applies. replan_screen.tests has the screen.
 import calls { Edit, ExportCall, Seen }
 import tasks
 import test_tabs { css }

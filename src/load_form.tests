@@ -1,4 +1,4 @@
-// The form for a load, which shows a Plan's offers.
+// The form for a load, on New load and on Change.
 import test_tabs { BrowserTab, css, open_blank_tab }
 import server/scenarios { becomes_true, host, wait }
 import ./account { sign_in_by_form }

@@ -1,7 +1,9 @@
+// The table on Loads, mostly on the day that `busy_monday` describes.
 import test_tabs { BrowserTab, css }
 import server/scenarios { becomes_true, wait }
 import ../share/store_time { wall_time }
 import ./cold_store { ColdStore, at, busy_monday, enter, open_store, order, seen }
+import ./listing
 import ./loads { LoadDetails }
 import ./main { play }
 
@@ -88,6 +90,8 @@ test "a store that isn't busy has every load at once, however far ahead" {
     expect column(tab, 1).size == 6 and tab.count(css(".days-shown")) == 0
   })
 }
+
+const most_at_once = 8000
 
 fn found(tab: BrowserTab, customer: Str) -> List<Text> {
   tab.type(css("input[type=search]"), customer)
