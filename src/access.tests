@@ -73,7 +73,7 @@ fn set_up_users(name: Str) -> Customer {
   work_on_loads(leaver, lane_id, "left-{name}")
   locked = enter(user, order(name, 1, lane_id, "03-04 08:00", "03-04 12:00"))
   admin.send(Server.loads.set_locked(seen(admin, locked), true))
-  admin.send(Server.loads.set_locked(seen(admin, locked, is_locked: true), false))
+  admin.send(Server.loads.set_locked(seen(admin, locked), false))
   Customer {
     people: [user],
     staff: [copy admin, copy clerk],  // They may see every user's data.

@@ -1,8 +1,9 @@
 // What the scenes share. Each starts on Monday 1 March 2027, just after 10:00 Dutch time.
 import calls { Edit, ExportCall, Seen }
+import test_tabs { BrowserTab, css }
 import server/scenarios { TestClient }
 import ../share/lengths { Length }
-import ../share/placement { Placement, Stay, Trolleys }
+import ../share/placement { Stay, Trolleys }
 import ../share/store_time { WallTime, clock, wall }
 import ./account { joined, signed_in }
 import ./lanes { LaneDetails }
@@ -91,10 +92,31 @@ pub fn departures_of(client: TestClient) -> List<Text> {
     .sorted()
 }
 
+// What `departures_of` gives on `late_monday`, before and after Lidl's truck is put off.
+pub const on_time: List<Text> = [
+  "A Lidl 15:00", "A Rewe 15:00", "B Aldi 15:15", "B Lidl 15:00", "C Lidl 17:00",
+]
+
+pub const lidl_late: List<Text> = [
+  "A Lidl 15:30", "A Rewe 15:00", "B Aldi 15:15", "B Lidl 15:30", "C Lidl 17:00",
+]
+
 // The call that "30 min late" makes, if it's pressed on this load now.
 pub fn putting_off(client: TestClient, id: Str) -> ExportCall<Int> {
   load = seen(client, id).value
   Server.trucks.put_off(id, Truck { customer: load.customer, leaves: load.placement.stay.leaves })
+}
+
+// Presses that button on Trucks for a load such as "Lidl in lane A", and answers yes.
+pub fn put_off(sheet: BrowserTab, load: Str) {
+  sheet.click("30 min late: {load}")
+  sheet.click("Yes")
+}
+
+// What Floor says has to be pulled aside on its day, such as "4 trolleys".
+pub fn floor_count(floor: BrowserTab) -> Text {
+  [count] = floor.texts(css(".stats div:nth-child(2) dt + dd")) else panic("Floor has no count")
+  count
 }
 
 // Each load's customer and lane, such as "Aldi B", in alphabetical order.
@@ -135,11 +157,8 @@ pub fn changing(client: TestClient, id: Str, details: LoadDetails) -> ExportCall
 }
 
 // The load as a screen would show it now.
-pub fn seen(client: TestClient, id: Str, is_locked: Bool = false) -> Seen<ShownLoad> {
-  LoadDetails { customer, trolleys, arrives, leaves, lane_id, .. } =
-    client.send(Server.loads.details(id))
-  stay = Stay { arrives: arrives.moment() else never, leaves: leaves.moment() else never }
-  Seen.of(ShownLoad { id, customer, placement: Placement { lane_id, trolleys, stay }, is_locked })
+pub fn seen(client: TestClient, id: Str) -> Seen<ShownLoad> {
+  Seen.of(client.send(Server.listing.one(id)).listed.load)
 }
 
 // Returns what the person is told, or "" if the call works.

@@ -1,7 +1,7 @@
 // Loads that enter a lane in one minute. They go in with the last to leave first, and then stay so.
-import test_tabs { BrowserTab, css }
+import test_tabs { css }
 import server/scenarios { TestClient, kill, move_clock, start }
-import ./cold_store { ColdStore, at, changing, enter, open_store, order }
+import ./cold_store { ColdStore, at, changing, enter, floor_count, open_store, order, put_off }
 import ./listing
 import ./main { play }
 import ./replan
@@ -17,17 +17,6 @@ fn rewe_and_lidl(rewe_leaves: Str = "15:15") -> (ColdStore, Text) {
   (store, rewe)
 }
 
-fn put_off(client: TestClient, customer: Str) -> BrowserTab {
-  tab = client.open_tab("/trucks")
-  tab.click("30 min late: {customer} in lane A")
-  tab.click("Yes")
-  tab
-}
-
-fn floor_count(client: TestClient) -> Text {
-  client.open_tab("/").texts(css(".stats div:nth-child(2) dt + dd")).join("")
-}
-
 fn from_entrance(client: TestClient) -> List<Text> { client.open_tab("/").texts(css(".load b")) }
 
 fn arrivals(client: TestClient) -> List<Text> {
@@ -38,14 +27,15 @@ test "a load that's put off stays at the entrance, and traps the one behind it" 
   play(() => {
     ann = rewe_and_lidl().0.ann
     move_clock(4h)
-    expect put_off(ann, "Lidl")
-      .is_visible("Lidl now leaves at 15:30. That means 4 more trolleys to pull aside.")
+    sheet = ann.open_tab("/trucks")
+    put_off(sheet, "Lidl in lane A")
+    expect sheet.is_visible("Lidl now leaves at 15:30. That means 4 more trolleys to pull aside.")
     if each(false, true) {
       kill()
       start([])
     }
 
-    expect floor_count(ann) == "4 trolleys" and from_entrance(ann) == ["Lidl", "Rewe"]
+    expect floor_count(ann.open_tab("/")) == "4 trolleys" and from_entrance(ann) == ["Lidl", "Rewe"]
     expect ann.open_tab("/").texts(css(".trapped b")) == ["Rewe"]
     expect arrivals(ann) == ["Rewe", "Lidl"]
     expect ann.open_tab("/trucks").texts(css(".departure :is(time, .status)"))
@@ -56,8 +46,10 @@ test "a load that's put off stays at the entrance, and traps the one behind it" 
 test "a load that's put off before it rolls in goes in first" {
   play(() => {
     ann = rewe_and_lidl().0.ann
-    expect put_off(ann, "Lidl").is_visible("Lidl now leaves at 15:30.")
-    expect floor_count(ann) == "0 trolleys" and arrivals(ann) == ["Lidl", "Rewe"]
+    sheet = ann.open_tab("/trucks")
+    put_off(sheet, "Lidl in lane A")
+    expect sheet.is_visible("Lidl now leaves at 15:30.")
+    expect floor_count(ann.open_tab("/")) == "0 trolleys" and arrivals(ann) == ["Lidl", "Rewe"]
   })
 }
 
@@ -69,11 +61,11 @@ test "the form counts what's in the way of an earlier departure, which can be ta
     form.type("Leaves at", "14:30")
     expect form.texts(css(".verdict"))[0] == "4 trolleys to pull aside"
     form.click("Save")
-    expect floor_count(ann) == "4 trolleys"
+    expect floor_count(ann.open_tab("/")) == "4 trolleys"
     expect form.texts(css(".in-the-way .load-name")) == ["Lidl × 4 Ann"]
 
     _ = ann.send(changing(ann, rewe, order("Rewe", 3, a, "11:00", "15:15")))
-    expect floor_count(ann) == "0 trolleys"
+    expect floor_count(ann.open_tab("/")) == "0 trolleys"
   })
 }
 
@@ -82,9 +74,9 @@ test "loads that are entered afterwards take their places as if they had come to
     ColdStore { ann, a, .. } = open_store()
     lidl = enter(ann, order("Lidl", 4, a, "08:00", "15:00"))
     _ = enter(ann, order("Rewe", 3, a, "08:00", "15:15"))
-    expect floor_count(ann) == "0 trolleys" and from_entrance(ann) == ["Lidl", "Rewe"]
+    expect floor_count(ann.open_tab("/")) == "0 trolleys" and from_entrance(ann) == ["Lidl", "Rewe"]
     _ = ann.send(changing(ann, lidl, order("Lidl", 4, a, "08:00", "18:00")))
-    expect floor_count(ann) == "4 trolleys" and from_entrance(ann) == ["Lidl", "Rewe"]
+    expect floor_count(ann.open_tab("/")) == "4 trolleys" and from_entrance(ann) == ["Lidl", "Rewe"]
   })
 }
 
@@ -94,8 +86,8 @@ test "loads that were to leave together keep their order too" {
     move_clock(4h)
     expect arrivals(ann) == ["Rewe", "Lidl"]
     (late, count) = each(("Rewe", "0 trolleys"), ("Lidl", "4 trolleys"))
-    _ = put_off(ann, late)
-    expect floor_count(ann) == count and arrivals(ann) == ["Rewe", "Lidl"]
+    put_off(ann.open_tab("/trucks"), "{late} in lane A")
+    expect floor_count(ann.open_tab("/")) == count and arrivals(ann) == ["Rewe", "Lidl"]
   })
 }
 

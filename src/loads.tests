@@ -112,7 +112,7 @@ test "a locked load stays as it is until the floor manager unlocks it" {
     to_b = changing(ann, id, order("Lidl", 2, b, "14:00", "16:00"))
     manager.send(Server.loads.set_locked(seen(manager, id), true))
 
-    locked = seen(ann, id, is_locked: true)
+    locked = seen(ann, id)
     expect refusal(ann, to_b) == "That load is locked. Ask the floor manager to unlock it."
     expect refusal(ann, Server.loads.remove(locked)).starts_with("That load is locked.")
     expect refusal(ann, Server.loads.move(locked, b, 0)).starts_with("That load is locked.")

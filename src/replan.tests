@@ -7,8 +7,8 @@ import ../share/placement { Placement }
 import ../share/store_time { wall_time }
 import ./account { joined, signed_in }
 import ./cold_store {
-  ColdStore, StuckDay, add_lane, at, changing, enter, lanes_of, open_store, order, refusal, seen,
-  stuck_monday,
+  ColdStore, StuckDay, add_lane, at, changing, enter, floor_count, lanes_of, open_store, order,
+  refusal, seen, stuck_monday,
 }
 import ./lanes { LaneDetails }
 import ./loads { LoadDetails }
@@ -110,8 +110,8 @@ test "a day of 48 loads goes from 160 to 4 or fewer, as Floor then counts" with 
       )
     }
 
-    (floor, count) = (ann.open_tab("/?day=2027-03-02"), css(".stats div:nth-child(2) dt + dd"))
-    expect floor.texts(count) == ["160 trolleys"]
+    floor = ann.open_tab("/?day=2027-03-02")
+    expect floor_count(floor) == "160 trolleys"
     plan = proposal(manager, on: "03-02 12:00") else panic("there's a better plan")
     expect plan.day_before == 160 and plan.day_after <= 4 and plan.saving == 160 - plan.day_after
     expect proposal(manager, on: "03-02 12:00") == plan
@@ -122,7 +122,7 @@ test "a day of 48 loads goes from 160 to 4 or fewer, as Floor then counts" with 
     expect tab.texts(css("tbody tr > :first-child")) == plan.moves.map(it => it.load.customer)
     tab.click("Apply")
     floor.reload()
-    expect floor.texts(count) == [plan.day_after.with_noun("trolley", "trolleys")]
+    expect floor_count(floor) == plan.day_after.with_noun("trolley", "trolleys")
     expect ann.send(Server.listing.upcoming()).loads.all(it => it.suggestion is none)
   })
 }
@@ -266,7 +266,7 @@ test "a load says that it was replanned until its lane next changes" with test_t
     _ = bo.send(changing(bo, rewe, noted))
     bo.send(Server.loads.move(seen(bo, rewe), b, 0))
     manager.send(Server.loads.set_locked(seen(bo, rewe), true))
-    manager.send(Server.loads.set_locked(seen(bo, rewe, is_locked: true), false))
+    manager.send(Server.loads.set_locked(seen(bo, rewe), false))
     kill()
     start([])
     expect bo.open_tab("/loads/{rewe}").is_visible("Replanned from lane A by Cy")

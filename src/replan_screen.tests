@@ -1,7 +1,9 @@
 // The screen on which a floor manager replans the day that `stuck_monday` describes.
 import test_tabs { BrowserTab, css }
 import server/scenarios { becomes_true, move_clock, wait }
-import ./cold_store { StuckDay, add_lane, changing, enter, lanes_of, order, seen, stuck_monday }
+import ./cold_store {
+  StuckDay, add_lane, changing, enter, floor_count, lanes_of, order, seen, stuck_monday,
+}
 import ./main { play }
 import ./listing
 import ./loads
@@ -19,8 +21,6 @@ fn open_proposal(day: StuckDay) -> BrowserTab {
 
 fn listed(tab: BrowserTab) -> List<Text> { tab.texts(css("tbody tr > :first-child")) }
 
-fn floor_count(tab: BrowserTab) -> List<Text> { tab.texts(css(".stats div:nth-child(2) dt + dd")) }
-
 test "a proposal lists its moves and figures, and Floor changes only once it's applied" {
   play(() => {
     day = stuck_monday()
@@ -30,13 +30,13 @@ test "a proposal lists its moves and figures, and Floor changes only once it's a
       "Edeka", "Ann", "4", "13:30", "14:00", "B", "A", "Keep where it is",
     ]
     expect tab.texts(css(".stats dt + dd")) == ["4 trolleys", "From 4 to 0", "2 loads"]
-    expect floor_count(floor) == ["4 trolleys"] and floor.count(css(".advice")) == 0
+    expect floor_count(floor) == "4 trolleys" and floor.count(css(".advice")) == 0
 
     tab.set_network(each(:ok, :lost_reply(1), :repeat(5s)), only: "/_calls/replan/apply")
     tab.click("Apply")
     expect becomes_true(30s, () => tab.is_visible("2 loads have a new lane."))
     wait(10s)
-    expect floor_count(tab) == ["0 trolleys"] and floor_count(floor) == ["0 trolleys"]
+    expect floor_count(tab) == "0 trolleys" and floor_count(floor) == "0 trolleys"
     expect lanes_of(day.ann) == swapped
 
     tab.click("Replan this day")

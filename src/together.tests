@@ -175,7 +175,7 @@ test "a floor manager who isn't an admin runs the floor, until they're made a pl
     expect ann.send(Server.listing.one(id)).listed.is_mine
 
     admin.send(Server.people.set_role(floor_id, :planner))
-    expect floor.send(Server.loads.set_locked(seen(floor, id, is_locked: true), false)) fails e
+    expect floor.send(Server.loads.set_locked(seen(floor, id), false)) fails e
       and e.kind is :forbidden
   })
 }

@@ -1,8 +1,8 @@
 // What the server does when a truck is put off, mostly on the day that `late_monday` describes.
 import server/scenarios { move_clock }
 import ./cold_store {
-  ColdStore, LateDay, StuckDay, changing, departures_of, enter, late_monday, open_store, order,
-  putting_off, refusal, seen, stuck_monday,
+  ColdStore, LateDay, StuckDay, changing, departures_of, enter, late_monday, lidl_late, on_time,
+  open_store, order, putting_off, refusal, seen, stuck_monday,
 }
 import ./listing
 import ./loads { LoadDetails }
@@ -11,14 +11,6 @@ import ./replan
 import ./state { Move }
 
 with scenarios
-
-const on_time: List<Text> = [
-  "A Lidl 15:00", "A Rewe 15:00", "B Aldi 15:15", "B Lidl 15:00", "C Lidl 17:00",
-]
-
-const lidl_late: List<Text> = [
-  "A Lidl 15:30", "A Rewe 15:00", "B Aldi 15:15", "B Lidl 15:30", "C Lidl 17:00",
-]
 
 test "a truck's loads are put off in every lane, and say who did it" {
   play(() => {

@@ -2,27 +2,15 @@
 import test_tabs { BrowserTab, css }
 import server/scenarios { becomes_true, move_clock, wait }
 import ./cold_store {
-  ColdStore, LateDay, departures_of, enter, late_monday, open_store, order, putting_off, seen,
+  ColdStore, LateDay, departures_of, enter, floor_count, late_monday, lidl_late, open_store, order,
+  put_off, putting_off, seen,
 }
 import ./loads
 import ./main { play }
 
 with scenarios, test_tabs
 
-const lidl_late: List<Text> = [
-  "A Lidl 15:30", "A Rewe 15:00", "B Aldi 15:15", "B Lidl 15:30", "C Lidl 17:00",
-]
-
 fn press(tab: BrowserTab, load: Str) { tab.click("30 min late: {load}") }
-
-fn put_off(tab: BrowserTab, load: Str) {
-  press(tab, load)
-  tab.click("Yes")
-}
-
-fn floor_count(floor: BrowserTab) -> List<Text> {
-  floor.texts(css(".stats div:nth-child(2) dt + dd"))
-}
 
 fn with_buttons(tab: BrowserTab) -> List<Text> { tab.texts(css(".leaving:has(button) a")) }
 
@@ -30,7 +18,7 @@ test "a truck is put off once for each yes, and the screen says if that makes mo
   play(() => {
     ann = late_monday().store.ann
     (floor, tab) = (ann.open_tab("/"), ann.open_tab("/trucks"))
-    expect floor_count(floor) == ["0 trolleys"]
+    expect floor_count(floor) == "0 trolleys"
     press(tab, "Lidl in lane A")
     expect tab.is_visible("Put off Lidl from 15:00 to 15:30?")
     tab.set_network(each(:ok, :lost_reply(1), :repeat(5s)), only: "/_calls/trucks/put_off")
@@ -40,7 +28,7 @@ test "a truck is put off once for each yes, and the screen says if that makes mo
     })
 
     wait(10s)
-    expect departures_of(ann) == lidl_late and floor_count(floor) == ["3 trolleys"]
+    expect departures_of(ann) == lidl_late and floor_count(floor) == "3 trolleys"
     expect tab.texts(css(".departure time")) == ["15:00", "15:15", "15:30", "15:30", "17:00"]
 
     tab.set_network(:ok)
