@@ -12,25 +12,18 @@ import ./listing
 import ./state { Truck }
 import ./trucks
 
-// Two planners, a floor manager, and the ids of lanes A, B and C, which hold 10, 6 and 4 trolleys.
-pub data ColdStore {
-  ann: TestClient,
-  bo: TestClient,
-  manager: TestClient,
-  a: Text,
-  b: Text,
-  c: Text,
-}
+// The ids of lanes A, B and C, with two planners and the admin, who can act as the floor manager.
+pub data ColdStore { ann: TestClient, bo: TestClient, admin: TestClient, a: Text, b: Text, c: Text }
 
-pub fn open_store() -> ColdStore {
-  manager = signed_in("admin")
+pub fn open_store(lengths: (Length, Length, Length) = (10, 6, 4)) -> ColdStore {
+  admin = signed_in("admin")
   ColdStore {
     ann: joined("Ann"),
     bo: joined("Bo"),
-    a: add_lane(manager, "A", 10),
-    b: add_lane(manager, "B", 6),
-    c: add_lane(manager, "C", 4),
-    manager,
+    a: add_lane(admin, "A", lengths.0),
+    b: add_lane(admin, "B", lengths.1),
+    c: add_lane(admin, "C", lengths.2),
+    admin,
   }
 }
 
@@ -46,31 +39,22 @@ pub fn busy_monday() -> ColdStore {
   store
 }
 
-// The same people, and the ids of two lanes of 8 and of four loads of 4 trolleys.
-pub data StuckDay {
-  ann: TestClient,
-  bo: TestClient,
-  manager: TestClient,
-  a: Text,
-  b: Text,
-  lidl: Text,
-  aldi: Text,
-  rewe: Text,
-  edeka: Text,
-}
+// A store, and the ids of four loads of 4 trolleys.
+pub data StuckDay { store: ColdStore, lidl: Text, aldi: Text, rewe: Text, edeka: Text }
 
-// Rewe traps Lidl in lane A. No one move helps, but Rewe and Edeka can change places.
+// Lanes A and B hold 8, and C is closed. Rewe traps Lidl in lane A. No one move helps, but Rewe and
+// Edeka can change places.
 pub fn stuck_monday() -> StuckDay {
-  (manager, ann, bo) = (signed_in("admin"), joined("Ann"), joined("Bo"))
-  (a, b) = (add_lane(manager, "A", 8), add_lane(manager, "B", 8))
+  store = open_store(lengths: (8, 8, 0))
+  ColdStore { ann, bo, a, b, .. } = store
   lidl = enter(ann, order("Lidl", 4, a, "08:00", "15:00"))
   aldi = enter(bo, order("Aldi", 4, b, "12:30", "19:00"))
   edeka = enter(ann, order("Edeka", 4, b, "13:30", "14:00"))
   rewe = enter(bo, order("Rewe", 4, a, "13:00", "18:00"))
-  StuckDay { ann, bo, manager, a, b, lidl, aldi, rewe, edeka }
+  StuckDay { store, lidl, aldi, rewe, edeka }
 }
 
-// The same store, and the ids of the loads that leave at 15:00.
+// A store, and the ids of the loads that leave at 15:00.
 pub data LateDay { store: ColdStore, lidl_a: Text, lidl_b: Text, rewe: Text }
 
 // The loads are all Ann's, and nothing has to be pulled aside until a truck is late. Rewe stands in
@@ -124,8 +108,8 @@ pub fn lanes_of(client: TestClient) -> List<Text> {
   client.send(Server.listing.upcoming()).loads.map(it => "{it.load.customer} {it.lane}").sorted()
 }
 
-pub fn add_lane(manager: TestClient, name: Str, length: Length) -> Text {
-  manager.send(Server.lanes.add(LaneDetails { name, length }))
+pub fn add_lane(admin: TestClient, name: Str, length: Length) -> Text {
+  admin.send(Server.lanes.add(LaneDetails { name, length }))
 }
 
 // Reads "14:00" as a time on that Monday, and "03-02 14:00" as one on another day of the year.
@@ -169,12 +153,12 @@ pub fn refusal<T: Owned>(client: TestClient, call: ExportCall<T>) -> Text {
 
 // A day that's as full as a real one, for screenshots and for tests that press everything.
 pub fn full_day() -> ColdStore {
-  manager = signed_in("admin")
+  admin = signed_in("admin")
   (sanne, joost, fatima, pieter) =
     (joined("Sanne"), joined("Joost"), joined("Fatima"), joined("Pieter"))
   ids = [
     ("A1", 14), ("A2", 14), ("A3", 12), ("A4", 12), ("B1", 10), ("B2", 10), ("B3", 8), ("B4", 6),
-  ].map(((name, length)) => add_lane(manager, name, length))
+  ].map(((name, length)) => add_lane(admin, name, length))
   for (planner, customer, trolleys, lane, arrives, leaves) in [
     (sanne, "Blumen Hoffmann", 5, 0, "05:00", "13:30"),
     (joost, "Fleurs de Lyon", 4, 0, "07:15", "17:00"),
@@ -196,5 +180,5 @@ pub fn full_day() -> ColdStore {
     _ = enter(planner, order(customer, trolleys, ids[lane], arrives, leaves))
   }
 
-  ColdStore { ann: sanne, bo: joost, manager, a: ids[0], b: ids[1], c: ids[2] }
+  ColdStore { ann: sanne, bo: joost, admin, a: ids[0], b: ids[1], c: ids[2] }
 }

@@ -88,9 +88,9 @@ test "another day has the loads that stay overnight, and a trap that's only set 
 
 test "the floor follows the clock, and an earlier hour keeps the length that a lane had" {
   play(() => {
-    ColdStore { ann, manager, b, .. } = busy_monday()
+    ColdStore { ann, admin, b, .. } = busy_monday()
     (was, longer) = (LaneDetails { name: "B", length: 6 }, LaneDetails { name: "B", length: 9 })
-    _ = manager.send(Server.lanes.update(b, Edit.of(was, longer)))
+    _ = admin.send(Server.lanes.update(b, Edit.of(was, longer)))
     tab = ann.open_tab("/")
     wait(1m)
     expect becomes_true(5s, () => tab.texts(css("output")) == ["10:01"])
@@ -196,8 +196,8 @@ test "a store with no lanes says what to do" {
 
 test "each link in the bar leads to its screen, and only a floor manager has People" {
   play(() => {
-    ColdStore { ann, manager, .. } = open_store()
-    tab = manager.open_tab("/account")
+    ColdStore { ann, admin, .. } = open_store()
+    tab = admin.open_tab("/account")
     for name in ["Floor", "Trucks", "Loads", "Lanes", "People"] {
       tab.click(css("nav a", text: name))
       expect tab.title() == name and tab.texts(css("nav [aria-current]")) == [name]

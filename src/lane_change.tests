@@ -43,8 +43,8 @@ test "a move for later is refused, so the trolleys stay on the floor and keep th
 
 test "a floor manager can't move a load for later either, even by a minute" {
   play(() => {
-    (ColdStore { manager, a, .. }, lidl) = lidl_in_b()
-    expect refusal(manager, changing(manager, lidl, order("Lidl", 6, a, "10:01", "18:00")))
+    (ColdStore { admin, a, .. }, lidl) = lidl_in_b()
+    expect refusal(admin, changing(admin, lidl, order("Lidl", 6, a, "10:01", "18:00")))
       == standing_in_b
   })
 }

@@ -14,8 +14,8 @@ test "a long lane's loads and back wall are in view, on Floor and on a load's ow
   set_time_limit(2m)
   play(() => {
     (length, width) = each((30, 390), (60, 390), (60, 1280))
-    ColdStore { ann, manager, .. } = open_store()
-    d = add_lane(manager, "D", length)
+    ColdStore { ann, admin, .. } = open_store()
+    d = add_lane(admin, "D", length)
     lidl = enter(ann, order("Lidl", 6, d, "08:00", "15:00"))
     _ = enter(ann, order("Rewe", 4, d, "09:00", "18:00"))
     tab = ann.open_tab("/")
@@ -50,8 +50,8 @@ test "lanes of any length fit each screen that draws them, at any width from 390
   set_time_limit(3m)
   play(() => {
     (longest, long_name) = each((14, "D"), (24, "D"), (60, "D"), (60, "WWWWWWWWWWWW"))
-    ColdStore { ann, manager, .. } = open_store()
-    (long, short) = (add_lane(manager, long_name, longest), add_lane(manager, "E", 1))
+    ColdStore { ann, admin, .. } = open_store()
+    (long, short) = (add_lane(admin, long_name, longest), add_lane(admin, "E", 1))
     _ = enter(ann, order("Spar", 1, short, "08:00", "15:00"))
 
     // Each but the first and the last is both trapped and in the way.
@@ -59,7 +59,7 @@ test "lanes of any length fit each screen that draws them, at any width from 390
       enter(ann, order("Blumen Hoffmann", [1, 1, 7, 1][i], long, "0{5 + i}:00", "1{5 + i}:00"))
     })
 
-    tab = manager.open_tab("/")
+    tab = admin.open_tab("/")
     for address in ["/", "/loads/{ids[0]}", "/lanes"] {
       tab.visit(address)
       for width in [390, 639, 640, 800, 1024, 1120, 1280, 1920] {

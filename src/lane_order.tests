@@ -93,7 +93,7 @@ test "loads that were to leave together keep their order too" {
 
 test "suggestions and replans go by the order in which standing loads went in" {
   play(() => {
-    ColdStore { ann, manager, a, b, .. } = open_store()
+    ColdStore { ann, admin, a, b, .. } = open_store()
     _ = enter(ann, order("Rewe", 3, a, "08:00", "15:15"))
     lidl = enter(ann, order("Lidl", 4, a, "08:00", "15:00"))
     _ = ann.send(changing(ann, lidl, order("Lidl", 4, a, "08:00", "15:30")))
@@ -103,7 +103,7 @@ test "suggestions and replans go by the order in which standing loads went in" {
     spar = enter(ann, order("Spar", 2, b, "12:00", "15:20"))
     expect ann.send(Server.listing.one(spar)).offers.map(it => it.prospect.pulls.total())
       == [2, 2, 0]
-    plan = manager.send(Server.replan.propose(at("12:00").day, [])).better
+    plan = admin.send(Server.replan.propose(at("12:00").day, [])).better
     expect plan?.day_before == 6 and plan?.day_after == 4
   })
 }

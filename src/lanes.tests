@@ -24,9 +24,9 @@ test "a floor manager adds lanes, which are listed by name" with test_tabs {
 
 test "a name that's taken and a length that's too long are explained" with test_tabs {
   play(() => {
-    manager = signed_in("admin")
-    _ = manager.send(Server.lanes.add(LaneDetails { name: "A", length: 5 }))
-    tab = manager.open_tab("/lanes")
+    admin = signed_in("admin")
+    _ = admin.send(Server.lanes.add(LaneDetails { name: "A", length: 5 }))
+    tab = admin.open_tab("/lanes")
     tab.type("Name", " a")
     tab.type("Length", "61")
     tab.click("Add lane")
@@ -49,10 +49,10 @@ test "a planner can't add a lane, and a visitor can't list them" with test_tabs 
 
 test "a lane can't be made shorter than the loads that are planned in it" with test_tabs {
   play(() => {
-    ColdStore { ann, bo, manager, a, .. } = open_store()
+    ColdStore { ann, bo, admin, a, .. } = open_store()
     _ = enter(ann, order("Lidl", 4, a, "03-02 06:00", "03-02 16:00"))
     _ = enter(bo, order("Aldi", 3, a, "03-02 09:00", "03-02 12:00"))
-    tab = manager.open_tab("/lanes")
+    tab = admin.open_tab("/lanes")
     tab.click("Change lane A")
     tab.type("New length", "6")
     tab.click("Save")
@@ -67,12 +67,12 @@ test "a lane can't be made shorter than the loads that are planned in it" with t
 
 test "a lane that was full can be closed later, and its past keeps the old length" {
   play(() => {
-    ColdStore { ann, manager, c, .. } = open_store()
+    ColdStore { ann, admin, c, .. } = open_store()
     _ = enter(ann, order("Lidl", 4, c, "06:00", "11:00"))
     wait(2h)
     (was, closed) = (LaneDetails { name: "C", length: 4 }, LaneDetails { name: "C", length: 0 })
     expect ann.send(Server.lanes.update(c, Edit.of(was, closed))) fails e and e.kind is :forbidden
-    _ = manager.send(Server.lanes.update(c, Edit.of(was, closed)))
+    _ = admin.send(Server.lanes.update(c, Edit.of(was, closed)))
     expect refusal(ann, Server.loads.add(order("Aldi", 1, c, "11:00", "13:00")))
       == "Lane C has room for none of these trolleys on Mon 1 Mar 12:00."
   })
@@ -80,26 +80,26 @@ test "a lane that was full can be closed later, and its past keeps the old lengt
 
 test "a new length counts from the very minute of its save" {
   play(() => {
-    ColdStore { ann, manager, c, .. } = open_store()
+    ColdStore { ann, admin, c, .. } = open_store()
     _ = enter(ann, order("Lidl", 4, c, "06:00", "10:37"))
     closing = Edit.of(LaneDetails { name: "C", length: 4 }, LaneDetails { name: "C", length: 0 })
     wait(36m + 30s)
-    expect refusal(manager, Server.lanes.update(c, closing))
+    expect refusal(admin, Server.lanes.update(c, closing))
       == "It has to hold 4 trolleys on Mon 1 Mar 10:36. Move some loads first."
     wait(1m)
-    expect refusal(manager, Server.lanes.update(c, closing)) == ""
+    expect refusal(admin, Server.lanes.update(c, closing)) == ""
   })
 }
 
 test "a lane is shortened at once, even after the server's clock was put back" {
   play(() => {
-    ColdStore { ann, manager, a, .. } = open_store()
+    ColdStore { ann, admin, a, .. } = open_store()
     _ = enter(ann, order("Lidl", 2, a, "06:00", "18:00"))
     [ten, eight, three] = [10, 8, 3].map(length => LaneDetails { name: "A", length }) else never
     move_clock(3h)
-    _ = manager.send(Server.lanes.update(a, Edit.of(ten, eight)))
+    _ = admin.send(Server.lanes.update(a, Edit.of(ten, eight)))
     move_clock(-3h)
-    _ = manager.send(Server.lanes.update(a, Edit.of(eight, three)))
+    _ = admin.send(Server.lanes.update(a, Edit.of(eight, three)))
     expect refusal(ann, Server.loads.add(order("Aldi", 2, a, "11:00", "12:00")))
       == "Lane A has room for only 1 of these trolleys on Mon 1 Mar 11:00."
   })
@@ -107,14 +107,14 @@ test "a lane is shortened at once, even after the server's clock was put back" {
 
 test "only a lane with no loads can be removed" with test_tabs {
   play(() => {
-    ColdStore { ann, manager, a, b, .. } = open_store()
+    ColdStore { ann, admin, a, b, .. } = open_store()
     _ = enter(ann, order("Lidl", 4, a, "14:00", "16:00"))
-    expect refusal(manager, Server.lanes.remove(a, Seen.of(LaneDetails { name: "A", length: 10 })))
+    expect refusal(admin, Server.lanes.remove(a, Seen.of(LaneDetails { name: "A", length: 10 })))
       == "That lane has loads, past or planned. To close it, set its length to 0."
     expect ann.send(Server.lanes.remove(b, Seen.of(LaneDetails { name: "B", length: 6 }))) fails e
       and e.kind is :forbidden
 
-    tab = manager.open_tab("/lanes")
+    tab = admin.open_tab("/lanes")
     expect not tab.is_visible("Remove lane A")
     tab.click("Remove lane B")
     tab.click("Remove")
@@ -124,9 +124,9 @@ test "only a lane with no loads can be removed" with test_tabs {
 
 test "a new lane's mistyped length is put right for earlier hours too" {
   play(() => {
-    ColdStore { ann, manager, c, .. } = open_store()
+    ColdStore { ann, admin, c, .. } = open_store()
     (typo, meant) = (LaneDetails { name: "C", length: 4 }, LaneDetails { name: "C", length: 14 })
-    _ = manager.send(Server.lanes.update(c, Edit.of(typo, meant)))
+    _ = admin.send(Server.lanes.update(c, Edit.of(typo, meant)))
     expect refusal(ann, Server.loads.add(order("Lidl", 14, c, "06:00", "13:00"))) == ""
   })
 }

@@ -135,11 +135,11 @@ test "of two planners who both see room in a lane, the second is told that it ha
 
 test "a planner's edit keeps what the floor manager changed meanwhile" {
   play(() => {
-    ColdStore { ann, manager, a, b, .. } = open_store()
+    ColdStore { ann, admin, a, b, .. } = open_store()
     id = enter(ann, order("Lidl", 2, a, "14:00", "16:00"))
     tab = ann.open_tab("/loads/{id}/edit")
     tab.type("Trolleys", "5")
-    _ = manager.send(changing(manager, id, order("Lidl", 2, b, "14:00", "16:00")))
+    _ = admin.send(changing(admin, id, order("Lidl", 2, b, "14:00", "16:00")))
     expect becomes_true(5s, () => tab.is_checked("Lane B"))
 
     // The first press only points out the other change.
@@ -165,9 +165,9 @@ test "a load that has rolled in is moved as of now, and so stands in front" {
 
 test "an offer names a load's planner, even after the floor manager has locked it" {
   play(() => {
-    ColdStore { ann, bo, manager, a, .. } = open_store()
+    ColdStore { ann, bo, admin, a, .. } = open_store()
     aldi = enter(bo, order("Aldi", 2, a, "11:00", "13:00"))
-    manager.send(Server.loads.set_locked(seen(manager, aldi), true))
+    admin.send(Server.loads.set_locked(seen(admin, aldi), true))
     tab = ann.open_tab("/new-load")
     fill_in(tab, "Coop", 1, "12:00", "17:00")
     expect tab.texts(css(".offer small"))[0] == "Blocks Aldi (Bo)."

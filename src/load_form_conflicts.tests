@@ -17,11 +17,11 @@ test "a truck is put off over midnight, and its planner keeps all of her departu
       ("Leaves on", "2027-03-02", "Keep mine", "03-02 23:45"),
       ("Leaves on", "2027-03-02", "Use theirs", "03-02 00:15"),
     )
-    ColdStore { ann, manager, a, .. } = open_store()
+    ColdStore { ann, admin, a, .. } = open_store()
     spar = enter(ann, order("Spar", 2, a, "20:00", "23:45"))
     form = ann.open_tab("/loads/{spar}/edit")
     form.type(field, typed)
-    _ = manager.send(putting_off(manager, spar))
+    _ = admin.send(putting_off(admin, spar))
     wait(each(0s, 5s))  // The form may have heard of that, or not.
     form.click("Save")
     expect form.has_text(css(".field-error"), "This changed to “2027-03-02 00:15”")
@@ -33,11 +33,11 @@ test "a truck is put off over midnight, and its planner keeps all of her departu
 
 test "a new note is saved with the departure that the truck was put off to" {
   play(() => {
-    ColdStore { ann, manager, a, .. } = open_store()
+    ColdStore { ann, admin, a, .. } = open_store()
     spar = enter(ann, order("Spar", 2, a, "20:00", "23:45"))
     form = ann.open_tab("/loads/{spar}/edit")
     form.type("Note for the floor", "Tulips")
-    _ = manager.send(putting_off(manager, spar))
+    _ = admin.send(putting_off(admin, spar))
     wait(5s)
     form.click("Save")
     expect not form.is_visible("Keep mine")
@@ -72,7 +72,7 @@ fn load_with(verb: Str, time: WallTime, lane_id: Str) -> LoadDetails {
 test "whichever parts of a time two people change, one person's whole time is saved" {
   set_time_limit(2m)
   play(() => {
-    ColdStore { ann, manager, a, .. } = open_store()
+    ColdStore { ann, admin, a, .. } = open_store()
     (verb, choice) = (each("Arrives", "Leaves"), each("Keep mine", "Use theirs"))
     (was, changes) = around_the_repeated_hour()
     for mine in changes {
@@ -80,7 +80,7 @@ test "whichever parts of a time two people change, one person's whole time is sa
         spar = enter(ann, load_with(verb, was, a))
         form = ann.open_tab("/loads/{spar}/edit")
         retype(form, verb, was, mine)
-        _ = manager.send(changing(manager, spar, load_with(verb, theirs, a)))
+        _ = admin.send(changing(admin, spar, load_with(verb, theirs, a)))
         wait(5s)
         for button in ["Save", choice, "Save"] { form.click(button) }
         expect ann.send(Server.loads.details(spar))
@@ -94,7 +94,7 @@ test "whichever parts of a time two people change, one person's whole time is sa
 test "typing that comes back after a reload or Back isn't mixed with someone else's time" {
   set_time_limit(2m)
   play(() => {
-    ColdStore { ann, manager, a, .. } = open_store()
+    ColdStore { ann, admin, a, .. } = open_store()
     (verb, is_reload) = (each("Arrives", "Leaves"), each(true, false))
     (was, changes) = around_the_repeated_hour()
     for mine in changes {
@@ -103,7 +103,7 @@ test "typing that comes back after a reload or Back isn't mixed with someone els
         form = ann.open_tab("/loads/{spar}/edit")
         retype(form, verb, was, mine)
         if not is_reload { form.click("Lanes") }
-        _ = manager.send(changing(manager, spar, load_with(verb, theirs, a)))
+        _ = admin.send(changing(admin, spar, load_with(verb, theirs, a)))
         if is_reload { form.reload() } else { form.back() }
         form.click("Save")
 

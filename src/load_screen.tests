@@ -50,8 +50,8 @@ test "another planner's load has no buttons, and says why" {
 
 test "a lock takes away the planner's buttons while they watch, and unlocking brings them back" {
   play(() => {
-    ColdStore { ann, manager, .. } = busy_monday()
-    (hers, office) = (open_load(ann, "Lidl"), open_load(manager, "Lidl"))
+    ColdStore { ann, admin, .. } = busy_monday()
+    (hers, office) = (open_load(ann, "Lidl"), open_load(admin, "Lidl"))
     expect not hers.is_visible("Lock")
     office.click("Lock")
     expect becomes_true(5s, () => {
@@ -67,8 +67,8 @@ test "a lock takes away the planner's buttons while they watch, and unlocking br
 
 test "a move that's overtaken by a lock is refused, in words" {
   play(() => {
-    ColdStore { ann, manager, .. } = busy_monday()
-    (hers, office) = (open_load(ann, "Lidl"), open_load(manager, "Lidl"))
+    ColdStore { ann, admin, .. } = busy_monday()
+    (hers, office) = (open_load(ann, "Lidl"), open_load(admin, "Lidl"))
     hers.set_network(:late_request(2s), only: "/_calls/loads/move")
     hers.click("Move Lidl to lane B")
     office.click("Lock")

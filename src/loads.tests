@@ -55,14 +55,14 @@ test "times that make no sense are explained" {
 
 test "a load is changed by its planner or the floor manager, and by nobody else" {
   play(() => {
-    ColdStore { ann, bo, manager, a, b, .. } = open_store()
+    ColdStore { ann, bo, admin, a, b, .. } = open_store()
     id = enter(ann, order("Lidl", 2, a, "14:00", "16:00"))
     to_b = changing(ann, id, order("Lidl", 2, b, "14:00", "16:00"))
     expect refusal(bo, to_b) == "That load is another planner's."
     expect refusal(bo, Server.loads.remove(seen(bo, id))) == "That load is another planner's."
     expect refusal(bo, Server.loads.move(seen(bo, id), b, 0)) == "That load is another planner's."
     expect anonymous().send(to_b) fails e and e.kind is :signed_out
-    expect manager.send(to_b).lane_id == b
+    expect admin.send(to_b).lane_id == b
     ann.send(Server.loads.remove(seen(ann, id)))
     expect refusal(ann, Server.loads.details(id)) == "That load has been removed."
   })
@@ -70,10 +70,10 @@ test "a load is changed by its planner or the floor manager, and by nobody else"
 
 test "a screen that's out of date can't overwrite or remove a load" {
   play(() => {
-    ColdStore { ann, manager, a, .. } = open_store()
+    ColdStore { ann, admin, a, .. } = open_store()
     id = enter(ann, order("Lidl", 2, a, "14:00", "16:00"))
     (stale, stale_edit) = (seen(ann, id), changing(ann, id, order("Lidl", 3, a, "14:00", "16:00")))
-    _ = manager.send(changing(manager, id, order("Lidl", 5, a, "14:00", "16:00")))
+    _ = admin.send(changing(admin, id, order("Lidl", 5, a, "14:00", "16:00")))
     expect ann.send(stale_edit) fails e and e.code == "changed_elsewhere"
     expect ann.send(Server.loads.remove(stale)) fails e and e.code == "changed_elsewhere"
   })
@@ -93,45 +93,45 @@ test "a load that has rolled in changes lane only by entering the new one later"
 
 test "a load can be corrected for a day after it leaves" {
   play(() => {
-    ColdStore { ann, manager, a, .. } = open_store()
+    ColdStore { ann, admin, a, .. } = open_store()
     id = enter(ann, order("Lidl", 2, a, "02-27 08:00", "11:00"))
     wait(2h)
     expect refusal(ann, changing(ann, id, order("Lidl", 2, a, "02-27 08:00", "02-28 11:00")))
       == "That's over a day ago."
     _ = ann.send(changing(ann, id, order("Lidl", 2, a, "02-27 08:00", "13:00")))
     wait(26h)
-    expect refusal(manager, Server.loads.remove(seen(manager, id)))
+    expect refusal(admin, Server.loads.remove(seen(admin, id)))
       == "That load left over a day ago, so it can't be changed."
   })
 }
 
 test "a locked load stays as it is until the floor manager unlocks it" {
   play(() => {
-    ColdStore { ann, manager, a, b, .. } = open_store()
+    ColdStore { ann, admin, a, b, .. } = open_store()
     id = enter(ann, order("Lidl", 2, a, "14:00", "16:00"))
     to_b = changing(ann, id, order("Lidl", 2, b, "14:00", "16:00"))
-    manager.send(Server.loads.set_locked(seen(manager, id), true))
+    admin.send(Server.loads.set_locked(seen(admin, id), true))
 
     locked = seen(ann, id)
     expect refusal(ann, to_b) == "That load is locked. Ask the floor manager to unlock it."
     expect refusal(ann, Server.loads.remove(locked)).starts_with("That load is locked.")
     expect refusal(ann, Server.loads.move(locked, b, 0)).starts_with("That load is locked.")
-    expect refusal(manager, to_b) == "That load is locked. Unlock it first."
+    expect refusal(admin, to_b) == "That load is locked. Unlock it first."
     expect refusal(ann, Server.loads.set_locked(locked, false))
       == "Only a floor manager can lock or unlock a load."
 
-    manager.send(Server.loads.set_locked(locked, false))
+    admin.send(Server.loads.set_locked(locked, false))
     expect ann.send(to_b).lane_id == b
   })
 }
 
 test "a load isn't locked in a lane that the floor manager hasn't seen it in" {
   play(() => {
-    ColdStore { ann, manager, a, b, .. } = open_store()
+    ColdStore { ann, admin, a, b, .. } = open_store()
     id = enter(ann, order("Lidl", 2, a, "14:00", "16:00"))
-    in_lane_a = seen(manager, id)
+    in_lane_a = seen(admin, id)
     _ = ann.send(changing(ann, id, order("Lidl", 2, b, "14:00", "16:00")))
-    expect manager.send(Server.loads.set_locked(in_lane_a, true)) fails e
+    expect admin.send(Server.loads.set_locked(in_lane_a, true)) fails e
       and e.code == "changed_elsewhere"
   })
 }

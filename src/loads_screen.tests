@@ -74,9 +74,9 @@ test "of two planners who follow suggestions for one hold-up, the second doesn't
 
 test "a load that's locked or has rolled in gets no suggestion" {
   play(() => {
-    ColdStore { ann, manager, .. } = busy_monday()
+    ColdStore { ann, admin, .. } = busy_monday()
     rewe = ann.send(Server.listing.upcoming()).loads[3].load.id
-    manager.send(Server.loads.set_locked(seen(manager, rewe), true))
+    admin.send(Server.loads.set_locked(seen(admin, rewe), true))
     wait(2h)
     expect ann.send(Server.listing.upcoming()).loads.all(it => it.suggestion is none)
   })

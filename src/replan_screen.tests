@@ -2,7 +2,7 @@
 import test_tabs { BrowserTab, css }
 import server/scenarios { becomes_true, move_clock, wait }
 import ./cold_store {
-  StuckDay, add_lane, changing, enter, floor_count, lanes_of, order, seen, stuck_monday,
+  ColdStore, StuckDay, add_lane, changing, enter, floor_count, lanes_of, order, seen, stuck_monday,
 }
 import ./main { play }
 import ./listing
@@ -14,7 +14,7 @@ const as_entered: List<Text> = ["Aldi B", "Edeka B", "Lidl A", "Rewe A"]
 const swapped: List<Text> = ["Aldi B", "Edeka A", "Lidl A", "Rewe B"]
 
 fn open_proposal(day: StuckDay) -> BrowserTab {
-  tab = day.manager.open_tab("/")
+  tab = day.store.admin.open_tab("/")
   tab.click("Replan this day")
   tab
 }
@@ -24,7 +24,7 @@ fn listed(tab: BrowserTab) -> List<Text> { tab.texts(css("tbody tr > :first-chil
 test "a proposal lists its moves and figures, and Floor changes only once it's applied" {
   play(() => {
     day = stuck_monday()
-    (tab, floor) = (open_proposal(day), day.ann.open_tab("/"))
+    (tab, floor) = (open_proposal(day), day.store.ann.open_tab("/"))
     expect tab.texts(css("tbody tr > *")) == [
       "Rewe", "Bo", "4", "13:00", "18:00", "A", "B", "Keep where it is",
       "Edeka", "Ann", "4", "13:30", "14:00", "B", "A", "Keep where it is",
@@ -37,7 +37,7 @@ test "a proposal lists its moves and figures, and Floor changes only once it's a
     expect becomes_true(30s, () => tab.is_visible("2 loads have a new lane."))
     wait(10s)
     expect floor_count(tab) == "0 trolleys" and floor_count(floor) == "0 trolleys"
-    expect lanes_of(day.ann) == swapped
+    expect lanes_of(day.store.ann) == swapped
 
     tab.click("Replan this day")
     expect tab.is_visible("No better plan found.") and not tab.is_visible("Apply")
@@ -46,10 +46,10 @@ test "a proposal lists its moves and figures, and Floor changes only once it's a
 
 test "it replans the day that Floor shows, and tells the store's saving from the day's" {
   play(() => {
-    StuckDay { ann, manager, a, .. } = stuck_monday()
+    ColdStore { ann, admin, a, .. } = stuck_monday().store
     _ = enter(ann, order("Coop", 2, a, "20:00", "03-03 08:00"))
     _ = enter(ann, order("Spar", 3, a, "03-02 06:00", "03-03 09:00"))
-    tab = manager.open_tab("/")
+    tab = admin.open_tab("/")
     tab.click("Day after")
     tab.click("Replan this day")
     expect tab.texts(css("tbody tr > *"))[..5] == ["Spar", "Ann", "3", "06:00", "Wed 09:00"]
@@ -61,7 +61,7 @@ test "it replans the day that Floor shows, and tells the store's saving from the
 
 test "a planner has no button, and gets no proposal by its address" {
   play(() => {
-    tab = stuck_monday().ann.open_tab("/")
+    tab = stuck_monday().store.ann.open_tab("/")
     expect not tab.is_visible("Replan this day")
     tab.visit("/replan/2027-03-01")
     expect listed(tab).is_empty() and tab.count(css("main .alert")) == 1
@@ -76,7 +76,7 @@ test "a load is kept where it is without being locked, until its mark is taken o
     expect tab.is_visible("No better plan found.") and listed(tab).is_empty()
     expect tab.has_text(css(".kept"), "Edeka × 4 in lane B")
       and tab.is_checked("Keep where it is: Edeka")
-    expect not day.ann.send(Server.listing.one(day.edeka)).listed.load.is_locked
+    expect not day.store.ann.send(Server.listing.one(day.edeka)).listed.load.is_locked
 
     wait(1s)
     tab.click("Keep where it is: Edeka")
@@ -101,11 +101,12 @@ test "the old proposal can't be applied once a load is marked, if the new one is
 test "the list stays as it is while the plan changes, and is then refused, with a button to replan" {
   play(() => {
     day = stuck_monday()
-    StuckDay { ann, manager, a, b, lidl, edeka, .. } = day
+    StuckDay { store, lidl, edeka, .. } = day
+    ColdStore { ann, admin, a, b, .. } = store
     tab = open_proposal(day)
     match each("no room", "lock", "no gain", "rolled in") {
       "no room" => _ = enter(ann, order("Spar", 4, b, "14:00", "16:00"))
-      "lock" => manager.send(Server.loads.set_locked(seen(manager, edeka), true))
+      "lock" => admin.send(Server.loads.set_locked(seen(admin, edeka), true))
       "no gain" => _ = ann.send(changing(ann, lidl, order("Lidl", 4, a, "08:00", "18:00")))
       else => move_clock(3h)
     }
@@ -126,23 +127,23 @@ test "the moves that were shown at 10:00 are made at 12:59, though a new proposa
   play(() => {
     day = stuck_monday()
     tab = open_proposal(day)
-    _ = enter(day.ann, order("Spar", 4, day.b, "20:00", "21:00"))
-    _ = add_lane(day.manager, "C", 8)
+    _ = enter(day.store.ann, order("Spar", 4, day.store.b, "20:00", "21:00"))
+    _ = add_lane(day.store.admin, "D", 8)
     move_clock(2h + 59m)
     wait(10s)
     tab.click("Apply")
-    expect lanes_of(day.ann)[..4] == swapped
+    expect lanes_of(day.store.ann)[..4] == swapped
   })
 }
 
 test "on a phone, the day's count before and after stays whole on one line" {
   play(() => {
     day = stuck_monday()
-    long = add_lane(day.manager, "C", 60)
+    long = add_lane(day.store.admin, "D", 60)
     for (trolleys, arrives, leaves) in [
       (1, "06:00", "14:00"), (1, "06:00", "15:00"), (55, "07:00", "16:00"),
     ] {
-      _ = enter(day.ann, order("Coop", trolleys, long, arrives, leaves))
+      _ = enter(day.store.ann, order("Coop", trolleys, long, arrives, leaves))
     }
 
     tab = open_proposal(day)

@@ -31,7 +31,7 @@ test "five planners race for a lane that holds three of their loads, and exactly
 
 test "a move, a new load and a shorter length race for one lane, and only one of them wins" {
   play(() => {
-    ColdStore { ann, bo, manager, a, b, .. } = open_store()
+    ColdStore { ann, bo, admin, a, b, .. } = open_store()
     moving = Server.loads.move(seen(ann, enter(ann, order("Lidl", 4, a, "12:00", "16:00"))), b, 99)
     adding = Server.loads.add(order("Aldi", 4, b, "15:00", "18:00"))
     (was, shorter) = (LaneDetails { name: "B", length: 6 }, LaneDetails { name: "B", length: 3 })
@@ -40,7 +40,7 @@ test "a move, a new load and a shorter length race for one lane, and only one of
       replies = tasks.map_index(3, i => match (first + i) % 3 {
         0 => ann.post_call(moving)
         1 => bo.post_call(adding)
-        else => manager.post_call(Server.lanes.update(b, Edit.of(was, shorter)))
+        else => admin.post_call(Server.lanes.update(b, Edit.of(was, shorter)))
       })
 
       expect replies.map(reply => reply.status()).sorted() == [200, 400, 400]
@@ -65,11 +65,9 @@ test "a move for later races with a new load for its places, and neither is save
 test "three people report one delay at once, and the truck is put off only once" {
   play(() => {
     LateDay { store, lidl_a, lidl_b, .. } = late_monday()
-    presses = [
-      (store.ann, lidl_a),
-      (store.manager, lidl_b),
-      (invited("Cy", :manager).0, lidl_a),
-    ].map(((person, id)) => (person, putting_off(person, id)))
+    presses = [(store.ann, lidl_a), (store.admin, lidl_b), (invited("Cy", :manager).0, lidl_a)].map(
+      ((person, id)) => (person, putting_off(person, id))
+    )
     simulate(only: [], () => {
       told = tasks.map_index(3, i => refusal(presses[i].0, presses[i].1))
       too_late = "This truck's time has already changed."
@@ -83,14 +81,14 @@ test "three people report one delay at once, and the truck is put off only once"
 test "a late truck races with a new load for its places, or with a lock, and only one wins" {
   play(() => {
     LateDay { store, lidl_a, lidl_b, .. } = late_monday()
-    ColdStore { ann, bo, manager, b, .. } = store
+    ColdStore { ann, bo, admin, b, .. } = store
     (pressing, first, is_lock) = (putting_off(ann, lidl_a), each(0, 1), each(false, true))
     adding = Server.loads.add(order("Spar", 4, b, "15:00", "18:00"))
-    locking = Server.loads.set_locked(seen(manager, lidl_b), true)
+    locking = Server.loads.set_locked(seen(admin, lidl_b), true)
     simulate(only: [], () => {
       told = tasks.map_index(2, i => {
         if i == first { return refusal(ann, pressing) }
-        if is_lock { refusal(manager, locking) } else { refusal(bo, adding) }
+        if is_lock { refusal(admin, locking) } else { refusal(bo, adding) }
       })
 
       expect told.count(it => it.is_empty()) == 1
@@ -129,9 +127,9 @@ test "a load is saved once, even if the server crashes or its disk fails" {
 
 test "the plan and its locks are the same after a restart" {
   play(() => {
-    ColdStore { ann, manager, .. } = busy_monday()
+    ColdStore { ann, admin, .. } = busy_monday()
     lidl = ann.send(Server.listing.upcoming()).loads[2].load.id
-    manager.send(Server.loads.set_locked(seen(manager, lidl), true))
+    admin.send(Server.loads.set_locked(seen(admin, lidl), true))
     before = ann.send(Server.listing.day(none))
     kill()
     start([])
@@ -166,7 +164,7 @@ test "a visitor can't read the plan, add to it or make an account" {
 
 test "a floor manager who isn't an admin runs the floor, until they're made a planner" {
   play(() => {
-    ColdStore { ann, manager: admin, a, b, .. } = open_store()
+    ColdStore { ann, admin, a, b, .. } = open_store()
     (floor, floor_id) = invited("Cy", :manager)
     id = enter(ann, order("Lidl", 2, a, "12:00", "16:00"))
     floor.send(Server.loads.move(seen(floor, id), b, 0))
@@ -184,6 +182,6 @@ test "pressing things at random breaks no screen" with test_tabs {
   set_time_limit(3m)
   play(() => {
     store = full_day()
-    store.manager.open_tab(each("/", "/loads")).run_random_steps(40)
+    store.admin.open_tab(each("/", "/loads")).run_random_steps(40)
   })
 }

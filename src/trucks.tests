@@ -15,7 +15,7 @@ with scenarios
 test "a truck's loads are put off in every lane, and say who did it" {
   play(() => {
     LateDay { store, lidl_a, lidl_b, rewe } = late_monday()
-    expect store.manager.send(putting_off(store.manager, each(lidl_a, lidl_b))) == 3
+    expect store.admin.send(putting_off(store.admin, each(lidl_a, lidl_b))) == 3
     expect departures_of(store.ann) == lidl_late
     expect store.ann.send(Server.loads.details(lidl_b))
       == order("Lidl", 3, store.b, "11:00", "15:30")
@@ -54,14 +54,14 @@ test "a load that leaves a minute apart, or at that time on another day, is on a
 test "only a floor manager puts off a truck that takes another planner's load" {
   play(() => {
     LateDay { store, lidl_a, rewe, .. } = late_monday()
-    ColdStore { ann, bo, manager, c, .. } = store
+    ColdStore { ann, bo, admin, c, .. } = store
     _ = enter(bo, order("Lidl", 1, c, "12:00", "15:00"))
     expect refusal(ann, putting_off(ann, lidl_a))
       == "Nothing was put off, since this truck also takes a load from lane C. That load is another planner's."
     expect refusal(bo, putting_off(bo, rewe)) == "That load is another planner's."
     expect departures_of(ann) == (on_time + ["C Lidl 15:00"]).sorted()
 
-    _ = manager.send(putting_off(manager, lidl_a))
+    _ = admin.send(putting_off(admin, lidl_a))
     expect departures_of(ann) == (lidl_late + ["C Lidl 15:30"]).sorted()
   })
 }
@@ -69,14 +69,14 @@ test "only a floor manager puts off a truck that takes another planner's load" {
 test "nobody puts off a truck that takes a locked load, and another truck's lock doesn't matter" {
   play(() => {
     LateDay { store, lidl_a, lidl_b, rewe } = late_monday()
-    ColdStore { ann, manager, .. } = store
-    manager.send(Server.loads.set_locked(seen(manager, lidl_b), true))
+    ColdStore { ann, admin, .. } = store
+    admin.send(Server.loads.set_locked(seen(admin, lidl_b), true))
     pressing = putting_off(ann, lidl_a)
     why =
       "Nothing was put off, since this truck also takes a load from lane B. That load is locked."
     expect refusal(ann, pressing) == "{why} Ask the floor manager to unlock it."
-    expect refusal(manager, pressing) == "{why} Unlock it first."
-    expect refusal(manager, putting_off(ann, lidl_b)) == "That load is locked. Unlock it first."
+    expect refusal(admin, pressing) == "{why} Unlock it first."
+    expect refusal(admin, putting_off(ann, lidl_b)) == "That load is locked. Unlock it first."
     expect departures_of(ann) == on_time
     expect refusal(ann, putting_off(ann, rewe)) == ""
   })
@@ -147,12 +147,13 @@ test "a truck can be put off until its loads are history" {
 
 test "a replanned load still says so once it's put off" {
   play(() => {
-    StuckDay { bo, manager, rewe, .. } = stuck_monday()
+    StuckDay { store, rewe, .. } = stuck_monday()
+    ColdStore { bo, admin, .. } = store
     day = bo.send(Server.listing.day(none)).day
-    plan = manager.send(Server.replan.propose(day, [])).better else panic("there's a better plan")
+    plan = admin.send(Server.replan.propose(day, [])).better else panic("there's a better plan")
     moves =
       plan.moves.map(it => Move { id: it.load.id, was: it.load.placement, lane_id: it.new_lane_id })
-    manager.send(Server.replan.apply(moves, plan.saving))
+    admin.send(Server.replan.apply(moves, plan.saving))
     _ = bo.send(putting_off(bo, rewe))
     page = bo.send(Server.listing.one(rewe))
     expect page.changed_by == "Bo" and page.listed.replanned?.from_lane == "A"

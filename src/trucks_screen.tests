@@ -10,9 +10,9 @@ with scenarios, test_tabs
 
 test "the sheet has each departure in order, and pulls a trolley once for loads that go together" {
   play(() => {
-    ColdStore { ann, manager, a, .. } = busy_monday()
+    ColdStore { ann, admin, a, .. } = busy_monday()
     _ = enter(ann, LoadDetails { ..order("Coop", 1, a, "13:00", "17:00"), note: "Tulips" })
-    tab = manager.open_tab("/trucks")
+    tab = admin.open_tab("/trucks")
     expect tab.has_text(css(".summary"), "12 trolleys to go out, and 7 to pull aside.")
     expect tab.texts(css(".departure time")) == ["13:00", "16:00", "17:00", "18:00"]
     expect tab.texts(css(".departure .lane-tag")) == ["A", "C", "A", "A"]
@@ -38,8 +38,8 @@ fn rows(tab: BrowserTab) -> List<Text> {
 
 test "arrivals stand among the departures, after those of their minute and the last to leave first" {
   play(() => {
-    (manager, ann) = (signed_in("admin"), joined("Ann"))
-    (a, b) = (add_lane(manager, "A", 8), add_lane(manager, "B", 8))
+    (admin, ann) = (signed_in("admin"), joined("Ann"))
+    (a, b) = (add_lane(admin, "A", 8), add_lane(admin, "B", 8))
     _ = enter(ann, order("Lidl", 4, a, "08:00", "15:00"))
     _ = enter(ann, order("Aldi", 4, b, "12:30", "19:00"))
     _ = enter(ann, order("Rewe", 4, b, "13:00", "18:00"))

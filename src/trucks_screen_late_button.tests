@@ -40,7 +40,7 @@ test "a truck is put off once for each yes, and the screen says if that makes mo
 test "a floor manager puts off a planner's truck, and a rise is counted over the whole store" {
   play(() => {
     LateDay { store, rewe, .. } = late_monday()
-    (his, hers) = (store.manager.open_tab("/trucks"), store.ann.open_tab("/trucks"))
+    (his, hers) = (store.admin.open_tab("/trucks"), store.ann.open_tab("/trucks"))
     put_off(his, "Rewe in lane A")
     expect his.is_visible("Rewe now leaves at 15:30. That means 3 more trolleys to pull aside.")
     expect departures_of(store.ann)
@@ -73,7 +73,7 @@ test "no changes nothing, and nor does yes once someone else has put the truck o
     expect departures_of(store.ann) == before
 
     press(tab, "Lidl in lane A")
-    _ = store.manager.send(putting_off(store.manager, lidl_b))
+    _ = store.admin.send(putting_off(store.admin, lidl_b))
     wait(each(0s, 10s))  // The sheet behind the question may have caught up, or not.
     expect tab.is_visible("Put off Lidl from 15:00 to 15:30?")
     tab.click("Yes")
@@ -117,11 +117,11 @@ test "a load's button goes once it's history" {
 test "there's a button only for a load that the reader may change, and a refusal says why" {
   play(() => {
     LateDay { store, lidl_b, .. } = late_monday()
-    ColdStore { ann, bo, manager, c, .. } = store
+    ColdStore { ann, bo, admin, c, .. } = store
     _ = enter(bo, order("Spar", 1, c, "12:00", "13:00"))
-    manager.send(Server.loads.set_locked(seen(manager, lidl_b), true))
+    admin.send(Server.loads.set_locked(seen(admin, lidl_b), true))
     expect with_buttons(bo.open_tab("/trucks")) == ["Spar"]
-    expect with_buttons(manager.open_tab("/trucks")) == ["Spar", "Rewe", "Lidl", "Aldi", "Lidl"]
+    expect with_buttons(admin.open_tab("/trucks")) == ["Spar", "Rewe", "Lidl", "Aldi", "Lidl"]
 
     tab = ann.open_tab("/trucks")
     put_off(tab, "Lidl in lane A")
