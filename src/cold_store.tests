@@ -135,6 +135,14 @@ pub fn enter(planner: TestClient, details: LoadDetails) -> Text {
   planner.send(Server.loads.add(details))
 }
 
+// Types a load into the form, all but its lane.
+pub fn fill_in(tab: BrowserTab, customer: Str, trolleys: Int, arrives: Str, leaves: Str) {
+  tab.type("Customer", customer)
+  tab.type("Trolleys", "{trolleys}")
+  tab.type("Arrives at", arrives)
+  tab.type("Leaves at", leaves)
+}
+
 // The call that the form makes when it's opened and `details` are typed in.
 pub fn changing(client: TestClient, id: Str, details: LoadDetails) -> ExportCall<LoadDetails> {
   Server.loads.update(id, Edit.of(client.send(Server.loads.details(id)), details))

@@ -4,6 +4,7 @@ import tasks
 import test_tabs { css }
 import server/scenarios { TestClient, anonymous, checkpoint, wait }
 import ./account { mailed_code, signed_in }
+import ./cold_store { refusal }
 import ./main { play }
 import ./people { id_of, invited }
 import ./reset
@@ -48,6 +49,23 @@ test "an admin's unused invitations go when she's disabled or demoted, and nothi
     admin.send(Server.people.set_role(eve_id, :admin))
     expect not is_accepted(mals) and is_accepted(invite(admin, "mal", :planner))
     expect signed_in("di").send(Server.account.my_name()) == "di" and is_accepted(cys)
+  })
+}
+
+test "an invitation outlasts its sender's promotion, but not her return to her old role" {
+  play(() => {
+    (admin, (flo, _)) = (signed_in("admin"), invited("flo", :manager))
+    code = invite(flo, "mal", :planner)
+    office = admin.open_tab("/people")
+    office.click("Make flo@example.com an admin")
+    expect office.has_text(css("main"), "Admin · flo@example.com")
+    expect office.has_text(css("main"), "mal@example.com")
+
+    wait(1s)
+    office.click("Make flo@example.com a floor manager")
+    expect not office.has_text(css("main"), "mal@example.com")
+    expect refusal(anonymous(), Server.reset.set_password(code, "a-password"))
+      == "This link has been used or has expired."
   })
 }
 

@@ -1,9 +1,13 @@
 // Loads that enter a lane in one minute. They go in with the last to leave first, and then stay so.
 import test_tabs { css }
 import server/scenarios { TestClient, kill, move_clock, start }
-import ./cold_store { ColdStore, at, changing, enter, floor_count, open_store, order, put_off }
+import ./cold_store {
+  ColdStore, at, changing, enter, fill_in, floor_count, open_store, order, put_off, seen,
+}
 import ./listing
+import ./loads
 import ./main { play }
+import ./people { invited }
 import ./replan
 
 with scenarios, test_tabs
@@ -76,6 +80,48 @@ test "loads that are entered afterwards take their places as if they had come to
     _ = enter(ann, order("Rewe", 3, a, "08:00", "15:15"))
     expect floor_count(ann.open_tab("/")) == "0 trolleys" and from_entrance(ann) == ["Lidl", "Rewe"]
     _ = ann.send(changing(ann, lidl, order("Lidl", 4, a, "08:00", "18:00")))
+    expect floor_count(ann.open_tab("/")) == "4 trolleys" and from_entrance(ann) == ["Lidl", "Rewe"]
+  })
+}
+
+test "a lock or more trolleys leave a load in its place, and a corrected arrival gives it a new one" {
+  play(() => {
+    ColdStore { ann, a, .. } = open_store()
+    flo = invited("Flo", :manager).0
+    _ = enter(ann, order("Rewe", 3, a, "08:00", "15:15"))
+    lidl = enter(ann, order("Lidl", 4, a, "08:00", "15:00"))
+    put_off(ann.open_tab("/trucks"), "Lidl in lane A")
+    expect floor_count(ann.open_tab("/")) == "4 trolleys"
+
+    for is_locked in [true, false] {
+      flo.send(Server.loads.set_locked(seen(flo, lidl), is_locked))
+    }
+
+    for (arrives, count, at_entrance) in [
+      ("08:00", "5 trolleys", "Lidl"),
+      ("08:01", "5 trolleys", "Lidl"),
+      ("08:00", "0 trolleys", "Rewe"),
+    ] {
+      _ = ann.send(changing(ann, lidl, order("Lidl", 5, a, arrives, "15:30")))
+      expect floor_count(ann.open_tab("/")) == count and from_entrance(ann)[0] == at_entrance
+    }
+  })
+}
+
+test "a new load is weighed and saved against the departure that its neighbor went in with" {
+  play(() => {
+    ColdStore { ann, a, .. } = open_store()
+    rewe = enter(ann, order("Rewe", 3, a, "08:00", "15:00"))
+    _ = ann.send(changing(ann, rewe, order("Rewe", 3, a, "08:00", "14:00")))
+    form = ann.open_tab("/new-load")
+    fill_in(form, "Lidl", 4, "08:00", "15:01")
+    expect form.texts(css(".verdict"))[0] == "Nothing to pull aside"
+    form.type("Leaves at", "15:00")
+    expect form.texts(css(".verdict"))[0] == "4 trolleys to pull aside"
+    expect form.texts(css(".offer small"))[0] == "Blocks Rewe (Ann)."
+
+    form.click("Lane A")
+    form.click("Add to the plan")
     expect floor_count(ann.open_tab("/")) == "4 trolleys" and from_entrance(ann) == ["Lidl", "Rewe"]
   })
 }

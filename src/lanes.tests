@@ -4,6 +4,7 @@ import ./account { joined, signed_in }
 import ./cold_store { ColdStore, enter, open_store, order, refusal }
 import ./main { play }
 import ./loads
+import ./people { invited }
 
 with scenarios
 
@@ -119,6 +120,18 @@ test "only a lane with no loads can be removed" with test_tabs {
     tab.click("Remove lane B")
     tab.click("Remove")
     expect tab.texts(css(".lane-name")) == ["A", "C"]
+  })
+}
+
+test "a lane that has loads is lengthened from now on, and not for earlier hours" {
+  play(() => {
+    ColdStore { ann, b, .. } = open_store()
+    _ = enter(ann, order("Lidl", 6, b, "08:00", "15:00"))
+    longer = Edit.of(LaneDetails { name: "B", length: 6 }, LaneDetails { name: "B", length: 8 })
+    _ = invited("Flo", :manager).0.send(Server.lanes.update(b, longer))
+    expect refusal(ann, Server.loads.add(order("Aldi", 2, b, "09:00", "14:00")))
+      == "Lane B has room for none of these trolleys on Mon 1 Mar 09:00."
+    expect refusal(ann, Server.loads.add(order("Aldi", 2, b, "10:00", "14:00"))) == ""
   })
 }
 

@@ -1,20 +1,13 @@
 // The form for a load, on New load and on Change.
-import test_tabs { BrowserTab, css, open_blank_tab }
+import test_tabs { css, open_blank_tab }
 import server/scenarios { becomes_true, host, wait }
 import ./account { sign_in_by_form }
-import ./cold_store { ColdStore, busy_monday, changing, enter, open_store, order, seen }
+import ./cold_store { ColdStore, busy_monday, changing, enter, fill_in, open_store, order, seen }
 import ./main { play }
 import ./listing
 import ./loads
 
 with scenarios, test_tabs
-
-fn fill_in(tab: BrowserTab, customer: Str, trolleys: Int, arrives: Str, leaves: Str) {
-  tab.type("Customer", customer)
-  tab.type("Trolleys", "{trolleys}")
-  tab.type("Arrives at", arrives)
-  tab.type("Leaves at", leaves)
-}
 
 test "each lane's verdict follows what's typed" {
   play(() => {

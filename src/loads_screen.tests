@@ -91,6 +91,20 @@ test "a store that isn't busy has every load at once, however far ahead" {
   })
 }
 
+test "a later first day leaves out the loads that have gone by then, and Earlier brings them back" {
+  play(() => {
+    ColdStore { ann, a, b, .. } = open_store()
+    _ = enter(ann, order("Lidl", 3, a, "12:00", "17:00"))
+    _ = enter(ann, order("Edeka", 5, b, "18:00", "03-02 05:00"))
+    tab = ann.open_tab("/loads?from=2027-03-02")
+    days = css(".days-shown p")
+    expect column(tab, 1) == ["Edeka"] and tab.is_disabled("Later")
+    expect tab.has_text(days, "These are the loads in the store from Tuesday 2 March 2027 on.")
+    tab.click("Earlier")
+    expect column(tab, 1) == ["Lidl", "Edeka"] and tab.count(days) == 0
+  })
+}
+
 const most_at_once = 8000
 
 fn found(tab: BrowserTab, customer: Str) -> List<Text> {

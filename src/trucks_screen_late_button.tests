@@ -53,6 +53,19 @@ test "a floor manager puts off a planner's truck, and a rise is counted over the
   })
 }
 
+test "a delay that makes less work is told without a figure" {
+  play(() => {
+    ColdStore { ann, a, .. } = open_store()
+    _ = enter(ann, order("Lidl", 4, a, "08:00", "15:00"))
+    _ = enter(ann, order("Rewe", 3, a, "09:00", "15:15"))
+    expect floor_count(ann.open_tab("/")) == "3 trolleys"
+    tab = ann.open_tab("/trucks")
+    put_off(tab, "Lidl in lane A")
+    expect tab.is_visible("Lidl now leaves at 15:30.")
+    expect floor_count(ann.open_tab("/")) == "0 trolleys"
+  })
+}
+
 test "the question and its answer have the pressed load's own spelling" {
   play(() => {
     ann = late_monday(customer_in_b: "LIDL").store.ann
