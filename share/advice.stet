@@ -20,8 +20,9 @@ pub fn Prospect.rank(self) -> (Bool, Int, Bool, Int) {
 
 pub spec fn has_room(load: Occupant, lengths: Lengths, others: [Occupant]) -> Bool {
   every moment: Moment {
-    if load.stay.includes(moment) {
-      load.trolleys + others.sum(it => it.placement().places_in(load.lane_id, moment))
+    if load.placement.stay.includes(moment) {
+      load.placement.trolleys
+          + others.sum(it => it.placement.places_in(load.placement.lane_id, moment))
         <= lengths.at(moment)
     }
   }
@@ -29,7 +30,7 @@ pub spec fn has_room(load: Occupant, lengths: Lengths, others: [Occupant]) -> Bo
 
 // Whether it tells the truth about putting `load` among `others`.
 pub spec fn Prospect.describes(self, load: Occupant, lengths: Lengths, others: [Occupant]) -> Bool {
-  @lane_id == load.lane_id
+  @lane_id == load.placement.lane_id
     and (@spare >= 0) == has_room(load, lengths, others)
     and @pulls.own + @pulls.others == added_pulls(load, others)
     and @is_trapped == any other in others { blocks(other, load) }
@@ -41,7 +42,7 @@ pub proof fn true_of_the_whole_store(
   neighbors: [Occupant],
   others: [Occupant],
 ) {
-  require is_permutation(neighbors, others.filter(it => it.shares_lane_with(load)))
+  require is_permutation(neighbors, load.neighbors_among(others))
   claim every found: Prospect {
     found.describes(load, lengths, neighbors) == found.describes(load, lengths, others)
   }
@@ -55,15 +56,17 @@ pub proof fn true_of_the_whole_store(
 pub fn prospect(load: Occupant, lengths: Lengths, others: [Occupant]) -> Prospect {
   claim result.describes(load, lengths, others)
   claim result.fits() == every moment: Moment {
-    if load.stay.includes(moment) {
-      load.trolleys <= free_at(load.lane_id, lengths, others.map(it => it.placement()), moment)
+    if load.placement.stay.includes(moment) {
+      load.placement.trolleys
+        <= free_at(load.placement.lane_id, lengths, others.map(it => it.placement), moment)
     }
   }
 
-  placements = others.map(it => it.placement())
+  placements = others.map(it => it.placement)
   Prospect {
-    lane_id: load.lane_id,
-    spare: room_during(load.lane_id, lengths, placements, load.stay).free - load.trolleys,
+    lane_id: load.placement.lane_id,
+    spare: room_during(load.placement.lane_id, lengths, placements, load.placement.stay).free
+      - load.placement.trolleys,
     pulls: pulls_caused_by(load, others),
     is_trapped: others.any(other => blocks(other, load)),
   }

@@ -31,7 +31,7 @@ test "following a suggestion saves what it promises, and overfills nothing" (
   after = others + [load.in_lane(better.lane_id)]
   expect pulls_by_rolling(others + [load]) - pulls_by_rolling(after)
     == here.total() - better.pulls.total()
-  for now in List.filled_by(last_hour, hour).filter(it => load.stay.includes(it)) {
-    expect after.sum(it => it.placement().places_in(better.lane_id, now)) <= 12
+  for now in List.filled_by(last_hour, hour).filter(it => load.placement.stay.includes(it)) {
+    expect after.sum(it => it.placement.places_in(better.lane_id, now)) <= 12
   }
 }

@@ -6,20 +6,22 @@ import ./pull_count { added_pulls, own_pulls, pull_times }
 pub fn blocks(front: Occupant, back: Occupant) -> Bool {
   // It enters the same lane later, and is still there when the other leaves.
   claim result
-    == (front.lane_id == back.lane_id
+    == (front.placement.lane_id == back.placement.lane_id
       and enters_later(front, back)
-      and back.stay.includes(front.stay.arrives)
-      and front.stay.includes(back.stay.leaves))
+      and back.placement.stay.includes(front.placement.stay.arrives)
+      and front.placement.stay.includes(back.placement.stay.leaves))
 
-  front.lane_id == back.lane_id
-    and front.stay.arrives < back.stay.leaves < front.stay.leaves
+  front.placement.lane_id == back.placement.lane_id
+    and front.placement.stay.arrives < back.placement.stay.leaves < front.placement.stay.leaves
     and depth_order(back) < depth_order(front)
 }
 
 spec fn enters_later(front: Occupant, back: Occupant) -> Bool {
-  if front.stay.arrives != back.stay.arrives { return front.stay.arrives > back.stay.arrives }
-  if front.departure_at_entry == back.departure_at_entry { return front.id > back.id }
-  front.departure_at_entry < back.departure_at_entry
+  (front_stay, back_stay) = (front.placement.stay, back.placement.stay)
+  if front_stay.arrives != back_stay.arrives { return front_stay.arrives > back_stay.arrives }
+  front_due = front.departure_at_entry else front_stay.leaves
+  back_due = back.departure_at_entry else back_stay.leaves
+  if front_due == back_due { front.id > back.id } else { front_due < back_due }
 }
 
 // Whether `front` has to be pulled aside when these loads leave together.
@@ -30,36 +32,43 @@ pub fn blocks_any(front: Occupant, leaving: [Occupant]) -> Bool {
 // Sorts a lane's loads as they enter it, from the back wall to the entrance. Of those that arrive
 // together, the one that's then due to leave last goes in first, or else the first to be entered.
 pub fn depth_order(load: Occupant) -> (Moment, Int, Text) {
-  (load.stay.arrives, -load.departure_at_entry.micros(), load.id)
+  stay = load.placement.stay
+  (stay.arrives, -(load.departure_at_entry else stay.leaves).micros(), load.id)
 }
 
 // No load is held up unannounced, and none is blamed for nothing. Of two loads that share a lane,
 // one blocks the other exactly if it's drawn nearer the entrance and stays longer.
 pub proof fn drawing_agrees(front: Occupant, back: Occupant) {
-  require front.lane_id == back.lane_id and front.stay.overlaps(back.stay)
+  require front.placement.lane_id == back.placement.lane_id
+    and front.placement.stay.overlaps(back.placement.stay)
   claim blocks(front, back)
-    == (depth_order(back) < depth_order(front) and back.stay.leaves < front.stay.leaves)
+    == (depth_order(back) < depth_order(front)
+      and back.placement.stay.leaves < front.placement.stay.leaves)
 }
 
 // Loads that arrive together are in nobody's way for as long as their trucks keep their times.
 pub proof fn a_kept_plan_blocks_nobody(front: Occupant, back: Occupant) {
-  require front.stay.arrives == back.stay.arrives
-  require every load in [front, back] { load.departure_at_entry == load.stay.leaves }
+  require front.placement.stay.arrives == back.placement.stay.arrives
+  require every load in [front, back] {
+    load.departure_at_entry is none or load.departure_at_entry == load.placement.stay.leaves
+  }
+
   claim not blocks(front, back)
 }
 
 // Whatever their times, two loads can't slip past each other. If the one that leaves first isn't
 // counted as held up, then it's the one nearer the entrance.
 pub proof fn no_load_slips_past(first_out: Occupant, other: Occupant) {
-  require first_out.id != other.id and first_out.shares_lane_with(other)
-  require first_out.stay.leaves < other.stay.leaves
+  require first_out.id != other.id
+    and first_out.placement.is_in(other.placement.lane_id, other.placement.stay)
+  require first_out.placement.stay.leaves < other.placement.stay.leaves
   claim blocks(other, first_out) or depth_order(other) < depth_order(first_out)
 }
 
 pub proof fn only_neighbors_block(load: Occupant, neighbors: [Occupant], others: [Occupant]) {
-  require is_permutation(neighbors, others.filter(it => it.shares_lane_with(load)))
-  claim neighbors.filter(it => blocks(it, load)).sum(it => it.trolleys)
-    == others.filter(it => blocks(it, load)).sum(it => it.trolleys)
+  require is_permutation(neighbors, load.neighbors_among(others))
+  claim neighbors.filter(it => blocks(it, load)).sum(it => it.placement.trolleys)
+    == others.filter(it => blocks(it, load)).sum(it => it.placement.trolleys)
   claim neighbors.count(it => blocks(load, it)) == others.count(it => blocks(load, it))
 }
 
@@ -80,10 +89,15 @@ pub fn pulls_caused_by(load: Occupant, others: [Occupant]) -> Pulls {
     result.total() == 0
   }
 
-  held_up = Set.of(others.filter(other => blocks(load, other)).map(other => other.stay.leaves))
-  leaving_too = others.filter(other => other.stay.leaves == load.stay.leaves)
+  held_up =
+    Set.of(others.filter(other => blocks(load, other)).map(other => other.placement.stay.leaves))
+  leaving_too = others.filter(other => other.placement.stay.leaves == load.placement.stay.leaves)
   in_the_way = others.filter(other => blocks(other, load) and not blocks_any(other, leaving_too))
   proof pull_count.same_moments(held_up.items().map(it => it.key), pull_times(load, others))
-  prove in_the_way.sum(other => other.trolleys) == pull_count.pulls_to_get_out(load, others)
-  Pulls { own: load.trolleys * held_up.size, others: in_the_way.sum(other => other.trolleys) }
+  prove in_the_way.sum(other => other.placement.trolleys)
+    == pull_count.pulls_to_get_out(load, others)
+  Pulls {
+    own: load.placement.trolleys * held_up.size,
+    others: in_the_way.sum(other => other.placement.trolleys),
+  }
 }

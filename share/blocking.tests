@@ -28,20 +28,23 @@ test "trolleys count again for each truck that they hold up, but once for loads 
 // It knows nothing of `blocks`.
 pub fn pulls_by_rolling(loads: [Occupant]) -> Int {
   var pulled = 0
-  for lane_id in Set.of(loads.map(it => it.lane_id)) {
+  for lane_id in Set.of(loads.map(it => it.placement.lane_id)) {
     var lane = List<Occupant>()  // From the back wall to the entrance.
     for now in List.filled_by(last_hour + 1, hour) {
       var aside = List<Occupant>()
-      while lane.any(it => it.stay.leaves == now) {
+      while lane.any(it => it.placement.stay.leaves == now) {
         front = lane.pop() else never
-        if front.stay.leaves != now { aside.push(front) }
+        if front.placement.stay.leaves != now { aside.push(front) }
       }
 
-      pulled += aside.sum(it => it.trolleys)
+      pulled += aside.sum(it => it.placement.trolleys)
       lane.extend(aside.reversed())
-      arriving = loads.filter(it => it.lane_id == lane_id and it.stay.arrives == now)
+      arriving =
+        loads.filter(it => it.placement.lane_id == lane_id and it.placement.stay.arrives == now)
       first_entered_last = arriving.sorted_by(it => it.id).reversed()
-      lane.extend(first_entered_last.sorted_by(it => it.departure_at_entry).reversed())
+      first_due_first =
+        first_entered_last.sorted_by(it => it.departure_at_entry else it.placement.stay.leaves)
+      lane.extend(first_due_first.reversed())
     }
   }
 

@@ -28,7 +28,7 @@ pub fn departures<T: Owned + Copy>(
   }
 
   claim every load in loads {
-    if span.includes(occupant_of(load).stay.leaves) {
+    if span.includes(occupant_of(load).placement.stay.leaves) {
       any truck in result { truck.takes(occupant_of(load)) }
     }
   }
@@ -39,21 +39,21 @@ pub fn departures<T: Owned + Copy>(
 
   from_entrance = loads.sorted_by(it => depth_order(occupant_of(it))).reversed()
   prove is_permutation(from_entrance, loads)
-  by_lane = from_entrance.group_by(it => occupant_of(it).lane_id)
-  going = loads.map(occupant_of).filter(it => span.includes(it.stay.leaves))
+  by_lane = from_entrance.group_by(it => occupant_of(it).placement.lane_id)
+  going = loads.map(it => occupant_of(it).placement).filter(it => span.includes(it.stay.leaves))
   trucks = Set.of(going.map(it => (it.stay.leaves, it.lane_id))).into_list().sorted()
   prove trucks.all_distinct(it => it)
   prove every truck in trucks {
     any load in loads {
-      occupant_of(load).stay.leaves == truck.0
-        and occupant_of(load).lane_id == truck.1
+      occupant_of(load).placement.stay.leaves == truck.0
+        and occupant_of(load).placement.lane_id == truck.1
         and span.includes(truck.0)
     }
   }
 
   prove every load in loads {
-    if span.includes(occupant_of(load).stay.leaves) {
-      trucks.has((occupant_of(load).stay.leaves, occupant_of(load).lane_id))
+    if span.includes(occupant_of(load).placement.stay.leaves) {
+      trucks.has((occupant_of(load).placement.stay.leaves, occupant_of(load).placement.lane_id))
     }
   }
 
@@ -77,32 +77,35 @@ fn departure<T: Owned + Copy>(
   lane_id: Text,
   loads: ProofOnly<List<T>>,
 ) -> Departure<T> {
-  proved require is_permutation(in_lane, loads.filter(it => occupant_of(it).lane_id == lane_id))
+  proved require is_permutation(
+    in_lane,
+    loads.filter(it => occupant_of(it).placement.lane_id == lane_id),
+  )
   proved require any load in loads {
-    occupant_of(load).stay.leaves == at and occupant_of(load).lane_id == lane_id
+    occupant_of(load).placement.stay.leaves == at and occupant_of(load).placement.lane_id == lane_id
   }
 
   claim result.at == at and result.lane_id == lane_id and result.is_right(loads, occupant_of)
 
-  leaving = in_lane.filter(it => occupant_of(it).stay.leaves == at)
+  leaving = in_lane.filter(it => occupant_of(it).placement.stay.leaves == at)
   behind = leaving.map(it => occupant_of(it))
   prove every front in loads {
     blocks_any(occupant_of(front), behind)
-      == (occupant_of(front).lane_id == lane_id
+      == (occupant_of(front).placement.lane_id == lane_id
         and is_pulled_at(occupant_of(front), loads.map(occupant_of), at))
   }
 
   in_the_way = in_lane.filter(it => blocks_any(occupant_of(it), behind))
-  pulls = in_the_way.sum(it => occupant_of(it).trolleys)
+  pulls = in_the_way.sum(it => occupant_of(it).placement.trolleys)
   Departure { at, lane_id, leaving, in_the_way, pulls }
 }
 
 spec fn Departure.takes(self, load: Occupant) -> Bool {
-  load.lane_id == @lane_id and load.stay.leaves == @at
+  load.placement.lane_id == @lane_id and load.placement.stay.leaves == @at
 }
 
 spec fn Departure.pulls_aside(self, front: Occupant, loads: [Occupant]) -> Bool {
-  front.lane_id == @lane_id and is_pulled_at(front, loads, @at)
+  front.placement.lane_id == @lane_id and is_pulled_at(front, loads, @at)
 }
 
 // It lists just the loads that leave its lane then, and just those that block one of them.
@@ -113,5 +116,5 @@ spec fn Departure.is_right(self, loads: [T], occupant_of: fn(T) -> Occupant) -> 
       @in_the_way,
       loads.filter(it => @pulls_aside(occupant_of(it), loads.map(occupant_of))),
     )
-    and @pulls == @in_the_way.sum(it => occupant_of(it).trolleys)
+    and @pulls == @in_the_way.sum(it => occupant_of(it).placement.trolleys)
 }

@@ -1,8 +1,8 @@
 // Helpers for the tests of who blocks whom.
-import ./placement { Few, Sketch, hour, placed }
+import ./placement { Few, Sketch, Trolleys, hour, placed }
 
 pub fn standing(lane_id: Str, trolleys: Trolleys, arrives: Int, leaves: Int) -> Occupant {
-  Occupant("", placed(lane_id, trolleys, arrives, leaves))
+  Occupant { id: "", placement: placed(lane_id, trolleys, arrives, leaves) }
 }
 
 // A load to generate. `was_for` is how many hours it was to stay as it rolled in, if that's
@@ -10,7 +10,8 @@ pub fn standing(lane_id: Str, trolleys: Trolleys, arrives: Int, leaves: Int) -> 
 pub data LoadSketch { sketch: Sketch, was_for: Few? }
 
 fn LoadSketch.occupant(self, id: Str) -> Occupant {
-  Occupant(id, @sketch.placement(), @was_for.map(hours => hour(@sketch.arrives + hours)))
+  departure_at_entry = @was_for.map(hours => hour(@sketch.arrives + hours))
+  Occupant { id, placement: @sketch.placement(), departure_at_entry }
 }
 
 // Each is entered after the one before it.

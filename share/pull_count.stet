@@ -6,7 +6,7 @@ import ./placement { Stay }
 
 // Whether `front` is in the way of a load that leaves at that moment.
 pub spec fn is_pulled_at(front: Occupant, loads: [Occupant], moment: Moment) -> Bool {
-  any back in loads { back.stay.leaves == moment and blocks(front, back) }
+  any back in loads { back.placement.stay.leaves == moment and blocks(front, back) }
 }
 
 // The moments at which `front` is pulled aside. Each counts once, however many loads leave then.
@@ -16,8 +16,8 @@ pub spec fn pull_times(front: Occupant, loads: [Occupant]) -> [Moment] {
 
   last = loads.last() else return []
   rest = pull_times(front, loads[..loads.size - 1])
-  if blocks(front, last) and not rest.has(last.stay.leaves) {
-    rest + [last.stay.leaves]
+  if blocks(front, last) and not rest.has(last.placement.stay.leaves) {
+    rest + [last.placement.stay.leaves]
   } else {
     rest
   }
@@ -25,16 +25,18 @@ pub spec fn pull_times(front: Occupant, loads: [Occupant]) -> [Moment] {
 
 // All the trolleys that are pulled aside in a store that has these loads.
 pub spec fn total_pulls(loads: [Occupant]) -> Int {
-  loads.sum(front => front.trolleys * pull_times(front, loads).size)
+  loads.sum(front => front.placement.trolleys * pull_times(front, loads).size)
 }
 
 // Those of them that are pulled aside within `span`.
 pub spec fn pulls_during(loads: [Occupant], span: Stay) -> Int {
-  loads.sum(front => front.trolleys * pull_times(front, loads).count(it => span.includes(it)))
+  loads.sum(
+    front => front.placement.trolleys * pull_times(front, loads).count(it => span.includes(it))
+  )
 }
 
 pub proof fn a_whole_span_has_every_pull(loads: [Occupant], span: Stay) {
-  require every load in loads { span.includes(load.stay.leaves) }
+  require every load in loads { span.includes(load.placement.stay.leaves) }
   claim pulls_during(loads, span) == total_pulls(loads)
 
   prove every front in loads {
@@ -43,13 +45,13 @@ pub proof fn a_whole_span_has_every_pull(loads: [Occupant], span: Stay) {
 }
 
 pub proof fn only_those_present_matter(present: [Occupant], loads: [Occupant], span: Stay) {
-  require is_permutation(present, loads.filter(it => it.stay.touches(span)))
+  require is_permutation(present, loads.filter(it => it.placement.stay.touches(span)))
   claim pulls_during(present, span) == pulls_during(loads, span)
 
   // A load that leaves within the span is present, and so is any that's pulled aside for it.
   prove every front in loads {
     pull_times(front, loads).count(it => span.includes(it))
-      == if front.stay.touches(span) {
+      == if front.placement.stay.touches(span) {
         pull_times(front, present).count(it => span.includes(it))
       } else {
         0
@@ -85,7 +87,7 @@ pub spec fn added_pulls(load: Occupant, others: [Occupant]) -> Int {
 }
 
 pub spec fn own_pulls(load: Occupant, others: [Occupant]) -> Int {
-  load.trolleys * pull_times(load, others).size
+  load.placement.trolleys * pull_times(load, others).size
 }
 
 // This leaves out the trolleys that are pulled aside then anyway, for another load.
@@ -94,8 +96,8 @@ pub spec fn pulls_to_get_out(load: Occupant, others: [Occupant]) -> Int {
 }
 
 pub spec fn extra_pulls(front: Occupant, load: Occupant, others: [Occupant]) -> Int {
-  if blocks(front, load) and not is_pulled_at(front, others, load.stay.leaves) {
-    front.trolleys
+  if blocks(front, load) and not is_pulled_at(front, others, load.placement.stay.leaves) {
+    front.placement.trolleys
   } else {
     0
   }
@@ -103,7 +105,7 @@ pub spec fn extra_pulls(front: Occupant, load: Occupant, others: [Occupant]) -> 
 
 // The code weighs a load against its neighbors alone, which gives the same as the whole store.
 pub proof fn only_neighbors_matter(load: Occupant, neighbors: [Occupant], others: [Occupant]) {
-  require is_permutation(neighbors, others.filter(it => it.shares_lane_with(load)))
+  require is_permutation(neighbors, load.neighbors_among(others))
   claim added_pulls(load, neighbors) == added_pulls(load, others)
 
   // Any load that it blocks is a neighbor, so it's pulled aside at the same moments.
@@ -130,8 +132,8 @@ proof fn one_more_load(load: Occupant, others: [Occupant]) {
 }
 
 proof fn fronts_with_one_more(fronts: [Occupant], load: Occupant, others: [Occupant]) {
-  claim fronts.sum(front => front.trolleys * pull_times(front, others + [load]).size)
-    == fronts.sum(front => front.trolleys * pull_times(front, others).size)
+  claim fronts.sum(front => front.placement.trolleys * pull_times(front, others + [load]).size)
+    == fronts.sum(front => front.placement.trolleys * pull_times(front, others).size)
       + fronts.sum(front => extra_pulls(front, load, others))
 
   if fronts.last() is some(last) {

@@ -11,7 +11,7 @@ pub spec fn State.load_row(self, id: Str) -> Load? { @loads.row(id) }
 
 pub spec fn State.load_rows(self) -> [(Text, Load)] { @loads.entries() }
 
-pub spec fn State.occupants(self) -> [Occupant] { @load_rows().map(row => row.1.occupant(row.0)) }
+pub spec fn State.occupants(self) -> [Occupant] { @load_rows().map(occupant_of) }
 
 // Where every load but this one stands.
 pub spec fn State.others_than(self, id: Str) -> [Occupant] {
@@ -129,20 +129,9 @@ pub fn State.loads_during(self, _user: User, span: Stay) -> List<(Text, Load)> {
 pub proof fn same_occupants(db: State, rows: [(Text, Load)], span: Stay) {
   require is_permutation(rows, db.load_rows().filter(row => row.1.placement.touches(span)))
   claim is_permutation(
-    rows.map(row => row.1.occupant(row.0)),
-    db.occupants().filter(it => it.stay.touches(span)),
+    rows.map(occupant_of),
+    db.occupants().filter(it => it.placement.touches(span)),
   )
-
-  touching_as_occupants(db.load_rows(), span)
-}
-
-proof fn touching_as_occupants(rows: [(Text, Load)], span: Stay) {
-  claim identical(
-    rows.filter(row => row.1.placement.touches(span)).map(row => row.1.occupant(row.0)),
-    rows.map(row => row.1.occupant(row.0)).filter(it => it.stay.touches(span)),
-  )
-
-  if rows.size > 0 { touching_as_occupants(rows[..rows.size - 1], span) }
 }
 
 proof fn same_rows(a: [(Text, Load)], b: [(Text, Load)]) {

@@ -4,7 +4,7 @@
 import ../share/blocking { Pulls, depth_order, pulls_caused_by }
 import ../share/lengths { Lengths }
 import ../share/occupant { Occupant }
-import ../share/placement { Stay }
+import ../share/placement { Placement, Stay }
 import ../share/room { room_during }
 
 // `fixed` has to include every other load that's in the store with a movable one.
@@ -38,12 +38,12 @@ pub type Arrangement {
 
 // Each load starts in the lane that it's planned for.
 pub fn Arrangement.new(puzzle: Puzzle) -> Arrangement {
-  times = puzzle.movable.flat_map(it => [it.stay.arrives, it.stay.leaves])
+  times = puzzle.movable.flat_map(it => [it.placement.stay.arrives, it.placement.stay.leaves])
   cuts = Set.of(times).into_list().sorted()
-  fixed = puzzle.lanes.map(((id, _)) => puzzle.fixed.filter(it => it.lane_id == id))
+  fixed = puzzle.lanes.map(((id, _)) => puzzle.fixed.filter(it => it.placement.lane_id == id))
   var lanes = List<Lane>()
   for lane, (id, lengths) in puzzle.lanes {
-    placements = fixed[lane].map(it => it.placement())
+    placements = fixed[lane].map(it => it.placement)
     var free = List<Int>()
     for i in 1..cuts.size {
       free.push(
@@ -55,15 +55,16 @@ pub fn Arrangement.new(puzzle: Puzzle) -> Arrangement {
   }
 
   // A load has one place in this order for its own lane, and one for all the others.
-  everyone = puzzle.fixed + puzzle.movable + puzzle.movable.map(it => it.in_lane(""))
+  everyone = puzzle.fixed + puzzle.movable + puzzle.movable.map(it => it.afresh())
   entries = everyone.sorted_by(it => depth_order(it))
   var movable = List<Movable>()
   for load, planned in puzzle.movable {
+    Placement { lane_id, trolleys, stay } = planned.placement
     movable.push(Movable {
-      home: puzzle.lanes.find_where(it => it.0 == planned.lane_id) else panic("its lane exists"),
-      trolleys: planned.trolleys,
-      from: cuts.partition_point(it => it < planned.stay.arrives),
-      to: cuts.partition_point(it => it < planned.stay.leaves),
+      home: puzzle.lanes.find_where(it => it.0 == lane_id) else panic("its lane exists"),
+      trolleys,
+      from: cuts.partition_point(it => it < stay.arrives),
+      to: cuts.partition_point(it => it < stay.leaves),
       spots: List.filled_by(lanes.size, lane => {
         spot_among(fixed[lane], entries, load, planned.in_lane(puzzle.lanes[lane].0))
       }),
@@ -76,11 +77,11 @@ pub fn Arrangement.new(puzzle: Puzzle) -> Arrangement {
 }
 
 fn spot_among(fixed: [Occupant], entries: [Occupant], load: Int, occupant: Occupant) -> Spot {
-  stay = occupant.stay
-  leaving_too = fixed.filter(it => it.stay.leaves == stay.leaves)
+  Placement { trolleys, stay, .. } = occupant.placement
+  leaving_too = fixed.filter(it => it.placement.stay.leaves == stay.leaves)
   Spot {
     load,
-    trolleys: occupant.trolleys,
+    trolleys,
     stay,
     turn: turn_of(occupant, entries),
     with_fixed: pulls_caused_by(occupant, fixed),

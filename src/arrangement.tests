@@ -4,7 +4,7 @@ import ../share/placement { hour, last_hour, placed }
 
 // Counts each lane's trolleys at each hour.
 pub fn all_fit(puzzle: Puzzle, movable: [Occupant]) -> Bool {
-  loads = (puzzle.fixed + movable).map(it => it.placement())
+  loads = (puzzle.fixed + movable).map(it => it.placement)
   puzzle.lanes.all(((id, lengths)) => {
     List.filled_by(last_hour, hour)
       .all(now => loads.sum(it => it.places_in(id, now)) <= lengths.at(now))
@@ -25,7 +25,7 @@ pub fn small_puzzle(seed: u32) -> Puzzle {
     (lane_id, arrives) = (puzzle.lanes[rng.below(puzzle.lanes.size)].0, rng.below(7))
     placement = placed(lane_id, rng.between(1, 4), arrives, arrives + rng.between(1, 5))
     was_due = if rng.chance(0.3) { some(hour(arrives + rng.between(1, 5))) } else { none }
-    load = Occupant(number.zero_pad(2), placement, was_due)
+    load = Occupant { id: number.zero_pad(2), placement, departure_at_entry: was_due }
     if not all_fit(puzzle, puzzle.movable + [load]) { continue }
     if rng.chance(0.3) { puzzle.fixed.push(load) } else { puzzle.movable.push(load) }
   }

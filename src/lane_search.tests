@@ -21,7 +21,7 @@ test "the lanes fit, no move or swap betters them, and no move is idle" (seed: u
   for load, here in found {
     for lane, (lane_id, _) in puzzle.lanes {
       moved = count_with(puzzle, found, [(load, lane)]) else continue
-      is_left_out = lane != here and lane_id == puzzle.movable[load].lane_id
+      is_left_out = lane != here and lane_id == puzzle.movable[load].placement.lane_id
       expect if is_left_out { moved > count } else { moved >= count }
     }
 

@@ -44,8 +44,9 @@ spec fn ListedLoad.describes(self, row: (Text, Load), db: State, now: Moment) ->
     and @planner == (db.names.row(load.planner_id) else "")
     and db.lane_row(load.placement.lane_id) is some(lane)
     and @lane == lane.name
-    and @trapped_behind
-      == db.others_than(id).filter(it => blocks(it, load.occupant(id))).sum(it => it.trolleys)
+    and @trapped_behind == db.others_than(id)
+      .filter(it => blocks(it, load.occupant(id)))
+      .sum(it => it.placement.trolleys)
     and @traps == db.others_than(id).count(it => blocks(load.occupant(id), it))
     and is_best_advice(@suggestion, db, id, load, now)
     and @replanned?.from_lane == load.replanned?.from_lane
@@ -239,7 +240,7 @@ fn describe_one(
     color: (everyone.find(load.planner_id) else 0) % color_count,
     is_mine: caller.owns(load),
     may_change: caller.refusal(:change, load) is none,
-    trapped_behind: neighbors.filter(it => blocks(it, occupant)).sum(it => it.trolleys),
+    trapped_behind: neighbors.filter(it => blocks(it, occupant)).sum(it => it.placement.trolleys),
     traps,
     suggestion: suggestion_for(plan, id, load, now),
     replanned: load.replanned.map(it => ShownReplan {

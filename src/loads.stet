@@ -54,7 +54,8 @@ export query offers(
 
 // The load as it would be if it were saved now, in the lane that it has, if any.
 fn as_typed(saved: Load?, id: Str, trolleys: Trolleys, stay: Stay, now: Moment) -> Occupant {
-  load = saved else return Occupant(unsaved_id, Placement { lane_id: "", trolleys, stay })
+  load = saved
+    else return Occupant { id: unsaved_id, placement: Placement { lane_id: "", trolleys, stay } }
   load.with_placement(Placement { ..load.placement, trolleys, stay }, now).occupant(id)
 }
 

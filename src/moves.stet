@@ -117,21 +117,9 @@ fn State.replace_load(edit self, id: Str, load: Load) -> Int {
 fn State.pulls_added_by(self, load: Occupant) -> Int {
   claim result == added_pulls(load, @occupants())
 
-  neighbors = @rows_in(load.lane_id, load.stay).map(row => row.1.occupant(row.0))
-  proof rows_as_occupants(@load_rows(), load)
+  neighbors = @rows_in(load.placement.lane_id, load.placement.stay).map(occupant_of)
   proof pull_count.only_neighbors_matter(load, neighbors, @occupants())
   pulls_caused_by(load, neighbors).total()
-}
-
-proof fn rows_as_occupants(rows: [(Text, Load)], load: Occupant) {
-  claim identical(
-    rows
-      .filter(row => row.1.placement.is_in(load.lane_id, load.stay))
-      .map(row => row.1.occupant(row.0)),
-    rows.map(row => row.1.occupant(row.0)).filter(it => it.shares_lane_with(load)),
-  )
-
-  if rows.size > 0 { rows_as_occupants(rows[..rows.size - 1], load) }
 }
 
 proof fn one_more_row(without: State, db: State, id: Text, load: Load) {

@@ -9,7 +9,7 @@ import ../share/occupant { Occupant }
 import ../share/placement { Stay }
 import ../share/pull_count { added_pulls }
 import ./account
-import ./state { Lane, State }
+import ./state { Lane, State, occupant_of }
 import ./timeline { Entry, Timeline }
 
 // `db` and `span` say what it's a copy of.
@@ -23,7 +23,9 @@ pub type Plan {
   claim every id: Text {
     is_permutation(
       entries_in(@by_lane, id).map(it => it.occupant),
-      @db.occupants().filter(it => it.stay.touches(@span)).filter(it => it.lane_id == id),
+      @db.occupants()
+        .filter(it => it.placement.touches(@span))
+        .filter(it => it.placement.lane_id == id),
     )
   }
 
@@ -42,17 +44,17 @@ pub fn Plan.during(db: State, user: User, span: Stay) -> Plan {
   })
 
   proof state.same_occupants(db, rows, span)
-  prove identical(entries.map(it => it.occupant), rows.map(row => row.1.occupant(row.0)))
-  groups = entries.group_by(it => it.occupant.lane_id)
+  prove identical(entries.map(it => it.occupant), rows.map(occupant_of))
+  groups = entries.group_by(it => it.occupant.placement.lane_id)
   prove every id: Text {
-    identical(groups.get(id) else [], entries.filter(it => it.occupant.lane_id == id))
+    identical(groups.get(id) else [], entries.filter(it => it.occupant.placement.lane_id == id))
   }
 
   by_lane = timelines_of(groups)
   prove every id: Text {
     identical(
       entries_in(by_lane, id).map(it => it.occupant),
-      entries.map(it => it.occupant).filter(it => it.lane_id == id),
+      entries.map(it => it.occupant).filter(it => it.placement.lane_id == id),
     )
   }
 
@@ -81,20 +83,25 @@ fn timelines_of(groups: Map<Text, List<Entry>>) -> Map<Text, Timeline> {
 
 // The other loads that would share a lane with this one.
 pub fn Plan.neighbors(self, load: Occupant) -> List<Entry> {
-  proved require @span.covers(load.stay)
+  proved require @span.covers(load.placement.stay)
   claim is_permutation(
     result.map(it => it.occupant),
-    @db.others_than(load.id).filter(it => it.shares_lane_with(load)),
+    load.neighbors_among(@db.others_than(load.id)),
   )
 
-  proof neighbors_are_kept(entries_in(@by_lane, load.lane_id), @db.occupants(), @span, load)
-  lane = @by_lane.get(load.lane_id) else return []
+  proof neighbors_are_kept(
+    entries_in(@by_lane, load.placement.lane_id),
+    @db.occupants(),
+    @span,
+    load,
+  )
+  lane = @by_lane.get(load.placement.lane_id) else return []
   lane.beside(load)
 }
 
 // The trolleys that this load would have pulled aside.
 pub fn Plan.pulls(self, load: Occupant) -> Pulls {
-  proved require @span.covers(load.stay)
+  proved require @span.covers(load.placement.stay)
   claim result.total() == added_pulls(load, @db.others_than(load.id))
 
   neighbors = @neighbors(load).map(it => it.occupant)
@@ -122,7 +129,7 @@ pub spec fn offers_every_lane(offers: [Offer], db: State) -> Bool {
 
 // An offer for each lane.
 pub fn Plan.offers(self, load: Occupant) -> List<Offer> {
-  proved require @span.covers(load.stay)
+  proved require @span.covers(load.placement.stay)
   claim every offer in result { offer.is_true(@db, load) }
   claim offers_every_lane(result, @db)
 
@@ -130,7 +137,7 @@ pub fn Plan.offers(self, load: Occupant) -> List<Offer> {
 }
 
 fn Plan.offer(self, load: Occupant, lane_id: Str) -> Offer {
-  proved require @span.covers(load.stay)
+  proved require @span.covers(load.placement.stay)
   claim result.prospect.lane_id == lane_id and result.is_true(@db, load)
 
   lane = @lanes[lane_id]

@@ -9,7 +9,7 @@ import ../share/store_time { whole_day }
 import ./account
 import ./arrangement { Puzzle }
 import ./lane_search { better_lanes, rounds_for }
-import ./state { Load, Move, State }
+import ./state { Load, Move, State, occupant_of }
 
 pub data NamedLoad { key id: Text, customer: Text, planner: Text, placement: Placement, lane: Text }
 
@@ -75,7 +75,7 @@ export query propose(
   }
 
   (user, hours) = (User.of_staff(staff), whole_day(day))
-  rows = db.loads_during(user, hours).sorted_by(row => depth_order(row.1.occupant(row.0)))
+  rows = db.loads_during(user, hours).sorted_by(row => depth_order(occupant_of(row)))
   movable = rows.filter(row => may_move(row.1, hours, now) and not kept_ids.has(row.0))
   prove every row in movable { db.load_row(row.0) == row.1 and may_move(row.1, hours, now) }
   Proposal {
@@ -128,19 +128,17 @@ fn find_moves(db: State, user: User, movable: [(Text, Load)]) -> List<Move> {
   }
 
   // This covers their whole stays, since a load can be trapped by one that only comes tomorrow.
-  occupants = movable.map(row => row.1.occupant(row.0))
+  occupants = movable.map(occupant_of)
   whole_stays = Stay {
-    arrives: occupants.map(it => it.stay.arrives).min() else return [],
-    leaves: occupants.map(it => it.stay.leaves).max() else return [],
+    arrives: occupants.map(it => it.placement.stay.arrives).min() else return [],
+    leaves: occupants.map(it => it.placement.stay.leaves).max() else return [],
   }
 
   ids = Set.of(movable.map(row => row.0))
   puzzle = Puzzle {
     lanes: db.all_lanes(user).map(((id, lane)) => (id, lane.lengths)),
     movable: occupants,
-    fixed: db.loads_during(user, whole_stays)
-      .filter(row => not ids.has(row.0))
-      .map(row => row.1.occupant(row.0)),
+    fixed: db.loads_during(user, whole_stays).filter(row => not ids.has(row.0)).map(occupant_of),
   }
 
   lane_of = better_lanes(puzzle, rounds_for(puzzle))
@@ -189,7 +187,7 @@ fn count_during(db: State, user: User, hours: Stay) -> Int {
   claim result == pulls_during(db.occupants(), hours)
 
   rows = db.loads_during(user, hours)
-  present = rows.map(row => row.1.occupant(row.0))
+  present = rows.map(occupant_of)
   proof state.same_occupants(db, rows, hours)
   proof pull_count.only_those_present_matter(present, db.occupants(), hours)
   departures(present, it => it, hours).sum(it => it.pulls)

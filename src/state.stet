@@ -57,11 +57,17 @@ pub data Load {
   last_change: LastChange,
   replanned: Replanned? = none,
 
-  // When it was due to leave as it rolled in. This is none until its departure changes after that.
+  // When it was due to leave as it rolled in. None stands for its present departure. So this is set
+  // when a standing load's departure changes, and is none again once it gets another lane or
+  // arrival.
   departure_at_entry: Moment? = none,
 }
 
-pub fn Load.occupant(self, id: Str) -> Occupant { Occupant(id, @placement, @departure_at_entry) }
+pub fn Load.occupant(self, id: Str) -> Occupant {
+  Occupant { id, placement: @placement, departure_at_entry: @departure_at_entry }
+}
+
+pub fn occupant_of(row: (Text, Load)) -> Occupant { row.1.occupant(row.0) }
 
 // A load counts as replanned until its lane next changes. Once it has rolled in, it keeps its place
 // in the lane's order until it gets another lane or arrival.
@@ -213,8 +219,9 @@ pub State is saved_state.Stored {
     keeps_place = loads.all_changes(before.loads, (id, old_load, new_load) => {
       was = (old_load else return true).occupant(id)
       load = (new_load else return true).occupant(id)
-      if load.lane_id != was.lane_id or load.stay.arrives != was.stay.arrives { return true }
-      tx.now < was.stay.arrives or depth_order(load) == depth_order(was)
+      if load.placement.lane_id != was.placement.lane_id { return true }
+      if load.placement.stay.arrives != was.placement.stay.arrives { return true }
+      tx.now < was.placement.stay.arrives or depth_order(load) == depth_order(was)
     })
 
     kept_place =

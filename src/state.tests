@@ -216,8 +216,9 @@ test "a question about all of a long history is answered in good time" {
   var after = copy before
   match each("offer", "load", "length") {
     "offer" => {
-      others = before.rows_in("a", all_of_it).map(row => row.1.occupant(row.0))
-      expect advice.prospect(Occupant("bulbs", bulbs), Lengths { current: 5 }, others).spare == 0
+      others = before.rows_in("a", all_of_it).map(occupant_of)
+      newcomer = Occupant { id: "bulbs", placement: bulbs }
+      expect advice.prospect(newcomer, Lengths { current: 5 }, others).spare == 0
     }
     "load" => after.add_load("bulbs", load("ann", bulbs))
     else => after.change_lane("a", "A", 2, since: hour(0))

@@ -5,7 +5,7 @@ import ../share/placement { Stay }
 pub data Entry { occupant: Occupant, customer: Text, planner: Text }
 
 type Batch { entries: List<Entry>, span: Stay }
-  claim every entry in @entries { @span.covers(entry.occupant.stay) }
+  claim every entry in @entries { @span.covers(entry.occupant.placement.stay) }
 
 pub type Timeline { batches: List<Batch> = [] }
 
@@ -34,7 +34,7 @@ fn batch_of(entries: [Entry]) -> Batch {
   require entries.size > 0
   claim identical(result.entries, entries)
 
-  stays = entries.map(it => it.occupant.stay)
+  stays = entries.map(it => it.occupant.placement.stay)
   span = Stay {
     arrives: stays.map(it => it.arrives).min() else never,
     leaves: stays.map(it => it.leaves).max() else never,
@@ -54,12 +54,14 @@ pub fn Timeline.beside(self, load: Occupant) -> List<Entry> {
       @batches[..done].flat_map(it => it.entries).filter(it => it.is_beside(load)),
     )
 
-    if batch.span.overlaps(load.stay) { found += batch.entries.filter(it => it.is_beside(load)) }
+    if batch.span.overlaps(load.placement.stay) {
+      found += batch.entries.filter(it => it.is_beside(load))
+    }
   }
 
   found
 }
 
 pub fn Entry.is_beside(self, load: Occupant) -> Bool {
-  @occupant.stay.overlaps(load.stay) and @occupant.id != load.id
+  @occupant.placement.stay.overlaps(load.placement.stay) and @occupant.id != load.id
 }

@@ -12,7 +12,7 @@ proof fn pulls_add_up<T: Owned + Copy>(
   }
 
   require every load in loads {
-    if span.includes(occupant_of(load).stay.leaves) {
+    if span.includes(occupant_of(load).placement.stay.leaves) {
       any truck in trucks { truck.takes(occupant_of(load)) }
     }
   }
@@ -23,15 +23,19 @@ proof fn pulls_add_up<T: Owned + Copy>(
   // Counting truck by truck gives the same as counting load by load.
   occupants = loads.map(occupant_of)
   prove every front in occupants {
-    front.trolleys * pull_times(front, occupants).count(it => span.includes(it))
-      == trucks.sum(truck => if truck.pulls_aside(front, occupants) { front.trolleys } else { 0 })
+    front.placement.trolleys * pull_times(front, occupants).count(it => span.includes(it))
+      == trucks.sum(truck => if truck.pulls_aside(front, occupants) {
+        front.placement.trolleys
+      } else {
+        0
+      })
   } by {
     pulled_once_for_each_truck(trucks, front, occupants, span)
   }
 
   prove every truck in trucks {
     truck.pulls == occupants.sum(front => if truck.pulls_aside(front, occupants) {
-      front.trolleys
+      front.placement.trolleys
     } else {
       0
     })
@@ -42,9 +46,13 @@ proof fn pulls_add_up<T: Owned + Copy>(
   sum_by_rows_or_columns(
     trucks,
     occupants,
-    (truck, front) => if truck.pulls_aside(front, occupants) { front.trolleys } else { 0 },
+    (truck, front) => if truck.pulls_aside(front, occupants) {
+      front.placement.trolleys
+    } else {
+      0
+    },
     truck => truck.pulls,
-    front => front.trolleys * pull_times(front, occupants).count(it => span.includes(it)),
+    front => front.placement.trolleys * pull_times(front, occupants).count(it => span.includes(it)),
   )
 }
 
@@ -56,7 +64,7 @@ proof fn counts_what_it_pulls<T: Owned + Copy>(
   require truck.is_right(loads, occupant_of)
   claim truck.pulls
     == loads.map(occupant_of).sum(front => if truck.pulls_aside(front, loads.map(occupant_of)) {
-      front.trolleys
+      front.placement.trolleys
     } else {
       0
     })
@@ -70,20 +78,29 @@ proof fn pulled_once_for_each_truck<T: Owned + Copy>(
 ) {
   require every truck in trucks { span.includes(truck.at) }
   require every load in loads {
-    if span.includes(load.stay.leaves) {
+    if span.includes(load.placement.stay.leaves) {
       any truck in trucks { truck.takes(load) }
     }
   }
 
   require trucks.all_distinct(it => (it.at, it.lane_id))
-  claim front.trolleys * pull_times(front, loads).count(it => span.includes(it))
-    == trucks.sum(truck => if truck.pulls_aside(front, loads) { front.trolleys } else { 0 })
+  claim front.placement.trolleys * pull_times(front, loads).count(it => span.includes(it))
+    == trucks.sum(truck => if truck.pulls_aside(front, loads) {
+      front.placement.trolleys
+    } else {
+      0
+    })
 
   held_up = trucks.filter(it => it.pulls_aside(front, loads))
   pull_count.same_moments(
     held_up.map(it => it.at),
     pull_times(front, loads).filter(it => span.includes(it)),
   )
-  filter_sum(trucks, it => it.pulls_aside(front, loads), _ => front.trolleys)
-  sum_bounds(held_up, _ => front.trolleys, front.trolleys, front.trolleys)
+  filter_sum(trucks, it => it.pulls_aside(front, loads), _ => front.placement.trolleys)
+  sum_bounds(
+    held_up,
+    _ => front.placement.trolleys,
+    front.placement.trolleys,
+    front.placement.trolleys,
+  )
 }

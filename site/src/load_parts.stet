@@ -10,7 +10,8 @@ import ../../src/loads { ShownLoad }
 pub fn trolleys(count: Int) -> Text { count.with_noun("trolley", "trolleys") }
 
 pub fn occupant_of(listed: ListedLoad) -> Occupant {
-  Occupant(listed.load.id, listed.load.placement, listed.departure_at_entry)
+  ShownLoad { id, placement, .. } = listed.load
+  Occupant { id, placement, departure_at_entry: listed.departure_at_entry }
 }
 
 // A planner's name, with the color that their loads are drawn in.

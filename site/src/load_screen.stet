@@ -101,13 +101,13 @@ view LoadButtons(page: LoadPage) {
 
 view WayOut(page: LoadPage) {
   live load = occupant_of(page.listed)
-  live in_the_way = standing_in(page.lane.id, page.in_lane, @load.stay.leaves - 1m)
+  live in_the_way = standing_in(page.lane.id, page.in_lane, @load.placement.stay.leaves - 1m)
     .filter(it => blocks(occupant_of(it), @load))
   live held_up = page.in_lane.filter(it => blocks(@load, occupant_of(it)))
 
   <section class="stack">
     <h2>"When its truck comes"</h2>
-    <LaneBefore page={page} truck={@load.stay.leaves}/>
+    <LaneBefore page={page} truck={@load.placement.stay.leaves}/>
     if @in_the_way.is_empty() {
       <p>"Nothing is in its way."</p>
     } else {
