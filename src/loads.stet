@@ -5,7 +5,7 @@ import ../share/moving { move_refusal }
 import ../share/occupant { Occupant, unsaved_id }
 import ../share/placement { Placement, Stay, Trolleys }
 import ../share/store_time { WallTime, wall_time }
-import ./plan { Offer, Plan }
+import ./plan { Offer, Plan, offers_every_lane }
 import ./state { ChangeKind, CustomerName, LastChange, Load, Note, State }
 import ./suggestions { would_save }
 
@@ -44,19 +44,22 @@ export query offers(
   stay: Stay,
 ) -> List<Offer> {
   claim if succeeds {
-    plan.offers_every_lane(result, db) and every offer in result {
-      offer.is_true(db, as_typed(db.load_row(id), id, trolleys, stay, now))
+    offers_every_lane(result, db) and every offer in result {
+      placement = Placement { lane_id: offer.prospect.lane_id, trolleys, stay }
+      offer.is_true(db, as_typed(db.load_row(id), id, placement, now))
     }
   }
 
-  Plan.during(db, user, stay).offers(as_typed(db.load_if_saved(user, id), id, trolleys, stay, now))
+  (plan, saved) = (Plan.during(db, user, stay), db.load_if_saved(user, id))
+  plan.lanes.keys().map(lane_id => {
+    plan.offer(as_typed(saved, id, Placement { lane_id, trolleys, stay }, now))
+  })
 }
 
-// The load as it would be if it were saved now, in the lane that it has, if any.
-fn as_typed(saved: Load?, id: Str, trolleys: Trolleys, stay: Stay, now: Moment) -> Occupant {
-  load = saved
-    else return Occupant { id: unsaved_id, placement: Placement { lane_id: "", trolleys, stay } }
-  load.with_placement(Placement { ..load.placement, trolleys, stay }, now).occupant(id)
+// The load as it would be if it were saved now with that placement.
+fn as_typed(saved: Load?, id: Str, placement: Placement, now: Moment) -> Occupant {
+  load = saved else return Occupant { id: unsaved_id, placement }
+  load.with_placement(placement, now).occupant(id)
 }
 
 export mutation add(edit db: State, edit tx: Tx, typed: LoadDetails) -> Text {
@@ -90,9 +93,7 @@ export mutation update(
 
   // It stands in its lane's order just where the form weighed it.
   claim if succeeds and db.load_row(id) is some(load) {
-    Placement { lane_id, trolleys, stay } = load.placement
-    load.occupant(id)
-      == as_typed((old db).load_row(id), id, trolleys, stay, tx.now).in_lane(lane_id)
+    load.occupant(id) == as_typed((old db).load_row(id), id, load.placement, tx.now)
   }
 
   saved = db.load_to(:change, tx, id)

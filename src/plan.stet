@@ -133,23 +133,23 @@ pub fn Plan.offers(self, load: Occupant) -> List<Offer> {
   claim every offer in result { offer.is_true(@db, load) }
   claim offers_every_lane(result, @db)
 
-  @lanes.keys().map(lane_id => @offer(load, lane_id))
+  @lanes.keys().map(lane_id => @offer(load.in_lane(lane_id)))
 }
 
-fn Plan.offer(self, load: Occupant, lane_id: Str) -> Offer {
+// The offer of the lane that this load has.
+pub fn Plan.offer(self, load: Occupant) -> Offer {
   proved require @span.covers(load.placement.stay)
-  claim result.prospect.lane_id == lane_id and result.is_true(@db, load)
+  claim result.prospect.lane_id == load.placement.lane_id and result.is_true(@db, load)
 
-  lane = @lanes[lane_id]
-  there = load.in_lane(lane_id)
-  neighbors = @neighbors(there)
+  lane = @lanes[load.placement.lane_id]
+  neighbors = @neighbors(load)
   others = neighbors.map(it => it.occupant)
-  proof advice.true_of_the_whole_store(there, lane.lengths, others, @db.others_than(load.id))
+  proof advice.true_of_the_whole_store(load, lane.lengths, others, @db.others_than(load.id))
   Offer {
     lane: lane.name,
-    prospect: advice.prospect(there, lane.lengths, others),
-    traps: neighbors.filter(it => blocks(there, it.occupant)).map(label),
-    trapped_by: neighbors.filter(it => blocks(it.occupant, there)).map(label),
+    prospect: advice.prospect(load, lane.lengths, others),
+    traps: neighbors.filter(it => blocks(load, it.occupant)).map(label),
+    trapped_by: neighbors.filter(it => blocks(it.occupant, load)).map(label),
   }
 }
 
