@@ -3,21 +3,6 @@
 // reads it only asks for a User, which a visitor's call doesn't have.
 part of state
 
-// ## What's saved, for the claims of other modules
-
-pub spec fn State.lane_row(self, id: Str) -> Lane? { @lanes.row(id) }
-
-pub spec fn State.load_row(self, id: Str) -> Load? { @loads.row(id) }
-
-pub spec fn State.load_rows(self) -> [(Text, Load)] { @loads.entries() }
-
-pub spec fn State.occupants(self) -> [Occupant] { @load_rows().map(occupant_of) }
-
-// Where every load but this one stands.
-pub spec fn State.others_than(self, id: Str) -> [Occupant] {
-  @occupants().filter(it => it.id != id)
-}
-
 // ## Lanes
 
 // Every lane and its id, with "B2" before "B10".
@@ -35,16 +20,6 @@ pub fn State.all_lanes(self, _user: User) -> List<(Text, Lane)> {
 }
 
 pub fn State.find_lane(self, _staff: Staff, id: Str) -> Lane { @saved_lane(id) }
-
-fn State.saved_lane(self, id: Str) -> Lane {
-  @lanes.get(id) else fail calls.not_found("That lane has been removed.")
-}
-
-pub fn State.lane_name_of(self, load: Load) -> Text { @saved_lane(load.placement.lane_id).name }
-
-pub fn State.has_loads_in(self, lane_id: Str) -> Bool {
-  @loads.count_by(it => it.lane, lane_id) > 0
-}
 
 pub fn State.lane_named(self, _staff: Staff, name: Str) -> (Text, Lane)? {
   @lanes.find(it => it.name, unicode.name_key(name))
@@ -97,53 +72,11 @@ table load_rules(action: LoadAction, is_manager: Bool, is_own: Bool, is_locked: 
 pub fn State.loads_during(self, _user: User, span: Stay) -> List<(Text, Load)> {
   claim is_permutation(result, @load_rows().filter(row => row.1.placement.touches(span)))
 
-  // The index has each load once, but a proof only knows that of a Set.
-  not_gone = Set.of(@loads.all_by(it => it.leaves).from(span.arrives).keys()).into_list()
-  prove every id: Text {
-    not_gone.has(id)
-      == (@loads.row(id) is some(load) and span.arrives <= load.placement.stay.leaves)
-  }
-
-  ids = not_gone.filter(
-    id => @loads.read(id, load => load.placement.stay.arrives < span.leaves) == true
-  )
-  prove every id: Text {
-    ids.has(id) == (@loads.row(id) is some(load) and load.placement.touches(span))
-  }
-
-  prove ids.all_distinct(id => id)
-
-  rows = ids.map(id => (id, @loads.get(id) else panic("the index has only saved loads")))
-  prove every row in @load_rows() { @loads.row(row.0) == row.1 }
-  prove every row in rows { @loads.row(row.0) == row.1 and ids.has(row.0) }
-  prove every row in rows { row.1.placement.touches(span) and @load_rows().has(row) }
-  prove every row in @load_rows() {
-    if row.1.placement.touches(span) { rows.has(row) }
-  }
-
-  proof same_rows(rows, @load_rows().filter(row => row.1.placement.touches(span)))
-  rows
+  @rows_during(span)
 }
 
-// The same loads, as the rules of blocking see them.
-pub proof fn same_occupants(db: State, rows: [(Text, Load)], span: Stay) {
-  require is_permutation(rows, db.load_rows().filter(row => row.1.placement.touches(span)))
-  claim is_permutation(
-    rows.map(occupant_of),
-    db.occupants().filter(it => it.placement.touches(span)),
-  )
-}
-
-proof fn same_rows(a: [(Text, Load)], b: [(Text, Load)]) {
-  require a.all_distinct(row => row.0) and b.all_distinct(row => row.0)
-  require every row in a { b.has(row) }
-  require every row in b { a.has(row) }
-  claim is_permutation(a, b)
-}
-
-// How many loads leave at that moment or later.
 pub fn State.count_loads_from(self, _user: User, moment: Moment) -> Int {
-  @loads.all_by(it => it.leaves).from(moment).count()
+  @count_leaving_from(moment)
 }
 
 pub fn State.find_load(self, _user: User, id: Str) -> Load { @saved_load(id) }
@@ -183,8 +116,4 @@ pub fn State.truck_to_change(self, tx: Tx, truck: Truck) -> List<Text> {
   }
 
   ids
-}
-
-fn State.saved_load(self, id: Str) -> Load {
-  @loads.get(id) else fail calls.not_found("That load has been removed.")
 }

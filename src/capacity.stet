@@ -201,48 +201,6 @@ fn State.placements_in(self, lane_id: Str, stay: Stay) -> List<Placement> {
   rows.map(row => row.1.placement)
 }
 
-// A replan asks this for each of its moves, so it mustn't read the lane's whole history.
-fn State.rows_in(self, lane_id: Str, stay: Stay) -> List<(Text, Load)> {
-  claim is_permutation(result, @load_rows().filter(row => row.1.placement.is_in(lane_id, stay)))
-
-  not_gone = @loads.all_by(it => it.leaves_lane).under(lane_id).from((lane_id, stay.arrives)).keys()
-  prove every id: Text {
-    if not_gone.has(id) {
-      @loads.row(id) is some(load) and load.placement.lane_id == lane_id
-    }
-  }
-
-  prove every id: Text {
-    if @loads.row(id) is some(load)
-        and load.placement.lane_id == lane_id
-        and stay.arrives <= load.placement.stay.leaves {
-      not_gone.has(id)
-    }
-  }
-
-  present =
-    not_gone.filter(id => @loads.read(id, load => load.placement.stay.overlaps(stay)) == true)
-  ids = Set.of(present).into_list()
-  prove every id: Text {
-    ids.has(id) == (@loads.row(id) is some(load) and load.placement.is_in(lane_id, stay))
-  }
-
-  prove ids.all_distinct(id => id)
-  rows = ids.map(id => (id, @loads.get(id) else panic("the index has only saved loads")))
-  prove every row in @load_rows() { @loads.row(row.0) == row.1 }
-  prove every row in rows { @loads.row(row.0) == row.1 and ids.has(row.0) }
-  prove every row in rows {
-    row.1.placement.is_in(lane_id, stay) and @load_rows().has(row)
-  }
-
-  prove every row in @load_rows() {
-    if row.1.placement.is_in(lane_id, stay) { rows.has(row) }
-  }
-
-  proof same_rows(rows, @load_rows().filter(row => row.1.placement.is_in(lane_id, stay)))
-  rows
-}
-
 proof fn part_takes_no_more(
   some_rows: [(Text, Load)],
   all_rows: [(Text, Load)],

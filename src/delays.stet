@@ -40,21 +40,6 @@ spec fn State.has_put_off(self, before: State, ids: [Text], user_id: Text, now: 
   }
 }
 
-fn State.loads_on(self, truck: Truck) -> List<Text> {
-  claim result.all_distinct(id => id)
-  claim every id: Text {
-    result.has(id) == (@load_row(id) is some(load) and truck.takes(load))
-  }
-
-  // The index has each load once, but a proof only knows that of a Set.
-  leaving = Set.of(@loads.all_with_key(it => it.leaves, truck.leaves).keys()).into_list()
-  prove every id: Text {
-    leaving.has(id) == (@load_row(id) is some(load) and load.placement.stay.leaves == truck.leaves)
-  }
-
-  leaving.filter(id => @loads.read(id, load => load.is_for(truck.customer)) == true)
-}
-
 // Returns how far the whole store's count of trolleys to pull aside has risen, which is negative if
 // it has fallen.
 pub fn State.put_off_loads(edit self, ids: [Text], user_id: Str, now: Moment) -> Int {

@@ -121,14 +121,3 @@ fn State.pulls_added_by(self, load: Occupant) -> Int {
   proof pull_count.only_neighbors_matter(load, neighbors, @occupants())
   pulls_caused_by(load, neighbors).total()
 }
-
-proof fn one_more_row(without: State, db: State, id: Text, load: Load) {
-  require without.load_row(id) is none and db.load_row(id) == load
-  require every other: Text { other == id or db.load_row(other) == without.load_row(other) }
-  claim total_pulls(db.occupants())
-    == total_pulls(without.occupants()) + added_pulls(load.occupant(id), without.occupants())
-
-  rows = without.load_rows() + [(id, load)]
-  same_rows(db.load_rows(), rows)
-  pull_count.order_does_not_count(db.occupants(), without.occupants() + [load.occupant(id)])
-}

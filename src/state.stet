@@ -4,7 +4,9 @@ part access
 part capacity
 part changes
 part delays
+part lookups
 part moves
+part proofs/state
 
 import calls
 import unicode
