@@ -19,6 +19,19 @@ pub spec fn Stay.covers(self, other: Stay) -> Bool {
   @arrives <= other.arrives and other.leaves <= @leaves
 }
 
+// From the first of their arrivals to the last of their departures.
+pub fn span_of(stays: [Stay]) -> Stay? {
+  claim (result is none) == stays.is_empty()
+  claim if result is some(span) {
+    every stay in stays { span.covers(stay) }
+  }
+
+  Stay {
+    arrives: try stays.map(it => it.arrives).min(),
+    leaves: try stays.map(it => it.leaves).max(),
+  }
+}
+
 pub fn Stay.overlaps(self, other: Stay) -> Bool {
   claim result == (@includes(other.arrives) or other.includes(@arrives))
 

@@ -26,3 +26,8 @@ test "a load is there from the moment it arrives, and has gone at the moment it 
   expect [5, 6, 9].map(it => stay(6, 9).has_begun(hour(it))) == [false, true, true]
   expect stay(6, 9).overlaps(stay(8, 10)) and not stay(6, 9).overlaps(stay(9, 10))
 }
+
+test "a span goes from the first arrival to the last departure, whichever stays have those" {
+  expect span_of([stay(7, 8), stay(5, 6), stay(6, 12), stay(9, 10)]) == stay(5, 12)
+  expect span_of([]) is none
+}

@@ -85,3 +85,35 @@ fn State.check_room(self, placement: Placement) {
   when = store_time.day_and_clock(tightest.at)
   fail calls.invalid("Lane {lane.name} has room for {how_many} of these trolleys on {when}.")
 }
+
+// ## One load among several
+
+// For a replan or a late truck, which measures the room itself once all of its loads are in place.
+// Returns how far the whole store's count has risen, which is negative if it has fallen.
+fn State.replace_load(edit self, id: Str, load: Load) -> Int {
+  claim if succeeds { @load_row(id) == load }
+  claim if succeeds {
+    result == total_pulls(@occupants()) - total_pulls((old self).occupants())
+  }
+
+  claim @loads.differs_only_at(old @loads, id)
+  claim identical(self, State { ..old self, loads: @loads })
+
+  // Both placements are weighed while the load is out of the plan.
+  was = @saved_load(id)
+  @loads.remove(id)
+  spec without = self
+  proof one_more_row(without, old self, id, was)
+  rise = @pulls_added_by(load.occupant(id)) - @pulls_added_by(was.occupant(id))
+  @loads.put(id, load)
+  proof one_more_row(without, self, id, load)
+  rise
+}
+
+fn State.pulls_added_by(self, load: Occupant) -> Int {
+  claim result == added_pulls(load, @occupants())
+
+  neighbors = @rows_in(load.placement.lane_id, load.placement.stay).map(occupant_of)
+  proof pull_count.only_neighbors_matter(load, neighbors, @occupants())
+  pulls_caused_by(load, neighbors).total()
+}

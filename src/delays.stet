@@ -91,7 +91,7 @@ fn State.put_off_load(edit self, id: Str, user_id: Str, now: Moment) -> Int {
   load = @saved_load(id)
   placement = Placement { ..load.placement, stay: load.placement.stay.put_off() }
   last_change = LastChange { kind: :changed, user_id, at: now }
-  -@replace_load(id, Load { ..load.with_placement(placement, now), last_change })
+  @replace_load(id, Load { ..load.with_placement(placement, now), last_change })
 }
 
 fn State.check_room_to_stay(self, placement: Placement) {

@@ -4,7 +4,7 @@ import server/backend { Now, User }
 import ../share/blocking { blocks }
 import ../share/lengths { Lengths }
 import ../share/paging { days_at_a_time }
-import ../share/placement { Placement, Stay }
+import ../share/placement { Placement, Stay, span_of }
 import ../share/store_time { day_of, whole_day }
 import ./account
 import ./loads { ShownLoad, shown }
@@ -198,12 +198,7 @@ fn describe(db: State, user: User, now: Moment, rows: [(Text, Load)]) -> List<Li
   claim identical(result.map(it => it.load.placement), rows.map(row => row.1.placement))
 
   // The plan covers their whole stays, since a load can be trapped by one that only comes tomorrow.
-  stays = rows.map(((_, load)) => load.placement.stay)
-  whole_stays = Stay {
-    arrives: stays.map(it => it.arrives).min() else return [],
-    leaves: stays.map(it => it.leaves).max() else return [],
-  }
-
+  whole_stays = span_of(rows.map(row => row.1.placement.stay)) else return []
   plan = Plan.during(db, user, whole_stays)
   (caller, everyone) = (Caller.reading(user, now), db.names.all().keys())
   var described = List<ListedLoad>()

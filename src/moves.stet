@@ -63,7 +63,7 @@ pub fn State.make_moves(edit self, moves: [Move], manager_id: Str, now: Moment) 
     // Each move is weighed against the plan that the last one left, so their savings add up.
     invariant saving == total_pulls((old self).occupants()) - total_pulls(@occupants())
 
-    saving += @make_move(move, manager_id, now)
+    saving -= @make_move(move, manager_id, now)
   }
 
   // A lane that has been removed has no room either.
@@ -73,11 +73,12 @@ pub fn State.make_moves(edit self, moves: [Move], manager_id: Str, now: Moment) 
   saving
 }
 
+// Returns how far the count has risen, as `replace_load` does.
 fn State.make_move(edit self, move: Move, manager_id: Str, now: Moment) -> Int {
   proved require move.lane_id != move.was.lane_id
   claim if succeeds { move.is_made(old self, self, manager_id, now) }
   claim if succeeds {
-    result == total_pulls((old self).occupants()) - total_pulls(@occupants())
+    result == total_pulls(@occupants()) - total_pulls((old self).occupants())
   }
 
   claim @loads.differs_only_at(old @loads, move.id)
@@ -91,33 +92,4 @@ fn State.make_move(edit self, move: Move, manager_id: Str, now: Moment) -> Int {
   last_change = LastChange { kind: :moved, user_id: manager_id, at: now }
   replanned = Replanned { from_lane: @lane_name_of(load), manager_id }
   @replace_load(move.id, Load { ..load.with_placement(move.wanted(), now), last_change, replanned })
-}
-
-// Returns how far the whole store's count has fallen. It leaves the caller to measure the room.
-fn State.replace_load(edit self, id: Str, load: Load) -> Int {
-  claim if succeeds { @load_row(id) == load }
-  claim if succeeds {
-    result == total_pulls((old self).occupants()) - total_pulls(@occupants())
-  }
-
-  claim @loads.differs_only_at(old @loads, id)
-  claim identical(self, State { ..old self, loads: @loads })
-
-  // Both placements are weighed while the load is out of the plan.
-  was = @saved_load(id)
-  @loads.remove(id)
-  spec without = self
-  proof one_more_row(without, old self, id, was)
-  saving = @pulls_added_by(was.occupant(id)) - @pulls_added_by(load.occupant(id))
-  @loads.put(id, load)
-  proof one_more_row(without, self, id, load)
-  saving
-}
-
-fn State.pulls_added_by(self, load: Occupant) -> Int {
-  claim result == added_pulls(load, @occupants())
-
-  neighbors = @rows_in(load.placement.lane_id, load.placement.stay).map(occupant_of)
-  proof pull_count.only_neighbors_matter(load, neighbors, @occupants())
-  pulls_caused_by(load, neighbors).total()
 }

@@ -3,7 +3,7 @@ import time { Date }
 import server/backend { Now, Staff, Tx, User }
 import ../share/blocking { depth_order }
 import ../share/departures { departures }
-import ../share/placement { Placement, Stay }
+import ../share/placement { Placement, Stay, span_of }
 import ../share/pull_count { pulls_during, total_pulls }
 import ../share/store_time { whole_day }
 import ./account
@@ -128,16 +128,11 @@ fn find_moves(db: State, user: User, movable: [(Text, Load)]) -> List<Move> {
   }
 
   // This covers their whole stays, since a load can be trapped by one that only comes tomorrow.
-  occupants = movable.map(occupant_of)
-  whole_stays = Stay {
-    arrives: occupants.map(it => it.placement.stay.arrives).min() else return [],
-    leaves: occupants.map(it => it.placement.stay.leaves).max() else return [],
-  }
-
+  whole_stays = span_of(movable.map(row => row.1.placement.stay)) else return []
   ids = Set.of(movable.map(row => row.0))
   puzzle = Puzzle {
     lanes: db.all_lanes(user).map(((id, lane)) => (id, lane.lengths)),
-    movable: occupants,
+    movable: movable.map(occupant_of),
     fixed: db.loads_during(user, whole_stays).filter(row => not ids.has(row.0)).map(occupant_of),
   }
 

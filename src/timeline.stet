@@ -1,6 +1,6 @@
 // One lane's loads, in batches, so that finding those of a few hours doesn't read a year of them.
 import ../share/occupant { Occupant }
-import ../share/placement { Stay }
+import ../share/placement { Stay, span_of }
 
 pub data Entry { occupant: Occupant, customer: Text, planner: Text }
 
@@ -34,13 +34,7 @@ fn batch_of(entries: [Entry]) -> Batch {
   require entries.size > 0
   claim identical(result.entries, entries)
 
-  stays = entries.map(it => it.occupant.placement.stay)
-  span = Stay {
-    arrives: stays.map(it => it.arrives).min() else never,
-    leaves: stays.map(it => it.leaves).max() else never,
-  }
-
-  Batch { entries, span }
+  Batch { entries, span: span_of(entries.map(it => it.occupant.placement.stay)) else never }
 }
 
 // The other loads that are there at some time in this one's stay.
