@@ -47,7 +47,7 @@ Open http://127.0.0.1:8081 and sign in with those. Add the lanes, and invite the
     stet test --thorough --scripts
     stet accept    # after a saved type changes
 
-The rules of the lanes are plain functions in share/. The server is in src/, starting from state.stet, and the page is in site/. For a replan, src/lane_search.stet proposes and src/moves.stet decides, so nothing that's proved rests on the search.
+The rules of the lanes are plain functions in share/. The server is in src/, starting from state.stet, and the page is in site/. For a replan, src/lane_search.stet proposes and src/replan_moves.stet decides, so nothing that's proved rests on the search.
 
 ## What's proved
 "The count" is the number of trolleys to pull aside, over the whole store and all days.

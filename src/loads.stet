@@ -1,7 +1,7 @@
 // Entering, changing, moving, removing and locking loads.
 import calls { Edit, Seen }
 import server/backend { Now, Tx, User }
-import ../share/moving { move_refusal }
+import ../share/lane_change { move_refusal }
 import ../share/occupant { Occupant, unsaved_id }
 import ../share/placement { Placement, Stay, Trolleys }
 import ../share/store_time { WallTime, wall_time }

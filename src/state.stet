@@ -5,7 +5,7 @@ part capacity
 part changes
 part delays
 part lookups
-part moves
+part replan_moves
 part proofs/state
 
 import calls

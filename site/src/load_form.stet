@@ -6,7 +6,7 @@ import router
 import time { Date }
 import widgets/toasts
 import ../../share/advice
-import ../../share/moving { MoveRefusal, move_refusal }
+import ../../share/lane_change { MoveRefusal, move_refusal }
 import ../../share/placement { Stay, Trolleys }
 import ../../share/store_time { TimeEntry, WallTime, day_of, wall_time }
 import ../../src/loads { LoadDetails }
