@@ -16,7 +16,7 @@ test "a tie blocks nobody" {
   expect not blocks(standing("a", 3, 6, 12), other)
 }
 
-test "trolleys count again for each truck that they hold up, but once for loads that go together" {
+test "trolleys count again for each departure that they hold up, but once for loads that go together" {
   front = standing("a", 4, 8, 20)
   expect pulls_caused_by(front, [standing("a", 1, 5, 14), standing("a", 1, 6, 12)]).own == 8
   expect pulls_caused_by(front, [standing("a", 1, 5, 12), standing("a", 1, 6, 12)]).own == 4

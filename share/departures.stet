@@ -1,4 +1,4 @@
-// What the floor has to do each time that a truck comes.
+// What the floor has to do each time that loads leave a lane.
 part proofs/departures
 
 import ./blocking { blocks_any, depth_order }
@@ -6,8 +6,8 @@ import ./occupant { Occupant }
 import ./placement { Stay }
 import ./pull_count { is_pulled_at, pull_times, pulls_during }
 
-// The loads that leave one lane at one moment, and those that are pulled aside for them. Each list
-// goes from the entrance inward.
+// The loads that leave one lane at one moment, for any customer, and those that are pulled aside
+// for them. Each list goes from the entrance inward.
 pub data Departure<T: Owned> {
   at: Moment,
   lane_id: Text,
@@ -23,13 +23,13 @@ pub fn departures<T: Owned + Copy>(
   span: Stay,
 ) -> List<Departure<T>> {
   // Each load that leaves within the span is in exactly one departure, and they come in order.
-  claim every truck in result {
-    span.includes(truck.at) and truck.is_right(loads, occupant_of)
+  claim every departure in result {
+    span.includes(departure.at) and departure.is_right(loads, occupant_of)
   }
 
   claim every load in loads {
     if span.includes(occupant_of(load).placement.stay.leaves) {
-      any truck in result { truck.takes(occupant_of(load)) }
+      any departure in result { departure.takes(occupant_of(load)) }
     }
   }
 
@@ -41,36 +41,39 @@ pub fn departures<T: Owned + Copy>(
   prove is_permutation(from_entrance, loads)
   by_lane = from_entrance.group_by(it => occupant_of(it).placement.lane_id)
   going = loads.map(it => occupant_of(it).placement).filter(it => span.includes(it.stay.leaves))
-  trucks = Set.of(going.map(it => (it.stay.leaves, it.lane_id))).into_list().sorted()
-  prove trucks.all_distinct(it => it)
-  prove every truck in trucks {
+  slots = Set.of(going.map(it => (it.stay.leaves, it.lane_id))).into_list().sorted()
+  prove slots.all_distinct(it => it)
+  prove every slot in slots {
     any load in loads {
-      occupant_of(load).placement.stay.leaves == truck.0
-        and occupant_of(load).placement.lane_id == truck.1
-        and span.includes(truck.0)
+      occupant_of(load).placement.stay.leaves == slot.0
+        and occupant_of(load).placement.lane_id == slot.1
+        and span.includes(slot.0)
     }
   }
 
   prove every load in loads {
     if span.includes(occupant_of(load).placement.stay.leaves) {
-      trucks.has((occupant_of(load).placement.stay.leaves, occupant_of(load).placement.lane_id))
+      slots.has((occupant_of(load).placement.stay.leaves, occupant_of(load).placement.lane_id))
     }
   }
 
   var found = List<Departure<T>>()
-  for done, (at, lane_id) in trucks {
+  for done, (at, lane_id) in slots {
     invariant found.size == done
-    invariant every i, truck in found { truck.at == trucks[i].0 and truck.lane_id == trucks[i].1 }
-    invariant every truck in found { truck.is_right(loads, occupant_of) }
+    invariant every i, departure in found {
+      departure.at == slots[i].0 and departure.lane_id == slots[i].1
+    }
 
-    found.push(departure(by_lane[lane_id], occupant_of, at, lane_id, proof_only(loads)))
+    invariant every departure in found { departure.is_right(loads, occupant_of) }
+
+    found.push(departure_from(by_lane[lane_id], occupant_of, at, lane_id, proof_only(loads)))
   }
 
   proof pulls_add_up(found, loads, occupant_of, span)
   found
 }
 
-fn departure<T: Owned + Copy>(
+fn departure_from<T: Owned + Copy>(
   in_lane: [T],
   occupant_of: fn(T) -> Occupant,
   at: Moment,

@@ -140,14 +140,14 @@ pub fn Arrangement.has_room(self, load: Int, lane: Int) -> Bool {
 pub fn Arrangement.pulls_in(self, load: Int, lane: Int, replacing: Int? = none) -> Int {
   Spot { trolleys, stay, turn, with_fixed, pulled_anyway_after, .. } = @movable[load].spots[lane]
   var pulls = with_fixed.own, fixed_in_the_way = with_fixed.others
-  var last_truck = stay.arrives, deepest_leaver = pulled_anyway_after
+  var last_pulled = stay.arrives, deepest_leaver = pulled_anyway_after
   for other in @lanes[lane].loads {
     if other.load == load or other.load == replacing { continue }
     Stay { arrives, leaves } = other.stay
     if leaves < stay.leaves {
-      if last_truck < leaves and other.turn < turn <= other.pulled_anyway_after {
+      if last_pulled < leaves and other.turn < turn <= other.pulled_anyway_after {
         pulls += trolleys
-        last_truck = leaves
+        last_pulled = leaves
       }
     } else if leaves == stay.leaves {
       deepest_leaver = min(deepest_leaver, other.turn)

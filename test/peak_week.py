@@ -48,7 +48,7 @@ def fullest(placements):
 
 
 def count_pulls(placements):
-    def trucks_held_up(front):
+    def departures_held_up(front):
         return {
             back["stay"]["leaves"]
             for back in placements
@@ -56,7 +56,7 @@ def count_pulls(placements):
             and back["stay"]["arrives"] < front["stay"]["arrives"] < back["stay"]["leaves"] < front["stay"]["leaves"]
         }
 
-    return sum(front["trolleys"] * len(trucks_held_up(front)) for front in placements)
+    return sum(front["trolleys"] * len(departures_held_up(front)) for front in placements)
 
 
 def saved_placements():

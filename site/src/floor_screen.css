@@ -1,5 +1,5 @@
-.floor-and-trucks { display: grid; grid-template-columns: minmax(0, 1fr) 22rem; align-items: start; gap: 1.5rem; margin-top: 1.25rem }
-@media (width < 70rem) { .floor-and-trucks { grid-template-columns: minmax(0, 1fr) } }
+.floor-and-hold-ups { display: grid; grid-template-columns: minmax(0, 1fr) 22rem; align-items: start; gap: 1.5rem; margin-top: 1.25rem }
+@media (width < 70rem) { .floor-and-hold-ups { grid-template-columns: minmax(0, 1fr) } }
 
 .floor { min-width: 0; background: var(--muted) }
 

@@ -17,11 +17,11 @@ view FloorScreen(edit day: Date? = none, edit minute: Int? = none) at "/" in She
   live is_manager = await Server.account.is_staff()
   live moment = chosen_moment(@plan, @minute)
   live span = whole_day(@plan.day)
-  live trucks = departures_in(@plan)
+  live departures = departures_in(@plan)
 
   // Its loads have gone at the minute itself, so this shows the one before, which may be
   // yesterday's.
-  fn show_truck(at: Moment) {
+  fn show_departure(at: Moment) {
     shown_day = day_of(at - 1m)
     if shown_day != @plan.day { @day = shown_day }
     @minute = minutes_between(whole_day(shown_day).arrives, at - 1m)
@@ -42,16 +42,16 @@ view FloorScreen(edit day: Date? = none, edit minute: Int? = none) at "/" in She
       <a href="/lanes">"Go to the lanes"</a>
     </div>
   } else {
-    <DayFigures plan={@plan} trucks={@trucks} moment={@moment}/>
-    <div class="floor-and-trucks">
+    <DayFigures plan={@plan} departures={@departures} moment={@moment}/>
+    <div class="floor-and-hold-ups">
       <section class="card stack floor" aria-label="The store">
         <HourSlider
           span={@span}
           moment={@moment}
           is_now={@moment == @plan.now}
-          trucks={@trucks}
+          departures={@departures}
           on.slide={@minute = value}
-          on.show={show_truck(value)}
+          on.show={show_departure(value)}
           on.now={
             @day = none
             @minute = none
@@ -59,7 +59,7 @@ view FloorScreen(edit day: Date? = none, edit minute: Int? = none) at "/" in She
         />
         <Floor plan={@plan} moment={@moment}/>
       </section>
-      <HoldUps trucks={@trucks} now={@plan.now} on.show={show_truck(value)}/>
+      <HoldUps departures={@departures} now={@plan.now} on.show={show_departure(value)}/>
     </div>
   }
 }

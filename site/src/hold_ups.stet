@@ -1,4 +1,4 @@
-// The day's figures, and the trucks that will have to wait while trolleys are pulled aside.
+// The day's figures, and the departures that will have to wait while trolleys are pulled aside.
 import icons { Icon }
 import ../../share/departures { Departure, departures }
 import ../../share/store_time { clock, whole_day }
@@ -9,11 +9,11 @@ pub fn departures_in(plan: DayPlan) -> List<Departure<ListedLoad>> {
   departures(plan.loads, occupant_of, whole_day(plan.day))
 }
 
-pub view DayFigures(plan: DayPlan, trucks: [Departure<ListedLoad>], moment: Moment) {
+pub view DayFigures(plan: DayPlan, departures: [Departure<ListedLoad>], moment: Moment) {
   live inside = plan.loads.map(it => it.load.placement).filter(it => it.stay.includes(moment))
-  live leaving = trucks.flat_map(it => it.leaving)
+  live leaving = departures.flat_map(it => it.leaving)
   live trapped = @leaving.filter(it => it.trapped_behind > 0)
-  live my_pulls = trucks.flat_map(it => it.in_the_way).filter(it => it.is_mine)
+  live my_pulls = departures.flat_map(it => it.in_the_way).filter(it => it.is_mine)
 
   <dl class="stats">
     <div>
@@ -23,7 +23,7 @@ pub view DayFigures(plan: DayPlan, trucks: [Departure<ListedLoad>], moment: Mome
     </div>
     <div>
       <dt>"To pull aside this day"</dt>
-      <dd class.danger={not @trapped.is_empty()}>{trolleys(trucks.sum(it => it.pulls))}</dd>
+      <dd class.danger={not @trapped.is_empty()}>{trolleys(departures.sum(it => it.pulls))}</dd>
       <dd>"{@my_pulls.sum(it => it.load.placement.trolleys)} of them yours"</dd>
     </div>
     <div>
@@ -34,9 +34,9 @@ pub view DayFigures(plan: DayPlan, trucks: [Departure<ListedLoad>], moment: Mome
   </dl>
 }
 
-// `on.show` is given the time of a truck that the person wants to see on the floor.
-pub view HoldUps(trucks: [Departure<ListedLoad>], now: Moment, on.show: Moment) {
-  live held_up = trucks.filter(it => it.pulls > 0)
+// `on.show` is given the time of a departure that the person wants to see on the floor.
+pub view HoldUps(departures: [Departure<ListedLoad>], now: Moment, on.show: Moment) {
+  live held_up = departures.filter(it => it.pulls > 0)
 
   <aside class="stack" aria-label="Trucks held up" tabindex="-1">
     <h2>"Trucks held up"</h2>
@@ -47,25 +47,25 @@ pub view HoldUps(trucks: [Departure<ListedLoad>], now: Moment, on.show: Moment) 
     }
 
     // Those that can still be helped come first.
-    for truck in @held_up.sorted_by(it => it.at <= now) key (truck.at, truck.lane_id) {
-      <HoldUp truck={truck} is_past={truck.at <= now} on.show={on.show(truck.at)}/>
+    for departure in @held_up.sorted_by(it => it.at <= now) key (departure.at, departure.lane_id) {
+      <HoldUp departure={departure} is_past={departure.at <= now} on.show={on.show(departure.at)}/>
     }
   </aside>
 }
 
-view HoldUp(truck: Departure<ListedLoad>, is_past: Bool, on.show) {
-  live trapped = truck.leaving.filter(it => it.trapped_behind > 0)
-  live title = "{clock(truck.at)} · lane {truck.leaving.first()?.lane else ""}"
+view HoldUp(departure: Departure<ListedLoad>, is_past: Bool, on.show) {
+  live trapped = departure.leaving.filter(it => it.trapped_behind > 0)
+  live title = "{clock(departure.at)} · lane {departure.leaving.first()?.lane else ""}"
 
   // Of the moves that would help, it offers one that this person can make, if there is one.
-  live to_move = (truck.in_the_way + @trapped)
+  live to_move = (departure.in_the_way + @trapped)
     .filter(it => it.suggestion is not none)
     .max_by(it => (it.may_change, it.suggestion?.saves else 0))
 
   <article class="card hold-up" class.past={is_past}>
     <div class="row">
       <button class="link" aria-label="Show {@title}" on.click={on.show()}>{@title}</button>
-      <span class="badge end" class.danger={not is_past}>"{truck.pulls} to pull aside"</span>
+      <span class="badge end" class.danger={not is_past}>"{departure.pulls} to pull aside"</span>
     </div>
     <dl>
       <dt>"Trapped"</dt>
@@ -74,7 +74,7 @@ view HoldUp(truck: Departure<ListedLoad>, is_past: Bool, on.show) {
       </dd>
       <dt>"In the way"</dt>
       <dd class="blocking-loads">
-        for listed in truck.in_the_way key listed.load.id { <LoadName listed={listed}/> }
+        for listed in departure.in_the_way key listed.load.id { <LoadName listed={listed}/> }
       </dd>
     </dl>
     if @to_move is some(listed) and listed.suggestion is some(better) {

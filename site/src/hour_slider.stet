@@ -1,4 +1,4 @@
-// Chooses the moment that the floor is drawn at. A bar above the slider marks each truck that's
+// Chooses the moment that the floor is drawn at. A bar above the slider marks each departure that's
 // held up.
 import ../../share/departures { Departure }
 import ../../share/placement { Stay }
@@ -12,19 +12,19 @@ fn percent_along(span: Stay, moment: Moment) -> F64 {
   100.0 * F64((moment - span.arrives).ms()) / F64((span.leaves - span.arrives).ms())
 }
 
-// `on.slide` is given the minutes since midnight, and `on.show` the time of a truck.
+// `on.slide` is given the minutes since midnight, and `on.show` the time of a departure.
 pub view HourSlider(
   span: Stay,
   moment: Moment,
   is_now: Bool,
-  trucks: [Departure<ListedLoad>],
+  departures: [Departure<ListedLoad>],
   on.slide: Int,
   on.show: Moment,
   on.now,
 ) {
   live minutes = minutes_between(span.arrives, span.leaves)
   live position = minutes_between(span.arrives, moment)
-  live hold_ups = pulls_by_time(trucks)
+  live hold_ups = pulls_by_time(departures)
   live most = @hold_ups.values().max() else 1
 
   <div class="hours">
@@ -66,8 +66,11 @@ pub view HourSlider(
   </div>
 }
 
-fn pulls_by_time(trucks: [Departure<ListedLoad>]) -> Map<Moment, Int> {
+fn pulls_by_time(departures: [Departure<ListedLoad>]) -> Map<Moment, Int> {
   var pulls = Map<Moment, Int>()
-  for truck in trucks.filter(it => it.pulls > 0) { pulls.get_or_insert(truck.at, 0) += truck.pulls }
+  for departure in departures.filter(it => it.pulls > 0) {
+    pulls.get_or_insert(departure.at, 0) += departure.pulls
+  }
+
   pulls
 }

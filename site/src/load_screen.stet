@@ -107,25 +107,25 @@ view WayOut(page: LoadPage) {
 
   <section class="stack">
     <h2>"When its truck comes"</h2>
-    <LaneBefore page={page} truck={@load.placement.stay.leaves}/>
+    <LaneBefore page={page} leaves={@load.placement.stay.leaves}/>
     if @in_the_way.is_empty() {
       <p>"Nothing is in its way."</p>
     } else {
       <p>"These have to be pulled aside first:"</p>
       <Neighbors loads={@in_the_way} class="in-the-way"/>
     }
-    if @held_up.map(it => it.load.placement.stay.leaves).min() is some(first_truck) {
+    if @held_up.map(it => it.load.placement.stay.leaves).min() is some(first_pulled) {
       <h2>"When it's first in the way"</h2>
-      <LaneBefore page={page} truck={first_truck}/>
+      <LaneBefore page={page} leaves={first_pulled}/>
       <p>"It has to be pulled aside for these:"</p>
       <Neighbors loads={@held_up} class="held-up"/>
     }
   </section>
 }
 
-// The load's lane in the minute before a truck comes.
-view LaneBefore(page: LoadPage, truck: Moment) {
-  live moment = truck - 1m
+// The load's lane in the minute before a load leaves it.
+view LaneBefore(page: LoadPage, leaves: Moment) {
+  live moment = leaves - 1m
 
   <div class="drawing">
     <LaneDrawing

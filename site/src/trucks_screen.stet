@@ -20,7 +20,7 @@ type Job = departure(Departure<ListedLoad>) | arrival(ListedLoad)
 
 fn Job.at(self) -> Moment {
   match self {
-    :departure(truck) => truck.at
+    :departure(departure) => departure.at
     :arrival(listed) => listed.load.placement.stay.arrives
   }
 }
@@ -34,8 +34,8 @@ fn arrivals_in(plan: DayPlan) -> List<ListedLoad> {
 }
 
 // The sort is stable, so a minute's departures come first, and free their places for its arrivals.
-fn jobs_in_order(trucks: [Departure<ListedLoad>], arrivals: [ListedLoad]) -> List<Job> {
-  (trucks.map(it => Job.departure(it)) + arrivals.map(it => Job.arrival(it))).sorted_by(
+fn jobs_in_order(departures: [Departure<ListedLoad>], arrivals: [ListedLoad]) -> List<Job> {
+  (departures.map(it => Job.departure(it)) + arrivals.map(it => Job.arrival(it))).sorted_by(
     it => it.at()
   )
 }
@@ -45,11 +45,11 @@ view TrucksScreen(edit day: Date? = none) at "/trucks" in Shell {
   var late: ShownLoad? = none
 
   live plan = await Server.listing.day(@day)
-  live trucks = departures_in(@plan)
+  live departures = departures_in(@plan)
   live arrivals = arrivals_in(@plan)
-  live jobs = jobs_in_order(@trucks, @arrivals)
+  live jobs = jobs_in_order(@departures, @arrivals)
   live coming_in = @arrivals.sum(it => it.load.placement.trolleys)
-  live going_out = @trucks.flat_map(it => it.leaving).sum(it => it.load.placement.trolleys)
+  live going_out = @departures.flat_map(it => it.leaving).sum(it => it.load.placement.trolleys)
 
   <title>"Trucks"</title>
   <DayHeading title="Trucks" day={@plan.day} today={day_of(@plan.now)} on.pick={@day = value}>
@@ -63,13 +63,17 @@ view TrucksScreen(edit day: Date? = none) at "/trucks" in Shell {
     return
   }
   <p class="summary">
-    "{trolleys(@coming_in)} to come in, {trolleys(@going_out)} to go out, and {@trucks.sum(it => it.pulls)} to pull aside. Roll arrivals in from the top of the sheet down. A departure's lists go from the entrance inward, and what's pulled aside goes back as it stood."
+    "{trolleys(@coming_in)} to come in, {trolleys(@going_out)} to go out, and {@departures.sum(it => it.pulls)} to pull aside. Roll arrivals in from the top of the sheet down. A departure's lists go from the entrance inward, and what's pulled aside goes back as it stood."
   </p>
   <ol class="sheet" tabindex="-1">
     for i, job in @jobs key i {
       is_past = job.at() <= @plan.now
       match job {
-        :departure(truck) => <TruckRow truck={truck} is_past={is_past} on.late={@late = value}/>
+        :departure(departure) => <DepartureRow
+          departure={departure}
+          is_past={is_past}
+          on.late={@late = value}
+        />
         :arrival(listed) => <ArrivalRow listed={listed} is_past={is_past}/>
       }
     }
@@ -86,13 +90,13 @@ view ArrivalRow(listed: ListedLoad, is_past: Bool) {
   </li>
 }
 
-view TruckRow(truck: Departure<ListedLoad>, is_past: Bool, on.late: ShownLoad) {
+view DepartureRow(departure: Departure<ListedLoad>, is_past: Bool, on.late: ShownLoad) {
   <li class="departure" class.past={is_past}>
-    <time>{clock(truck.at)}</time>
+    <time>{clock(departure.at)}</time>
     <span class="direction"><Icon name={icons.truck}/>"Out"</span>
-    <strong class="lane-tag">{truck.leaving.first()?.lane else ""}</strong>
+    <strong class="lane-tag">{departure.leaving.first()?.lane else ""}</strong>
     <div class="going-out">
-      for listed in truck.leaving key listed.load.id {
+      for listed in departure.leaving key listed.load.id {
         <div class="leaving">
           <LoadName listed={listed}/>
           if listed.may_change {
@@ -109,11 +113,11 @@ view TruckRow(truck: Departure<ListedLoad>, is_past: Bool, on.late: ShownLoad) {
       }
     </div>
     <div class="pulls">
-      if truck.pulls == 0 {
+      if departure.pulls == 0 {
         <span class="status success">"Straight out"</span>
       } else {
-        <strong class="status danger">"Pull {truck.pulls} aside"</strong>
-        for listed in truck.in_the_way key listed.load.id { <LoadName listed={listed}/> }
+        <strong class="status danger">"Pull {departure.pulls} aside"</strong>
+        for listed in departure.in_the_way key listed.load.id { <LoadName listed={listed}/> }
       }
     </div>
   </li>
