@@ -6,6 +6,7 @@ part changes
 part delays
 part lookups
 part replan_moves
+part rules
 part proofs/state
 
 import calls
@@ -92,10 +93,6 @@ pub fn Load.is_for(self, customer: Str) -> Bool {
   unicode.name_key(@customer) == unicode.name_key(customer)
 }
 
-fn Load.differs_only_in_lock(self, was: Load) -> Bool {
-  self == Load { ..was, is_locked: @is_locked, last_change: @last_change }
-}
-
 pub data LoadIndexes {
   lane: store.Index<Text>,
   leaves: store.Index<Moment>,
@@ -141,125 +138,23 @@ pub State is saved_state.Stored {
   keeps_jobs = true
   staff_role = Role.manager.rank()  // The lowest rank for an export that takes `Staff`.
 
-  // This runs after every change, whichever mutation made it. If a rule is broken, nothing is
-  // saved. Each `proved require` also shows that no mutation tries to break its rule.
+  // This runs after every change, whichever mutation made it. The rules are in rules.stet.
   fn rules(before: State, after: State, edit tx: saved_state.Tx) {
     State { names, inviters, lanes, loads } = after
-    is_manager = tx.role >= Role.manager.rank()
+    only_managers_name_others(before.names, names, edit tx)
+    only_managers_invite(before.inviters, inviters, edit tx)
+    only_managers_change_lanes(before.lanes, lanes, edit tx)
 
-    only_own_name = names.all_changes(before.names, (member_id, _, _) => member_id == tx.user_id)
-    tx.guard_rule("only a floor manager can set someone else's name", only_own_name or is_manager)
+    planners_change_only_their_own(before.loads, loads, edit tx)
+    loads_keep_their_planner(before.loads, loads, edit tx)
+    locked_loads_stay(before.loads, loads, edit tx)
+    only_managers_lock(before.loads, loads, edit tx)
+    history_never_changes(before.loads, loads, edit tx)
+    only_managers_replan(before.loads, loads, edit tx)
 
-    own_invitations = inviters.all_changes(before.inviters, (_, _, inviter_id) => {
-      is_manager and (inviter_id is none or inviter_id == tx.user_id)
-    })
-
-    tx.guard_rule("only a floor manager invites, and only in their own name", own_invitations)
-
-    managers_lanes = lanes.all_changes(before.lanes, (_, _, _) => is_manager)
-    kept_lanes = tx.keeps_rule("only a floor manager can change a lane", managers_lanes)
-    proved require kept_lanes
-
-    own_loads =
-      loads.all_old_rows(before.loads, load => load.planner_id == tx.user_id or is_manager)
-    kept_own_loads = tx.keeps_rule("a planner can only change or remove their own loads", own_loads)
-    proved require kept_own_loads
-
-    same_planner = loads.all_changes(before.loads, (_, old_load, new_load) => {
-      load = new_load else return true
-      load.planner_id == (old_load?.planner_id else tx.user_id)
-    })
-
-    kept_planner = tx.keeps_rule("a load stays in the name of whoever entered it", same_planner)
-    proved require kept_planner
-
-    locks_hold = loads.all_changes(before.loads, (_, old_load, new_load) => {
-      was = old_load else return true
-      not was.is_locked or (new_load is some(load) and load.differs_only_in_lock(was))
-    })
-
-    kept_locks = tx.keeps_rule("a locked load isn't changed, moved or removed", locks_hold)
-    proved require kept_locks
-
-    managers_locks = loads.all_changes(before.loads, (_, old_load, new_load) => {
-      is_manager or (old_load?.is_locked else false) == (new_load?.is_locked else false)
-    })
-
-    kept_lockers = tx.keeps_rule("only a floor manager can lock or unlock a load", managers_locks)
-    proved require kept_lockers
-
-    not_history = loads.all_old_rows(before.loads, load => not load.is_history(tx.now))
-    kept_history = tx.keeps_rule("a load that left over a day ago never changes", not_history)
-    proved require kept_history
-
-    // Otherwise the plan would give away places that trolleys are still standing in.
-    stays_on_floor = loads.all_changes(before.loads, (_, old_load, new_load) => {
-      was = old_load?.placement else return true
-      moved = new_load?.placement else return true
-      moved.lane_id == was.lane_id or not was.stay.includes(tx.now) or moved.stay.arrives <= tx.now
-    })
-
-    kept_on_floor =
-      tx.keeps_rule("no move takes a standing load off the floor until later", stays_on_floor)
-    proved require kept_on_floor
-
-    // Otherwise the plan would put it behind loads that it's really blocking. This also holds for a
-    // load that should have left, since its truck may be late.
-    this_minute = tx.now.round_down(1m)
-    enters_anew = loads.all_changes(before.loads, (_, old_load, new_load) => {
-      was = old_load?.placement else return true
-      moved = new_load?.placement else return true
-      if moved.lane_id == was.lane_id or tx.now < was.stay.arrives { return true }
-      was.stay.arrives < moved.stay.arrives <= this_minute or moved.stay.arrives == this_minute
-    })
-
-    kept_arrival =
-      tx.keeps_rule("a load that has rolled in changes lane only with a later arrival", enters_anew)
-    proved require kept_arrival
-
-    // Standing trolleys can't change places, so only a move or a corrected arrival reorders a lane.
-    keeps_place = loads.all_changes(before.loads, (id, old_load, new_load) => {
-      was = (old_load else return true).occupant(id)
-      load = (new_load else return true).occupant(id)
-      if load.placement.lane_id != was.placement.lane_id { return true }
-      if load.placement.stay.arrives != was.placement.stay.arrives { return true }
-      tx.now < was.placement.stay.arrives or depth_order(load) == depth_order(was)
-    })
-
-    kept_place =
-      tx.keeps_rule("a load that has rolled in keeps its place in its lane's order", keeps_place)
-    proved require kept_place
-
-    takes_place = loads.all_changes(before.loads, (_, old_load, new_load) => {
-      load = new_load else return true
-      if old_load is some(was) and was.placement.lane_id == load.placement.lane_id {
-        (old_stay, stay) = (was.placement.stay, load.placement.stay)
-        if stay.arrives == old_stay.arrives and old_stay.has_begun(tx.now) { return true }
-        if stay == old_stay and load.departure_at_entry == was.departure_at_entry { return true }
-      }
-
-      load.departure_at_entry is none
-    })
-
-    took_place = tx.keeps_rule(
-      "a load that's new, moved, corrected or still to come takes its place by its departure",
-      takes_place,
-    )
-    proved require took_place
-
-    true_replans = loads.all_changes(before.loads, (_, old_load, new_load) => {
-      load = new_load else return true
-      was = old_load else return load.replanned is none
-      if load.placement.lane_id == was.placement.lane_id { return load.replanned == was.replanned }
-      replanned = load.replanned else return true
-      is_manager and replanned.manager_id == tx.user_id and tx.now < was.placement.stay.arrives
-    })
-
-    kept_replans = tx.keeps_rule(
-      "only a floor manager replans a load, before it rolls in, and it says so until it next moves",
-      true_replans,
-    )
-    proved require kept_replans
+    moved_loads_enter_anew(before.loads, loads, edit tx)
+    standing_loads_keep_their_order(before.loads, loads, edit tx)
+    others_go_by_their_departure(before.loads, loads, edit tx)
 
     // No mutation even tries to overfill a lane, so it's never left to `invariants` to refuse one.
     if not tx.skips_proof {
