@@ -19,7 +19,7 @@ pub fn Occupant.afresh(self) -> Occupant { Occupant { ..self, departure_at_entry
 // The same load, if it were to stand in that lane.
 pub fn Occupant.in_lane(self, lane_id: Str) -> Occupant {
   if lane_id == @placement.lane_id { return self }
-  Occupant { ..@afresh(), placement: Placement { ..@placement, lane_id } }
+  Occupant { id: @id, placement: Placement { ..@placement, lane_id }, departure_at_entry: none }
 }
 
 // Those of `others` that are in its lane at some time in its stay.

@@ -39,8 +39,7 @@ pub fn Plan.during(db: State, user: User, span: Stay) -> Plan {
   rows = db.loads_during(user, span)
   entries = rows.map(((id, load)) => Entry {
     occupant: load.occupant(id),
-    customer: load.customer,
-    planner: account.name_of(db, load.planner_id),
+    label: "{load.customer} ({account.name_of(db, load.planner_id)})",
   })
 
   proof state.same_occupants(db, rows, span)
@@ -148,9 +147,7 @@ pub fn Plan.offer(self, load: Occupant) -> Offer {
   Offer {
     lane: lane.name,
     prospect: advice.prospect(load, lane.lengths, others),
-    traps: neighbors.filter(it => blocks(load, it.occupant)).map(label),
-    trapped_by: neighbors.filter(it => blocks(it.occupant, load)).map(label),
+    traps: neighbors.filter(it => blocks(load, it.occupant)).map(it => it.label),
+    trapped_by: neighbors.filter(it => blocks(it.occupant, load)).map(it => it.label),
   }
 }
-
-fn label(entry: Entry) -> Text { "{entry.customer} ({entry.planner})" }

@@ -2,7 +2,8 @@
 import ../share/occupant { Occupant }
 import ../share/placement { Stay, span_of }
 
-pub data Entry { occupant: Occupant, customer: Text, planner: Text }
+// The label is how an offer names the load, such as "Lidl (Ann)".
+pub data Entry { occupant: Occupant, label: Text }
 
 type Batch { entries: List<Entry>, span: Stay }
   claim every entry in @entries { @span.covers(entry.occupant.placement.stay) }
