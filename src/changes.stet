@@ -114,6 +114,7 @@ fn State.pulls_added_by(self, load: Occupant) -> Int {
   claim result == added_pulls(load, @occupants())
 
   neighbors = @rows_in(load.placement.lane_id, load.placement.stay).map(occupant_of)
+  proof same_choice(@load_rows(), it => it.is_in(load.placement.lane_id, load.placement.stay))
   proof pull_count.only_neighbors_matter(load, neighbors, @occupants())
   pulls_caused_by(load, neighbors).total()
 }

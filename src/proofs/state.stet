@@ -8,6 +8,16 @@ proof fn same_rows(a: [(Text, Load)], b: [(Text, Load)]) {
   claim is_permutation(a, b)
 }
 
+// Choosing loads by their placements gives the same, whether they're rows or Occupants.
+proof fn same_choice(rows: [(Text, Load)], is_chosen: fn(Placement) -> Bool) {
+  claim identical(
+    rows.filter(row => is_chosen(row.1.placement)).map(occupant_of),
+    rows.map(occupant_of).filter(it => is_chosen(it.placement)),
+  )
+
+  if rows.size > 0 { same_choice(rows[..rows.size - 1], is_chosen) }
+}
+
 // The loads that `loads_during` finds, as the rules of blocking see them.
 pub proof fn same_occupants(db: State, rows: [(Text, Load)], span: Stay) {
   require is_permutation(rows, db.load_rows().filter(row => row.1.placement.touches(span)))
@@ -15,6 +25,8 @@ pub proof fn same_occupants(db: State, rows: [(Text, Load)], span: Stay) {
     rows.map(occupant_of),
     db.occupants().filter(it => it.placement.touches(span)),
   )
+
+  same_choice(db.load_rows(), it => it.touches(span))
 }
 
 proof fn one_more_row(without: State, db: State, id: Text, load: Load) {
